@@ -1,0 +1,93 @@
+// Exact tests on the points and segments of the integer grid. Every Int is a valid coordinate.
+import ./wide { Wide, difference }
+
+// Points are ordered by x, and then by y.
+pub data Point { x: Int, y: Int }
+
+pub Point is Ordered
+
+pub Point is Shown {
+  fn text(self) -> Text { "({@x}, {@y})" }
+}
+
+// The cross product of the vectors from a to b and from c to d.
+pub spec fn cross(a: Point, b: Point, c: Point, d: Point) -> Int {
+  (b.x - a.x) * (d.y - c.y) - (b.y - a.y) * (d.x - c.x)
+}
+
+// The dot product of the vectors from a to b and from c to d.
+pub spec fn dot(a: Point, b: Point, c: Point, d: Point) -> Int {
+  (b.x - a.x) * (d.x - c.x) + (b.y - a.y) * (d.y - c.y)
+}
+
+pub fn cross_product(a: Point, b: Point, c: Point, d: Point) -> Wide {
+  claim result.value() == cross(a, b, c, d)
+
+  first = difference(b.x, a.x).mul(difference(d.y, c.y))
+  first.sub(difference(b.y, a.y).mul(difference(d.x, c.x)))
+}
+
+pub fn dot_product(a: Point, b: Point, c: Point, d: Point) -> Wide {
+  claim result.value() == dot(a, b, c, d)
+
+  first = difference(b.x, a.x).mul(difference(d.x, c.x))
+  first.add(difference(b.y, a.y).mul(difference(d.y, c.y)))
+}
+
+pub type Side = left | straight | right
+
+// Says which way the direction from c to d turns from the direction from a to b.
+pub fn turn(a: Point, b: Point, c: Point, d: Point) -> Side {
+  claim (result == :left) == (cross(a, b, c, d) > 0)
+  claim (result == :right) == (cross(a, b, c, d) < 0)
+
+  sign = cross_product(a, b, c, d).sign()
+  if sign > 0 { :left } else if sign < 0 { :right } else { :straight }
+}
+
+// Says where a point is, for someone who looks from a to b.
+pub fn side(a: Point, b: Point, point: Point) -> Side {
+  claim (result == :left) == (cross(a, b, a, point) > 0)
+  claim (result == :right) == (cross(a, b, a, point) < 0)
+
+  turn(a, b, a, point)
+}
+
+// The segment includes its ends.
+pub fn is_on_segment(a: Point, b: Point, point: Point) -> Bool {
+  claim result
+    == (cross(a, b, a, point) == 0
+      and min(a.x, b.x) <= point.x <= max(a.x, b.x)
+      and min(a.y, b.y) <= point.y <= max(a.y, b.y))
+
+  Bounds.around(a).including(b).has(point) and side(a, b, point) == :straight
+}
+
+// Returns true if each segment passes from one side of the other to its far side. Segments that
+// only touch, or that run along each other, don't cross.
+pub fn segments_cross(a: Point, b: Point, c: Point, d: Point) -> Bool {
+  claim result
+    == (cross(a, b, a, c) * cross(a, b, a, d) < 0 and cross(c, d, c, a) * cross(c, d, c, b) < 0)
+
+  are_opposite(side(a, b, c), side(a, b, d)) and are_opposite(side(c, d, a), side(c, d, b))
+}
+
+fn are_opposite(first: Side, second: Side) -> Bool {
+  first != second and first != :straight and second != :straight
+}
+
+// An upright rectangle, which includes its edges.
+pub data Bounds { low: Point, high: Point }
+
+pub fn Bounds.around(point: Point) -> Bounds { Bounds { low: point, high: point } }
+
+pub fn Bounds.including(self, point: Point) -> Bounds {
+  Bounds {
+    low: Point { x: min(@low.x, point.x), y: min(@low.y, point.y) },
+    high: Point { x: max(@high.x, point.x), y: max(@high.y, point.y) },
+  }
+}
+
+pub fn Bounds.has(self, point: Point) -> Bool {
+  @low.x <= point.x <= @high.x and @low.y <= point.y <= @high.y
+}
