@@ -1,0 +1,28 @@
+fn at(x: Int, y: Int) -> Point { Point { x, y } }
+
+fn of(text: Str) -> Tolerance { Tolerance.parse(text) else panic("not a tolerance") }
+
+test "a tolerance is a plain decimal number" {
+  expect Tolerance.parse(each("0", "007", "2.50", "123456789012345678901234567890.5")) is not none
+  expect Tolerance.parse(each("", "-1", "+1", "1.", ".5", "1.2.3", "1e3", " 1", "one")) is none
+}
+
+test "a point that's exactly at the tolerance is allowed" {
+  // These are 5 from the segment's start, its middle and its end.
+  point = each(at(-3, -4), at(1, 7), at(8, 11))
+  expect of("5").allows(at(0, 0), at(8, 6), point)
+  expect not of("4.99999999999999999999999999999").allows(at(0, 0), at(8, 6), point)
+}
+
+test "the distance is to the segment, and not to its line" {
+  expect not of("5").allows(at(0, 0), at(10, 0), each(at(16, 0), at(-6, 0)))
+  expect not of("5").allows(at(0, 0), at(0, 0), at(0, 6))
+}
+
+test "distances from the longest line are exact" {
+  // The point is 0.70710678118654752440… from the diagonal.
+  low = at(Int.min_value(), Int.min_value())
+  high = at(Int.max_value(), Int.max_value())
+  expect of("0.70710678118654752441").allows(low, high, at(1, 0))
+  expect not of("0.70710678118654752440").allows(low, high, at(1, 0))
+}
