@@ -1,0 +1,117 @@
+// Reads and writes a map as GeoJSON. Polygons are regions, and points are towns.
+import json { Json }
+import ./atlas { Atlas, Outline, Ring, Town }
+import ./geometry { Point }
+
+// Each `rest` holds the members that this program doesn't use, so that they're written back.
+pub type Document { kind: DocumentKind, features: List<Feature>, rest: json.Unknown }
+
+data Feature {
+  kind: FeatureKind,
+  properties: json.RawJson?,
+  geometry: Geometry,
+  rest: json.Unknown,
+}
+
+type DocumentKind = feature_collection
+type FeatureKind = feature
+
+type Geometry = point(PointShape) | polygon(PolygonShape) | multi_polygon(MultiPolygonShape)
+data PointShape { coordinates: Position, rest: json.Unknown }
+data PolygonShape { coordinates: Polygon, rest: json.Unknown }
+data MultiPolygonShape { coordinates: List<Polygon>, rest: json.Unknown }
+
+type Position = (Int, Int)
+type Polygon = List<List<Position>>
+
+Document is Json { kind as "type" }
+Feature is Json { kind as "type" }
+DocumentKind is Json { feature_collection as "FeatureCollection" }
+FeatureKind is Json { feature as "Feature" }
+
+Geometry is Json {
+  tag = :member("type")
+  point as "Point"
+  polygon as "Polygon"
+  multi_polygon as "MultiPolygon"
+}
+
+pub data FormatError { message: Text }
+
+pub fn parse(source: [u8]) -> Document {
+  json.decode<Document>(source) catch e { fail FormatError { message: "{e}" } }
+}
+
+// The rings are listed in the order that the file has them.
+pub fn Document.atlas(self) -> Atlas {
+  var map = Atlas { regions: [], rings: [], towns: [] }
+  for index, feature in @features {
+    name = feature.name(index)
+    match feature.geometry {
+      :point(shape) => map.towns.push(Town { name, point: to_point(shape.coordinates) })
+      :polygon(shape) => add_region(edit map, name, [shape.coordinates])
+      :multi_polygon(shape) => add_region(edit map, name, shape.coordinates)
+    }
+  }
+
+  map
+}
+
+// The quotes and escapes keep a name on one line, whatever it holds.
+fn Feature.name(self, index: Int) -> Text {
+  unnamed = "features[{index}]"
+  properties = json.parse((@properties else return unnamed).text()) catch _ { return unnamed }
+  json.quote(properties.at("name").as_text() else return unnamed)
+}
+
+fn add_region(edit map: Atlas, name: Str, polygons: [Polygon]) {
+  if polygons.is_empty() or polygons.any(rings => rings.is_empty()) {
+    fail FormatError { message: "{name} has an empty polygon" }
+  }
+
+  region = map.regions.size
+  map.regions.push(name)
+  for rings in polygons {
+    polygon = if map.rings.last() is some(last) { last.polygon + 1 } else { 0 }
+    for index, positions in rings {
+      map.rings.push(Ring { region, polygon, is_hole: index > 0, points: outline(name, positions) })
+    }
+  }
+}
+
+fn outline(name: Str, positions: [Position]) -> Outline {
+  var points = positions.map(to_point)
+  if points.first() != points.last() {
+    fail FormatError { message: "a ring of {name} doesn't end where it starts, at {points[0]}" }
+  }
+
+  points.dedup()
+  points.pop()
+  Outline.of(points) else fail FormatError { message: "a ring of {name} has fewer than 3 vertices" }
+}
+
+fn to_point(position: Position) -> Point { Point { x: position.0, y: position.1 } }
+
+// Writes the document with new rings, one for each that `atlas` listed.
+pub fn Document.text_with(take self, rings: [Ring]) -> Text {
+  var next = 0
+  for edit feature in @features {
+    match edit feature.geometry {
+      :point(_) => {}
+      :polygon(shape) => refill(edit shape.coordinates, rings, edit next)
+      :multi_polygon(shape) => for edit polygon in shape.coordinates {
+        refill(edit polygon, rings, edit next)
+      }
+    }
+  }
+
+  json.encode(self) + "\n"
+}
+
+fn refill(edit polygon: Polygon, rings: [Ring], edit next: Int) {
+  for edit positions in polygon {
+    positions = rings[next].points.map(point => (point.x, point.y))
+    positions.push(positions[0])
+    next += 1
+  }
+}

@@ -1,0 +1,53 @@
+import ./samples { map_of, source }
+
+fn complaint(text: Str) -> Text {
+  _ = parse(text).atlas() catch e { return e.message }
+  "accepted"
+}
+
+fn with_geometry(geometry: Str) -> Text {
+  `{"type":"FeatureCollection","features":[{"type":"Feature","geometry":` + geometry + "}]}"
+}
+
+test "polygons, holes and towns are read and written back" {
+  text = source(["A: 0,0 9,0 0,9 / 1,1 1,2 2,1 + 20,0 29,0 20,9", "T: 3,-4", "B: 1,1 2,1 1,2"])
+  document = parse(text)
+  map = document.atlas()
+  expect map.regions == [`"A"`, `"B"`]
+  expect map.rings.map(ring => (ring.region, ring.polygon, ring.is_hole))
+    == [(0, 0, false), (0, 0, true), (0, 1, false), (1, 2, false)]
+  expect map.towns == [Town { name: `"T"`, point: Point { x: 3, y: -4 } }]
+  expect document.text_with(map.rings) == text
+}
+
+test "members that the program doesn't use are kept" {
+  text = `{"type":"FeatureCollection","features":[{"type":"Feature","properties":{"area":1.50},`
+    + `"geometry":{"type":"Point","coordinates":[1,2],"note":true},"id":7}],"crs":null}`
+  expect parse(text).text_with([]) == text + "\n"
+  expect parse(text).atlas().towns[0].name == "features[0]"
+}
+
+test "a vertex that's repeated at once counts once" {
+  expect map_of(["A: 0,0 0,0 9,0 9,0 0,9 0,0"]) == map_of(["A: 0,0 9,0 0,9"])
+}
+
+test "coordinates are never rounded" {
+  map = map_of(["T: 9223372036854775807,-9223372036854775808", "U: 3.0,0"])
+  expect map.towns[0].point == Point { x: Int.max_value(), y: Int.min_value() }
+  expect map.towns[1].point == Point { x: 3, y: 0 }
+
+  x = each("1.5", "1.00000000000000000001", "9223372036854775808", "9007199254740993.0")
+  expect complaint(source(["T: {x},0"])).starts_with(`"features[0].geometry.coordinates[0]": `)
+}
+
+test "shapes that aren't regions or towns are refused" {
+  expect complaint(source(["A: 0,0 9,0 9,0"])) == `a ring of "A" has fewer than 3 vertices`
+  expect complaint(with_geometry(`{"type":"Polygon","coordinates":[[]]}`))
+    == "a ring of features[0] has fewer than 3 vertices"
+  expect complaint(with_geometry(`{"type":"Polygon","coordinates":[[[0,0],[9,0],[0,9]]]}`))
+    == "a ring of features[0] doesn't end where it starts, at (0, 0)"
+  expect complaint(with_geometry(`{"type":"` + each("", "Multi") + `Polygon","coordinates":[]}`))
+    == "features[0] has an empty polygon"
+  expect complaint(with_geometry(`{"type":"LineString","coordinates":[[0,0],[9,0]]}`))
+    == `"features[0].geometry.type": must be Point, Polygon or MultiPolygon`
+}

@@ -1,0 +1,32 @@
+// Short ways to write maps in tests.
+import ./atlas { Atlas }
+import ./geojson
+
+// Writes GeoJSON for features such as "A: 0,0 9,0 9,9". A lone point is a town. A slash comes
+// before a hole, and a plus before another polygon of the same region.
+pub fn source(features: [Str]) -> Text {
+  `{"type":"FeatureCollection","features":[` + features.map(feature).join(",") + "]}\n"
+}
+
+pub fn map_of(features: [Str]) -> Atlas { geojson.parse(source(features)).atlas() }
+
+fn feature(text: Str) -> Text {
+  (name, some(shape)) = text.cut(':') else panic("a feature needs a name")
+  (kind, coordinates) = if shape.words().count() == 1 {
+    ("Point", "[{shape.trim()}]")
+  } else if shape.has('+') {
+    ("MultiPolygon", "[{shape.split('+').map(polygon).join(",")}]")
+  } else {
+    ("Polygon", polygon(shape))
+  }
+
+  geometry = "\{\"type\":\"{kind}\",\"coordinates\":{coordinates}}"
+  "\{\"type\":\"Feature\",\"properties\":\{\"name\":\"{name}\"},\"geometry\":{geometry}}"
+}
+
+fn polygon(text: Str) -> Text { "[{text.split('/').map(ring).join(",")}]" }
+
+fn ring(text: Str) -> Text {
+  positions = text.words().map(word => "[{word}]")
+  "[{positions.join(",")},{positions[0]}]"
+}
