@@ -5,6 +5,7 @@ import cli
 import io
 import system
 import ./geojson
+import ./survey
 import ./tolerance { Tolerance }
 
 // Simplifies the regions of the GeoJSON file MAP, saves the new map as OUT, and prints why each
@@ -36,7 +37,8 @@ fn run(options: Options) {
 
   document = geojson.parse(source) catch e { fail Failure.invalid_map(e.message) }
   map = document.atlas() catch e { fail Failure.invalid_map(e.message) }
-  text = document.text_with(map.rings)
+  found = survey.of(map) catch flaw { fail Failure.invalid_map(flaw.message(map.regions)) }
+  text = document.text_with(found.rings)
   io.save_or_print(options.out.path(), add => add(text)) catch e {
     fail Failure.write_failed("the new map wasn't saved: {e}")
   }

@@ -35,6 +35,8 @@ test "an invalid map exits with 1, and leaves OUT alone" with scenarios {
   with_map(source(["A: 0,0 9,0"]), () => {
     write_file("out", "old")
     expect run_command("in out -t 1") == refused(1, `a ring of "A" has fewer than 3 vertices`)
+    write_file("in", source(["A: 0,0 9,0 0,9", "B: 1,1 2,1 1,2"]))
+    expect run_command("in out -t 1") == refused(1, `"A" and "B" overlap at (1, 1)`)
     expect read_file("out") == "old"
   })
 }

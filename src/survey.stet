@@ -1,0 +1,211 @@
+// Checks that a map is valid, and finds where its regions meet.
+//
+// A line sweeps across the map from left to right, and stops at each vertex. It leans very
+// slightly, so it meets the points in their sorted order, and an upright edge is no special case.
+// The front is the edges that the line cuts, from bottom to top. Edges can only cross after they've
+// been next to each other there, and the edge below a point says which polygon the point is in.
+import ./atlas { Atlas, Ring }
+import ./geometry { Point, segments_cross, side }
+
+pub data Survey {
+  // The map's rings, with a vertex added wherever another ring has one in the middle of an edge. So
+  // neighbors have the same vertices along the border that they share.
+  rings: List<Ring>,
+  // The points where three or more lines meet.
+  junctions: Set<Point>,
+}
+
+// Regions are given by number.
+pub type Flaw =
+  | crossing(first: Stretch, second: Stretch)
+  | ring_touches_itself(region: Size, point: Point)
+  | borders_itself(region: Size, point: Point)
+  | stray_hole(region: Size, point: Point)
+  | overlap(first: Size, second: Size, point: Point)
+
+pub data Stretch { region: Size, from: Point, to: Point }
+
+pub fn Flaw.message(self, names: [Text]) -> Text {
+  match self {
+    :crossing(first, second) => "{first.text(names)} crosses {second.text(names)}"
+    :ring_touches_itself(region, point) => "a ring of {names[region]} touches itself at {point}"
+    :borders_itself(region, point) => "two rings of {names[region]} share an edge at {point}"
+    :stray_hole(region, point) =>
+      "a hole of {names[region]} is outside its polygon or overlaps another hole, at {point}"
+    :overlap(first, second, point) if first == second =>
+      "two polygons of {names[first]} overlap at {point}"
+    :overlap(first, second, point) => "{names[first]} and {names[second]} overlap at {point}"
+  }
+}
+
+fn Stretch.text(self, names: [Text]) -> Text {
+  "the edge of {names[@region]} from {@from} to {@to}"
+}
+
+// Fails with the first Flaw that the sweep comes to.
+pub fn of(map: Atlas) -> Survey {
+  var stops = map.rings.flat_map(ring => ring.points)
+  stops.sort()
+  stops.dedup()
+
+  edges = edges_of(map.rings).sorted_by(edge => edge.left)
+  var sweep = Sweep { rings: map.rings }, next = 0
+  for point in stops {
+    first = next
+    while next < edges.size and edges[next].left == point { next += 1 }
+    sweep.visit(point, edges[first..next])
+  }
+
+  Survey { rings: sweep.split_rings(), junctions: sweep.junctions }
+}
+
+// The edge of a ring that begins at its vertex `at`. `left` is the end that the sweep meets first.
+data Edge { left: Point, right: Point, ring: Size, at: Size, has_polygon_above: Bool }
+
+fn edges_of(rings: [Ring]) -> List<Edge> {
+  var edges = List<Edge>()
+  for index, ring in rings {
+    has_polygon_on_left = is_counterclockwise(ring) != ring.is_hole
+    for at, from in ring.points {
+      to = ring.vertex(at + 1)
+      (left, right) = if from < to { (from, to) } else { (to, from) }
+      has_polygon_above = has_polygon_on_left == (from < to)
+      edges.push(Edge { left, right, ring: index, at, has_polygon_above })
+    }
+  }
+
+  edges
+}
+
+// A ring turns the way that it runs at its least vertex, which is a corner of its convex hull.
+fn is_counterclockwise(ring: Ring) -> Bool {
+  at = ring.points.find_min_by(point => point) else panic("a ring has vertices")
+  side(ring.vertex(at - 1), ring.vertex(at), ring.vertex(at + 1)) == :left
+}
+
+// For two edges that have a point in common.
+fn Edge.runs_along(self, other: Edge) -> Bool {
+  geometry.turn(@left, @right, other.left, other.right) == :straight
+}
+
+// Orders the edges that leave one point. Along a shared border, the lower polygon has to end before
+// the upper one begins.
+fn Edge.leaves_below(self, other: Edge) -> Bool {
+  match geometry.turn(@left, @right, other.left, other.right) {
+    :left => true
+    :right => false
+    :straight => not @has_polygon_above and other.has_polygon_above
+  }
+}
+
+// Edges that run along each other count as one line. They have to be in the order of the front.
+fn count_lines(edges: [Edge]) -> Int {
+  var count = 0
+  for i, edge in edges {
+    if i == 0 or not edge.runs_along(edges[i - 1]) { count += 1 }
+  }
+
+  count
+}
+
+type Sweep {
+  rings: [Ring],
+  front: List<Edge> = [],
+  junctions: Set<Point> = Set(),
+  // The vertices that were found inside each edge, from left to right, by its ring and position.
+  splits: Map<(Size, Size), List<Point>> = Map(),
+}
+
+// Moves the front past a point, where the edges in `starting` begin.
+fn Sweep.visit(edit self, point: Point, starting: [Edge]) {
+  low = @front.partition_point(edge => side(edge.left, edge.right, point) == :left)
+  var high = low
+  while @front.get(high) is some(edge) and side(edge.left, edge.right, point) == :straight {
+    high += 1
+  }
+
+  arriving = copy @front[low..high]
+  below = @front.get(low - 1)
+  above = @front.get(high)
+
+  var leaving = arriving.filter(edge => edge.right != point)
+  for edge in leaving { @splits.get_or_insert((edge.ring, edge.at), []).push(point) }
+  leaving.extend(starting)
+  leaving.sort_with((a, b) => a.leaves_below(b))
+
+  @check_passed_once(point, arriving, leaving)
+  @check_shared_edges(point, leaving)
+  @check_polygons(point, below, leaving)
+  @check_apart(below, leaving.first() else above)
+  @check_apart(leaving.last(), above)
+
+  if count_lines(arriving) + count_lines(leaving) > 2 { @junctions.add(point) }
+  @front.replace_range(low, high, leaving)
+}
+
+// A ring that passes through a point once has two edges there.
+fn Sweep.check_passed_once(self, point: Point, arriving: [Edge], leaving: [Edge]) {
+  rings = (arriving.map(edge => edge.ring) + leaving.map(edge => edge.ring)).sorted()
+  for i in 2..rings.size {
+    if rings[i] == rings[i - 2] {
+      fail Flaw.ring_touches_itself(@rings[rings[i]].region, point)
+    }
+  }
+}
+
+// A region can't be its own neighbor.
+fn Sweep.check_shared_edges(self, point: Point, leaving: [Edge]) {
+  for i in 1..leaving.size {
+    (lower, upper) = (leaving[i - 1], leaving[i])
+    region = @rings[lower.ring].region
+    if region != @rings[upper.ring].region or not lower.runs_along(upper) { continue }
+    if lower.ring == upper.ring { fail Flaw.ring_touches_itself(region, point) }
+    fail Flaw.borders_itself(region, point)
+  }
+}
+
+// On the way up the front, each polygon has to be entered from open ground, and then left.
+fn Sweep.check_polygons(self, point: Point, below: Edge?, leaving: [Edge]) {
+  var entered = ring_entered(below)
+  for edge in leaving {
+    ring = @rings[edge.ring]
+    if edge.has_polygon_above {
+      if entered is some(other) { fail Flaw.overlap(@rings[other].region, ring.region, point) }
+    } else if not (entered is some(other) and @rings[other].polygon == ring.polygon) {
+      fail Flaw.stray_hole(ring.region, point)
+    }
+
+    entered = ring_entered(edge)
+  }
+}
+
+// Returns the edge's ring, if its polygon is just above it.
+fn ring_entered(below: Edge?) -> Size? {
+  edge = try below
+  if edge.has_polygon_above { edge.ring } else { none }
+}
+
+fn Sweep.check_apart(self, lower: Edge?, upper: Edge?) {
+  if lower is some(a) and upper is some(b) and segments_cross(a.left, a.right, b.left, b.right) {
+    fail Flaw.crossing(@stretch(a), @stretch(b))
+  }
+}
+
+fn Sweep.stretch(self, edge: Edge) -> Stretch {
+  Stretch { region: @rings[edge.ring].region, from: edge.left, to: edge.right }
+}
+
+fn Sweep.split_rings(self) -> List<Ring> {
+  List.filled_by(@rings.size, index => {
+    ring = @rings[index]
+    var points = List<Point>()
+    for at, from in ring.points {
+      points.push(from)
+      if @splits.get((index, at)) is some(inner) {
+        points.append(if from < ring.vertex(at + 1) { inner } else { inner.reversed() })
+      }
+    }
+
+    Ring { ..ring, points }
+  })
+}

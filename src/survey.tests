@@ -1,0 +1,63 @@
+import ./samples { map_of }
+
+const square = "A: 0,0 10,0 10,10 0,10"
+
+fn verdict(features: [Str]) -> Text {
+  map = map_of(features)
+  _ = of(map) catch flaw { return flaw.message(map.regions) }
+  "valid"
+}
+
+fn junctions(features: [Str]) -> Text { "{of(map_of(features)).junctions.keys()}" }
+
+test "holes, islands and enclaves are valid, whichever way their rings run" {
+  hole = each("2,2 8,2 8,8 2,8", "2,8 8,8 8,2 2,2")
+  enclave = each("2,2 8,2 8,8 2,8", "8,8 8,2 2,2 2,8")
+  expect verdict(["{square} / {hole} + 4,4 6,4 5,6", "B: {enclave} / 4,4 6,4 5,6"]) == "valid"
+  expect junctions(["{square} / {hole}", "B: {enclave}"]) == "[]"
+}
+
+test "rings may touch at a point, which is a junction" {
+  expect junctions([square, "B: 10,10 20,10 20,20"]) == "[(10, 10)]"
+  expect junctions(["{square} / 5,0 7,3 3,3"]) == "[(5, 0)]"
+}
+
+test "a vertex in the middle of a neighbor's edge is added to that edge" {
+  features = [square, "B: 10,2 20,2 10,8 10,5", "C: -5,5 0,3 0,7"]
+  expect of(map_of(features)).rings[0]
+    == map_of(["A: 0,0 10,0 10,2 10,5 10,8 10,10 0,10 0,7 0,3"]).rings[0]
+  expect junctions(features) == "[(0, 3), (0, 7), (10, 2), (10, 8)]"
+}
+
+test "edges may not cross" {
+  expect verdict([square, "B: -5,5 5,5 -5,6"])
+    == `the edge of "A" from (0, 0) to (0, 10) crosses the edge of "B" from (-5, 5) to (5, 5)`
+  expect verdict(["A: 0,0 9,9 9,0 0,9"])
+    == `the edge of "A" from (0, 0) to (9, 9) crosses the edge of "A" from (0, 9) to (9, 0)`
+}
+
+test "a ring may not touch itself" {
+  expect verdict(["A: 0,0 5,5 9,9 9,0 5,5 0,9"]) == `a ring of "A" touches itself at (5, 5)`
+  expect verdict(["A: 0,0 10,0 10,9 5,0 0,9"]) == `a ring of "A" touches itself at (5, 0)`
+  expect verdict(["A: 0,0 5,5 9,9"]) == `a ring of "A" touches itself at (0, 0)`
+  expect verdict(["A: 0,0 9,0 20,0 9,0 0,9"]) == `a ring of "A" touches itself at (9, 0)`
+}
+
+test "regions may not overlap, even if no edges cross" {
+  expect verdict([square, "B: 2,2 8,2 5,8"]) == `"A" and "B" overlap at (2, 2)`
+  expect verdict([square, "B: 0,0 10,0 10,10 0,10"]) == `"A" and "B" overlap at (0, 0)`
+  expect verdict([square, "B: 10,0 20,5 10,10 5,5"]) == `"A" and "B" overlap at (5, 5)`
+  expect verdict(["{square} + 2,2 8,2 5,8"]) == `two polygons of "A" overlap at (2, 2)`
+}
+
+test "a hole has to be inside its own polygon" {
+  stray = `a hole of "A" is outside its polygon or overlaps another hole, at (22, 2)`
+  expect verdict(["{square} / 22,2 28,2 25,8"]) == stray
+  expect verdict(["{square} / 22,2 28,2 25,8 + 20,0 30,0 30,10 20,10"]) == stray
+  expect verdict(["A: 0,0 90,0 0,90 / 1,1 70,1 1,70 / 22,2 28,2 25,8"]) == stray
+}
+
+test "a region may not share an edge with itself" {
+  expect verdict([square + each(" + 10,0 20,5 10,10", " / 10,0 5,5 10,10")])
+    == `two rings of "A" share an edge at (10, 0)`
+}
