@@ -1,6 +1,6 @@
-// Checks that a map is valid, and finds where its regions meet.
+// Checks that a map is valid, and finds where its regions meet and where its towns are.
 //
-// A line sweeps across the map from left to right, and stops at each vertex. It leans very
+// A line sweeps across the map from left to right, and stops at each vertex and town. It leans very
 // slightly, so it meets the points in their sorted order, and an upright edge is no special case.
 // The front is the edges that the line cuts, from bottom to top. Edges can only cross after they've
 // been next to each other there, and the edge below a point says which polygon the point is in.
@@ -13,7 +13,12 @@ pub data Survey {
   rings: List<Ring>,
   // The points where three or more lines meet.
   junctions: Set<Point>,
+  // Where each town is.
+  places: List<Place>,
 }
+
+// A point on a border belongs to each region that it touches. Those are listed in order.
+pub type Place = outside | inside(region: Size) | on_border(regions: List<Size>)
 
 // Regions are given by number.
 pub type Flaw =
@@ -44,19 +49,26 @@ fn Stretch.text(self, names: [Text]) -> Text {
 
 // Fails with the first Flaw that the sweep comes to.
 pub fn of(map: Atlas) -> Survey {
-  var stops = map.rings.flat_map(ring => ring.points)
+  var stops = map.rings.flat_map(ring => ring.points) + map.towns.map(town => town.point)
   stops.sort()
   stops.dedup()
 
   edges = edges_of(map.rings).sorted_by(edge => edge.left)
+  var places = Map.of(map.towns, town => (town.point, Place.outside))
   var sweep = Sweep { rings: map.rings }, next = 0
   for point in stops {
     first = next
     while next < edges.size and edges[next].left == point { next += 1 }
-    sweep.visit(point, edges[first..next])
+    starting = edges[first..next]
+    if edit places.get(point) is some(place) { place = sweep.place_of(point, starting) }
+    sweep.visit(point, starting)
   }
 
-  Survey { rings: sweep.split_rings(), junctions: sweep.junctions }
+  Survey {
+    rings: sweep.split_rings(),
+    junctions: sweep.junctions,
+    places: map.towns.map(town => places.get(town.point) else panic("every town was listed")),
+  }
 }
 
 // The edge of a ring that begins at its vertex `at`. `left` is the end that the sweep meets first.
@@ -116,15 +128,34 @@ type Sweep {
   splits: Map<(Size, Size), List<Point>> = Map(),
 }
 
-// Moves the front past a point, where the edges in `starting` begin.
-fn Sweep.visit(edit self, point: Point, starting: [Edge]) {
+// Returns the range of the front's edges that the point is on. The edges before it are below it.
+fn Sweep.edges_at(self, point: Point) -> (Size, Size) {
   low = @front.partition_point(edge => side(edge.left, edge.right, point) == :left)
   var high = low
   while @front.get(high) is some(edge) and side(edge.left, edge.right, point) == :straight {
     high += 1
   }
 
+  (low, high)
+}
+
+// For the point that the front is about to pass.
+fn Sweep.place_of(self, point: Point, starting: [Edge]) -> Place {
+  (low, high) = @edges_at(point)
+  var regions = (@front[low..high] + starting).map(edge => @rings[edge.ring].region).sorted()
+  regions.dedup()
+  if not regions.is_empty() { return :on_border(regions) }
+  ring = ring_entered(@front.get(low - 1)) else return :outside
+  :inside(@rings[ring].region)
+}
+
+// Moves the front past a point, where the edges in `starting` begin.
+fn Sweep.visit(edit self, point: Point, starting: [Edge]) {
+  (low, high) = @edges_at(point)
   arriving = copy @front[low..high]
+  is_vertex = not starting.is_empty() or arriving.any(edge => edge.right == point)
+  if not is_vertex { return }  // A town doesn't split the edge that it's on.
+
   below = @front.get(low - 1)
   above = @front.get(high)
 

@@ -61,3 +61,27 @@ test "a region may not share an edge with itself" {
   expect verdict([square + each(" + 10,0 20,5 10,10", " / 10,0 5,5 10,10")])
     == `two rings of "A" share an edge at (10, 0)`
 }
+
+test "a town is inside a region, on a border or outside them all" {
+  regions: List<Str> = [
+    "A: 0,0 10,0 10,10 0,10 / 2,2 8,2 8,8 2,8",
+    "B: 10,0 20,0 10,10",
+    "C: 4,4 6,4 5,7",
+  ]
+  (town, place) = each(
+    ("1,1", Place.inside(0)),
+    ("5,9", Place.inside(0)),
+    ("5,5", Place.inside(2)),
+    ("3,3", Place.outside),
+    ("-1,0", Place.outside),
+    ("0,11", Place.outside),
+    ("0,0", Place.on_border([0])),
+    ("15,5", Place.on_border([1])),
+    ("10,5", Place.on_border([0, 1])),
+    ("10,10", Place.on_border([0, 1])),
+  )
+
+  found = of(map_of(regions + ["T: {town}", "Twin: {town}"]))
+  expect found.places == [place, place]
+  expect found.rings == map_of(regions).rings
+}
