@@ -19,3 +19,8 @@ pub data Town { name: Text, point: Point }
 
 // Returns the vertex at a position that may have gone around the ring, in either direction.
 pub fn Ring.vertex(self, at: Int) -> Point { @points[at.floor_mod(@points.size)] }
+
+// Returns the position of the first vertex in sorted order, which is a corner of the convex hull.
+pub fn Ring.least_vertex(self) -> Size {
+  @points.find_min_by(point => point) else panic("a ring has vertices")
+}

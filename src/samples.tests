@@ -1,6 +1,7 @@
 // Short ways to write maps in tests.
 import ./atlas { Atlas }
 import ./geojson
+import ./geometry { Point }
 
 // Writes GeoJSON for features such as "A: 0,0 9,0 9,9". A lone point is a town. A slash comes
 // before a hole, and a plus before another polygon of the same region.
@@ -30,3 +31,6 @@ fn ring(text: Str) -> Text {
   positions = text.words().map(word => "[{word}]")
   "[{positions.join(",")},{positions[0]}]"
 }
+
+// Writes points the way that `source` reads them.
+pub fn spelled(points: [Point]) -> Text { points.map(point => "{point.x},{point.y}").join(" ") }

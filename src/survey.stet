@@ -89,9 +89,9 @@ fn edges_of(rings: [Ring]) -> List<Edge> {
   edges
 }
 
-// A ring turns the way that it runs at its least vertex, which is a corner of its convex hull.
+// At a corner of its convex hull, a ring turns the way that it runs.
 fn is_counterclockwise(ring: Ring) -> Bool {
-  at = ring.points.find_min_by(point => point) else panic("a ring has vertices")
+  at = ring.least_vertex()
   side(ring.vertex(at - 1), ring.vertex(at), ring.vertex(at + 1)) == :left
 }
 

@@ -1,0 +1,23 @@
+import ./samples { map_of, spelled }
+
+fn listed(features: [Str]) -> List<Text> {
+  find(survey.of(map_of(features))).map(border => {
+    "{border.regions} {if border.is_loop { "loop" } else { "line" }} {spelled(border.points)}"
+  })
+}
+
+test "a shared stretch is one border, whichever way the neighbors run" {
+  east = each("B: 9,0 20,5 9,9 8,5", "B: 8,5 9,9 20,5 9,0")
+  expect listed(["A: 0,5 9,0 8,5 9,9", east])
+    == ["[0, 1] line 9,0 8,5 9,9", "[0] line 9,0 0,5 9,9", "[1] line 9,0 20,5 9,9"]
+}
+
+test "an enclave and its hole are one loop, wherever their rings start" {
+  expect listed(["A: 0,0 30,0 0,30 / 5,2 2,5 2,2", "B: 2,5 5,2 2,2"])
+    == ["[0] loop 0,0 0,30 30,0 0,0", "[0, 1] loop 2,2 2,5 5,2 2,2"]
+}
+
+test "a ring with one junction starts and ends there" {
+  expect listed(["A: 0,0 5,5 0,9", "B: 9,0 9,9 5,5"])
+    == ["[0] line 5,5 0,0 0,9 5,5", "[1] line 5,5 9,0 9,9 5,5"]
+}
