@@ -2,6 +2,7 @@
 import ./atlas { Atlas }
 import ./geojson
 import ./geometry { Point }
+import ./tolerance { Tolerance }
 
 // Writes GeoJSON for features such as "A: 0,0 9,0 9,9". A lone point is a town. A slash comes
 // before a hole, and a plus before another polygon of the same region.
@@ -34,3 +35,12 @@ fn ring(text: Str) -> Text {
 
 // Writes points the way that `source` reads them.
 pub fn spelled(points: [Point]) -> Text { points.map(point => "{point.x},{point.y}").join(" ") }
+
+pub fn points_of(text: Str) -> List<Point> {
+  text.words().map(word => {
+    numbers = word.split(',').map(number => number.to_int() else panic("not a number"))
+    Point { x: numbers[0], y: numbers[1] }
+  })
+}
+
+pub fn tolerance_of(text: Str) -> Tolerance { Tolerance.parse(text) else panic("not a tolerance") }

@@ -1,0 +1,99 @@
+// One border as it's being simplified: its original vertices, and which of them it still has.
+import ./borders { Border }
+import ./geometry { Point }
+import ./tolerance { Tolerance }
+
+// A straight line between two of a course's positions, in place of all that's between them.
+pub data Shortcut { start: Size, end: Size }
+
+// A loop's points are listed twice over, so that a shortcut past its first vertex is a plain range.
+// A position in that list stands for the vertex `position % size`.
+pub type Course {
+  pub readonly points: List<Point>,
+  pub readonly tolerance: Tolerance,
+  pub readonly is_loop: Bool,
+  // How many more vertices it can lose. A line needs its two ends, and a ring needs three vertices.
+  pub readonly spare: Int,
+  is_kept: List<Bool>,
+  steps: List<Size>,     // From each kept vertex to the next.
+  previous: List<Size>,  // The kept vertex before each one.
+}
+  // Every original vertex that an edge skips is within the tolerance of that edge.
+  claim every vertex in 0..@steps.size {
+    stays_near(@points, vertex, vertex + @steps[vertex], @tolerance)
+  }
+
+pub spec fn stays_near(points: [Point], start: Int, end: Int, tolerance: Tolerance) -> Bool {
+  0 <= start <= end < points.size
+    and every at in start + 1..end { tolerance.covers(points[start], points[end], points[at]) }
+}
+
+pub fn Course.new(border: Border, tolerance: Tolerance) -> Course {
+  edges = border.points.size - 1
+  size = if border.is_loop { edges } else { edges + 1 }
+  is_closed = border.points[0] == border.points[edges]
+  Course {
+    points: if border.is_loop { border.points[..edges] + border.points } else { border.points },
+    tolerance,
+    is_loop: border.is_loop,
+    spare: if is_closed { edges - 3 } else { edges - 1 },
+    is_kept: List.filled(size, true),
+    steps: List.filled_by(size, vertex => if vertex < edges { 1 } else { 0 }),
+    previous: List.filled_by(size, vertex => (vertex - 1).floor_mod(size)),
+  }
+}
+
+// The number of original vertices.
+pub fn Course.size(self) -> Size { @steps.size }
+
+pub fn Course.has(self, vertex: Size) -> Bool { @is_kept[vertex] }
+
+// Returns the shortcut that removes just this vertex, or none if it's a junction or already gone.
+pub fn Course.shortcut_past(self, vertex: Size) -> Shortcut? {
+  is_junction = not @is_loop and (vertex == 0 or vertex == @size() - 1)
+  if is_junction or not @is_kept[vertex] { return none }
+  start = @previous[vertex]
+  Shortcut { start, end: start + @steps[start] + @steps[vertex] }
+}
+
+// Returns the kept vertices that the shortcut would replace, along with its two ends.
+pub fn Course.path(self, shortcut: Shortcut) -> List<Size> {
+  var vertices: List<Size> = [shortcut.start], position = shortcut.start
+  while position < shortcut.end {
+    position += @steps[position % @size()]
+    vertices.push(position % @size())
+  }
+
+  vertices
+}
+
+// Returns an original vertex that's too far from the shortcut. That includes the vertices that are
+// already gone, or small errors could add up to a large one.
+pub fn Course.stray_point(self, shortcut: Shortcut) -> Point? {
+  require shortcut.start <= shortcut.end < @points.size
+  claim (result is none) == stays_near(@points, shortcut.start, shortcut.end, @tolerance)
+  claim if result is some(point) {
+    not @tolerance.covers(@points[shortcut.start], @points[shortcut.end], point)
+  }
+
+  for at in shortcut.start + 1..shortcut.end {
+    if not @tolerance.allows(@points[shortcut.start], @points[shortcut.end], @points[at]) {
+      return @points[at]
+    }
+  }
+
+  none
+}
+
+// Returns the vertices that it removed.
+pub fn Course.follow(edit self, shortcut: Shortcut) -> List<Size> {
+  proved require stays_near(@points, shortcut.start, shortcut.end, @tolerance)
+
+  path = @path(shortcut)
+  removed = copy path[1..path.size - 1]
+  for vertex in removed { @is_kept[vertex] = false }
+  @spare -= removed.size
+  @previous[shortcut.end % @size()] = shortcut.start
+  @steps[shortcut.start] = shortcut.end - shortcut.start
+  removed
+}

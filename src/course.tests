@@ -1,0 +1,35 @@
+import ./samples { points_of, tolerance_of }
+
+fn course_of(points: Str, is_loop: Bool, tolerance: Str) -> Course {
+  Course.new(Border { points: points_of(points), is_loop, regions: [0] }, tolerance_of(tolerance))
+}
+
+// Returns the point that would stray, if that stops it.
+fn Course.remove(edit self, vertex: Size) -> Point? {
+  shortcut = @shortcut_past(vertex) else panic("that vertex can't be removed")
+  if @stray_point(shortcut) is some(point) { return point }
+  _ = @follow(shortcut)
+  none
+}
+
+test "a line keeps its ends" {
+  course = course_of("0,0 5,0 9,0", false, "1")
+  expect course.shortcut_past(each(0, 2)) is none
+  expect course.shortcut_past(1) == Shortcut { start: 0, end: 2 }
+  expect course.spare == 1
+}
+
+test "a vertex that's gone still limits later shortcuts" {
+  var course = course_of("0,0 10,3 20,2 40,0", false, "2")
+  expect course.remove(1) is none
+  expect course.shortcut_past(1) is none
+  expect course.remove(2) == Point { x: 10, y: 3 }
+}
+
+test "a loop can lose its first vertex" {
+  var course = course_of("0,5 1,9 9,9 9,0 1,0 0,5", true, "1")
+  expect course.remove(0) is none
+  expect course.spare == 1
+  expect course.path(course.shortcut_past(1) else panic("it's kept")) == [4, 1, 2]
+  expect course.path(course.shortcut_past(4) else panic("it's kept")) == [3, 4, 1]
+}
