@@ -91,3 +91,14 @@ pub fn Bounds.including(self, point: Point) -> Bounds {
 pub fn Bounds.has(self, point: Point) -> Bool {
   @low.x <= point.x <= @high.x and @low.y <= point.y <= @high.y
 }
+
+pub fn Bounds.meets(self, other: Bounds) -> Bool {
+  @low.x <= other.high.x
+    and other.low.x <= @high.x
+    and @low.y <= other.high.y
+    and other.low.y <= @high.y
+}
+
+pub fn Bounds.is_wide(self) -> Bool {
+  difference(@high.x, @low.x).is_above(difference(@high.y, @low.y))
+}

@@ -1,0 +1,24 @@
+import random
+
+test "the index finds the same points as a plain search" (seed: u32, count: u8) {
+  var rng = random.new(seed)
+  var points = List.filled_by(count, _ => Point { x: rng.below(20), y: rng.below(20) })
+  points.push(Point { x: Int.min_value(), y: Int.max_value() })
+  var index = PointIndex.new(points), expected = List<Size>()
+  window = Bounds.around(points[rng.below(points.size)]).including(Point { x: 9, y: 9 })
+  for id, point in points {
+    if rng.chance(0.3) { index.remove(id) } else if window.has(point) { expected.push(id) }
+  }
+
+  var found = List<Size>()
+  while index.find(bounds => bounds.meets(window), (_, point) => window.has(point)) is some(id) {
+    found.push(id)
+    index.remove(id)
+  }
+
+  expect found.sorted() == expected
+}
+
+test "an empty index finds nothing" {
+  expect PointIndex.new([]).find(_ => true, (_, _) => true) is none
+}
