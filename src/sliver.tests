@@ -1,0 +1,58 @@
+import random
+import ./samples { points_of }
+
+test "a path that crosses its shortcut has ground on both sides" {
+  sliver = Sliver.new(points_of("0,0 4,4 8,0 12,-4 16,0"))
+  (point, effect) = each(
+    ("4,2", Effect.passed_over),
+    ("12,-1", Effect.passed_over),
+    ("4,-1", Effect.unaffected),
+    ("-1,0", Effect.unaffected),
+    ("0,4", Effect.unaffected),
+    ("0,0", Effect.unaffected),
+    ("8,0", Effect.unaffected),
+    ("3,0", Effect.hit),
+    ("2,2", Effect.left_behind),
+    ("12,-4", Effect.left_behind),
+  )
+
+  expect sliver.effect_on(points_of(point)[0]) == effect
+}
+
+// Casts its ray upward, and tries every edge.
+fn plain_effect(path: [Point], point: Point) -> Effect {
+  var is_on_path = false, is_on_shortcut = false, crossings = 0
+  for i, a in path {
+    b = path[(i + 1) % path.size]
+    area = (b.x - a.x) * (point.y - a.y) - (b.y - a.y) * (point.x - a.x)
+    if area == 0 and (a.x - point.x) * (b.x - point.x) + (a.y - point.y) * (b.y - point.y) <= 0 {
+      if i + 1 < path.size { is_on_path = true } else { is_on_shortcut = true }
+    }
+
+    if (a.x > point.x) != (b.x > point.x) and (area < 0) == (b.x > a.x) { crossings += 1 }
+  }
+
+  if is_on_path {
+    return if is_on_shortcut { :unaffected } else { :left_behind }
+  }
+
+  if is_on_shortcut { :hit } else if crossings % 2 == 1 { :passed_over } else { :unaffected }
+}
+
+fn near(point: Point, reach: Int, edit rng: random.Rng) -> Point {
+  Point { x: point.x + rng.between(-reach, reach), y: point.y + rng.between(-reach, reach) }
+}
+
+test "a long path has the effects that a plain count of crossings gives" (seed: u32) {
+  var rng = random.new(seed), path: List<Point> = [Point { x: 0, y: 0 }]
+  for i in 0..rng.between(1, 60) { path.push(near(path[i], 3, edit rng)) }
+
+  sliver = Sliver.new(path)
+  for _ in 0..50 {
+    point = near(path[0], 12, edit rng)
+    effect = plain_effect(path, point)
+    expect sliver.effect_on(point) == effect
+    bounds = Bounds.around(point).including(near(point, 2, edit rng))
+    expect effect == :unaffected or sliver.may_reach(bounds)
+  }
+}
