@@ -48,6 +48,14 @@ pub fn Course.size(self) -> Size { @steps.size }
 
 pub fn Course.has(self, vertex: Size) -> Bool { @is_kept[vertex] }
 
+// Returns the kept vertices that a kept vertex has edges to.
+pub fn Course.neighbors(self, vertex: Size) -> List<Size> {
+  var vertices = List<Size>()
+  if @is_loop or vertex > 0 { vertices.push(@previous[vertex]) }
+  if @steps[vertex] > 0 { vertices.push((vertex + @steps[vertex]) % @size()) }
+  vertices
+}
+
 // Returns the shortcut that removes just this vertex, or none if it's a junction or already gone.
 pub fn Course.shortcut_past(self, vertex: Size) -> Shortcut? {
   is_junction = not @is_loop and (vertex == 0 or vertex == @size() - 1)

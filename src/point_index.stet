@@ -39,6 +39,8 @@ fn node_for(entries: [Entry], low: Size, high: Size) -> Node {
   Node { low, high, bounds, present: high - low, children: none }
 }
 
+pub fn PointIndex.point(self, id: Size) -> Point { @entries[@position_of[id]].point }
+
 pub fn PointIndex.remove(edit self, id: Size) {
   require @entries[@position_of[id]].is_present
 

@@ -1,0 +1,132 @@
+// All of a map's borders as they're being simplified, and the rules for taking a shortcut.
+//
+// Only points have to be searched for, and not edges. An edge that crosses a shortcut can't also
+// cross the path that the shortcut replaces, so one of its ends is in the sliver between the two.
+import ./borders { Border }
+import ./course { Course, Shortcut, stays_near }
+import ./geometry { Point, segments_cross }
+import ./point_index { PointIndex }
+import ./sliver { Effect, Sliver }
+import ./tolerance { Tolerance }
+
+pub type Refusal =
+  | too_far(original: Point)
+  | collapses
+  | touches(vertex: Point)
+  | crosses(from: Point, to: Point)
+  | passes_over(vertex: Point)
+  | moves_town(town: Size, effect: Effect)
+
+// A vertex of one border. A junction is a corner of each border that ends there.
+pub data Corner { border: Size, vertex: Size }
+
+pub type Network {
+  pub readonly courses: List<Course>,
+  corners: List<Corner>,
+  first_corner: List<Size>,  // Where each border's corners begin.
+  kept_corners: PointIndex,
+  towns: PointIndex,
+  // The ends of each border that's a single edge. No other border may lie down on top of it.
+  straight: Set<(Point, Point)>,
+}
+
+pub fn Network.new(borders: [Border], towns: [Point], tolerance: Tolerance) -> Network {
+  courses = borders.map(border => Course.new(border, tolerance))
+  var corners = List<Corner>(), first_corner = List<Size>(), straight = Set<(Point, Point)>()
+  for border, course in courses {
+    first_corner.push(corners.size)
+    for vertex in 0..course.size() { corners.push(Corner { border, vertex }) }
+    if course.size() == 2 { straight.add(in_order(course.points[0], course.points[1])) }
+  }
+
+  kept_corners = PointIndex.new(corners.map(corner => courses[corner.border].points[corner.vertex]))
+  Network { courses, corners, first_corner, kept_corners, towns: PointIndex.new(towns), straight }
+}
+
+fn in_order(a: Point, b: Point) -> (Point, Point) {
+  if a < b { (a, b) } else { (b, a) }
+}
+
+pub fn Network.point(self, corner: Corner) -> Point {
+  @courses[corner.border].points[corner.vertex]
+}
+
+// Takes the shortcut if it's safe. Otherwise it changes nothing, and says why.
+pub fn Network.try_shortcut(edit self, border: Size, shortcut: Shortcut) -> Refusal? {
+  claim if result is not none { identical(self, old self) }
+
+  if @refusal(border, shortcut) is some(reason) { return reason }
+  edit course = @courses[border]
+  for vertex in course.follow(shortcut) { @kept_corners.remove(@first_corner[border] + vertex) }
+  if not course.is_loop and shortcut == (Shortcut { start: 0, end: course.size() - 1 }) {
+    @straight.add(in_order(course.points[shortcut.start], course.points[shortcut.end]))
+  }
+
+  none
+}
+
+// Returns the first reason that applies. It doesn't look for `crosses`, and says `passes_over`.
+fn Network.refusal(self, border: Size, shortcut: Shortcut) -> Refusal? {
+  claim if result is none {
+    course = @courses[border]
+    stays_near(course.points, shortcut.start, shortcut.end, course.tolerance)
+  }
+
+  course = @courses[border]
+  if course.stray_point(shortcut) is some(original) { return :too_far(original) }
+
+  path = course.path(shortcut)
+  ends = in_order(course.points[shortcut.start], course.points[shortcut.end])
+  if path.size - 2 > course.spare or @straight.has(ends) { return :collapses }
+
+  sliver = Sliver.new(path.map(vertex => course.points[vertex]))
+  @vertex_in_the_way(sliver) else @town_in_the_way(sliver)
+}
+
+// The only vertices on the path are its own, and those are meant to be left behind.
+fn Network.vertex_in_the_way(self, sliver: Sliver) -> Refusal? {
+  id = try @kept_corners.find(
+    bounds => sliver.may_reach(bounds),
+    (_, point) => sliver.effect_on(point) is :hit | :passed_over,
+  )
+
+  vertex = @point(@corners[id])
+  if sliver.effect_on(vertex) == :hit { :touches(vertex) } else { :passes_over(vertex) }
+}
+
+fn Network.town_in_the_way(self, sliver: Sliver) -> Refusal? {
+  town = try @towns.find(
+    bounds => sliver.may_reach(bounds),
+    (_, point) => sliver.effect_on(point) != :unaffected,
+  )
+
+  :moves_town(town, sliver.effect_on(@towns.point(town)))
+}
+
+// Like `refusal`, but goes on to look for an edge that the shortcut would cross, for the report.
+pub fn Network.explain(self, border: Size, shortcut: Shortcut) -> Refusal? {
+  reason = try @refusal(border, shortcut)
+  if reason is not :passes_over(_) { return reason }
+
+  course = @courses[border]
+  sliver = Sliver.new(course.path(shortcut).map(vertex => course.points[vertex]))
+  id = @kept_corners.find(
+    bounds => sliver.may_reach(bounds),
+    (id, _) => @neighbor_across(@corners[id], sliver) is not none,
+  ) else return reason
+  corner = @corners[id]
+  neighbor = @neighbor_across(corner, sliver) else panic("it was just found")
+  (from, to) = in_order(@point(corner), neighbor)
+  :crosses(from, to)
+}
+
+// Returns the far end of an edge from this corner that crosses the sliver's shortcut.
+fn Network.neighbor_across(self, corner: Corner, sliver: Sliver) -> Point? {
+  course = @courses[corner.border]
+  for vertex in course.neighbors(corner.vertex) {
+    neighbor = course.points[vertex]
+    if segments_cross(@point(corner), neighbor, sliver.from(), sliver.to()) { return neighbor }
+  }
+
+  none
+}
