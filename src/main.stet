@@ -5,6 +5,7 @@ import cli
 import io
 import system
 import ./geojson
+import ./simplify
 import ./survey
 import ./tolerance { Tolerance }
 
@@ -29,7 +30,7 @@ fn read_map(map: Path, out: Path) -> List<u8> {
 }
 
 fn run(options: Options) {
-  _ = Tolerance.parse(options.tolerance)
+  limit = Tolerance.parse(options.tolerance)
     else fail Failure.cannot_start("--tolerance must be a number from 0 up, such as 10 or 2.5")
   source = read_map(options.map.path(), options.out.path()) catch io.Error(e) {
     fail Failure.cannot_start("{e}")
@@ -38,7 +39,8 @@ fn run(options: Options) {
   document = geojson.parse(source) catch e { fail Failure.invalid_map(e.message) }
   map = document.atlas() catch e { fail Failure.invalid_map(e.message) }
   found = survey.of(map) catch flaw { fail Failure.invalid_map(flaw.message(map.regions)) }
-  text = document.text_with(found.rings)
+  outcome = simplify.run(found, map.towns, limit)
+  text = document.text_with(outcome.rings)
   io.save_or_print(options.out.path(), add => add(text)) catch e {
     fail Failure.write_failed("the new map wasn't saved: {e}")
   }

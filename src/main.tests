@@ -20,6 +20,13 @@ test "a map with nothing to remove is written as it came" with scenarios {
   })
 }
 
+test "the new map is saved" with scenarios {
+  with_map(source(["A: 0,0 9,0 5,5 0,9"]), () => {
+    expect run_command("in out --tolerance 0.71").exit_code == 0
+    expect read_file("out") == triangle
+  })
+}
+
 test "a run that can't start exits with 2" with scenarios {
   with_map(triangle, () => {
     expect run_command("x out -t 1") == refused(2, `"x": no such file or folder`)
