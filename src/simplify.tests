@@ -24,8 +24,20 @@ test "an enclave still fills its hole" {
     == ["0,0 90,0 0,90", "9,9 30,9 9,30", "30,9 9,9 9,30"]
 }
 
-test "an island that's smaller than the tolerance keeps three vertices" {
-  expect simplified(["A: 0,0 2,0 3,1 2,2 0,2"], "1000")[0].words().count() == 3
+test "an island that's smaller than the tolerance keeps three wide vertices" {
+  expect simplified(["A: 0,0 10,-1 20,0 15,7 10,9 5,7"], "1000") == ["0,0 20,0 10,9"]
+}
+
+test "a zigzag goes as a whole, though none of its vertices could go alone" {
+  zigzag = "0,0 10,2 20,-2 30,2 40,-2 50,0"
+  expect simplified(["A: {zigzag} 25,40", "B: {zigzag} 25,-40"], "2")
+    == ["0,0 50,0 25,40", "0,0 50,0 25,-40"]
+}
+
+test "a town on each side keeps a zigzag's teeth" {
+  zigzag = "0,0 10,2 20,-2 30,2 40,-2 50,0"
+  expect simplified(["A: {zigzag} 25,40", "B: {zigzag} 25,-40", "T: 10,1", "U: 40,-1"], "4")
+    == ["0,0 10,2 40,-2 50,0 25,40", "0,0 10,2 40,-2 50,0 25,-40"]
 }
 
 test "a vertex goes once the vertex in its way has gone" {

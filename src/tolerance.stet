@@ -92,3 +92,9 @@ pub fn squared_distance(a: Point, b: Point, point: Point) -> SquaredDistance {
     }
   }
 }
+
+pub fn SquaredDistance.is_above(self, other: SquaredDistance) -> Bool {
+  // Along one segment most denominators are the same, and skipping them keeps the numbers small.
+  if @bottom == other.bottom { return @top.is_above(other.top) }
+  @top.mul(other.bottom).is_above(other.top.mul(@bottom))
+}
