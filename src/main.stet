@@ -5,6 +5,7 @@ import cli
 import io
 import system
 import ./geojson
+import ./report
 import ./simplify
 import ./survey
 import ./tolerance { Tolerance }
@@ -44,10 +45,14 @@ fn run(options: Options) {
   io.save_or_print(options.out.path(), add => add(text)) catch e {
     fail Failure.write_failed("the new map wasn't saved: {e}")
   }
+
+  io.with_stdout(add => add(report.text(map, found, outcome))) catch e {
+    fail Failure.write_failed("the new map was saved, but the report is incomplete: {e}")
+  }
 }
 
 // Prints the message on standard error, with any control characters escaped, and returns the code.
-fn report_error(exit_code: u8, message: Str) -> u8 {
+fn complain(exit_code: u8, message: Str) -> u8 {
   io.report(exit_code, "simplify-map: {system.unquoted_line(message)}")
 }
 
@@ -55,9 +60,9 @@ fn main() -> u8 {
   options = cli.read<Options>("simplify-map") catch e { return cli.report(e) }
   run(options) catch failure {
     return match failure {
-      :invalid_map(message) => report_error(1, message)
-      :cannot_start(message) => report_error(2, message)
-      :write_failed(message) => report_error(3, message)
+      :invalid_map(message) => complain(1, message)
+      :cannot_start(message) => complain(2, message)
+      :write_failed(message) => complain(3, message)
     }
   }
 

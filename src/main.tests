@@ -20,9 +20,23 @@ test "a map with nothing to remove is written as it came" with scenarios {
   })
 }
 
-test "the new map is saved" with scenarios {
+test "the new map is saved, and the report is printed" with scenarios {
   with_map(source(["A: 0,0 9,0 5,5 0,9"]), () => {
-    expect run_command("in out --tolerance 0.71").exit_code == 0
+    expected = """
+      Regions: 1
+      Towns: 0
+      Borders: 1 (0 shared)
+      Vertices: 4 before, 3 after
+      Junctions, which always stay: 0
+      Blocked removals: 3 (3 tolerance, 0 line, 0 collapse, 0 town)
+
+      Closed border of "A":
+        (0, 0) tolerance: the shortcut would pass too far from (0, 0)
+        (0, 9) tolerance: the shortcut would pass too far from (0, 9)
+        (9, 0) tolerance: the shortcut would pass too far from (5, 5)
+
+      """
+    expect run_command("in out --tolerance 0.71") == CommandResult { stdout: expected }
     expect read_file("out") == triangle
   })
 }

@@ -1,0 +1,94 @@
+// The text that says what was removed, and why each remaining vertex had to stay.
+import ./atlas { Atlas }
+import ./borders { Border }
+import ./network { Refusal }
+import ./simplify { Outcome }
+import ./sliver { Effect }
+import ./survey { Place, Survey }
+
+pub fn text(map: Atlas, found: Survey, outcome: Outcome) -> Text {
+  var out = summary(map, found, outcome)
+  for entry in outcome.borders {
+    if entry.blocked.is_empty() { continue }
+    out.add("\n{heading(entry.border, map.regions)}\n")
+    for blocked in entry.blocked {
+      out.add("  {blocked.vertex} {kind_of(blocked.reason).name}: ")
+      out.add("the shortcut would {harm(blocked.reason, map, found.places)}\n")
+    }
+  }
+
+  out
+}
+
+// The four reasons for refusing a shortcut. Their names appear in the report.
+type Kind = tolerance | line | collapse | town
+
+fn kind_of(reason: Refusal) -> Kind {
+  match reason {
+    :too_far(_) => :tolerance
+    :touches(_) | :crosses(_, _) | :passes_over(_) => :line
+    :collapses => :collapse
+    :moves_town(_, _) => :town
+  }
+}
+
+// A vertex counts once, however many rings have it.
+fn summary(map: Atlas, found: Survey, outcome: Outcome) -> Text {
+  all_borders = outcome.borders
+  shared = all_borders.count(entry => entry.border.regions.size == 2)
+  junctions = found.junctions.size
+  before = junctions + all_borders.sum(entry => inner_vertices(entry.border))
+  blocked = all_borders.sum(entry => entry.blocked.size)
+  after = junctions + blocked
+  kinds = Kind.all.map(kind => {
+    count = all_borders.sum(entry => entry.blocked.count(b => kind_of(b.reason) == kind))
+    "{count} {kind.name}"
+  })
+
+  """
+    Regions: {map.regions.size}
+    Towns: {map.towns.size}
+    Borders: {all_borders.size} ({shared} shared)
+    Vertices: {before} before, {after} after
+    Junctions, which always stay: {junctions}
+    Blocked removals: {blocked} ({kinds.join(", ")})
+
+    """
+}
+
+fn inner_vertices(border: Border) -> Int {
+  border.points.size - if border.is_loop { 1 } else { 2 }
+}
+
+fn heading(border: Border, names: [Text]) -> Text {
+  sides = match border.regions {
+    [first, second] => "between {names[first]} and {names[second]}"
+    else => "of {names[border.regions[0]]}"
+  }
+
+  if border.is_loop { return "Closed border {sides}:" }
+  "Border {sides}, from {border.points[0]} to {border.points[border.points.size - 1]}:"
+}
+
+fn harm(reason: Refusal, map: Atlas, places: [Place]) -> Text {
+  match reason {
+    :too_far(original) => "pass too far from {original}"
+    :collapses => "flatten an island, a hole, a region or a gap"
+    :touches(vertex) => "touch the vertex {vertex}"
+    :crosses(from, to) => "cross the edge from {from} to {to}"
+    :passes_over(vertex) => "jump over the border at {vertex}"
+    :moves_town(index, effect) => {
+      town = map.towns[index]
+      "move {town.name} at {town.point} {destination(effect, places[index], map.regions)}"
+    }
+  }
+}
+
+fn destination(effect: Effect, place: Place, names: [Text]) -> Text {
+  if effect == :hit { return "onto the border" }
+  match place {
+    :inside(region) => "out of {names[region]}"
+    :on_border(_) => "off its border"
+    :outside => "into a region"
+  }
+}
