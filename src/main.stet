@@ -4,6 +4,7 @@
 import cli
 import io
 import system
+import ./audit
 import ./geojson
 import ./report
 import ./simplify
@@ -31,6 +32,9 @@ fn read_map(map: Path, out: Path) -> List<u8> {
 }
 
 fn run(options: Options) {
+  // No map is saved unless it has passed the final check.
+  claim before io.save_or_print(_, _) { audit.find_fault returned none }
+
   limit = Tolerance.parse(options.tolerance)
     else fail Failure.cannot_start("--tolerance must be a number from 0 up, such as 10 or 2.5")
   source = read_map(options.map.path(), options.out.path()) catch io.Error(e) {
@@ -41,6 +45,10 @@ fn run(options: Options) {
   map = document.atlas() catch e { fail Failure.invalid_map(e.message) }
   found = survey.of(map) catch flaw { fail Failure.invalid_map(flaw.message(map.regions)) }
   outcome = simplify.run(found, map.towns, limit)
+  if audit.find_fault(map, found, outcome.rings, limit) is some(fault) {
+    panic("the new map failed its final check ({fault}), so it wasn't saved")
+  }
+
   text = document.text_with(outcome.rings)
   io.save_or_print(options.out.path(), add => add(text)) catch e {
     fail Failure.write_failed("the new map wasn't saved: {e}")

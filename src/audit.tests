@@ -1,0 +1,34 @@
+import ./samples { map_of, tolerance_of }
+
+const north = "A: 0,0 10,2 20,0 10,30"
+const south = "B: 0,0 10,2 20,0 10,-30"
+const straight_north = "A: 0,0 20,0 10,30"
+const straight_south = "B: 0,0 20,0 10,-30"
+
+fn fault_of(old_features: [Str], new_features: [Str], tolerance: Str = "2") -> Fault? {
+  map = map_of(old_features)
+  find_fault(map, survey.of(map), map_of(new_features).rings, tolerance_of(tolerance))
+}
+
+test "a sound simplification passes" {
+  expect fault_of([north, south, "T: 10,3"], [straight_north, straight_south]) is none
+  expect fault_of(["A: 10,2 20,0 10,30 0,0"], ["A: 20,0 10,30 0,0"]) is none
+}
+
+test "a ring that strays, gains a vertex, turns around or vanishes is caught" {
+  expect fault_of([north], [straight_north], "1.9") == :strayed
+  expect fault_of([north], [each("A: 0,0 10,1 20,0 10,30", "A: 0,0 10,30 20,0")], "99") == :strayed
+  expect fault_of([north, south], [north]) == :strayed
+}
+
+test "an overlap, a gap and a new touch are caught" {
+  expect fault_of([north, south], [straight_north, south]) == :invalid
+  expect fault_of([north, south], [north, straight_south]) == :borders_changed
+  island = "C: 10,0 12,-5 8,-5"
+  expect fault_of([north, island], [straight_north, island]) == :junctions_changed
+}
+
+test "a town that changes its place is caught" {
+  town = each("T: 10,1", "T: 10,0", "T: 5,1")
+  expect fault_of([north, south, town], [straight_north, straight_south]) == :town_moved
+}
