@@ -1,3 +1,5 @@
+import ./model
+import ./random_maps
 import ./samples { map_of }
 
 const square = "A: 0,0 10,0 10,10 0,10"
@@ -84,4 +86,26 @@ test "a town is inside a region, on a border or outside them all" {
   found = of(map_of(regions + ["T: {town}", "Twin: {town}"]))
   expect found.places == [place, place]
   expect found.rings == map_of(regions).rings
+}
+
+test "random maps get the same verdict, junctions and places as in a plain model" (seed: u32) {
+  set_time_limit(120s)
+  map = random_maps.grow(seed, 50, candidate => {
+    is_valid = model.is_valid(candidate.rings)
+    expect is_accepted(candidate) == is_valid
+    is_valid
+  })
+
+  found = of(map)
+  expect found.junctions.keys() == model.junctions(map.rings)
+  expect found.places == map.towns.map(town => model.place(map.rings, town.point))
+  vertices = map.rings.flat_map(ring => ring.points)
+  for (a, b) in found.rings.flat_map(model.edges) {
+    expect vertices.all(vertex => vertex == a or vertex == b or not model.is_on((a, b), vertex))
+  }
+}
+
+fn is_accepted(map: Atlas) -> Bool {
+  _ = of(map) catch _ { return false }
+  true
 }

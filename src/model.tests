@@ -1,0 +1,131 @@
+// A slow and plain account of what makes a map valid, for small coordinates. It shares only the
+// program's data types, so that a slip in the program's geometry isn't repeated here.
+import ./atlas { Ring }
+import ./geometry { Point }
+import ./survey { Place }
+
+pub type Segment = (Point, Point)
+
+pub fn edges(ring: Ring) -> List<Segment> {
+  List.filled_by(ring.points.size, i => (ring.points[i], ring.points[(i + 1) % ring.points.size]))
+}
+
+// Twice the area of a triangle, which is negative if it runs clockwise.
+pub fn area(a: Point, b: Point, c: Point) -> Int {
+  a.x * (b.y - c.y) + b.x * (c.y - a.y) + c.x * (a.y - b.y)
+}
+
+pub fn is_on(edge: Segment, p: Point) -> Bool {
+  (a, b) = edge
+  area(a, b, p) == 0 and (a.x - p.x) * (b.x - p.x) + (a.y - p.y) * (b.y - p.y) <= 0
+}
+
+pub fn cross(e: Segment, f: Segment) -> Bool {
+  area(e.0, e.1, f.0).sign() * area(e.0, e.1, f.1).sign() < 0
+    and area(f.0, f.1, e.0).sign() * area(f.0, f.1, e.1).sign() < 0
+}
+
+// Returns the ends that the segments have in common. If there are two, they share a stretch.
+fn contacts(e: Segment, f: Segment) -> Size {
+  var ends = [e.0, e.1, f.0, f.1].filter(p => is_on(e, p) and is_on(f, p)).sorted()
+  ends.dedup()
+  ends.size
+}
+
+fn is_simple(ring: Ring) -> Bool {
+  all = edges(ring)
+  for i, e in all {
+    for j in 0..i {
+      are_joined = j == i - 1 or (j == 0 and i == all.size - 1)
+      if contacts(e, all[j]) != Int(are_joined) { return false }
+    }
+  }
+
+  true
+}
+
+// The point is in units that are `zoom` times finer than the ring's, and isn't on the ring.
+fn encloses(ring: Ring, p: Point, zoom: Int) -> Bool {
+  var is_inside = false, a = ring.points[ring.points.size - 1]
+  for b in ring.points {
+    (left, right) = if a.x < b.x { (a, b) } else { (b, a) }
+    if left.x * zoom <= p.x < right.x * zoom
+        and (p.y - left.y * zoom) * (right.x - left.x)
+          < (p.x - left.x * zoom) * (right.y - left.y) {
+      is_inside = not is_inside
+    }
+
+    a = b
+  }
+
+  is_inside
+}
+
+// Returns the region at a point that's on no ring, as a list of one or none. Fails if the point is
+// in two polygons, or in a hole that has no polygon to be cut from.
+fn owners(rings: [Ring], p: Point, zoom: Int) -> List<Size> {
+  var solid = List<Ring>()
+  around = rings.filter(ring => encloses(ring, p, zoom))
+  for ring in around {
+    if not ring.is_hole { solid.push(ring) }
+  }
+
+  for hole in around.filter(ring => ring.is_hole) {
+    solid.remove(solid.find_where(ring => ring.polygon == hole.polygon) else fail Invalid {})
+  }
+
+  if solid.size > 1 { fail Invalid {} }
+  solid.map(ring => ring.region)
+}
+
+pub data Invalid {}
+
+// Returns the regions just left and right of the edge, halfway along its step from one grid point
+// to the next, where there can't be a vertex.
+pub fn sides(rings: [Ring], edge: Segment, step: Int = 0) -> (List<Size>, List<Size>) {
+  (a, b) = edge
+  (dx, dy) = ((b.x - a.x) / steps(edge), (b.y - a.y) / steps(edge))
+  zoom = 1_000_000
+  x = (a.x + step * dx) * zoom + dx * zoom / 2
+  y = (a.y + step * dy) * zoom + dy * zoom / 2
+  left = owners(rings, Point { x: x - dy, y: y + dx }, zoom)
+  (left, owners(rings, Point { x: x + dy, y: y - dx }, zoom))
+}
+
+fn steps(edge: Segment) -> Int { (edge.1.x - edge.0.x).abs().gcd((edge.1.y - edge.0.y).abs()) }
+
+pub fn is_valid(rings: [Ring]) -> Bool {
+  if not rings.all(is_simple) { return false }
+  all = rings.flat_map(ring => edges(ring).map(edge => (ring.region, edge)))
+  for i, (region, e) in all {
+    for (other, f) in all[..i] {
+      if cross(e, f) or (region == other and contacts(e, f) == 2) { return false }
+    }
+  }
+
+  for (_, edge) in all {
+    for step in 0..steps(edge) {
+      _ = sides(rings, edge, step) catch _ { return false }
+    }
+  }
+
+  true
+}
+
+pub fn place(rings: [Ring], p: Point) -> Place {
+  touching = rings.filter(ring => edges(ring).any(edge => is_on(edge, p)))
+  if not touching.is_empty() {
+    return :on_border(Set.of(touching.map(ring => ring.region)).keys().sorted())
+  }
+
+  if owners(rings, p, 1).first() is some(region) { :inside(region) } else { :outside }
+}
+
+// The vertices from which lines leave in three or more directions, in order.
+pub fn junctions(rings: [Ring]) -> List<Point> {
+  all = rings.flat_map(edges)
+  Set.of(rings.flat_map(ring => ring.points)).keys().sorted().filter(p => {
+    ends = all.filter(e => is_on(e, p)).flat_map(e => [e.0, e.1].filter(end => end != p))
+    Set.of(ends.map(q => ((q.x - p.x) / steps((p, q)), (q.y - p.y) / steps((p, q))))).size >= 3
+  })
+}

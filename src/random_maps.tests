@@ -1,0 +1,75 @@
+// Grows small, crowded maps by random changes. On so few grid points, lines often touch or line up.
+import random { Rng }
+import ./atlas { Atlas, Ring, Town }
+import ./geometry { Point }
+
+// Keeps each change that `is_valid` accepts.
+pub fn grow<E>(seed: u32, changes: Size, is_valid: fn(Atlas) -> Bool fails E) -> Atlas {
+  var rng = random.new(seed)
+  width = rng.between(5, 16)
+  var map = Atlas { regions: ["A", "B", "C"], rings: [], towns: [] }
+  for _ in 0..rng.below(5) {
+    map.towns.push(Town { name: "T", point: spot(edit rng, width) })
+  }
+
+  if rng.chance(0.5) {
+    corners = [(0, 0), (width, 0), (width, width), (0, width)]
+    add_ring(edit map, edit rng, corners.map(((x, y)) => Point { x, y }), hole_in: none)
+  }
+
+  for _ in 0..changes {
+    var changed = map
+    change(edit changed, edit rng, width)
+    if is_valid(changed) { map = changed }
+  }
+
+  map
+}
+
+fn spot(edit rng: Rng, width: Int) -> Point {
+  Point { x: rng.between(0, width), y: rng.between(0, width) }
+}
+
+fn near(edit rng: Rng, point: Point) -> Point {
+  Point { x: point.x + rng.between(-3, 3), y: point.y + rng.between(-3, 3) }
+}
+
+fn change(edit map: Atlas, edit rng: Rng, width: Int) {
+  corner = spot(edit rng, width)
+  triangle: List<Point> = [corner, near(edit rng, corner), near(edit rng, corner)]
+  if Set.of(triangle).size < 3 { return }
+  ring = rng.choice(map.rings) else return add_ring(edit map, edit rng, triangle, hole_in: none)
+  at = rng.below(ring.points.size)
+  (a, b) = (ring.vertex(at), ring.vertex(at + 1))
+  bend = near(edit rng, Point { x: (a.x + b.x) / 2, y: (a.y + b.y) / 2 })
+  if bend == a or bend == b { return }
+
+  match rng.below(10) {
+    0 => add_ring(edit map, edit rng, triangle, hole_in: none)
+    1 => add_ring(edit map, edit rng, triangle, hole_in: ring)
+    2 => {  // An enclave.
+      add_ring(edit map, edit rng, triangle, hole_in: ring)
+      add_ring(edit map, edit rng, triangle, hole_in: none)
+    }
+    3 => add_ring(edit map, edit rng, [a, b, bend], hole_in: none)  // A neighbor.
+    4 => bend_edge(edit map.rings[rng.below(map.rings.size)], a, b, bend)
+    else => for edit other in map.rings { bend_edge(edit other, a, b, bend) }
+  }
+}
+
+fn add_ring(edit map: Atlas, edit rng: Rng, points: List<Point>, hole_in: Ring?) {
+  map.rings.push(Ring {
+    region: hole_in?.region else rng.below(map.regions.size),
+    polygon: hole_in?.polygon else map.rings.size,
+    is_hole: hole_in is not none,
+    points: if rng.chance(0.5) { points } else { points.reversed() },
+  })
+}
+
+// Adds a vertex between a and b, if the ring has that edge.
+fn bend_edge(edit ring: Ring, a: Point, b: Point, bend: Point) {
+  for at in 0..ring.points.size {
+    edge = (ring.vertex(at), ring.vertex(at + 1))
+    if edge == (a, b) or edge == (b, a) { return ring.points.insert(at + 1, bend) }
+  }
+}
