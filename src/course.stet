@@ -46,8 +46,6 @@ pub fn Course.new(border: Border, tolerance: Tolerance) -> Course {
 // The number of original vertices.
 pub fn Course.size(self) -> Size { @steps.size }
 
-pub fn Course.has(self, vertex: Size) -> Bool { @is_kept[vertex] }
-
 // Returns the kept vertices that a kept vertex has edges to.
 pub fn Course.neighbors(self, vertex: Size) -> List<Size> {
   var vertices = List<Size>()

@@ -129,3 +129,24 @@ pub fn junctions(rings: [Ring]) -> List<Point> {
     Set.of(ends.map(q => ((q.x - p.x) / steps((p, q)), (q.y - p.y) / steps((p, q))))).size >= 3
   })
 }
+
+pub fn is_counterclockwise(ring: Ring) -> Bool {
+  edges(ring).sum(((a, b)) => area(ring.points[0], a, b)) > 0
+}
+
+// Tries the spot on the edge that's nearest to the point, as the fraction along / length of it.
+pub fn is_within(edge: Segment, p: Point, tolerance: Int) -> Bool {
+  (a, b) = edge
+  (dx, dy) = (b.x - a.x, b.y - a.y)
+  length = dx * dx + dy * dy
+  along = ((p.x - a.x) * dx + (p.y - a.y) * dy).clamp(0, length)
+  (x, y) = ((p.x - a.x) * length - along * dx, (p.y - a.y) * length - along * dy)
+  x * x + y * y <= (tolerance * length).pow(2)
+}
+
+// Returns the original vertices that a new edge stands for, with its ends.
+pub fn replaced_by(original: Ring, edge: Segment) -> List<Point> {
+  twice = original.points + original.points
+  rest = twice[twice.find(edge.0) else panic("a new vertex appeared")..]
+  copy rest[..(rest.find(edge.1) else panic("a new vertex appeared")) + 1]
+}

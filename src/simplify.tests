@@ -1,3 +1,6 @@
+import ./atlas { Atlas }
+import ./model
+import ./random_maps
 import ./samples { map_of, spelled, tolerance_of }
 
 fn simplified(features: [Str], tolerance: Str) -> List<Text> {
@@ -49,3 +52,120 @@ test "a vertex goes once the vertex in its way has gone" {
 }
 
 test "a map may have no regions" { expect simplified(["T: 1,1"], "1").is_empty() }
+
+fn random_map(seed: u32) -> Atlas {
+  random_maps.grow(seed, 150, candidate => {
+    _ = survey.of(candidate) catch _ { return false }
+    true
+  })
+}
+
+// Judges the new rings by the plain model.
+fn expect_sound(before: [Ring], after: [Ring], towns: [Town], tolerance: Int) {
+  expect model.is_valid(after)
+  expect model.junctions(after) == model.junctions(before)
+  for town in towns {
+    expect model.place(after, town.point) == model.place(before, town.point)
+  }
+
+  vertices = after.flat_map(ring => ring.points)
+  for i, ring in after {
+    expect before[i].points.filter(point => vertices.has(point)) == ring.points
+    for edge in model.edges(ring) {
+      original = model.replaced_by(before[i], edge)
+      expect original.all(point => model.is_within(edge, point, tolerance))
+      expect model.sides(after, edge) == model.sides(before, (original[0], original[1]))
+      expect vertices.all(
+        point => point == edge.0 or point == edge.1 or not model.is_on(edge, point)
+      )
+    }
+  }
+}
+
+// Removes the vertex anyway, to see whether the harm that the reason names comes about.
+fn is_true(blocked: Blocked, before: [Ring], after: [Ring], towns: [Town], tolerance: Int) -> Bool {
+  i = after.find_where(ring => ring.points.has(blocked.vertex)) else return false
+  at = after[i].points.find(blocked.vertex) else return false
+  edge = (after[i].vertex(at - 1), after[i].vertex(at + 1))
+  edges = after.flat_map(model.edges).flat_map(((a, b)) => [(a, b), (b, a)].map(e => e))
+  match blocked.reason {
+    :too_far(point) =>
+      model.replaced_by(before[i], edge).has(point) and not model.is_within(edge, point, tolerance)
+    :collapses => edges.has(edge)
+    :touches(point) => point != blocked.vertex
+      and point != edge.0
+      and point != edge.1
+      and edges.any(other => other.0 == point)
+      and model.is_on(edge, point)
+    :crosses(from, to) => edges.has((from, to)) and model.cross(edge, (from, to))
+    :passes_over(_) => {
+      forced = without(after, blocked.vertex)
+      turns_inside_out =
+        forced.map(model.is_counterclockwise) != after.map(model.is_counterclockwise)
+      not edges.any(other => model.cross(edge, other))
+        and (turns_inside_out or not model.is_valid(forced))
+    }
+    :moves_town(town, _) => {
+      point = towns[town].point
+      model.place(without(after, blocked.vertex), point) != model.place(after, point)
+    }
+  }
+}
+
+fn without(rings: [Ring], vertex: Point) -> List<Ring> {
+  rings.map(ring => Ring { ..ring, points: ring.points.filter(point => point != vertex) })
+}
+
+test "on random maps every rule holds, and each vertex stays for a true reason" (seed: u32) {
+  set_time_limit(120s)
+  map = random_map(seed)
+  found = survey.of(map)
+  for tolerance in [0, 1, 2, 99] {
+    outcome = run(found, map.towns, tolerance_of("{tolerance}"))
+    expect_sound(found.rings, outcome.rings, map.towns, tolerance)
+
+    blocked = outcome.borders.flat_map(entry => entry.blocked)
+    for entry in blocked {
+      expect is_true(entry, found.rings, outcome.rings, map.towns, tolerance)
+    }
+
+    expect (blocked.map(entry => entry.vertex) + model.junctions(outcome.rings)).sorted()
+      == Set.of(outcome.rings.flat_map(ring => ring.points)).keys().sorted()
+  }
+}
+
+fn moved(rings: [Ring], move: fn(Point) -> Point) -> List<Ring> {
+  rings.map(ring => Ring { ..ring, points: ring.points.map(move) })
+}
+
+fn simplified_elsewhere(map: Atlas, tolerance: Int, move: fn(Point) -> Point) -> List<Ring> {
+  towns = map.towns.map(town => Town { ..town, point: move(town.point) })
+  found = survey.of(Atlas { ..map, rings: moved(map.rings, move), towns })
+  run(found, towns, tolerance_of("{tolerance}")).rings
+}
+
+// A random map's coordinates are well within -64 to 64.
+fn magnified(point: Point) -> Point { Point { x: point.x * (1 << 57), y: point.y * (1 << 57) } }
+
+test "a map that's magnified to fill 64 bits is simplified in the same way" (seed: u32) {
+  set_time_limit(120s)
+  map = random_map(seed)
+  small = simplified_elsewhere(map, 2, point => point)
+  expect simplified_elsewhere(map, 2 << 57, magnified) == moved(small, magnified)
+}
+
+// Keeps areas and sides, but makes every line so nearly parallel that floats couldn't tell them
+// apart.
+fn sheared(p: Point) -> Point {
+  x = p.x + p.y * (1 << 54)
+  Point { x, y: x + p.y }
+}
+
+fn unsheared(p: Point) -> Point { Point { x: p.x - (p.y - p.x) * (1 << 54), y: p.y - p.x } }
+
+test "the rules hold on a map whose lines are all nearly parallel" (seed: u32) {
+  set_time_limit(120s)
+  map = random_map(seed)
+  after = moved(simplified_elsewhere(map, Int.max_value(), sheared), unsheared)
+  expect_sound(survey.of(map).rings, after, map.towns, 999)
+}
