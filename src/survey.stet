@@ -5,6 +5,7 @@
 // The front is the edges that the line cuts, from bottom to top. Edges can only cross after they've
 // been next to each other there, and the edge below a point says which polygon the point is in.
 import ./atlas { Atlas, Ring }
+import ./block_list { BlockList, Run }
 import ./geometry { Point, segments_cross, side }
 
 pub data Survey {
@@ -122,42 +123,36 @@ fn count_lines(edges: [Edge]) -> Int {
 
 type Sweep {
   rings: [Ring],
-  front: List<Edge> = [],
+  front: BlockList<Edge> = BlockList.new(block_size: 128),
   junctions: Set<Point> = Set(),
   // The vertices that were found inside each edge, from left to right, by its ring and position.
   splits: Map<(Size, Size), List<Point>> = Map(),
 }
 
-// Returns the range of the front's edges that the point is on. The edges before it are below it.
-fn Sweep.edges_at(self, point: Point) -> (Size, Size) {
-  low = @front.partition_point(edge => side(edge.left, edge.right, point) == :left)
-  var high = low
-  while @front.get(high) is some(edge) and side(edge.left, edge.right, point) == :straight {
-    high += 1
-  }
-
-  (low, high)
+// Returns the front's edges that the point is on, and the edges just below and above it.
+fn Sweep.edges_at(self, point: Point) -> Run<Edge> {
+  @front.find_run(
+    edge => side(edge.left, edge.right, point) == :left,
+    edge => side(edge.left, edge.right, point) == :straight,
+  )
 }
 
 // For the point that the front is about to pass.
 fn Sweep.place_of(self, point: Point, starting: [Edge]) -> Place {
-  (low, high) = @edges_at(point)
-  var regions = (@front[low..high] + starting).map(edge => @rings[edge.ring].region).sorted()
+  run = @edges_at(point)
+  var regions = (run.items + starting).map(edge => @rings[edge.ring].region).sorted()
   regions.dedup()
   if not regions.is_empty() { return :on_border(regions) }
-  ring = ring_entered(@front.get(low - 1)) else return :outside
+  ring = ring_entered(run.before) else return :outside
   :inside(@rings[ring].region)
 }
 
 // Moves the front past a point, where the edges in `starting` begin.
 fn Sweep.visit(edit self, point: Point, starting: [Edge]) {
-  (low, high) = @edges_at(point)
-  arriving = copy @front[low..high]
+  run = @edges_at(point)
+  arriving = run.items
   is_vertex = not starting.is_empty() or arriving.any(edge => edge.right == point)
   if not is_vertex { return }  // A town doesn't split the edge that it's on.
-
-  below = @front.get(low - 1)
-  above = @front.get(high)
 
   var leaving = arriving.filter(edge => edge.right != point)
   for edge in leaving { @splits.get_or_insert((edge.ring, edge.at), []).push(point) }
@@ -166,12 +161,12 @@ fn Sweep.visit(edit self, point: Point, starting: [Edge]) {
 
   @check_passed_once(point, arriving, leaving)
   @check_shared_edges(point, leaving)
-  @check_polygons(point, below, leaving)
-  @check_apart(below, leaving.first() else above)
-  @check_apart(leaving.last(), above)
+  @check_polygons(point, run.before, leaving)
+  @check_apart(run.before, leaving.first() else run.after)
+  @check_apart(leaving.last(), run.after)
 
   if count_lines(arriving) + count_lines(leaving) > 2 { @junctions.add(point) }
-  @front.replace_range(low, high, leaving)
+  @front.replace(run, leaving)
 }
 
 // A ring that passes through a point once has two edges there.
