@@ -80,14 +80,18 @@ fn Network.refusal(self, border: Size, shortcut: Shortcut) -> Refusal? {
   if path.size - 2 > course.spare or @straight.has(ends) { return :collapses }
 
   sliver = Sliver.new(path.map(vertex => course.points[vertex]))
-  @vertex_in_the_way(sliver) else @town_in_the_way(sliver)
+  @vertex_in_the_way(border, shortcut, sliver) else @town_in_the_way(sliver)
 }
 
-// The only vertices on the path are its own, and those are meant to be left behind.
-fn Network.vertex_in_the_way(self, sliver: Sliver) -> Refusal? {
+fn Network.vertex_in_the_way(self, border: Size, shortcut: Shortcut, sliver: Sliver) -> Refusal? {
   id = try @kept_corners.find(
     bounds => sliver.may_reach(bounds),
-    (_, point) => sliver.effect_on(point) is :hit | :passed_over,
+    (id, point) => {
+      // The path's own vertices are meant to be left behind, and on a spiral they're slow to place.
+      corner = @corners[id]
+      is_own = corner.border == border and shortcut.start <= corner.vertex <= shortcut.end
+      not is_own and sliver.effect_on(point) is :hit | :passed_over
+    },
   )
 
   vertex = @point(@corners[id])

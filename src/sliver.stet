@@ -57,6 +57,8 @@ pub fn Sliver.to(self) -> Point { @path[@path.size - 1] }
 // If this is false, no point in the rectangle is affected. The sliver lies between two lines that
 // are parallel to the shortcut, which rules out most of the bounds of a long diagonal.
 pub fn Sliver.may_reach(self, bounds: Bounds) -> Bool {
+  // An end is never affected, and a busy junction is in the index once for each of its borders.
+  if bounds == Bounds.around(@from()) or bounds == Bounds.around(@to()) { return false }
   bounds.meets(@parts[1])
     and not is_beyond(bounds, @from(), @to(), @leftmost)
     and not is_beyond(bounds, @to(), @from(), @rightmost)
