@@ -43,6 +43,18 @@ test "a town on each side keeps a zigzag's teeth" {
     == ["0,0 10,2 40,-2 50,0 25,40", "0,0 10,2 40,-2 50,0 25,-40"]
 }
 
+test "a growing zigzag, which splits unevenly, keeps its teeth and loses the vertices between" {
+  teeth = List.filled_by(100, i => (i * 20, i % 2 * (20 + 2 * i)))
+  var detailed = "A: 2000,-99 0,-99", expected = "2000,-99 0,-99"
+  for i, (x, y) in teeth {
+    if teeth.get(i - 1) is some(last) { detailed.add(" {x - 10},{(y + last.1) / 2}") }
+    detailed.add(" {x},{y}")
+    expected.add(" {x},{y}")
+  }
+
+  expect simplified([detailed], "1") == [expected]
+}
+
 test "a vertex goes once the vertex in its way has gone" {
   low = "0,0 50,3 100,0 100,-50 0,-50"
   high = "0,2 50,5 100,2 100,50 0,50"

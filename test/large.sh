@@ -1,0 +1,77 @@
+#!/bin/sh
+# Runs large maps through the built program, $PROGRAM. Their shapes are the ones that would take
+# minutes or hours if a step were quadratic. The program checks each result before it saves it.
+set -eu
+
+# Runs the awk code in $1, which draws a map by calling begin_region, vertex, end_region and town.
+draw() {
+  awk '
+    function begin_feature(type) {
+      printf "%s{\"type\":\"Feature\",\"geometry\":{\"type\":\"%s\",\"coordinates\":", comma, type
+      comma = ","
+    }
+    function position(x, y) { return sprintf("[%.0f,%.0f]", x, y) }
+    function town(x, y) { begin_feature("Point"); print position(x, y) "}}" }
+    function begin_region() { begin_feature("Polygon"); printf "[["; first = "" }
+    function vertex(x, y) { if (first == "") first = position(x, y); printf "%s,", position(x, y) }
+    function end_region() { print first "]]}}" }
+    function polar(radius, angle) { vertex(radius * cos(angle), radius * sin(angle)) }
+    BEGIN {
+      printf "{\"type\":\"FeatureCollection\",\"features\":["
+      '"$1"'
+      print "]}"
+    }' > map
+}
+
+expect_vertices() {
+  timeout 120 "$PROGRAM" map new --tolerance "$1" > report
+  grep -qxF "Vertices: $2" report || { echo "expected '$2', but got:"; head -6 report; exit 1; }
+}
+
+# Squares with wavy sides, and a town in each. Only the junctions and the map's corners remain.
+draw '
+  for (i = 0; i < 70; i++) for (j = 0; j < 70; j++) {
+    x = i * 1000; y = j * 1000
+    begin_region()
+    for (k = 0; k < 100; k++) vertex(x + k * 10, y + k % 4)
+    for (k = 0; k < 100; k++) vertex(x + 1000 + k % 4, y + k * 10)
+    for (k = 100; k > 0; k--) vertex(x + k * 10, y + 1000 + k % 4)
+    for (k = 100; k > 0; k--) vertex(x + k % 4, y + k * 10)
+    end_region()
+    town(x + 500, y + 500)
+  }'
+expect_vertices 20 "989101 before, 5041 after"
+
+# A zigzag that keeps growing, whose farthest vertex is always next to its end.
+draw '
+  begin_region()
+  for (i = 0; i < 300000; i++) vertex(i * 10, i % 2 * (i + 50))
+  vertex(3000000, -1000); vertex(0, -1000)
+  end_region()'
+expect_vertices 3 "300002 before, 300002 after"
+
+# A comb, all of whose teeth are on the sweep line at once.
+draw '
+  begin_region()
+  for (i = 0; i < 500001; i++) vertex(i % 2 * 2000000 + i * 7919 % 500000, i * 100)
+  vertex(-1000000, 50000000); vertex(-1000000, 0)
+  end_region()'
+expect_vertices 1000000000 "500003 before, 3 after"
+
+# A spiral of 600 turns.
+draw '
+  begin_region()
+  for (i = 0; i < 300000; i++) polar(100000 + i * 2, i * 0.012566)
+  for (i = 299999; i >= 0; i--) polar(100500 + i * 2, i * 0.012566)
+  end_region()'
+expect_vertices 10000000 "600000 before, 3 after"
+
+# A fan, all of whose slices meet at one junction.
+draw '
+  for (i = 0; i < 50000; i++) {
+    begin_region()
+    vertex(0, 0); vertex(500000, i * 10); vertex(1000000, i * 20)
+    vertex(1000000, i * 20 + 20); vertex(500000, i * 10 + 10)
+    end_region()
+  }'
+expect_vertices 0 "100003 before, 50002 after"
