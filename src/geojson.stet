@@ -1,5 +1,6 @@
 // Reads and writes a map as GeoJSON. Polygons are regions, and points are towns.
 import json { Json }
+import printf
 import ./atlas { Atlas, Outline, Ring, Town }
 import ./geometry { Point }
 
@@ -57,11 +58,11 @@ pub fn Document.atlas(self) -> Atlas {
   map
 }
 
-// The quotes and escapes keep a name on one line, whatever it holds.
+// The result is one line that's safe to show in a terminal, whatever the name holds.
 fn Feature.name(self, index: Int) -> Text {
   unnamed = "features[{index}]"
   properties = json.parse((@properties else return unnamed).text()) catch _ { return unnamed }
-  json.quote(properties.at("name").as_text() else return unnamed)
+  printf.replace_control_chars(json.quote(properties.at("name").as_text() else return unnamed))
 }
 
 fn add_region(edit map: Atlas, name: Str, polygons: [Polygon]) {

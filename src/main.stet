@@ -68,7 +68,7 @@ fn main() -> u8 {
   options = cli.read<Options>("simplify-map") catch e { return cli.report(e) }
   run(options) catch failure {
     return match failure {
-      :invalid_map(message) => complain(1, message)
+      :invalid_map(message) => complain(1, "invalid map: {message}")
       :cannot_start(message) => complain(2, message)
       :write_failed(message) => complain(3, message)
     }

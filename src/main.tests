@@ -55,9 +55,13 @@ test "a run that can't start exits with 2" with scenarios {
 test "an invalid map exits with 1, and leaves OUT alone" with scenarios {
   with_map(source(["A: 0,0 9,0"]), () => {
     write_file("out", "old")
-    expect run_command("in out -t 1") == refused(1, `a ring of "A" has fewer than 3 vertices`)
+    expect run_command("in out -t 1")
+      == refused(1, `invalid map: a ring of "A" has fewer than 3 vertices`)
     write_file("in", source(["A: 0,0 9,0 0,9", "B: 1,1 2,1 1,2"]))
-    expect run_command("in out -t 1") == refused(1, `"A" and "B" overlap at (1, 1)`)
+    expect run_command("in out -t 1") == refused(1, `invalid map: "A" and "B" overlap at (1, 1)`)
+    write_file("in", "hello")
+    expect run_command("in out -t 1")
+      == refused(1, "invalid map: must be JSON, but has a syntax error at byte 0")
     expect read_file("out") == "old"
   })
 }

@@ -56,4 +56,5 @@ test "each reason names what's in the way" {
 
 test "a name can't break a line of the report" {
   expect report_for([`A\n\u001b: 0,0 9,0 0,9`], "1").contains(`Closed border of "A\n\u001b":`)
+  expect report_for([`A\u009b: 0,0 9,0 0,9`], "1").contains(`Closed border of "A�":`)
 }
