@@ -15,3 +15,20 @@
    up on one.
 6. Every test of side, intersection and distance is exact, whatever the coordinates.
 7. Each vertex that remains is a junction, or is reported with a true reason why it couldn't go.
+
+## Other rules that a user would notice
+- A vertex exactly at the tolerance is allowed. A tolerance of 0 removes only vertices that lie on a
+  straight line.
+- A junction is a point where three or more lines meet. One that's in the middle of a neighbor's edge
+  is added to that neighbor's ring, so a ring can gain a vertex.
+- A lake or other gap can't collapse, any more than an island can.
+- Rings may run either way, and keep their direction. A vertex that's repeated at once counts once.
+- If several reasons block a removal, the report gives the first of tolerance, collapse, line and
+  town. It leaves out a border that has nothing left but its junctions.
+- The report counts a vertex once, however many rings have it.
+- A feature with no name is called by its position, as in `features[3]`. Names needn't be unique.
+- Any other kind of geometry, an empty polygon or a third coordinate makes the map invalid. Only the
+  first flaw that's found is reported.
+- A coordinate may be written as `3.0`, unless it's so large that a float might have rounded it.
+- Members that the program doesn't use are copied unchanged, so a `bbox` may no longer be tight.
+- OUT is replaced all at once or not at all, and may not be the same file as MAP.

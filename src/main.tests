@@ -79,3 +79,16 @@ test "whatever fails, OUT is the old file or the new one" with scenarios {
     check_all_or_nothing("in out -t 1")
   })
 }
+
+const example: [u8] = embed "../examples/districts.geojson"
+
+test "the README's example" with scenarios {
+  with_map(example.utf8_lossy(), () => {
+    report = run_command("in out --tolerance 5").stdout
+    expect report.contains("Vertices: 22 before, 14 after\n")
+    expect report.contains("Blocked removals: 12 (7 tolerance, 1 line, 3 collapse, 1 town)\n")
+    expect report.contains(
+      `(54, 30) town: the shortcut would move "Millford" at (52, 30) out of "West"`
+    )
+  })
+}
