@@ -45,7 +45,6 @@ fn follows(original: [Point], ring: [Point], tolerance: Tolerance) -> Bool {
 
   var passed = 0
   for at, vertex in original {
-    invariant 0 <= passed <= ring.size
     invariant every i in 0..passed { original.has(ring[i]) }
     invariant every i in 0..at { is_near(original[i], ring, tolerance) }
 

@@ -57,7 +57,6 @@ pub proof fn some_spot_is_near(tolerance: Tolerance, a: Point, b: Point, point: 
   y = whole * (point.y - a.y) - part * (b.y - a.y)
   prove x == area * (a.y - b.y) and y == area * (b.x - a.x)
   prove x * x + y * y == area * area * whole
-  prove dot(a, b, b, point) == part - whole
   if 0 < part < whole {
     scale_both_sides(area * area * tolerance.bottom.value(), tolerance.top.value() * whole, whole)
   }
