@@ -19,8 +19,9 @@
 ## Other rules that a user would notice
 - A vertex exactly at the tolerance is allowed. A tolerance of 0 removes only vertices that lie on a
   straight line.
-- A junction is a point where three or more lines meet. One that's in the middle of a neighbor's edge
-  is added to that neighbor's ring, so a ring can gain a vertex.
+- A junction is a point where three or more lines meet.
+- A vertex in the middle of a neighbor's edge is added to that neighbor's ring before anything is
+  removed, so a ring can gain a vertex.
 - A lake or other gap can't collapse, any more than an island can.
 - Rings may run either way, and keep their direction. A vertex that's repeated at once counts once.
 - If several reasons block a removal, the report gives the first of tolerance, collapse, line and
