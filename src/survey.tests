@@ -45,6 +45,35 @@ test "a ring may not touch itself" {
   expect verdict(["A: 0,0 9,0 20,0 9,0 0,9"]) == `a ring of "A" touches itself at (9, 0)`
 }
 
+test "a ring that crosses itself is reported by two edges that cross" {
+  crossing =
+    `the edge of "Moor" from (30, 0) to (50, 60) crosses the edge of "Moor" from (0, 0) to (50, 30)`
+  twisted = "0,0 50,30 30,0 50,60"
+  expect verdict(["Moor: {twisted}"]) == crossing
+  expect verdict(["Moor: -10,-10 100,-10 100,100 -10,100 / {twisted}"]) == crossing
+  expect verdict(["Moor: 0,0 40,10 30,10 60,0 60,60"])
+    == `the edge of "Moor" from (0, 0) to (40, 10) crosses `
+      + `the edge of "Moor" from (30, 10) to (60, 0)`
+}
+
+test "a shared border that crosses itself is reported by two edges that cross" {
+  west = "West: 0,0 50,0 70,30 55,25 80,20 50,60 0,60"
+  east = "East: 100,0 100,60 50,60 80,20 55,25 70,30 50,0"
+  expect verdict([west, east])
+    == `the edge of "West" from (50, 0) to (70, 30) crosses `
+      + `the edge of "West" from (55, 25) to (80, 20)`
+}
+
+test "edges that cross at another ring's vertex still cross" {
+  expect verdict(["A: 0,0 10,10 10,0 0,10 / 0,5 5,5 2,6"])
+    == `the edge of "A" from (0, 0) to (10, 10) crosses the edge of "A" from (0, 10) to (10, 0)`
+}
+
+test "a ring that crosses itself at a vertex is reported by that point" {
+  expect verdict(["Moor: 0,0 40,20 60,30 30,0 40,20 50,60"])
+    == `a ring of "Moor" touches itself at (40, 20)`
+}
+
 test "regions may not overlap, even if no edges cross" {
   expect verdict([square, "B: 2,2 8,2 5,8"]) == `"A" and "B" overlap at (2, 2)`
   expect verdict([square, "B: 0,0 10,0 10,10 0,10"]) == `"A" and "B" overlap at (0, 0)`
