@@ -2,7 +2,7 @@
 // program's data types, so that a slip in the program's geometry isn't repeated here.
 import ./atlas { Ring }
 import ./geometry { Point }
-import ./survey { Place }
+import ./survey { Flaw, Place, Stretch }
 
 pub type Segment = (Point, Point)
 
@@ -110,6 +110,79 @@ pub fn is_valid(rings: [Ring]) -> Bool {
   }
 
   true
+}
+
+// Says whether the map really has the flaw, in the regions and at the place that it names.
+pub fn has_flaw(rings: [Ring], flaw: Flaw) -> Bool {
+  match flaw {
+    :crossing(first, second) => has_edge(rings, first)
+      and has_edge(rings, second)
+      and cross((first.from, first.to), (second.from, second.to))
+    :ring_touches_itself(region, p) =>
+      rings.any(ring => ring.region == region and touches_itself(ring, p))
+    :borders_itself(region, p) => any_two(
+      rings.filter(ring => ring.region == region),
+      (a, b) => edges_at(a, p).any(e => edges_at(b, p).any(f => contacts(e, f) == 2)),
+    )
+    :stray_hole(region, p) => spots_around(rings, p).any(spot => {
+      overcut = simple_polygons(rings).filter(polygon => depth(polygon, spot) < 0)
+      overcut.any(polygon => polygon[0].region == region)
+    })
+    :overlap(first, second, p) => spots_around(rings, p).any(spot => {
+      covering = simple_polygons(rings).filter(polygon => depth(polygon, spot) > 0)
+      any_two(covering, (a, b) => a[0].region == first and b[0].region == second)
+    })
+  }
+}
+
+// Tries each two items, both ways around.
+fn any_two<T>(items: [T], are_related: fn(T, T) -> Bool) -> Bool {
+  for i, a in items {
+    for j, b in items {
+      if i != j and are_related(a, b) { return true }
+    }
+  }
+
+  false
+}
+
+fn has_edge(rings: [Ring], edge: Stretch) -> Bool {
+  all = rings.filter(ring => ring.region == edge.region).flat_map(edges)
+  all.has((edge.from, edge.to)) or all.has((edge.to, edge.from))
+}
+
+fn edges_at(ring: Ring, p: Point) -> List<Segment> { edges(ring).filter(e => is_on(e, p)) }
+
+// The ring comes to the point twice, or doubles back there. Edges that cross don't touch.
+fn touches_itself(ring: Ring, p: Point) -> Bool {
+  match edges_at(ring, p) {
+    [] | [_] => false
+    [e, f] => contacts(e, f) == 2 or not (ring.points.has(p) or cross(e, f))
+    else => true
+  }
+}
+
+// Lists the rings of each polygon that has a clear inside.
+fn simple_polygons(rings: [Ring]) -> List<List<Ring>> {
+  rings.group_by(ring => ring.polygon).values().filter(polygon => polygon.all(is_simple))
+}
+
+const spot_zoom = 100_000_000
+
+// Returns a spot in each wedge between the edges that meet at a point, in units that are
+// `spot_zoom` times finer than the rings'.
+fn spots_around(rings: [Ring], p: Point) -> List<Point> {
+  ends = rings.flat_map(ring => edges_at(ring, p)).flat_map(e => [e.0, e.1].filter(end => end != p))
+  ends.map(end => {
+    (dx, dy) = (end.x - p.x, end.y - p.y)
+    Point { x: p.x * spot_zoom + dx * 10_000 - dy, y: p.y * spot_zoom + dy * 10_000 + dx }
+  })
+}
+
+// This is 1 inside the polygon, and below 0 in a hole that has nothing to be cut from.
+fn depth(polygon: [Ring], spot: Point) -> Int {
+  around = polygon.filter(ring => encloses(ring, spot, spot_zoom))
+  around.count(ring => not ring.is_hole) - around.count(ring => ring.is_hole)
 }
 
 pub fn place(rings: [Ring], p: Point) -> Place {

@@ -1,6 +1,6 @@
 // Grows small, crowded maps by random changes. On so few grid points, lines often touch or line up.
 import random { Rng }
-import ./atlas { Atlas, Ring, Town }
+import ./atlas { Atlas, Outline, Ring, Town }
 import ./geometry { Point }
 
 // Keeps each change that `is_valid` accepts.
@@ -24,6 +24,45 @@ pub fn grow<E>(seed: u32, changes: Size, is_valid: fn(Atlas) -> Bool fails E) ->
   }
 
   map
+}
+
+// Returns copies of a map, each with a few of the slips that people make. Most of them are invalid.
+pub fn spoil(map: Atlas, seed: u32, copies: Size) -> List<Atlas> {
+  var rng = random.new(seed)
+  List.filled_by(copies, _ => {
+    var spoiled = map
+    for _ in 0..rng.between(1, 3) { slip(edit spoiled, edit rng) }
+    spoiled
+  })
+}
+
+fn slip(edit map: Atlas, edit rng: Rng) {
+  if map.rings.is_empty() { return }
+  index = rng.below(map.rings.size)
+  ring = map.rings[index]
+  at = rng.below(ring.points.size)
+  (a, b) = (ring.vertex(at), ring.vertex(at + 1))
+  other = ring.vertex(rng.below(ring.points.size))
+  stray = near(edit rng, a)
+  if stray == a or stray == b { return }
+
+  match rng.below(7) {
+    0 => move_vertices(edit map.rings[index], [(a, other), (other, a)])
+    1 => move_vertices(edit map.rings[index], [(a, stray)])
+    2 => for edit any_ring in map.rings { move_vertices(edit any_ring, [(a, other), (other, a)]) }
+    3 => for edit any_ring in map.rings { move_vertices(edit any_ring, [(a, stray)]) }
+    4 => add_ring(edit map, edit rng, [a, b, stray], hole_in: ring)
+    5 => add_ring(edit map, edit rng, [a, b, stray], hole_in: none)
+    else => add_ring(edit map, edit rng, ring.points, hole_in: none)
+  }
+}
+
+// Each move is from one point to another. The ring stays as it is if it would be no outline.
+fn move_vertices(edit ring: Ring, moves: [(Point, Point)]) {
+  var points = ring.points.map(point => moves.first_where(move => move.0 == point)?.1 else point)
+  points.dedup()
+  if points.first() == points.last() { points.pop() }
+  ring.points = Outline.of(points) else return
 }
 
 fn spot(edit rng: Rng, width: Int) -> Point {

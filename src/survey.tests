@@ -134,7 +134,21 @@ test "random maps get the same verdict, junctions and places as in a plain model
   }
 }
 
-fn is_accepted(map: Atlas) -> Bool {
-  _ = of(map) catch _ { return false }
-  true
+test "a map is only refused for a flaw that it really has" (seed: u32) {
+  set_time_limit(120s)
+  valid = random_maps.grow(seed, 50, is_accepted)
+  for map in random_maps.spoil(valid, seed, copies: 100) {
+    if flaw_of(map) is some(flaw) {
+      expect model.has_flaw(map.rings, flaw)
+    } else {
+      expect model.is_valid(map.rings)
+    }
+  }
 }
+
+fn flaw_of(map: Atlas) -> Flaw? {
+  _ = of(map) catch flaw { return flaw }
+  none
+}
+
+fn is_accepted(map: Atlas) -> Bool { flaw_of(map) is none }
