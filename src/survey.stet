@@ -4,7 +4,7 @@
 // slightly, so it meets the points in their sorted order, and an upright edge is no special case.
 // The front is the edges that the line cuts, from bottom to top. Edges can only cross after they've
 // been next to each other there, and the edge below a point says which polygon the point is in.
-import ./atlas { Atlas, Ring }
+import ./atlas { Atlas, Ring, Town }
 import ./block_list { BlockList, Run }
 import ./geometry { Point, segments_cross, side }
 
@@ -48,15 +48,32 @@ fn Stretch.text(self, names: [Text]) -> Text {
   "the edge of {names[@region]} from {@from} to {@to}"
 }
 
-// Fails with the first Flaw that the sweep comes to.
+// Fails with a Flaw that the map really has, and always with the same one.
 pub fn of(map: Atlas) -> Survey {
-  var stops = map.rings.flat_map(ring => ring.points) + map.towns.map(town => town.point)
+  sweep_across(map.rings, map.towns, :lines_and_polygons) catch flaw {
+    // These two are true whatever else is wrong.
+    if flaw is :crossing(_, _) | :borders_itself(_, _) { fail flaw }
+
+    // A ring that crosses or touches itself has no clear inside, so the sweep may have misjudged it
+    // before it came to that place. Each ring is swept alone, because rings that overlap can pile
+    // up along one line, where every vertex would split every edge.
+    for i in 0..map.rings.size { _ = sweep_across(map.rings[i..i + 1], [], :lines) }
+    fail flaw
+  }
+}
+
+// Checking the polygons takes it for granted that no ring crosses or touches itself.
+type Checks = lines | lines_and_polygons
+
+// Fails with the first Flaw that the sweep comes to.
+fn sweep_across(rings: [Ring], towns: [Town], checks: Checks) -> Survey {
+  var stops = rings.flat_map(ring => ring.points) + towns.map(town => town.point)
   stops.sort()
   stops.dedup()
 
-  edges = edges_of(map.rings).sorted_by(edge => edge.left)
-  var places = Map.of(map.towns, town => (town.point, Place.outside))
-  var sweep = Sweep { rings: map.rings }, next = 0
+  edges = edges_of(rings).sorted_by(edge => edge.left)
+  var places = Map.of(towns, town => (town.point, Place.outside))
+  var sweep = Sweep { rings, checks }, next = 0
   for point in stops {
     first = next
     while next < edges.size and edges[next].left == point { next += 1 }
@@ -68,7 +85,7 @@ pub fn of(map: Atlas) -> Survey {
   Survey {
     rings: sweep.split_rings(),
     junctions: sweep.junctions,
-    places: map.towns.map(town => places.get(town.point) else panic("every town was listed")),
+    places: towns.map(town => places.get(town.point) else panic("every town was listed")),
   }
 }
 
@@ -123,6 +140,7 @@ fn count_lines(edges: [Edge]) -> Int {
 
 type Sweep {
   rings: [Ring],
+  checks: Checks,
   front: BlockList<Edge> = BlockList.new(block_size: 128),
   junctions: Set<Point> = Set(),
   // The vertices that were found inside each edge, from left to right, by its ring and position.
@@ -161,7 +179,7 @@ fn Sweep.visit(edit self, point: Point, starting: [Edge]) {
 
   @check_passed_once(point, arriving, leaving)
   @check_shared_edges(point, leaving)
-  @check_polygons(point, run.before, leaving)
+  if @checks == :lines_and_polygons { @check_polygons(point, run.before, leaving) }
   @check_apart(run.before, leaving.first() else run.after)
   @check_apart(leaving.last(), run.after)
 
