@@ -93,6 +93,13 @@ test "a region may not share an edge with itself" {
     == `two rings of "A" share an edge at (10, 0)`
 }
 
+test "a hole on its polygon's edge shares that edge, even if a neighbor does too" {
+  expect verdict(["{square} / 2,10 8,10 5,5", "B: 0,10 10,10 5,15"])
+    == `two rings of "A" share an edge at (2, 10)`
+  expect verdict(["{square} / 2,0 8,0 5,5", "B: 2,0 8,0 5,-5"])
+    == `two rings of "A" share an edge at (2, 0)`
+}
+
 test "a town is inside a region, on a border or outside them all" {
   regions: List<Str> = [
     "A: 0,0 10,0 10,10 0,10 / 2,2 8,2 8,8 2,8",
