@@ -199,8 +199,10 @@ fn Sweep.check_passed_once(self, point: Point, arriving: [Edge], leaving: [Edge]
 
 // A region can't be its own neighbor.
 fn Sweep.check_shared_edges(self, point: Point, leaving: [Edge]) {
-  for i in 1..leaving.size {
-    (lower, upper) = (leaving[i - 1], leaving[i])
+  // Another region's edge may come between two of its own. The sort keeps each region's in order.
+  edges = leaving.sorted_by(edge => @rings[edge.ring].region)
+  for i in 1..edges.size {
+    (lower, upper) = (edges[i - 1], edges[i])
     region = @rings[lower.ring].region
     if region != @rings[upper.ring].region or not lower.runs_along(upper) { continue }
     if lower.ring == upper.ring { fail Flaw.ring_touches_itself(region, point) }
