@@ -28,6 +28,13 @@ expect_vertices() {
   grep -qxF "Vertices: $2" report || { echo "expected '$2', but got:"; head -6 report; exit 1; }
 }
 
+expect_flaw() {
+  code=0
+  timeout 120 "$PROGRAM" map refused --tolerance 1 2> message || code=$?
+  [ "$code" = 1 ] && [ ! -e refused ] || { echo "expected a refusal, but got $code"; exit 1; }
+  echo "simplify-map: invalid map: $1" | diff - message
+}
+
 # Squares with wavy sides, and a town in each. Only the junctions and the map's corners remain.
 draw '
   for (i = 0; i < 70; i++) for (j = 0; j < 70; j++) {
@@ -75,3 +82,21 @@ draw '
     end_region()
   }'
 expect_vertices 0 "100003 before, 50002 after"
+
+# Triangles that overlap along one line, and a twisted ring that comes last.
+draw '
+  for (i = 1; i <= 333333; i++) {
+    begin_region(); vertex(-i, 0); vertex(i, 0); vertex(0, i); end_region()
+  }
+  begin_region(); vertex(0, -90); vertex(50, -60); vertex(30, -90); vertex(50, -30); end_region()'
+edge='the edge of features[333333] from'
+expect_flaw "$edge (30, -90) to (50, -30) crosses $edge (0, -90) to (50, -60)"
+
+# A comb with an island in one of its teeth, so that the whole comb is swept again.
+draw '
+  begin_region()
+  for (i = 0; i < 1000001; i++) vertex(i % 2 * 2000000 + i * 7919 % 500000, i * 100)
+  vertex(-1000000, 100000000); vertex(-1000000, 0)
+  end_region()
+  begin_region(); vertex(1000000, 99); vertex(1000001, 100); vertex(1000000, 101); end_region()'
+expect_flaw "features[0] and features[1] overlap at (1000000, 99)"
