@@ -1,10 +1,5 @@
 # Notes
 
-## Open questions about the spec
-- Is ground that no region covers a mistake in the input? It's taken to be a lake or the sea, so
-  it's accepted and kept. A gap that was left by accident isn't noticed.
-- How huge may a coordinate be? Any signed 64-bit integer is accepted.
-
 ## Rules that must always hold
 1. No border strays from its original course by more than the tolerance.
 2. Neighbors have the same border, vertex for vertex, and the same junctions as before. No gap or
@@ -15,6 +10,10 @@
    up on one.
 6. Every test of side, intersection and distance is exact, whatever the coordinates.
 7. Each vertex that remains is a junction, or is reported with a true reason why it couldn't go.
+8. The flaw that a map is refused for is really in it, in the regions and at the place named. An
+   overlap or a stray hole is only reported if the rings concerned neither cross nor touch
+   themselves.
+9. A map of a million vertices is simplified, or refused, in seconds.
 
 ## Other rules that a user would notice
 - A vertex exactly at the tolerance is allowed. A tolerance of 0 removes only vertices that lie on a
@@ -22,14 +21,17 @@
 - A junction is a point where three or more lines meet.
 - A vertex in the middle of a neighbor's edge is added to that neighbor's ring before anything is
   removed, so a ring can gain a vertex.
-- A lake or other gap can't collapse, any more than an island can.
+- Ground that no region covers is water, so it's accepted and kept, even if it was left by accident.
+  It can't collapse, any more than an island can.
 - Rings may run either way, and keep their direction. A vertex that's repeated at once counts once.
 - If several reasons block a removal, the report gives the first of tolerance, collapse, line and
   town. It leaves out a border that has nothing left but its junctions.
 - The report counts a vertex once, however many rings have it.
 - A feature with no name is called by its position, as in `features[3]`. Names needn't be unique.
-- Any other kind of geometry, an empty polygon or a third coordinate makes the map invalid. Only the
-  first flaw that's found is reported.
+- Any other kind of geometry, an empty polygon or a third coordinate makes the map invalid.
+- A ring that crosses or touches itself is reported by two edges that cross, or by the point where
+  it touches itself. That goes for holes and shared borders too.
+- If a map has several flaws, only one is reported, and always the same one.
 - A coordinate may be written as `3.0`, unless it's so large that a float might have rounded it.
 - Members that the program doesn't use are copied unchanged, so a `bbox` may no longer be tight.
 - OUT is replaced all at once or not at all, and may not be the same file as MAP.

@@ -51,6 +51,7 @@ and the program stops with 101.
 
 **Only tested:** reading the map and the tolerance, and writing the map; adding a neighbor's vertices
 to an edge, which comes first; the check of a map's validity, junctions and towns, which the final
-check uses too; the refusals other than the tolerance; and that each reported reason is true. The
-geometry is compared with a plain model on random maps, which are also magnified to fill 64 bits and
-sheared until their lines are nearly parallel.
+check uses too; that an invalid map really has the flaw that's reported; the refusals other than the
+tolerance; and that each reported reason is true. The geometry is compared with a plain model on
+random maps, which are also magnified to fill 64 bits and sheared until their lines are nearly
+parallel. The model looks for each reported flaw too, in small maps that were spoiled at random.
