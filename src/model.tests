@@ -25,6 +25,11 @@ pub fn cross(e: Segment, f: Segment) -> Bool {
     and area(f.0, f.1, e.0).sign() * area(f.0, f.1, e.1).sign() < 0
 }
 
+// The triangle doesn't include its edges.
+pub fn is_in_triangle(a: Point, b: Point, c: Point, p: Point) -> Bool {
+  (area(a, b, p).sign() + area(b, c, p).sign() + area(c, a, p).sign()).abs() == 3
+}
+
 // Returns the ends that the segments have in common. If there are two, they share a stretch.
 fn contacts(e: Segment, f: Segment) -> Size {
   var ends = [e.0, e.1, f.0, f.1].filter(p => is_on(e, p) and is_on(f, p)).sorted()

@@ -71,3 +71,10 @@ test "a town keeps its region, or its place on the border" {
 test "a vertex on a straight line can go even if a town is on it" {
   expect roof_refusal(["A: 0,0 20,14 10,14 0,14", "T: 10,14", "U: 5,14"], "0") is none
 }
+
+test "the reason is the first of tolerance, collapse, line and town" {
+  roof = "A: 0,10 20,10 10,14 / 10,11 9,12 11,12"
+  expect roof_refusal([roof, "T: 5,11"], "3") == :too_far(at("10,14"))
+  expect roof_refusal([roof, "T: 5,11"]) == :collapses
+  expect roof_refusal(["{house} / 10,10 8,5 12,5", "T: 5,11"]) == :touches(at("10,10"))
+}

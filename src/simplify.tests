@@ -94,12 +94,25 @@ fn expect_sound(before: [Ring], after: [Ring], towns: [Town], tolerance: Int) {
   }
 }
 
+// Returns the position of a ring that has the vertex, and the edge that would replace it there.
+fn edge_past(rings: [Ring], vertex: Point) -> (Size, model.Segment) {
+  for i, ring in rings {
+    if ring.points.find(vertex) is some(at) {
+      return (i, (ring.vertex(at - 1), ring.vertex(at + 1)))
+    }
+  }
+
+  panic("a vertex was reported that isn't on the new map")
+}
+
+fn edges_both_ways(rings: [Ring]) -> List<model.Segment> {
+  rings.flat_map(model.edges).flat_map(((a, b)) => [(a, b), (b, a)].map(e => e))
+}
+
 // Removes the vertex anyway, to see whether the harm that the reason names comes about.
 fn is_true(blocked: Blocked, before: [Ring], after: [Ring], towns: [Town], tolerance: Int) -> Bool {
-  i = after.find_where(ring => ring.points.has(blocked.vertex)) else return false
-  at = after[i].points.find(blocked.vertex) else return false
-  edge = (after[i].vertex(at - 1), after[i].vertex(at + 1))
-  edges = after.flat_map(model.edges).flat_map(((a, b)) => [(a, b), (b, a)].map(e => e))
+  (i, edge) = edge_past(after, blocked.vertex)
+  edges = edges_both_ways(after)
   match blocked.reason {
     :too_far(point) =>
       model.replaced_by(before[i], edge).has(point) and not model.is_within(edge, point, tolerance)
@@ -110,13 +123,10 @@ fn is_true(blocked: Blocked, before: [Ring], after: [Ring], towns: [Town], toler
       and edges.any(other => other.0 == point)
       and model.is_on(edge, point)
     :crosses(from, to) => edges.has((from, to)) and model.cross(edge, (from, to))
-    :passes_over(_) => {
-      forced = without(after, blocked.vertex)
-      turns_inside_out =
-        forced.map(model.is_counterclockwise) != after.map(model.is_counterclockwise)
-      not edges.any(other => model.cross(edge, other))
-        and (turns_inside_out or not model.is_valid(forced))
-    }
+    :passes_over(point) => not edges.any(other => model.cross(edge, other))
+      and edges.any(other => other.0 == point)
+      and model.is_in_triangle(edge.0, blocked.vertex, edge.1, point)
+      and is_spoiled_without(after, blocked.vertex)
     :moves_town(town, _) => {
       point = towns[town].point
       model.place(without(after, blocked.vertex), point) != model.place(after, point)
@@ -128,7 +138,32 @@ fn without(rings: [Ring], vertex: Point) -> List<Ring> {
   rings.map(ring => Ring { ..ring, points: ring.points.filter(point => point != vertex) })
 }
 
-test "on random maps every rule holds, and each vertex stays for a true reason" (seed: u32) {
+fn is_spoiled_without(rings: [Ring], vertex: Point) -> Bool {
+  forced = without(rings, vertex)
+  forced.map(model.is_counterclockwise) != rings.map(model.is_counterclockwise)
+    or not model.is_valid(forced)
+}
+
+// Removes the vertex anyway, to see that it does no harm that comes before the reason in the order
+// of tolerance, collapse, line and town.
+fn is_first(blocked: Blocked, before: [Ring], after: [Ring], tolerance: Int) -> Bool {
+  (i, edge) = edge_past(after, blocked.vertex)
+  strays = model.replaced_by(before[i], edge).any(p => not model.is_within(edge, p, tolerance))
+  collapses = edges_both_ways(after).has(edge)
+  match blocked.reason {
+    :too_far(_) => true
+    :collapses => not strays
+    :touches(_) | :crosses(_, _) | :passes_over(_) => not strays and not collapses
+    :moves_town(_, _) => not strays
+      and not collapses
+      and not is_spoiled_without(after, blocked.vertex)
+      and model.junctions(without(after, blocked.vertex)) == model.junctions(after)
+  }
+}
+
+test "on random maps every rule holds, and each vertex stays for the first true reason" (
+  seed: u32,
+) {
   set_time_limit(120s)
   map = random_map(seed)
   found = survey.of(map)
@@ -139,6 +174,7 @@ test "on random maps every rule holds, and each vertex stays for a true reason" 
     blocked = outcome.borders.flat_map(entry => entry.blocked)
     for entry in blocked {
       expect is_true(entry, found.rings, outcome.rings, map.towns, tolerance)
+      expect is_first(entry, found.rings, outcome.rings, tolerance)
     }
 
     expect (blocked.map(entry => entry.vertex) + model.junctions(outcome.rings)).sorted()
