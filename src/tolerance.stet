@@ -5,21 +5,46 @@ import ./wide { Wide }
 
 // The square of the distance is the fraction top / bottom. Comparing squares avoids a square root.
 pub type Tolerance { top: Wide, bottom: Wide }
+  claim @top.value() >= 0 and @bottom.value() > 0
 
 // Reads a decimal number that isn't negative, such as 10 or 2.5, without rounding it.
 pub fn Tolerance.parse(text: Str) -> Tolerance? {
+  claim (result is not none) == is_decimal(text)
+  claim if result is some(tolerance) { tolerance.is_written_as(text) }
+
   (whole, after_point) = text.cut('.')
-  if not is_digits(whole) or (after_point is some(digits) and not is_digits(digits)) { return none }
-  fraction = after_point else ""
-  numerator = try big.Integer.parse_decimal("{whole}{fraction}", max_digits: text.size)
-  denominator = big.Integer.from_int(10).pow(fraction.size)
+  var numerator = try parse_digits(whole), scale = big.Nat.from_u64(1)
+  if after_point is some(fraction) {
+    scale = big.Nat.from_u64(10).pow(fraction.size)
+    numerator = numerator.mul(scale).add(try parse_digits(fraction))
+  }
+
   Tolerance {
-    top: wide.from_big(numerator).squared(),
-    bottom: wide.from_big(denominator).squared(),
+    top: wide.from_big(numerator.to_integer()).squared(),
+    bottom: wide.from_big(scale.to_integer()).squared(),
   }
 }
 
-fn is_digits(text: Str) -> Bool { not text.is_empty() and text.bytes.all(c => c.is_digit()) }
+fn parse_digits(text: Str) -> big.Nat? { big.Nat.parse_decimal(text, max_digits: text.size) }
+
+// The text is some digits, which may be followed by a point and more digits.
+spec fn is_decimal(text: Str) -> Bool {
+  (whole, after_point) = text.cut('.')
+  is_digits(whole) and if after_point is some(fraction) { is_digits(fraction) }
+}
+
+spec fn is_digits(text: [u8]) -> Bool {
+  text.size > 0 and every c in text { '0' <= c <= '9' }
+}
+
+// The tolerance is exactly the decimal number in the text.
+pub spec fn Tolerance.is_written_as(self, text: Str) -> Bool {
+  (whole, after_point) = text.cut('.')
+  fraction = after_point else []
+  scale = big.power(10, fraction.size)
+  numerator = value_of_digits(whole, 10) * scale + value_of_digits(fraction, 10)
+  @top.value() == numerator * numerator and @bottom.value() == scale * scale
+}
 
 // The point is within the tolerance of the segment from a to b.
 pub spec fn Tolerance.covers(self, a: Point, b: Point, point: Point) -> Bool {

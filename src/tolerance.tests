@@ -26,3 +26,10 @@ test "distances from the longest line are exact" {
   expect of("0.70710678118654752441").allows(low, high, at(1, 0))
   expect not of("0.70710678118654752440").allows(low, high, at(1, 0))
 }
+
+test "a tolerance may have more digits than fit in 128 bits" {
+  zeros = "0".repeat(60)
+  expect of("{zeros}5.{zeros}").allows(at(0, 0), at(8, 6), at(1, 7))
+  expect not of("5.{zeros}1").allows(at(0, 0), at(9, 0), at(1, 6))
+  expect of("1{zeros}").allows(at(0, 0), at(9, 0), at(Int.min_value(), Int.max_value()))
+}
