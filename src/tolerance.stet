@@ -1,4 +1,6 @@
 // How far a border may stray, and the exact distance from a point to a segment.
+part proofs/distance
+
 import big
 import ./geometry { Point, cross, cross_product, dot, dot_product }
 import ./wide { Wide }
@@ -58,38 +60,29 @@ pub spec fn Tolerance.covers(self, a: Point, b: Point, point: Point) -> Bool {
   }
 }
 
-// The point is within the tolerance of the spot that's part / whole of the way from a to b.
-spec fn Tolerance.reaches(self, a: Point, b: Point, part: Int, whole: Int, point: Point) -> Bool {
-  x = whole * (point.x - a.x) - part * (b.x - a.x)
-  y = whole * (point.y - a.y) - part * (b.y - a.y)
-  0 <= part <= whole
-    and whole > 0
-    and (x * x + y * y) * @bottom.value() <= @top.value() * whole * whole
+// The spot that's part / whole of the way along a segment. It needn't be on the grid.
+pub spec data Spot { from: Point, to: Point, part: Int, whole: Int }
+
+pub spec fn Spot.is_on(self, from: Point, to: Point) -> Bool {
+  @from == from and @to == to and 0 <= @part <= @whole and @whole > 0
 }
 
-// The formula in `covers` never accepts a point that's too far away: some spot on the segment
-// itself, and not just on its line, is near enough by Pythagoras.
-pub proof fn some_spot_is_near(tolerance: Tolerance, a: Point, b: Point, point: Point) {
-  require tolerance.covers(a, b, point)
-  claim tolerance.reaches(a, b, 0, 1, point)
-    or tolerance.reaches(a, b, 1, 1, point)
-    or tolerance.reaches(a, b, dot(a, b, a, point), dot(a, b, a, b), point)
+// A spot's coordinates, multiplied by its `whole`.
+spec fn Spot.x(self) -> Int { @whole * @from.x + @part * (@to.x - @from.x) }
+spec fn Spot.y(self) -> Int { @whole * @from.y + @part * (@to.y - @from.y) }
 
-  part = dot(a, b, a, point)
-  whole = dot(a, b, a, b)
-  area = cross(a, b, a, point)
-  x = whole * (point.x - a.x) - part * (b.x - a.x)
-  y = whole * (point.y - a.y) - part * (b.y - a.y)
-  prove x == area * (a.y - b.y) and y == area * (b.x - a.x)
-  prove x * x + y * y == area * area * whole
-  if 0 < part < whole {
-    scale_both_sides(area * area * tolerance.bottom.value(), tolerance.top.value() * whole, whole)
-  }
+// Two spots are within the tolerance of each other.
+pub spec fn Tolerance.reaches(self, first: Spot, second: Spot) -> Bool {
+  @fits(
+    first.x() * second.whole - second.x() * first.whole,
+    first.y() * second.whole - second.y() * first.whole,
+    first.whole * second.whole,
+  )
 }
 
-proof fn scale_both_sides(low: Int, high: Int, factor: Int) {
-  require low <= high, factor >= 0
-  claim low * factor <= high * factor
+// By Pythagoras, the vector (x / scale, y / scale) is no longer than the tolerance.
+spec fn Tolerance.fits(self, x: Int, y: Int, scale: Int) -> Bool {
+  (x * x + y * y) * @bottom.value() <= @top.value() * (scale * scale)
 }
 
 // Returns true if the point is no farther than the tolerance from the segment from a to b.
