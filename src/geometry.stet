@@ -53,21 +53,27 @@ pub fn side(a: Point, b: Point, point: Point) -> Side {
   turn(a, b, a, point)
 }
 
-// The segment includes its ends.
+// The segment from a to b includes its ends.
+pub spec fn lies_on(a: Point, b: Point, point: Point) -> Bool {
+  cross(a, b, a, point) == 0
+    and min(a.x, b.x) <= point.x <= max(a.x, b.x)
+    and min(a.y, b.y) <= point.y <= max(a.y, b.y)
+}
+
 pub fn is_on_segment(a: Point, b: Point, point: Point) -> Bool {
-  claim result
-    == (cross(a, b, a, point) == 0
-      and min(a.x, b.x) <= point.x <= max(a.x, b.x)
-      and min(a.y, b.y) <= point.y <= max(a.y, b.y))
+  claim result == lies_on(a, b, point)
 
   Bounds.around(a).including(b).has(point) and side(a, b, point) == :straight
 }
 
-// Returns true if each segment passes from one side of the other to its far side. Segments that
-// only touch, or that run along each other, don't cross.
+// Each segment passes from one side of the other to its far side. Segments that only touch, or that
+// run along each other, don't cross.
+pub spec fn are_crossing(a: Point, b: Point, c: Point, d: Point) -> Bool {
+  cross(a, b, a, c) * cross(a, b, a, d) < 0 and cross(c, d, c, a) * cross(c, d, c, b) < 0
+}
+
 pub fn segments_cross(a: Point, b: Point, c: Point, d: Point) -> Bool {
-  claim result
-    == (cross(a, b, a, c) * cross(a, b, a, d) < 0 and cross(c, d, c, a) * cross(c, d, c, b) < 0)
+  claim result == are_crossing(a, b, c, d)
 
   are_opposite(side(a, b, c), side(a, b, d)) and are_opposite(side(c, d, a), side(c, d, b))
 }

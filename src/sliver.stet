@@ -1,65 +1,97 @@
 // The ground between a path and the shortcut that joins its ends. This is the ground that would
 // change hands, so a shortcut is safe if there's no town or other vertex on it.
-import ./geometry { Bounds, Point, Side, is_on_segment, side, turn }
+import ./geometry { Bounds, Point, Side, cross, is_on_segment, side, turn }
+import ./rays { crossing, crossings, is_enclosed, is_on_chord, is_on_path }
 
 const edges_per_leaf = 8
 
 pub type Sliver {
-  path: List<Point>,
-  // The bounds of the whole path are at 1, and the halves of the part at n are at 2n and 2n + 1.
-  parts: List<Bounds>,
+  pub readonly path: List<Point>,
+  // Each part comes after its halves, so the last one is the whole path.
+  parts: List<Part>,
   // The path's farthest points on each side of the shortcut.
   leftmost: Point,
   rightmost: Point,
+}
+  claim @path.size >= 2 and are_measured(@path, @parts)
+  claim @parts.last() is some(whole) and whole.start == 0 and whole.end == @path.size - 1
+
+// The path from one of its vertices to a later one. A short part isn't split into halves.
+data Part { start: Size, end: Size, bounds: Bounds, halves: (Size, Size)? }
+
+spec fn are_measured(path: [Point], parts: [Part]) -> Bool {
+  every at, part in parts {
+    part.start <= part.end < path.size
+      and (every i in part.start..part.end + 1 { part.bounds.has(path[i]) })
+      and if part.halves is some((first, second)) {
+        first < at
+          and second < at
+          and parts[first].start == part.start
+          and parts[first].end == parts[second].start
+          and parts[second].end == part.end
+      }
+  }
 }
 
 // What happens to a point if the shortcut replaces the path. One that's on both is unaffected.
 pub type Effect = unaffected | left_behind | hit | passed_over
 
+pub spec fn effect(path: [Point], point: Point) -> Effect {
+  match (is_on_path(path, point), is_on_chord(path, point)) {
+    (true, true) => :unaffected
+    (true, false) => :left_behind
+    (false, true) => :hit
+    (false, false) => if is_enclosed(path, point) { :passed_over } else { :unaffected }
+  }
+}
+
 pub fn Sliver.new(take path: List<Point>) -> Sliver {
   require path.size >= 2
+  claim result.path == old path
 
   (from, to) = (path[0], path[path.size - 1])
-  var leftmost = from, rightmost = from, parts = List<Bounds>()
+  var leftmost = from, rightmost = from, parts = List<Part>()
   for point in path[1..path.size - 1] {
     if turn(from, to, leftmost, point) == :left { leftmost = point }
     if turn(from, to, rightmost, point) == :right { rightmost = point }
   }
 
-  _ = measure(path, 1, edit parts)
+  _ = measure(path, 0, path.size - 1, edit parts)
   Sliver { path, parts, leftmost, rightmost }
 }
 
-// Stores the bounds of this part of the path and of its halves, and returns the first.
-fn measure(path: [Point], at: Size, edit parts: List<Bounds>) -> Bounds {
-  var bounds = Bounds.around(path[0])
-  if middle_of(path) is some(middle) {
-    first = measure(path[..middle + 1], 2 * at, edit parts)
-    second = measure(path[middle..], 2 * at + 1, edit parts)
-    bounds = first.including(second.low).including(second.high)
+// Adds this part of the path to the list, after its halves, and returns its position.
+fn measure(path: [Point], start: Size, end: Size, edit parts: List<Part>) -> Size {
+  proved require start <= end < path.size and are_measured(path, parts)
+  claim are_measured(path, parts) and (old parts).is_prefix_of(parts)
+  claim result == parts.size - 1 and parts[result].start == start and parts[result].end == end
+
+  var part = Part { start, end, bounds: Bounds.around(path[start]), halves: none }
+  if end - start > edges_per_leaf {
+    middle = (start + end) / 2
+    first = measure(path, start, middle, edit parts)
+    second = measure(path, middle, end, edit parts)
+    other = parts[second].bounds
+    part.bounds = parts[first].bounds.including(other.low).including(other.high)
+    part.halves = (first, second)
   } else {
-    for point in path { bounds = bounds.including(point) }
+    for at in start..end + 1 { part.bounds = part.bounds.including(path[at]) }
   }
 
-  parts.grow_to(at + 1, bounds)
-  parts[at] = bounds
-  bounds
-}
-
-// Returns none if the part is short enough to leave whole.
-fn middle_of(path: [Point]) -> Size? {
-  if path.size > edges_per_leaf + 1 { path.size / 2 } else { none }
+  parts.push(part)
+  parts.size - 1
 }
 
 pub fn Sliver.from(self) -> Point { @path[0] }
 pub fn Sliver.to(self) -> Point { @path[@path.size - 1] }
+fn Sliver.bounds(self) -> Bounds { @parts[@parts.size - 1].bounds }
 
 // If this is false, no point in the rectangle is affected. The sliver lies between two lines that
 // are parallel to the shortcut, which rules out most of the bounds of a long diagonal.
 pub fn Sliver.may_reach(self, bounds: Bounds) -> Bool {
   // An end is never affected, and a busy junction is in the index once for each of its borders.
   if bounds == Bounds.around(@from()) or bounds == Bounds.around(@to()) { return false }
-  bounds.meets(@parts[1])
+  bounds.meets(@bounds())
     and not is_beyond(bounds, @from(), @to(), @leftmost)
     and not is_beyond(bounds, @to(), @from(), @rightmost)
 }
@@ -68,7 +100,7 @@ pub fn Sliver.may_reach(self, bounds: Bounds) -> Bool {
 // direction from a to b.
 fn is_beyond(bounds: Bounds, a: Point, b: Point, limit: Point) -> Bool {
   claim every point: Point {
-    if result and bounds.has(point) { geometry.cross(a, b, limit, point) > 0 }
+    if result and bounds.has(point) { cross(a, b, limit, point) > 0 }
   }
 
   rightmost_corner = Point {
@@ -79,27 +111,50 @@ fn is_beyond(bounds: Bounds, a: Point, b: Point, limit: Point) -> Bool {
   turn(a, b, limit, rightmost_corner) == :left
 }
 
-// A point changes sides if a ray from it crosses the path and the shortcut an odd number of times.
+// A point changes sides if its ray crosses the path and the shortcut an odd number of times.
 pub fn Sliver.effect_on(self, point: Point) -> Effect {
-  if not @parts[1].has(point) { return :unaffected }
+  claim result == effect(@path, point)
+
+  if not @bounds().has(point) {
+    proof rays.outside_bounds(@path, @bounds(), point)
+    return :unaffected
+  }
+
   is_on_shortcut = is_on_segment(@from(), @to(), point)
-  path_crossings = @count_crossings(@path, 1, point)
+  path_crossings = @count_crossings(@parts.size - 1, point)
     else return if is_on_shortcut { :unaffected } else { :left_behind }
   if is_on_shortcut { return :hit }
-  crossings = path_crossings + ray_crossings(@from(), @to(), point)
-  if crossings % 2 == 1 { :passed_over } else { :unaffected }
+  total = path_crossings + ray_crossings(@from(), @to(), point)
+  if total % 2 == 1 { :passed_over } else { :unaffected }
 }
 
 // Returns a number that's odd if the ray crosses this part of the path an odd number of times, or
 // none if the point is on it.
-fn Sliver.count_crossings(self, path: [Point], at: Size, point: Point) -> Int? {
+fn Sliver.count_crossings(self, at: Size, point: Point) -> Size? {
+  require at < @parts.size
+  spec path = @path[@parts[at].start..@parts[at].end + 1]
+  claim (result is none) == is_on_path(path, point)
+  claim if result is some(count) { count % 2 == crossings(path, point) % 2 }
+
+  part = @parts[at]
+
   // This part and its chord can't enclose a point outside its bounds, so the chord can stand in.
-  if not @parts[at].has(point) { return ray_crossings(path[0], path[path.size - 1], point) }
-  if middle_of(path) is some(middle) {
-    first = try @count_crossings(path[..middle + 1], 2 * at, point)
-    second = try @count_crossings(path[middle..], 2 * at + 1, point)
-    return first + second
+  if not part.bounds.has(point) {
+    proof rays.outside_bounds(path, part.bounds, point)
+    return ray_crossings(@path[part.start], @path[part.end], point)
   }
+
+  if part.halves is some((first, second)) {
+    proof rays.path_splits(path, @parts[first].end - part.start, point)
+    return try @count_crossings(first, point) + try @count_crossings(second, point)
+  }
+
+  count_edge_by_edge(@path[part.start..part.end + 1], point)
+}
+
+fn count_edge_by_edge(path: [Point], point: Point) -> Size? {
+  claim (result is none) == is_on_path(path, point)
+  claim if result is some(count) { count == crossings(path, point) }
 
   var count = 0
   for i in 1..path.size {
@@ -110,8 +165,9 @@ fn Sliver.count_crossings(self, path: [Point], at: Size, point: Point) -> Int? {
   count
 }
 
-// Returns 1 if the ray that goes right from just above the point crosses the segment, or else 0.
-fn ray_crossings(a: Point, b: Point, point: Point) -> Int {
+fn ray_crossings(a: Point, b: Point, point: Point) -> Size {
+  claim result == crossing(a, b, point)
+
   if (a.y > point.y) == (b.y > point.y) { return 0 }
   west: Side = if b.y > a.y { :left } else { :right }
   Int(side(a, b, point) == west)
