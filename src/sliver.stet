@@ -15,6 +15,13 @@ pub type Sliver {
 }
   claim @path.size >= 2 and are_measured(@path, @parts)
   claim @parts.last() is some(whole) and whole.start == 0 and whole.end == @path.size - 1
+  claim is_leftmost(@leftmost, @path, @path[0], @path[@path.size - 1])
+  claim is_leftmost(@rightmost, @path, @path[@path.size - 1], @path[0])
+
+// No vertex is farther to the left than `limit`, for someone who looks from a to b.
+spec fn is_leftmost(limit: Point, path: [Point], a: Point, b: Point) -> Bool {
+  every vertex in path { cross(a, b, a, vertex) <= cross(a, b, a, limit) }
+}
 
 // The path from one of its vertices to a later one. A short part isn't split into halves.
 data Part { start: Size, end: Size, bounds: Bounds, halves: (Size, Size)? }
@@ -51,7 +58,11 @@ pub fn Sliver.new(take path: List<Point>) -> Sliver {
 
   (from, to) = (path[0], path[path.size - 1])
   var leftmost = from, rightmost = from, parts = List<Part>()
-  for point in path[1..path.size - 1] {
+  for at in 1..path.size - 1 {
+    invariant is_leftmost(leftmost, path[..at], from, to)
+    invariant is_leftmost(rightmost, path[..at], to, from)
+
+    point = path[at]
     if turn(from, to, leftmost, point) == :left { leftmost = point }
     if turn(from, to, rightmost, point) == :right { rightmost = point }
   }
@@ -89,6 +100,15 @@ fn Sliver.bounds(self) -> Bounds { @parts[@parts.size - 1].bounds }
 // If this is false, no point in the rectangle is affected. The sliver lies between two lines that
 // are parallel to the shortcut, which rules out most of the bounds of a long diagonal.
 pub fn Sliver.may_reach(self, bounds: Bounds) -> Bool {
+  claim every point: Point {
+    if not result and bounds.has(point) { effect(@path, point) == :unaffected }
+  }
+
+  proof ends_are_unaffected(@path)
+  proof outside_is_unaffected(@path, @bounds())
+  proof beyond_is_unaffected(@path, @from(), @to(), @leftmost)
+  proof beyond_is_unaffected(@path, @to(), @from(), @rightmost)
+
   // An end is never affected, and a busy junction is in the index once for each of its borders.
   if bounds == Bounds.around(@from()) or bounds == Bounds.around(@to()) { return false }
   bounds.meets(@bounds())
@@ -115,11 +135,8 @@ fn is_beyond(bounds: Bounds, a: Point, b: Point, limit: Point) -> Bool {
 pub fn Sliver.effect_on(self, point: Point) -> Effect {
   claim result == effect(@path, point)
 
-  if not @bounds().has(point) {
-    proof rays.outside_bounds(@path, @bounds(), point)
-    return :unaffected
-  }
-
+  proof outside_is_unaffected(@path, @bounds())
+  if not @bounds().has(point) { return :unaffected }
   is_on_shortcut = is_on_segment(@from(), @to(), point)
   path_crossings = @count_crossings(@parts.size - 1, point)
     else return if is_on_shortcut { :unaffected } else { :left_behind }
@@ -171,4 +188,31 @@ fn ray_crossings(a: Point, b: Point, point: Point) -> Size {
   if (a.y > point.y) == (b.y > point.y) { return 0 }
   west: Side = if b.y > a.y { :left } else { :right }
   Int(side(a, b, point) == west)
+}
+
+proof fn ends_are_unaffected(path: [Point]) {
+  require path.size >= 2
+  claim effect(path, path[0]) == :unaffected and effect(path, path[path.size - 1]) == :unaffected
+
+  last = path.size - 1
+  prove geometry.lies_on(path[0], path[1], path[0])
+  prove geometry.lies_on(path[last - 1], path[last], path[last])
+}
+
+proof fn beyond_is_unaffected(path: [Point], a: Point, b: Point, limit: Point) {
+  require path.size > 0, is_leftmost(limit, path, a, b)
+  claim every point: Point {
+    if cross(a, b, limit, point) > 0 { effect(path, point) == :unaffected }
+  } by {
+    rays.outside_half_plane(path, b.x - a.x, b.y - a.y, point)
+  }
+}
+
+proof fn outside_is_unaffected(path: [Point], bounds: Bounds) {
+  require path.size > 0, every vertex in path { bounds.has(vertex) }
+  claim every point: Point {
+    if not bounds.has(point) { effect(path, point) == :unaffected }
+  } by {
+    rays.outside_bounds(path, bounds, point)
+  }
 }
