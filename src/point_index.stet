@@ -10,15 +10,90 @@ data Entry { point: Point, id: Size, is_present: Bool }
 data Node { low: Size, high: Size, bounds: Bounds, present: Size, children: Size? }
 
 pub type PointIndex { entries: List<Entry>, nodes: List<Node>, position_of: List<Size> }
+  claim @position_of.size == @entries.size
+  claim every id, position in @position_of {
+    position < @entries.size and @entries[position].id == id
+  }
+  claim every position, entry in @entries {
+    entry.id < @entries.size and @position_of[entry.id] == position
+  }
+  claim is_tree(@nodes, @entries.size)
+  claim every node in @nodes { surrounds(node, @entries) and counts_all(node, @entries) }
+
+// The first node has all the entries, and each node's halves have all of its own.
+spec fn is_tree(nodes: [Node], size: Int) -> Bool {
+  (if nodes.size == 0 { size == 0 } else { nodes[0].low == 0 and nodes[0].high == size })
+    and every at, node in nodes {
+      node.low <= node.high <= size
+        and if node.children is some(first) {
+          at < first < nodes.size - 1
+            and nodes[first].low == node.low
+            and nodes[first].high == nodes[first + 1].low
+            and nodes[first + 1].high == node.high
+        }
+    }
+}
+
+spec fn surrounds(node: Node, entries: [Entry]) -> Bool {
+  node.high <= entries.size
+    and every at in node.low..node.high { node.bounds.has(entries[at].point) }
+}
+
+// A count that's too high would only make a search slower.
+spec fn counts_all(node: Node, entries: [Entry]) -> Bool {
+  node.low <= node.high <= entries.size
+    and node.present >= entries[node.low..node.high].count(entry => entry.is_present)
+}
+
+// Returns the point with this id, unless it has been removed.
+pub spec fn PointIndex.get(self, id: Int) -> Point? {
+  entry = try @entries.get(try @position_of.get(id))
+  if entry.is_present { entry.point } else { none }
+}
 
 pub fn PointIndex.new(points: [Point]) -> PointIndex {
+  claim every id: Int { result.get(id) == points.get(id) }
+
   var entries = List.filled_by(points.size, id => Entry { point: points[id], id, is_present: true })
+  spec unsorted = entries
+  nodes = arrange(edit entries)
+  var position_of: List<Size> = List.filled(points.size, 0)
+  for position, entry in entries {
+    invariant position_of.size == points.size
+    invariant every earlier in 0..position { position_of[entries[earlier].id] == earlier }
+
+    position_of[entry.id] = position
+  }
+
+  PointIndex { entries, nodes, position_of }
+}
+
+// Sorts the entries so that each node's are together, and returns the nodes.
+fn arrange(edit entries: List<Entry>) -> List<Node> {
+  claim is_permutation(entries, old entries) and is_tree(result, entries.size)
+  claim every node in result {
+    surrounds(node, entries) and node.present == node.high - node.low
+  }
+
   var nodes = List<Node>(), next = 0
   if not entries.is_empty() { nodes.push(node_for(entries, 0, entries.size)) }
   while nodes.get(next) is some(node) {
+    invariant is_permutation(entries, old entries) and is_tree(nodes, entries.size)
+    invariant every other in nodes {
+      surrounds(other, entries) and other.present == other.high - other.low
+    }
+
+    // Sorting a node that's still waiting moves no entry into or out of another node.
+    invariant 0 <= next and every waiting in next..nodes.size {
+      every at, other in nodes {
+        are_apart(nodes[waiting], other)
+          or at == waiting
+          or (at < next and is_part(nodes[waiting], other))
+      }
+    }
+
     if node.high - node.low > leaf_size {
-      is_wide = node.bounds.is_wide()
-      entries[node.low..node.high].sort_by_int(e => if is_wide { e.point.x } else { e.point.y })
+      sort_across(edit entries, node)
       middle = (node.low + node.high) / 2
       nodes[next].children = nodes.size
       nodes.push(node_for(entries, node.low, middle))
@@ -28,26 +103,57 @@ pub fn PointIndex.new(points: [Point]) -> PointIndex {
     next += 1
   }
 
-  var position_of: List<Size> = List.filled(points.size, 0)
-  for position, entry in entries { position_of[entry.id] = position }
-  PointIndex { entries, nodes, position_of }
+  nodes
+}
+
+spec fn are_apart(a: Node, b: Node) -> Bool { a.high <= b.low or b.high <= a.low }
+spec fn is_part(a: Node, b: Node) -> Bool { b.low <= a.low and a.high <= b.high }
+
+// Sorts a node's entries along its longer side.
+fn sort_across(edit entries: List<Entry>, node: Node) {
+  require node.low <= node.high <= entries.size
+  claim is_permutation(entries, old entries)
+  claim every other: Node {
+    if surrounds(other, old entries) and (are_apart(node, other) or is_part(node, other)) {
+      surrounds(other, entries)
+    }
+  }
+
+  is_wide = node.bounds.is_wide()
+  entries[node.low..node.high].sort_by_int(e => if is_wide { e.point.x } else { e.point.y })
 }
 
 fn node_for(entries: [Entry], low: Size, high: Size) -> Node {
+  claim result == Node { low, high, bounds: result.bounds, present: high - low, children: none }
+  claim surrounds(result, entries)
+
   var bounds = Bounds.around(entries[low].point)
   for entry in entries[low..high] { bounds = bounds.including(entry.point) }
   Node { low, high, bounds, present: high - low, children: none }
 }
 
-pub fn PointIndex.point(self, id: Size) -> Point { @entries[@position_of[id]].point }
+pub fn PointIndex.point(self, id: Size) -> Point {
+  claim if @get(id) is some(point) { result == point }
+
+  @entries[@position_of[id]].point
+}
 
 pub fn PointIndex.remove(edit self, id: Size) {
   require @entries[@position_of[id]].is_present
+  claim every other: Int {
+    @get(other) == if other == id { none } else { (old self).get(other) }
+  }
 
   position = @position_of[id]
   @entries[position].is_present = false
   var at = 0
   loop {
+    invariant is_tree(@nodes, @entries.size)
+    invariant 0 <= at < @nodes.size and @nodes[at].low <= position < @nodes[at].high
+    invariant every i, node in @nodes {
+      surrounds(node, @entries) and counts_all(node, if i < at { @entries } else { old @entries })
+    }
+
     @nodes[at].present -= 1
     first = @nodes[at].children else return
     at = if position < @nodes[first].high { first } else { first + 1 }
@@ -61,6 +167,13 @@ pub fn PointIndex.find(
   may_hold: fn(Bounds) -> Bool,
   accepts: fn(Size, Point) -> Bool,
 ) -> Size? {
+  claim if result is some(id) { @get(id) is some(point) and accepts(id, point) }
+  claim every id: Size {
+    if result is none and @get(id) is some(point) {
+      not accepts(id, point) or any bounds: Bounds { bounds.has(point) and not may_hold(bounds) }
+    }
+  }
+
   if @nodes.is_empty() { none } else { @find_below(0, may_hold, accepts) }
 }
 
@@ -70,6 +183,16 @@ fn PointIndex.find_below(
   may_hold: fn(Bounds) -> Bool,
   accepts: fn(Size, Point) -> Bool,
 ) -> Size? {
+  require at < @nodes.size
+  claim if result is some(id) { @get(id) is some(point) and accepts(id, point) }
+  claim every position in @nodes[at].low..@nodes[at].high {
+    entry = @entries[position]
+    if result is none and entry.is_present {
+      not accepts(entry.id, entry.point)
+        or any bounds: Bounds { bounds.has(entry.point) and not may_hold(bounds) }
+    }
+  }
+
   node = @nodes[at]
   if node.present == 0 or not may_hold(node.bounds) { return none }
   if node.children is some(first) {
