@@ -2,6 +2,8 @@
 import ./atlas { Atlas, Ring }
 import ./borders
 import ./geometry { Point }
+import ./revision { Revision }
+import ./rules
 import ./survey { Survey }
 import ./tolerance { Tolerance }
 
@@ -10,51 +12,42 @@ pub type Fault = strayed | invalid | junctions_changed | borders_changed | town_
 // `before` is the survey of `map`, and `rings` are to replace its rings.
 pub fn find_fault(map: Atlas, before: Survey, rings: [Ring], tolerance: Tolerance) -> Fault? {
   claim if result is none {
-    rings.size == before.rings.size
-      and every i in 0..rings.size { is_close(before.rings[i].points, rings[i].points, tolerance) }
+    any kept: Set<Point> { rules.hold(before.rings, rings, kept, tolerance) }
   }
 
   if rings.size != before.rings.size { return :strayed }
-  for i, ring in rings {
-    if not follows(before.rings[i].points, ring.points, tolerance) { return :strayed }
+  if fault_in_survey(map, before, rings) is some(fault) { return fault }
+  fault_in_rings(before.rings, rings, vertices_of(rings), tolerance)
+}
+
+fn vertices_of(rings: [Ring]) -> Set<Point> {
+  var vertices = Set<Point>()
+  for ring in rings { vertices.extend(ring.points) }
+  vertices
+}
+
+// Compares each ring with the one that it replaces. This half of the check is proved.
+fn fault_in_rings(before: [Ring], after: [Ring], kept: Set<Point>, tolerance: Tolerance) -> Fault? {
+  require before.size == after.size
+  claim if result is none { rules.hold(before, after, kept, tolerance) }
+
+  for i, ring in before {
+    invariant rules.hold(before[..i], after[..i], kept, tolerance)
+
+    revision = Revision.of(ring.points, after[i].points, kept) else return :strayed
+    if not revision.is_within(tolerance) { return :strayed }
   }
 
+  none
+}
+
+// Surveys the new map as if it were the input. This half relies on the sweep, which is only tested.
+fn fault_in_survey(map: Atlas, before: Survey, rings: [Ring]) -> Fault? {
   after = survey.of(Atlas { ..map, rings }) catch _ { return :invalid }
   if after.junctions != before.junctions { return :junctions_changed }
   if after.rings != rings or neighbors(after) != neighbors(before) { return :borders_changed }
   if after.places != before.places { return :town_moved }
   none
-}
-
-// The new ring has only original vertices, and passes within the tolerance of all the others.
-pub spec fn is_close(original: [Point], ring: [Point], tolerance: Tolerance) -> Bool {
-  (every vertex in ring { original.has(vertex) })
-    and every vertex in original { is_near(vertex, ring, tolerance) }
-}
-
-spec fn is_near(point: Point, ring: [Point], tolerance: Tolerance) -> Bool {
-  any i in 0..ring.size {
-    tolerance.covers(ring[if i == 0 { ring.size - 1 } else { i - 1 }], ring[i], point)
-  }
-}
-
-// Walks along both rings, and measures each original vertex from the edge that replaced it.
-fn follows(original: [Point], ring: [Point], tolerance: Tolerance) -> Bool {
-  require ring.size > 0
-  claim if result { is_close(original, ring, tolerance) }
-
-  var passed = 0
-  for at, vertex in original {
-    invariant every i in 0..passed { original.has(ring[i]) }
-    invariant every i in 0..at { is_near(original[i], ring, tolerance) }
-
-    if passed < ring.size and vertex == ring[passed] { passed += 1 }
-    ahead = if passed == ring.size { 0 } else { passed }
-    behind = if ahead == 0 { ring.size - 1 } else { ahead - 1 }
-    if not tolerance.allows(ring[behind], ring[ahead], vertex) { return false }
-  }
-
-  passed == ring.size
 }
 
 // Lists the regions on the sides of each border, along with its junctions. A gap that opened

@@ -32,3 +32,20 @@ test "a town that changes its place is caught" {
   town = each("T: 10,1", "T: 10,0", "T: 5,1")
   expect fault_of([north, south, town], [straight_north, straight_south]) == :town_moved
 }
+
+// Leaves the sweep out, as if it had a slip that hid the fault.
+fn fault_without_sweep(old_features: [Str], new_features: [Str], tolerance: Str = "2") -> Fault? {
+  (map, after) = (map_of(old_features), map_of(new_features).rings)
+  fault_in_rings(map.rings, after, vertices_of(after), tolerance_of(tolerance))
+}
+
+test "a vertex that only one neighbor loses is caught without the sweep" {
+  expect fault_without_sweep([north, south], [straight_north, straight_south]) is none
+  expect fault_without_sweep([north, south], [north, straight_south]) == :strayed
+}
+
+test "a vertex is measured from the edge that replaced it, even if another edge is nearer" {
+  hook = "A: 0,0 10,9 20,0 20,10 0,10"
+  expect fault_of([hook], ["A: 0,0 20,0 20,10 0,10"], "8") == :strayed
+  expect fault_of([hook], ["A: 0,0 20,0 20,10 0,10"], "9") is none
+}

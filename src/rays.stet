@@ -4,6 +4,13 @@
 // crosses the ring an odd number of times.
 import ./geometry { Bounds, Point, cross, lies_on }
 
+// The path that goes once around a ring.
+pub spec fn closed(ring: [Point]) -> [Point] { ring + ring.first_items(1) }
+
+pub spec fn has_edge(path: [Point], from: Point, to: Point) -> Bool {
+  any i in 1..path.size { path[i - 1] == from and path[i] == to }
+}
+
 pub spec fn is_on_path(path: [Point], point: Point) -> Bool {
   any i in 1..path.size { lies_on(path[i - 1], path[i], point) }
 }

@@ -3,6 +3,7 @@ part proofs/distance
 
 import big
 import ./geometry { Point, cross, cross_product, dot, dot_product }
+import ./rays { has_edge }
 import ./wide { Wide }
 
 // The square of the distance is the fraction top / bottom. Comparing squares avoids a square root.
@@ -65,6 +66,22 @@ pub spec data Spot { from: Point, to: Point, part: Int, whole: Int }
 
 pub spec fn Spot.is_on(self, from: Point, to: Point) -> Bool {
   @from == from and @to == to and 0 <= @part <= @whole and @whole > 0
+}
+
+pub spec fn Spot.is_along(self, path: [Point]) -> Bool {
+  has_edge(path, @from, @to) and @is_on(@from, @to)
+}
+
+// Every spot on each path is within the tolerance of a spot on the other.
+pub spec fn Tolerance.spans(self, first: [Point], second: [Point]) -> Bool {
+  every spot: Spot {
+    (if spot.is_along(first) { @is_near(spot, second) })
+      and if spot.is_along(second) { @is_near(spot, first) }
+  }
+}
+
+pub spec fn Tolerance.is_near(self, spot: Spot, path: [Point]) -> Bool {
+  any other: Spot { other.is_along(path) and @reaches(spot, other) }
 }
 
 // A spot's coordinates, multiplied by its `whole`.

@@ -2,9 +2,35 @@
 // tolerance of each other everywhere, between the vertices too.
 part of tolerance
 
+pub proof fn vertices_are_enough(tolerance: Tolerance, path: [Point]) {
+  require path.size >= 2
+
+  spec a = path[0]
+  spec b = path[path.size - 1]
+
+  require every at in 1..path.size - 1 { tolerance.covers(a, b, path[at]) }
+
+  claim tolerance.spans(path, [a, b])
+
+  prove tolerance.covers(a, b, a) and tolerance.covers(a, b, b)
+  prove every vertex in path { tolerance.covers(a, b, vertex) }
+  prove has_edge([a, b], a, b)
+  prove every spot: Spot {
+    if spot.is_along(path) { tolerance.is_near(spot, [a, b]) }
+  } by {
+    path_is_near_shortcut(tolerance, a, b, spot)
+  }
+
+  prove every spot: Spot {
+    if spot.is_along([a, b]) { tolerance.is_near(spot, path) }
+  } by {
+    shortcut_is_near_path(tolerance, path, spot)
+  }
+}
+
 // Every spot on an edge whose ends are near the shortcut from a to b is near a spot on the
 // shortcut.
-pub proof fn path_is_near_shortcut(tolerance: Tolerance, a: Point, b: Point, spot: Spot) {
+proof fn path_is_near_shortcut(tolerance: Tolerance, a: Point, b: Point, spot: Spot) {
   require tolerance.covers(a, b, spot.from), tolerance.covers(a, b, spot.to)
   require spot.is_on(spot.from, spot.to)
   claim any other: Spot { other.is_on(a, b) and tolerance.reaches(spot, other) }
@@ -25,7 +51,7 @@ pub proof fn path_is_near_shortcut(tolerance: Tolerance, a: Point, b: Point, spo
 }
 
 // Every spot on a shortcut is near a spot on the path, if all the path's vertices are near it.
-pub proof fn shortcut_is_near_path(tolerance: Tolerance, path: [Point], spot: Spot) {
+proof fn shortcut_is_near_path(tolerance: Tolerance, path: [Point], spot: Spot) {
   require path.size >= 2, spot.is_on(path[0], path[path.size - 1])
   require every vertex in path { tolerance.covers(spot.from, spot.to, vertex) }
   claim any i in 1..path.size {
@@ -37,7 +63,7 @@ pub proof fn shortcut_is_near_path(tolerance: Tolerance, path: [Point], spot: Sp
   (a, b) = (spot.from, spot.to)
   if a == b {
     start = Spot { from: a, to: path[1], part: 0, whole: 1 }
-    prove start.is_on(path[0], path[1]) and tolerance.reaches(start, spot)
+    prove start.is_along(path) and tolerance.reaches(spot, start)
   } else {
     // The vertices' feet go from one end of the shortcut to the other, so some edge passes the
     // spot.
@@ -150,13 +176,13 @@ spec fn edge_passing(path: [Point], spot: Spot, end: Int) -> Int {
 proof fn edge_that_passes_is_near(tolerance: Tolerance, spot: Spot, from: Point, to: Point) {
   require spot.whole > 0, lead(spot, from) <= 0 <= lead(spot, to)
   require tolerance.covers(spot.from, spot.to, from), tolerance.covers(spot.from, spot.to, to)
-  claim any other: Spot { other.is_on(from, to) and tolerance.reaches(other, spot) }
+  claim any other: Spot { other.is_on(from, to) and tolerance.reaches(spot, other) }
 
   (behind, ahead) = (-lead(spot, from), lead(spot, to))
   other = Spot { from, to, part: behind, whole: max(1, behind + ahead) }
   prove (other.whole - other.part) * lead(spot, from) + other.part * lead(spot, to) == 0
   spots_in_step_are_near(tolerance, other, spot)
-  prove other.is_on(from, to)
+  prove other.is_on(from, to) and tolerance.reaches(spot, other)
 }
 
 // As a spot moves along an edge, let another move steadily from the foot of one end to the foot of
