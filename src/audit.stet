@@ -2,22 +2,32 @@
 import ./atlas { Atlas, Ring }
 import ./borders
 import ./geometry { Point }
+import ./landmarks { Landmarks }
 import ./revision { Revision }
 import ./rules
 import ./survey { Survey }
 import ./tolerance { Tolerance }
 
-pub type Fault = strayed | invalid | junctions_changed | borders_changed | town_moved
+pub type Fault =
+  | strayed
+  | passed_a_landmark
+  | invalid
+  | junctions_changed
+  | borders_changed
+  | town_moved
 
 // `before` is the survey of `map`, and `rings` are to replace its rings.
 pub fn find_fault(map: Atlas, before: Survey, rings: [Ring], tolerance: Tolerance) -> Fault? {
   claim if result is none {
-    any kept: Set<Point> { rules.hold(before.rings, rings, kept, tolerance) }
+    any kept: Set<Point> {
+      rules.hold(before.rings, rings, kept, map.towns.map(town => town.point), tolerance)
+    }
   }
 
   if rings.size != before.rings.size { return :strayed }
   if fault_in_survey(map, before, rings) is some(fault) { return fault }
-  fault_in_rings(before.rings, rings, vertices_of(rings), tolerance)
+  towns = map.towns.map(town => town.point)
+  fault_in_rings(before.rings, rings, vertices_of(rings), towns, tolerance)
 }
 
 fn vertices_of(rings: [Ring]) -> Set<Point> {
@@ -27,15 +37,25 @@ fn vertices_of(rings: [Ring]) -> Set<Point> {
 }
 
 // Compares each ring with the one that it replaces. This half of the check is proved.
-fn fault_in_rings(before: [Ring], after: [Ring], kept: Set<Point>, tolerance: Tolerance) -> Fault? {
+fn fault_in_rings(
+  before: [Ring],
+  after: [Ring],
+  kept: Set<Point>,
+  towns: [Point],
+  tolerance: Tolerance,
+) -> Fault? {
   require before.size == after.size
-  claim if result is none { rules.hold(before, after, kept, tolerance) }
+  claim if result is none { rules.hold(before, after, kept, towns, tolerance) }
 
+  landmarks = Landmarks.new(kept.keys() + towns)
   for i, ring in before {
-    invariant rules.hold(before[..i], after[..i], kept, tolerance)
+    invariant rules.only_loses_vertices(before[..i], after[..i], kept)
+    invariant rules.stays_close(before[..i], after[..i], kept, tolerance)
+    invariant rules.passes_over_none(before[..i], after[..i], landmarks.points)
 
     revision = Revision.of(ring.points, after[i].points, kept) else return :strayed
     if not revision.is_within(tolerance) { return :strayed }
+    if not revision.spares_all(landmarks) { return :passed_a_landmark }
   }
 
   none

@@ -36,7 +36,8 @@ test "a town that changes its place is caught" {
 // Leaves the sweep out, as if it had a slip that hid the fault.
 fn fault_without_sweep(old_features: [Str], new_features: [Str], tolerance: Str = "2") -> Fault? {
   (map, after) = (map_of(old_features), map_of(new_features).rings)
-  fault_in_rings(map.rings, after, vertices_of(after), tolerance_of(tolerance))
+  towns = map.towns.map(town => town.point)
+  fault_in_rings(map.rings, after, vertices_of(after), towns, tolerance_of(tolerance))
 }
 
 test "a vertex that only one neighbor loses is caught without the sweep" {
@@ -48,4 +49,11 @@ test "a vertex is measured from the edge that replaced it, even if another edge 
   hook = "A: 0,0 10,9 20,0 20,10 0,10"
   expect fault_of([hook], ["A: 0,0 20,0 20,10 0,10"], "8") == :strayed
   expect fault_of([hook], ["A: 0,0 20,0 20,10 0,10"], "9") is none
+}
+
+test "a town or an island that a border passes, hits or leaves is caught without the sweep" {
+  town = each("T: 10,1", "T: 10,0", "T: 5,1")
+  expect fault_without_sweep([north, town], [straight_north]) == :passed_a_landmark
+  island = each("C: 10,0 12,-5 8,-5", "C: 10,1 12,-5 8,-5", "C: 9,1 11,1 10,-5")
+  expect fault_without_sweep([north, island], [straight_north, island]) == :passed_a_landmark
 }

@@ -32,6 +32,13 @@ pub spec fn crossings(path: [Point], point: Point) -> Int {
   crossings(path[..last], point) + crossing(path[last - 1], path[last], point)
 }
 
+pub type Standing = on_ring | inside | outside
+
+pub spec fn standing(ring: [Point], point: Point) -> Standing {
+  if is_on_path(closed(ring), point) { return :on_ring }
+  if crossings(closed(ring), point) % 2 == 1 { :inside } else { :outside }
+}
+
 // A path's chord is the segment from its first point to its last.
 pub spec fn is_on_chord(path: [Point], point: Point) -> Bool {
   path.size > 0 and lies_on(path[0], path[path.size - 1], point)

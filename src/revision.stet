@@ -2,8 +2,10 @@
 // stretch of the old ring that it replaced.
 part proofs/laps
 
-import ./geometry { Point }
-import ./rays { closed, has_edge }
+import ./geometry { Point, lies_on }
+import ./landmarks { Landmarks, spares }
+import ./rays { closed, crossing, crossings, has_edge, is_on_path, standing }
+import ./sliver
 import ./tolerance { Spot, Tolerance, vertices_are_enough }
 
 pub type Revision {
@@ -120,4 +122,25 @@ spec fn Revision.chord(self, edge: Int) -> [Point] {
   require 0 <= edge < @after.size
 
   [closed(@after)[edge], closed(@after)[edge + 1]]
+}
+
+// Each of the points is inside the new ring, outside it or on it, just as it was with the old one.
+pub spec fn leaves_in_place(before: [Point], after: [Point], points: [Point]) -> Bool {
+  every point in points { standing(after, point) == standing(before, point) }
+}
+
+pub fn Revision.spares_all(self, landmarks: Landmarks) -> Bool {
+  claim if result { leaves_in_place(@before, @after, landmarks.points) }
+
+  for edge in 0..@after.size {
+    invariant every done in 0..edge { spares(@path(done), landmarks.points) }
+
+    if not landmarks.are_spared_by(@stretch(edge)) { return false }
+  }
+
+  prove leaves_in_place(@before, @after, landmarks.points) by {
+    rings_agree(self, landmarks.points)
+  }
+
+  true
 }

@@ -2,12 +2,21 @@
 // sweep, or on how the map was simplified.
 import ./atlas { Ring }
 import ./geometry { Point }
-import ./revision { is_close }
+import ./revision { is_close, leaves_in_place }
 import ./tolerance { Tolerance }
 
 // `kept` has the vertices that remain.
-pub spec fn hold(before: [Ring], after: [Ring], kept: Set<Point>, tolerance: Tolerance) -> Bool {
-  only_loses_vertices(before, after, kept) and stays_close(before, after, kept, tolerance)
+pub spec fn hold(
+  before: [Ring],
+  after: [Ring],
+  kept: Set<Point>,
+  towns: [Point],
+  tolerance: Tolerance,
+) -> Bool {
+  only_loses_vertices(before, after, kept)
+    and stays_close(before, after, kept, tolerance)
+    and passes_over_none(before, after, towns)
+    and passes_over_none(before, after, kept.keys())
 }
 
 // Each ring keeps its vertices in order, and one that leaves a ring leaves them all.
@@ -25,4 +34,10 @@ pub spec fn stays_close(
 ) -> Bool {
   after.size == before.size
     and every i, ring in before { is_close(ring.points, after[i].points, kept, tolerance) }
+}
+
+// No point changes between being inside a ring, outside it and on it.
+pub spec fn passes_over_none(before: [Ring], after: [Ring], points: [Point]) -> Bool {
+  after.size == before.size
+    and every i, ring in before { leaves_in_place(ring.points, after[i].points, points) }
 }
