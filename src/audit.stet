@@ -2,6 +2,7 @@
 import ./atlas { Atlas, Ring }
 import ./borders
 import ./geometry { Point }
+import ./junctions
 import ./landmarks { Landmarks }
 import ./revision { Revision }
 import ./rules
@@ -47,6 +48,7 @@ fn fault_in_rings(
   require before.size == after.size
   claim if result is none { rules.hold(before, after, kept, towns, tolerance) }
 
+  if not junctions.check_kept(before, kept) { return :junctions_changed }
   landmarks = Landmarks.new(kept.keys() + towns)
   for i, ring in before {
     invariant rules.only_loses_vertices(before[..i], after[..i], kept)

@@ -57,3 +57,12 @@ test "a town or an island that a border passes, hits or leaves is caught without
   island = each("C: 10,0 12,-5 8,-5", "C: 10,1 12,-5 8,-5", "C: 9,1 11,1 10,-5")
   expect fault_without_sweep([north, island], [straight_north, island]) == :passed_a_landmark
 }
+
+test "a junction that all of its rings lose is caught without the sweep" {
+  tip = "B: 10,2 20,4 10,-30 0,4"
+  expect fault_without_sweep(
+    ["A: 0,5 10,2 20,5 10,30", tip],
+    ["A: 0,5 20,5 10,30", "B: 20,4 10,-30 0,4"],
+    "3",
+  ) == :junctions_changed
+}

@@ -10,6 +10,10 @@ pub Point is Shown {
   fn text(self) -> Text { "({@x}, {@y})" }
 }
 
+pub fn in_order(a: Point, b: Point) -> (Point, Point) {
+  if a < b { (a, b) } else { (b, a) }
+}
+
 // The cross product of the vectors from a to b and from c to d.
 pub spec fn cross(a: Point, b: Point, c: Point, d: Point) -> Int {
   (b.x - a.x) * (d.y - c.y) - (b.y - a.y) * (d.x - c.x)

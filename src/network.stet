@@ -4,7 +4,7 @@
 // cross the path that the shortcut replaces, so one of its ends is in the sliver between the two.
 import ./borders { Border }
 import ./course { Course, Shortcut, stays_near }
-import ./geometry { Point, segments_cross }
+import ./geometry { Point, in_order, segments_cross }
 import ./point_index { PointIndex }
 import ./sliver { Effect, Sliver }
 import ./tolerance { Tolerance }
@@ -41,10 +41,6 @@ pub fn Network.new(borders: [Border], towns: [Point], tolerance: Tolerance) -> N
 
   kept_corners = PointIndex.new(corners.map(corner => courses[corner.border].points[corner.vertex]))
   Network { courses, corners, first_corner, kept_corners, towns: PointIndex.new(towns), straight }
-}
-
-fn in_order(a: Point, b: Point) -> (Point, Point) {
-  if a < b { (a, b) } else { (b, a) }
 }
 
 pub fn Network.point(self, corner: Corner) -> Point {

@@ -2,6 +2,7 @@
 // sweep, or on how the map was simplified.
 import ./atlas { Ring }
 import ./geometry { Point }
+import ./junctions
 import ./revision { is_close, leaves_in_place }
 import ./tolerance { Tolerance }
 
@@ -14,6 +15,7 @@ pub spec fn hold(
   tolerance: Tolerance,
 ) -> Bool {
   only_loses_vertices(before, after, kept)
+    and junctions.are_kept(before, kept)
     and stays_close(before, after, kept, tolerance)
     and passes_over_none(before, after, towns)
     and passes_over_none(before, after, kept.keys())
