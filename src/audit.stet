@@ -4,7 +4,7 @@ import ./borders
 import ./geometry { Point }
 import ./junctions
 import ./landmarks { Landmarks }
-import ./revision { Revision }
+import ./revision { Revision, each_edge_spares }
 import ./rules
 import ./survey { Survey }
 import ./tolerance { Tolerance }
@@ -54,12 +54,16 @@ fn fault_in_rings(
     invariant rules.only_loses_vertices(before[..i], after[..i], kept)
     invariant rules.stays_close(before[..i], after[..i], kept, tolerance)
     invariant rules.passes_over_none(before[..i], after[..i], landmarks.points)
+    invariant every done in 0..i {
+      each_edge_spares(before[done].points, after[done].points, kept, landmarks.points)
+    }
 
     revision = Revision.of(ring.points, after[i].points, kept) else return :strayed
     if not revision.is_within(tolerance) { return :strayed }
     if not revision.spares_all(landmarks) { return :passed_a_landmark }
   }
 
+  proof rules.stays_untangled(before, after, kept, landmarks.points)
   none
 }
 

@@ -129,8 +129,26 @@ pub spec fn leaves_in_place(before: [Point], after: [Point], points: [Point]) ->
   every point in points { standing(after, point) == standing(before, point) }
 }
 
+// Each new edge replaced a stretch of the old ring without affecting any of the points.
+pub spec fn each_edge_spares(
+  before: [Point],
+  after: [Point],
+  kept: Set<Point>,
+  points: [Point],
+) -> Bool {
+  every edge in 0..after.size {
+    any start in 0..2 * before.size {
+      any end in 0..2 * before.size {
+        joins(before, kept, start, end, closed(after)[edge], closed(after)[edge + 1])
+          and spares((before + before)[start..end + 1], points)
+      }
+    }
+  }
+}
+
 pub fn Revision.spares_all(self, landmarks: Landmarks) -> Bool {
   claim if result { leaves_in_place(@before, @after, landmarks.points) }
+  claim if result { each_edge_spares(@before, @after, @kept, landmarks.points) }
 
   for edge in 0..@after.size {
     invariant every done in 0..edge { spares(@path(done), landmarks.points) }
@@ -138,9 +156,6 @@ pub fn Revision.spares_all(self, landmarks: Landmarks) -> Bool {
     if not landmarks.are_spared_by(@stretch(edge)) { return false }
   }
 
-  prove leaves_in_place(@before, @after, landmarks.points) by {
-    rings_agree(self, landmarks.points)
-  }
-
+  proof rings_agree(self, landmarks.points)
   true
 }

@@ -1,9 +1,15 @@
 // What a new map owes to the old one, in a form that claims can use. Nothing here depends on the
 // sweep, or on how the map was simplified.
+part proofs/untangled
+
 import ./atlas { Ring }
-import ./geometry { Point }
+import ./chords
+import ./geometry { Point, are_crossing, in_order, lies_on }
 import ./junctions
-import ./revision { is_close, leaves_in_place }
+import ./landmarks { spares }
+import ./rays { closed, has_edge, is_on_chord, is_on_path }
+import ./revision { each_edge_spares, is_close, joins, leaves_in_place }
+import ./sliver
 import ./tolerance { Tolerance }
 
 // `kept` has the vertices that remain.
@@ -19,6 +25,7 @@ pub spec fn hold(
     and stays_close(before, after, kept, tolerance)
     and passes_over_none(before, after, towns)
     and passes_over_none(before, after, kept.keys())
+    and if is_untangled(before) { is_untangled(after) }
 }
 
 // Each ring keeps its vertices in order, and one that leaves a ring leaves them all.
@@ -42,4 +49,29 @@ pub spec fn stays_close(
 pub spec fn passes_over_none(before: [Ring], after: [Ring], points: [Point]) -> Bool {
   after.size == before.size
     and every i, ring in before { leaves_in_place(ring.points, after[i].points, points) }
+}
+
+// No two edges cross, and no vertex is on an edge unless it's one of its ends.
+pub spec fn is_untangled(rings: [Ring]) -> Bool {
+  every first: Edge {
+    every second: Edge {
+      if first.is_in(rings) and second.is_in(rings) { first.is_clear_of(second) }
+    }
+  }
+}
+
+data Edge { from: Point, to: Point }
+
+spec fn Edge.is_in(self, rings: [Ring]) -> Bool {
+  any ring in rings { has_edge(closed(ring.points), @from, @to) }
+}
+
+spec fn Edge.is_clear_of(self, other: Edge) -> Bool {
+  not are_crossing(@from, @to, other.from, other.to)
+    and not @passes_through(other.from)
+    and not @passes_through(other.to)
+}
+
+spec fn Edge.passes_through(self, point: Point) -> Bool {
+  lies_on(@from, @to, point) and point != @from and point != @to
 }

@@ -90,6 +90,12 @@ spec fn edge_reaching(cuts: [Size], at: Int, last: Int) -> Int {
 proof fn rings_agree(revision: Revision, points: [Point]) {
   require every edge in 0..revision.after.size { spares(revision.path(edge), points) }
   claim leaves_in_place(revision.before, revision.after, points)
+  claim each_edge_spares(revision.before, revision.after, revision.kept, points)
+
+  prove every edge in 0..revision.after.size {
+    (a, b) = (closed(revision.after)[edge], closed(revision.after)[edge + 1])
+    joins(revision.before, revision.kept, revision.cuts[edge], revision.cuts[edge + 1], a, b)
+  }
 
   prove every point in points {
     standing(revision.after, point) == standing(revision.before, point)
