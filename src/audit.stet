@@ -7,7 +7,7 @@ import ./landmarks { Landmarks }
 import ./revision { Revision, each_edge_spares }
 import ./rules
 import ./survey { Survey }
-import ./tolerance { Tolerance }
+import ./tolerance { Tolerance, zero }
 
 pub type Fault =
   | strayed
@@ -19,16 +19,34 @@ pub type Fault =
 
 // `before` is the survey of `map`, and `rings` are to replace its rings.
 pub fn find_fault(map: Atlas, before: Survey, rings: [Ring], tolerance: Tolerance) -> Fault? {
-  claim if result is none {
-    any kept: Set<Point> {
-      rules.hold(before.rings, rings, kept, map.towns.map(town => town.point), tolerance)
-    }
-  }
+  claim if result is none { rules.is_faithful(map, rings, tolerance) }
 
-  if rings.size != before.rings.size { return :strayed }
+  if rings.size != map.rings.size or before.rings.size != map.rings.size { return :strayed }
   if fault_in_survey(map, before, rings) is some(fault) { return fault }
   towns = map.towns.map(town => town.point)
+  if not has_same_lines(map.rings, before.rings, towns) { return :strayed }
   fault_in_rings(before.rings, rings, vertices_of(rings), towns, tolerance)
+}
+
+// The sweep adds vertices to the rings. If it did that right, taking them out again moves nothing.
+fn has_same_lines(input: [Ring], split: [Ring], towns: [Point]) -> Bool {
+  require input.size == split.size
+  claim if result {
+    rules.only_gains_vertices(input, split) and rules.passes_over_none(input, split, towns)
+  }
+
+  landmarks = Landmarks.new(towns)
+  for i, ring in input {
+    invariant rules.only_gains_vertices(input[..i], split[..i])
+    invariant rules.passes_over_none(input[..i], split[..i], towns)
+
+    if split[i].points == ring.points { continue }
+    own = Set.of(ring.points)
+    revision = Revision.of(split[i].points, ring.points, own) else return false
+    if not revision.is_within(zero) or not revision.spares_all(landmarks) { return false }
+  }
+
+  true
 }
 
 fn vertices_of(rings: [Ring]) -> Set<Point> {

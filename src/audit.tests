@@ -66,3 +66,15 @@ test "a junction that all of its rings lose is caught without the sweep" {
     "3",
   ) == :junctions_changed
 }
+
+test "a survey that bends an edge or loses a corner is caught" {
+  map = map_of(["A: 0,0 20,0 20,20 0,20"])
+  (ring, fault) = each(
+    ("0,0 5,0 9,0 20,0 20,20 0,20", none),
+    ("0,0 9,1 20,0 20,20 0,20", some(Fault.strayed)),
+    ("0,0 20,0 20,20", some(Fault.strayed)),
+  )
+
+  wrong = survey.of(map_of(["A: {ring}"]))
+  expect find_fault(map, wrong, wrong.rings, tolerance_of("99")) == fault
+}

@@ -2,7 +2,7 @@
 // sweep, or on how the map was simplified.
 part proofs/untangled
 
-import ./atlas { Ring }
+import ./atlas { Atlas, Ring }
 import ./chords
 import ./geometry { Point, are_crossing, in_order, lies_on }
 import ./junctions
@@ -10,9 +10,28 @@ import ./landmarks { spares }
 import ./rays { closed, has_edge, is_on_chord, is_on_path }
 import ./revision { each_edge_spares, is_close, joins, leaves_in_place }
 import ./sliver
-import ./tolerance { Tolerance }
+import ./tolerance { Tolerance, zero }
 
-// `kept` has the vertices that remain.
+// The new map comes from the old one in two moves. Vertices are added along its edges, which gives
+// the rings in `split`, and then those that aren't in `kept` are removed.
+pub spec fn is_faithful(before: Atlas, after: [Ring], tolerance: Tolerance) -> Bool {
+  towns = before.towns.map(town => town.point)
+  passes_over_none(before.rings, after, towns) and any split: List<Ring> {
+    only_gains_vertices(before.rings, split)
+      and any kept: Set<Point> { hold(split, after, kept, towns, tolerance) }
+  }
+}
+
+// Each ring keeps its vertices in order, and runs along exactly the same line.
+pub spec fn only_gains_vertices(before: [Ring], after: [Ring]) -> Bool {
+  after.size == before.size and every i, ring in before {
+    after[i].points == ring.points or any own: Set<Point> {
+      ring.points == after[i].points.filter(point => own.has(point))
+        and is_close(after[i].points, ring.points, own, zero)
+    }
+  }
+}
+
 pub spec fn hold(
   before: [Ring],
   after: [Ring],

@@ -10,6 +10,8 @@ import ./wide { Wide }
 pub type Tolerance { top: Wide, bottom: Wide }
   claim @top.value() >= 0 and @bottom.value() > 0
 
+pub const zero = Tolerance { top: :small(0), bottom: :small(1) }
+
 // Reads a decimal number that isn't negative, such as 10 or 2.5, without rounding it.
 pub fn Tolerance.parse(text: Str) -> Tolerance? {
   claim (result is not none) == is_decimal(text)
