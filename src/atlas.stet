@@ -17,6 +17,9 @@ pub type Outline = List<Point> where it.size >= 3
 
 pub data Town { name: Text, point: Point }
 
+// Returns all that's known of a ring apart from its vertices.
+pub fn Ring.role(self) -> (Size, Size, Bool) { (@region, @polygon, @is_hole) }
+
 // Returns the vertex at a position that may have gone around the ring, in either direction.
 pub fn Ring.vertex(self, at: Int) -> Point { @points[at.floor_mod(@points.size)] }
 

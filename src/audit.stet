@@ -21,7 +21,8 @@ pub type Fault =
 pub fn find_fault(map: Atlas, before: Survey, rings: [Ring], tolerance: Tolerance) -> Fault? {
   claim if result is none { rules.is_faithful(map, rings, tolerance) }
 
-  if rings.size != map.rings.size or before.rings.size != map.rings.size { return :strayed }
+  if rings.map(ring => ring.role()) != map.rings.map(ring => ring.role()) { return :strayed }
+  if before.rings.size != rings.size { return :strayed }
   if fault_in_survey(map, before, rings) is some(fault) { return fault }
   towns = map.towns.map(town => town.point)
   if not has_same_lines(map.rings, before.rings, towns) { return :strayed }

@@ -78,3 +78,10 @@ test "a survey that bends an edge or loses a corner is caught" {
   wrong = survey.of(map_of(["A: {ring}"]))
   expect find_fault(map, wrong, wrong.rings, tolerance_of("99")) == fault
 }
+
+test "a ring that moves to another region is caught" {
+  expect fault_of(
+    [north, "B: 50,0 60,0 50,9 + 70,0 80,0 70,9"],
+    ["{north} + 50,0 60,0 50,9", "B: 70,0 80,0 70,9"],
+  ) == :strayed
+}

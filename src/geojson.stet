@@ -43,6 +43,11 @@ pub fn parse(source: [u8]) -> Document {
   json.decode<Document>(source) catch e { fail FormatError { message: "{e}" } }
 }
 
+// Returns the map that a file holds, or none if it can't be read.
+pub fn atlas_in(source: [u8]) -> Atlas? {
+  parse(source).atlas() catch _ { none }
+}
+
 // The rings are listed in the order that the file has them.
 pub fn Document.atlas(self) -> Atlas {
   var map = Atlas { regions: [], rings: [], towns: [] }

@@ -4,12 +4,18 @@
 import cli
 import io
 import system
+import ./atlas { Atlas }
 import ./audit
 import ./geojson
 import ./report
+import ./rules
 import ./simplify
 import ./survey
 import ./tolerance { Tolerance }
+
+// The claim on `run` covers the only way to write a file.
+claim never uses files except [read_map, save_map]
+claim never uses save_map except [run]
 
 // Simplifies the regions of the GeoJSON file MAP, saves the new map as OUT, and prints why each
 // remaining vertex had to stay.
@@ -27,13 +33,32 @@ Options is cli.Cli {
 type Failure = invalid_map(Text) | cannot_start(Text) | write_failed(Text)
 
 fn read_map(map: Path, out: Path) -> List<u8> {
+  claim never uses files except [files.read]
+
   if io.is_same_file(map, out) { fail Failure.cannot_start("OUT would overwrite MAP") }
   io.reader(map).read_all()
 }
 
+fn save_map(out: Path, text: Str) { io.save_or_print(out, add => add(text)) }
+
+// Both files are maps, with the same regions and towns, and the second has faithful rings.
+spec fn is_version_of(source: [u8], text: [u8], tolerance: Tolerance) -> Bool {
+  geojson.atlas_in(source) is some(before)
+    and geojson.atlas_in(text) is some(after)
+    and after.regions == before.regions
+    and after.towns == before.towns
+    and rules.is_faithful(before, after.rings, tolerance)
+}
+
 fn run(options: Options) {
-  // No map is saved unless it has passed the final check.
-  claim before io.save_or_print(_, _) { audit.find_fault returned none }
+  // What's saved is a faithful version of the map that was read, at the tolerance that was typed.
+  claim before save_map(_, text) {
+    any read_map(_, _) returned source {
+      any limit: Tolerance {
+        limit.is_written_as(options.tolerance) and is_version_of(source, text, limit)
+      }
+    }
+  }
 
   limit = Tolerance.parse(options.tolerance)
     else fail Failure.cannot_start("--tolerance must be a number from 0 up, such as 10 or 2.5")
@@ -45,12 +70,16 @@ fn run(options: Options) {
   map = document.atlas() catch e { fail Failure.invalid_map(e.message) }
   found = survey.of(map) catch flaw { fail Failure.invalid_map(flaw.message(map.regions)) }
   outcome = simplify.run(found, map.towns, limit)
+  text = document.text_with(outcome.rings)
+  if geojson.atlas_in(text) != (Atlas { ..map, rings: outcome.rings }) {
+    panic("the new map didn't read back as it was written, so it wasn't saved")
+  }
+
   if audit.find_fault(map, found, outcome.rings, limit) is some(fault) {
     panic("the new map failed its final check ({fault}), so it wasn't saved")
   }
 
-  text = document.text_with(outcome.rings)
-  io.save_or_print(options.out.path(), add => add(text)) catch e {
+  save_map(options.out.path(), text) catch e {
     fail Failure.write_failed("the new map wasn't saved: {e}")
   }
 

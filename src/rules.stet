@@ -16,10 +16,12 @@ import ./tolerance { Tolerance, zero }
 // the rings in `split`, and then those that aren't in `kept` are removed.
 pub spec fn is_faithful(before: Atlas, after: [Ring], tolerance: Tolerance) -> Bool {
   towns = before.towns.map(town => town.point)
-  passes_over_none(before.rings, after, towns) and any split: List<Ring> {
-    only_gains_vertices(before.rings, split)
-      and any kept: Set<Point> { hold(split, after, kept, towns, tolerance) }
-  }
+  after.map(ring => ring.role()) == before.rings.map(ring => ring.role())
+    and passes_over_none(before.rings, after, towns)
+    and any split: List<Ring> {
+      only_gains_vertices(before.rings, split)
+        and any kept: Set<Point> { hold(split, after, kept, towns, tolerance) }
+    }
 }
 
 // Each ring keeps its vertices in order, and runs along exactly the same line.
