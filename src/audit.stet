@@ -1,4 +1,5 @@
 // Checks a finished map against the original, without relying on how it was simplified.
+import parallel
 import ./atlas { Atlas, Ring }
 import ./borders
 import ./geometry { Point }
@@ -23,10 +24,16 @@ pub fn find_fault(map: Atlas, before: Survey, rings: [Ring], tolerance: Toleranc
 
   if rings.map(ring => ring.role()) != map.rings.map(ring => ring.role()) { return :strayed }
   if before.rings.size != rings.size { return :strayed }
-  if fault_in_survey(map, before, rings) is some(fault) { return fault }
   towns = map.towns.map(town => town.point)
   if not has_same_lines(map.rings, before.rings, towns) { return :strayed }
-  fault_in_rings(before.rings, rings, vertices_of(rings), towns, tolerance)
+
+  // The two halves take about as long as each other.
+  (surveyed, compared) = parallel.both_complete(
+    () => fault_in_survey(map, before, rings),
+    () => fault_in_rings(before.rings, rings, vertices_of(rings), towns, tolerance),
+  )
+
+  surveyed else compared
 }
 
 // The sweep adds vertices to the rings. If it did that right, taking them out again moves nothing.
