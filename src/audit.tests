@@ -1,3 +1,7 @@
+import random
+import ./atlas { Outline }
+import ./model
+import ./random_maps { random_map }
 import ./samples { map_of, tolerance_of }
 
 const north = "A: 0,0 10,2 20,0 10,30"
@@ -84,4 +88,38 @@ test "a ring that moves to another region is caught" {
     [north, "B: 50,0 60,0 50,9 + 70,0 80,0 70,9"],
     ["{north} + 50,0 60,0 50,9", "B: 70,0 80,0 70,9"],
   ) == :strayed
+}
+
+// Removes a few vertices without a thought. Now and then a ring keeps one that its neighbors lose.
+fn carelessly_thinned(rings: [Ring], edit rng: random.Rng) -> List<Ring> {
+  vertices = vertices_of(rings).keys()
+  gone = List.filled_by(rng.between(1, 3), _ => rng.choice(vertices))
+  rings.map(ring => {
+    thinned = Outline.of(ring.points.filter(point => not gone.has(point)))
+    if thinned is some(points) and rng.chance(0.9) { Ring { ..ring, points } } else { ring }
+  })
+}
+
+test "whatever passes the final check keeps every rule, by the plain model" (seed: u32) {
+  set_time_limit(120s)
+  map = random_map(seed)
+  found = survey.of(map)
+  towns = map.towns.map(town => town.point)
+  var rng = random.new(seed)
+  for _ in 0..30 {
+    tolerance = rng.choice([1, 2, 99]) else panic("there are choices")
+    limit = tolerance_of("{tolerance}")
+    rings = carelessly_thinned(found.rings, edit rng)
+    if find_fault(map, found, rings, limit) is none {
+      model.expect_sound(found.rings, rings, map.towns, tolerance)
+    }
+
+    // The claims on the proved half are worded with rays, and the model's tests aren't.
+    if fault_in_rings(found.rings, rings, vertices_of(rings), towns, limit) is none {
+      edges = rings.flat_map(model.edges)
+      expect edges.all(edge => not edges.any(other => model.cross(edge, other)))
+      expect towns.all(town => model.place(rings, town) == model.place(map.rings, town))
+      expect vertices_of(rings).has_all(Set.of(model.junctions(map.rings)))
+    }
+  }
 }

@@ -1,6 +1,6 @@
 // A slow and plain account of what makes a map valid, for small coordinates. It shares only the
 // program's data types, so that a slip in the program's geometry isn't repeated here.
-import ./atlas { Ring }
+import ./atlas { Ring, Town }
 import ./geometry { Point }
 import ./survey { Flaw, Place, Stretch }
 
@@ -227,4 +227,22 @@ pub fn replaced_by(original: Ring, edge: Segment) -> List<Point> {
   twice = original.points + original.points
   rest = twice[twice.find(edge.0) else panic("a new vertex appeared")..]
   copy rest[..(rest.find(edge.1) else panic("a new vertex appeared")) + 1]
+}
+
+// Judges new rings by every rule. Neighbors in `before` have to list the same vertices.
+pub fn expect_sound(before: [Ring], after: [Ring], towns: [Town], tolerance: Int) {
+  expect is_valid(after)
+  expect junctions(after) == junctions(before)
+  for town in towns { expect place(after, town.point) == place(before, town.point) }
+
+  vertices = after.flat_map(ring => ring.points)
+  for i, ring in after {
+    expect before[i].points.filter(point => vertices.has(point)) == ring.points
+    for edge in edges(ring) {
+      original = replaced_by(before[i], edge)
+      expect original.all(point => is_within(edge, point, tolerance))
+      expect sides(after, edge) == sides(before, (original[0], original[1]))
+      expect vertices.all(point => point == edge.0 or point == edge.1 or not is_on(edge, point))
+    }
+  }
 }

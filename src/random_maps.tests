@@ -2,6 +2,7 @@
 import random { Rng }
 import ./atlas { Atlas, Outline, Ring, Town }
 import ./geometry { Point }
+import ./survey
 
 // Keeps each change that `is_valid` accepts.
 pub fn grow<E>(seed: u32, changes: Size, is_valid: fn(Atlas) -> Bool fails E) -> Atlas {
@@ -111,4 +112,11 @@ fn bend_edge(edit ring: Ring, a: Point, b: Point, bend: Point) {
     edge = (ring.vertex(at), ring.vertex(at + 1))
     if edge == (a, b) or edge == (b, a) { return ring.points.insert(at + 1, bend) }
   }
+}
+
+pub fn random_map(seed: u32) -> Atlas {
+  grow(seed, 150, candidate => {
+    _ = survey.of(candidate) catch _ { return false }
+    true
+  })
 }

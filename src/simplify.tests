@@ -1,6 +1,7 @@
 import ./atlas { Atlas }
-import ./model
-import ./random_maps
+import ./audit
+import ./model { expect_sound }
+import ./random_maps { random_map }
 import ./samples { map_of, spelled, tolerance_of }
 
 fn simplified(features: [Str], tolerance: Str) -> List<Text> {
@@ -64,35 +65,6 @@ test "a vertex goes once the vertex in its way has gone" {
 }
 
 test "a map may have no regions" { expect simplified(["T: 1,1"], "1").is_empty() }
-
-fn random_map(seed: u32) -> Atlas {
-  random_maps.grow(seed, 150, candidate => {
-    _ = survey.of(candidate) catch _ { return false }
-    true
-  })
-}
-
-// Judges the new rings by the plain model.
-fn expect_sound(before: [Ring], after: [Ring], towns: [Town], tolerance: Int) {
-  expect model.is_valid(after)
-  expect model.junctions(after) == model.junctions(before)
-  for town in towns {
-    expect model.place(after, town.point) == model.place(before, town.point)
-  }
-
-  vertices = after.flat_map(ring => ring.points)
-  for i, ring in after {
-    expect before[i].points.filter(point => vertices.has(point)) == ring.points
-    for edge in model.edges(ring) {
-      original = model.replaced_by(before[i], edge)
-      expect original.all(point => model.is_within(edge, point, tolerance))
-      expect model.sides(after, edge) == model.sides(before, (original[0], original[1]))
-      expect vertices.all(
-        point => point == edge.0 or point == edge.1 or not model.is_on(edge, point)
-      )
-    }
-  }
-}
 
 // Returns the position of a ring that has the vertex, and the edge that would replace it there.
 fn edge_past(rings: [Ring], vertex: Point) -> (Size, model.Segment) {
@@ -170,6 +142,7 @@ test "on random maps every rule holds, and each vertex stays for the first true 
   for tolerance in [0, 1, 2, 99] {
     outcome = run(found, map.towns, tolerance_of("{tolerance}"))
     expect_sound(found.rings, outcome.rings, map.towns, tolerance)
+    expect audit.find_fault(map, found, outcome.rings, tolerance_of("{tolerance}")) is none
 
     blocked = outcome.borders.flat_map(entry => entry.blocked)
     for entry in blocked {
@@ -188,8 +161,11 @@ fn moved(rings: [Ring], move: fn(Point) -> Point) -> List<Ring> {
 
 fn simplified_elsewhere(map: Atlas, tolerance: Int, move: fn(Point) -> Point) -> List<Ring> {
   towns = map.towns.map(town => Town { ..town, point: move(town.point) })
-  found = survey.of(Atlas { ..map, rings: moved(map.rings, move), towns })
-  run(found, towns, tolerance_of("{tolerance}")).rings
+  far_map = Atlas { ..map, rings: moved(map.rings, move), towns }
+  (found, limit) = (survey.of(far_map), tolerance_of("{tolerance}"))
+  rings = run(found, towns, limit).rings
+  expect audit.find_fault(far_map, found, rings, limit) is none
+  rings
 }
 
 // A random map's coordinates are well within -64 to 64.
