@@ -49,6 +49,9 @@ draw '
   }'
 expect_vertices 20 "989101 before, 5041 after"
 
+# With no tolerance each side keeps 49 of its vertices, so the final check has many edges to search.
+expect_vertices 0 "989101 before, 492101 after"
+
 # A zigzag that keeps growing, whose farthest vertex is always next to its end.
 draw '
   begin_region()
@@ -82,6 +85,17 @@ draw '
     end_region()
   }'
 expect_vertices 0 "100003 before, 50002 after"
+
+# One long edge that gains the vertices of 100,000 neighbors, with a town on each of their borders.
+draw '
+  begin_region(); vertex(0, 0); vertex(2000000, 2000000); vertex(0, 2000000); end_region()
+  for (x = 0; x < 2000000; x += 20) {
+    begin_region()
+    vertex(x, x); vertex(x + 20, x); vertex(x + 20, x + 20); vertex(x + 10, x + 10)
+    end_region()
+    town(x + 5, x + 5)
+  }'
+expect_vertices 1 "300002 before, 200002 after"
 
 # Triangles that overlap along one line, and a twisted ring that comes last.
 draw '
