@@ -51,3 +51,13 @@ test "shapes that aren't regions or towns are refused" {
   expect complaint(with_geometry(`{"type":"LineString","coordinates":[[0,0],[9,0]]}`))
     == `"features[0].geometry.type": must be Point, Polygon or MultiPolygon`
 }
+
+test "a third coordinate is refused" {
+  expect complaint(source([each("T: 1,2,3", "A: 0,0 9,0,5 0,9")])).contains(".geometry.coordinates")
+}
+
+test "a feature whose name isn't text is called by its position" {
+  properties = each("null", "7", `{"name":7}`, `{"title":"T"}`)
+  text = with_geometry(`{"type":"Point","coordinates":[1,2]},"properties":` + properties)
+  expect parse(text).atlas().towns[0].name == "features[0]"
+}

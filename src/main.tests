@@ -1,6 +1,8 @@
 // These tests run the real main on a simulated machine.
 import server/scenarios { CommandResult, check_all_or_nothing, read_file, run_command, write_file }
-import ./samples { source }
+import ./model
+import ./random_maps { random_map }
+import ./samples { source, spelled, tolerance_of }
 
 const triangle = source(["A: 0,0 9,0 0,9"])
 
@@ -104,5 +106,45 @@ test "the README's example" with scenarios {
     expect report.contains(
       `(54, 30) town: the shortcut would move "Millford" at (52, 30) out of "West"`
     )
+  })
+}
+
+// Lists the rings as a file would: by region, then by polygon, and each outline before its holes.
+fn in_file_order(map: Atlas) -> Atlas {
+  Atlas { ..map, rings: map.rings.sorted_by(ring => (ring.region, ring.polygon, ring.is_hole)) }
+}
+
+// Writes GeoJSON without the program's writer.
+fn source_of(map: Atlas) -> Text {
+  regions = map.rings.chunks_by(ring => ring.region).map(rings => {
+    polygons = rings.chunks_by(ring => ring.polygon)
+    "R: "
+      + polygons.map(polygon => polygon.map(ring => spelled(ring.points)).join(" / ")).join(" + ")
+  })
+
+  features = regions + map.towns.map(town => "T: {spelled([town.point])}")
+  source(features.map(feature => feature[..]))
+}
+
+fn count_vertices(map: Atlas) -> Size { Set.of(map.rings.flat_map(ring => ring.points)).size }
+
+test "a random map is saved as it was simplified, and the report's counts are right" (seed: u32)
+    with scenarios {
+  set_time_limit(120s)
+  map = in_file_order(random_map(seed))
+  simplified = Atlas {
+    ..map,
+    rings: simplify.run(survey.of(map), map.towns, tolerance_of("1.5")).rings,
+  }
+
+  (before, after) = (count_vertices(map), count_vertices(simplified))
+  junctions = model.junctions(map.rings).size
+  with_map(source_of(map), () => {
+    report = run_command("in out -t 1.5").stdout
+    expect read_file("out") == source_of(simplified)
+    expect report.contains("Vertices: {before} before, {after} after\n")
+    expect report.contains("Junctions, which always stay: {junctions}\n")
+    expect report.contains("Blocked removals: {after - junctions} (")
+    expect report.count(": the shortcut would ") == after - junctions
   })
 }

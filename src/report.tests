@@ -58,3 +58,8 @@ test "a name can't break a line of the report" {
   expect report_for([`A\n\u001b: 0,0 9,0 0,9`], "1").contains(`Closed border of "A\n\u001b":`)
   expect report_for([`A\u009b: 0,0 9,0 0,9`], "1").contains(`Closed border of "A�":`)
 }
+
+test "a border that has only its junctions left isn't listed" {
+  report = report_for(["A: 0,0 10,1 20,0 10,30", "B: 0,0 10,1 20,0 10,-30"], "2")
+  expect report.contains("Borders: 3 (1 shared)\n") and not report.contains("Border between")
+}
