@@ -6,7 +6,7 @@
 // been next to each other there, and the edge below a point says which polygon the point is in.
 import ./atlas { Atlas, Ring, Town }
 import ./block_list { BlockList, Run }
-import ./geometry { Point, segments_cross, side }
+import ./geometry { Point, are_crossing, segments_cross, side }
 
 pub data Survey {
   // The map's rings, with a vertex added wherever another ring has one in the middle of an edge. So
@@ -50,6 +50,10 @@ fn Stretch.text(self, names: [Text]) -> Text {
 
 // Fails with a Flaw that the map really has, and always with the same one.
 pub fn of(map: Atlas) -> Survey {
+  claim if fails Flaw.crossing(first, second) {
+    are_crossing(first.from, first.to, second.from, second.to)
+  }
+
   sweep_across(map.rings, map.towns, :lines_and_polygons) catch flaw {
     // These two are true whatever else is wrong.
     if flaw is :crossing(_, _) | :borders_itself(_, _) { fail flaw }
