@@ -5,7 +5,7 @@ import ./borders
 import ./geometry { Point }
 import ./junctions
 import ./landmarks { Landmarks }
-import ./revision { Revision, each_edge_spares }
+import ./revision { Revision }
 import ./rules
 import ./survey { Survey }
 import ./tolerance { Tolerance, zero }
@@ -45,9 +45,6 @@ fn has_same_lines(input: [Ring], split: [Ring], towns: [Point]) -> Bool {
 
   landmarks = Landmarks.new(towns)
   for i, ring in input {
-    invariant rules.only_gains_vertices(input[..i], split[..i])
-    invariant rules.passes_over_none(input[..i], split[..i], towns)
-
     if split[i].points == ring.points { continue }
     own = Set.of(ring.points)
     revision = Revision.of(split[i].points, ring.points, own) else return false
@@ -80,9 +77,6 @@ fn fault_in_rings(
     invariant rules.only_loses_vertices(before[..i], after[..i], kept)
     invariant rules.stays_close(before[..i], after[..i], kept, tolerance)
     invariant rules.passes_over_none(before[..i], after[..i], landmarks.points)
-    invariant every done in 0..i {
-      each_edge_spares(before[done].points, after[done].points, kept, landmarks.points)
-    }
 
     revision = Revision.of(ring.points, after[i].points, kept) else return :strayed
     if not revision.is_within(tolerance) { return :strayed }

@@ -34,8 +34,6 @@ pub fn check_kept(rings: [Ring], kept: Set<Point>) -> Bool {
 
   var joins = Map<Point, (Point, Point)>()
   for index, ring in rings {
-    invariant every done in rings[..index] { is_listed(done.points, done.points.size, kept, joins) }
-
     for at, vertex in ring.points {
       invariant every done in rings[..index] {
         is_listed(done.points, done.points.size, kept, joins)

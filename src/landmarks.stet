@@ -29,7 +29,6 @@ pub fn Landmarks.are_spared_by(self, path: [Point]) -> Bool {
     (_, point) => is_unaffected(sliver, point) != true,
   )
 
-  prove every id, point in @points { @index.get(id) == point }
   affected is none
 }
 

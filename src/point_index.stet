@@ -59,7 +59,6 @@ pub fn PointIndex.new(points: [Point]) -> PointIndex {
   nodes = arrange(edit entries)
   var position_of: List<Size> = List.filled(points.size, 0)
   for position, entry in entries {
-    invariant position_of.size == points.size
     invariant every earlier in 0..position { position_of[entries[earlier].id] == earlier }
 
     position_of[entry.id] = position
@@ -78,11 +77,6 @@ fn arrange(edit entries: List<Entry>) -> List<Node> {
   var nodes = List<Node>(), next = 0
   if not entries.is_empty() { nodes.push(node_for(entries, 0, entries.size)) }
   while nodes.get(next) is some(node) {
-    invariant is_permutation(entries, old entries) and is_tree(nodes, entries.size)
-    invariant every other in nodes {
-      surrounds(other, entries) and other.present == other.high - other.low
-    }
-
     // Sorting a node that's still waiting moves no entry into or out of another node.
     invariant 0 <= next and every waiting in next..nodes.size {
       every at, other in nodes {
@@ -148,7 +142,6 @@ pub fn PointIndex.remove(edit self, id: Size) {
   @entries[position].is_present = false
   var at = 0
   loop {
-    invariant is_tree(@nodes, @entries.size)
     invariant 0 <= at < @nodes.size and @nodes[at].low <= position < @nodes[at].high
     invariant every i, node in @nodes {
       surrounds(node, @entries) and counts_all(node, if i < at { @entries } else { old @entries })

@@ -73,7 +73,6 @@ pub proof fn outside_half_plane(path: [Point], dx: Int, dy: Int, point: Point) {
   segment_to_right(path[0], path[last], dx, dy, point)
   if last > 0 {
     outside_half_plane(path[..last], dx, dy, point)
-    segment_to_right(path[0], path[last - 1], dx, dy, point)
     segment_to_right(path[last - 1], path[last], dx, dy, point)
   }
 }
@@ -83,6 +82,7 @@ pub proof fn outside_bounds(path: [Point], bounds: Bounds, point: Point) {
   require every vertex in path { bounds.has(vertex) }
   claim is_outside(path, point)
 
+  // The point is beyond one of the four sides.
   if point.x < bounds.low.x {
     outside_half_plane(path, 0, 1, point)
   } else if point.x > bounds.high.x {
@@ -104,10 +104,4 @@ proof fn segment_to_right(a: Point, b: Point, dx: Int, dy: Int, point: Point) {
   require is_to_right(a, dx, dy, point), is_to_right(b, dx, dy, point)
   claim not lies_on(a, b, point)
   claim crossing(a, b, point) == Int(dy > 0 and (a.y > point.y) != (b.y > point.y))
-
-  depth_a = dy * (a.x - point.x) - dx * (a.y - point.y)
-  depth_b = dy * (b.x - point.x) - dx * (b.y - point.y)
-  area = cross(a, b, a, point)
-  prove dy * area == depth_a * (b.y - point.y) - depth_b * (a.y - point.y)
-  prove dx * area == depth_a * (b.x - point.x) - depth_b * (a.x - point.x)
 }

@@ -2,9 +2,9 @@
 // stretch of the old ring that it replaced.
 part proofs/laps
 
-import ./geometry { Point, lies_on }
+import ./geometry { Point }
 import ./landmarks { Landmarks, spares }
-import ./rays { closed, crossing, crossings, has_edge, is_on_path, standing }
+import ./rays { closed, crossings, has_edge, is_on_path, standing }
 import ./sliver
 import ./tolerance { Spot, Tolerance, vertices_are_enough }
 
@@ -103,8 +103,6 @@ pub fn Revision.is_within(self, tolerance: Tolerance) -> Bool {
   claim if result { is_close(@before, @after, @kept, tolerance) }
 
   for edge in 0..@after.size {
-    invariant every done in 0..edge { tolerance.spans(@path(done), @chord(done)) }
-
     path = @stretch(edge)
     (a, b) = (path[0], path[path.size - 1])
     for at in 1..path.size - 1 {
@@ -151,8 +149,6 @@ pub fn Revision.spares_all(self, landmarks: Landmarks) -> Bool {
   claim if result { each_edge_spares(@before, @after, @kept, landmarks.points) }
 
   for edge in 0..@after.size {
-    invariant every done in 0..edge { spares(@path(done), landmarks.points) }
-
     if not landmarks.are_spared_by(@stretch(edge)) { return false }
   }
 

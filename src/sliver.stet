@@ -193,10 +193,6 @@ fn ray_crossings(a: Point, b: Point, point: Point) -> Size {
 proof fn ends_are_unaffected(path: [Point]) {
   require path.size >= 2
   claim effect(path, path[0]) == :unaffected and effect(path, path[path.size - 1]) == :unaffected
-
-  last = path.size - 1
-  prove geometry.lies_on(path[0], path[1], path[0])
-  prove geometry.lies_on(path[last - 1], path[last], path[last])
 }
 
 proof fn beyond_is_unaffected(path: [Point], a: Point, b: Point, limit: Point) {

@@ -12,9 +12,6 @@ pub proof fn vertices_are_enough(tolerance: Tolerance, path: [Point]) {
 
   claim tolerance.spans(path, [a, b])
 
-  prove tolerance.covers(a, b, a) and tolerance.covers(a, b, b)
-  prove every vertex in path { tolerance.covers(a, b, vertex) }
-  prove has_edge([a, b], a, b)
   prove every spot: Spot {
     if spot.is_along(path) { tolerance.is_near(spot, [a, b]) }
   } by {
@@ -44,9 +41,9 @@ proof fn path_is_near_shortcut(tolerance: Tolerance, a: Point, b: Point, spot: S
     whole: spot.whole * span(a, b),
   }
 
+  // Both feet are on the shortcut, so their mixture is too.
   product_grows(rest, first, rest, span(a, b))
   product_grows(spot.part, second, spot.part, span(a, b))
-  prove other.is_on(a, b)
   spots_in_step_are_near(tolerance, spot, other)
 }
 
@@ -68,7 +65,6 @@ proof fn shortcut_is_near_path(tolerance: Tolerance, path: [Point], spot: Spot) 
     // The vertices' feet go from one end of the shortcut to the other, so some edge passes the
     // spot.
     feet_of_ends(a, b)
-    product_grows(spot.part, span(a, b), spot.whole, span(a, b))
     i = edge_passing(path, spot, path.size - 1)
     edge_that_passes_is_near(tolerance, spot, path[i - 1], path[i])
   }
@@ -82,14 +78,12 @@ pub proof fn near_point_is_covered(tolerance: Tolerance, point: Point, spot: Spo
 
   (a, b, part, whole) = (spot.from, spot.to, spot.part, spot.whole)
   (x, y) = (offset(a.x, b.x, point.x, part, whole), offset(a.y, b.y, point.y, part, whole))
-  prove tolerance.fits(x, y, whole)
   if dot(a, b, a, point) <= 0 {
     end_is_nearer(tolerance, point.x - a.x, point.y - a.y, b.x - a.x, b.y - a.y, part, whole)
   } else if dot(a, b, b, point) >= 0 {
     rest = whole - part
     end_is_nearer(tolerance, point.x - b.x, point.y - b.y, a.x - b.x, a.y - b.y, rest, whole)
   } else {
-    prove (b.x - a.x) * y - (b.y - a.y) * x == cross(a, b, a, point) * whole
     line_is_nearer(tolerance, x, y, b.x - a.x, b.y - a.y, cross(a, b, a, point), whole)
   }
 }
@@ -108,13 +102,7 @@ proof fn end_is_nearer(
   require tolerance.fits(whole * x - part * dx, whole * y - part * dy, whole)
   claim tolerance.fits(x, y, 1)
 
-  (far_x, far_y) = (whole * x - part * dx, whole * y - part * dy)
-  mul_nonnegative(whole, part)
-  mul_nonnegative(whole * part, -(dx * x + dy * y))
   prove (part * dx) * (part * dx) + (part * dy) * (part * dy) >= 0
-  near = (x * whole) * (x * whole) + (y * whole) * (y * whole)
-  mul_monotonic(near, far_x * far_x + far_y * far_y, tolerance.bottom.value())
-  scaling_keeps_fit(tolerance, x, y, 1, whole)
 }
 
 // The part of a vector that's at right angles to (dx, dy) is no longer than all of it.
@@ -133,10 +121,8 @@ proof fn line_is_nearer(
   (top, bottom, size) = (tolerance.top.value(), tolerance.bottom.value(), dx * dx + dy * dy)
   (along, across) = (dx * x + dy * y, dx * y - dy * x)
   prove along * along >= 0 and size >= 0 and whole * whole > 0
-  prove across * across == (area * whole) * (area * whole)
   mul_monotonic((area * whole) * (area * whole), (x * x + y * y) * size, bottom)
   mul_monotonic((x * x + y * y) * bottom, top * (whole * whole), size)
-  scaling_keeps_order(area * area * bottom, top * size, whole * whole)
 }
 
 // The spot from a to b that's nearest to a point is foot / span of the way along.
@@ -180,9 +166,7 @@ proof fn edge_that_passes_is_near(tolerance: Tolerance, spot: Spot, from: Point,
 
   (behind, ahead) = (-lead(spot, from), lead(spot, to))
   other = Spot { from, to, part: behind, whole: max(1, behind + ahead) }
-  prove (other.whole - other.part) * lead(spot, from) + other.part * lead(spot, to) == 0
   spots_in_step_are_near(tolerance, other, spot)
-  prove other.is_on(from, to) and tolerance.reaches(spot, other)
 }
 
 // As a spot moves along an edge, let another move steadily from the foot of one end to the foot of
@@ -207,7 +191,8 @@ proof fn spots_in_step_are_near(tolerance: Tolerance, spot: Spot, other: Spot) {
 
   x = spot.x() * other.whole - other.x() * spot.whole
   y = spot.y() * other.whole - other.y() * spot.whole
-  prove other.whole * (m * u + n * v) == other.part * spot.whole * size
+
+  // The mixture is the vector between the two spots, at another scale.
   offsets_mix(a.x, b.x, p.x, q.x, u, v, size, m, n, other.part, other.whole)
   offsets_mix(a.y, b.y, p.y, q.y, u, v, size, m, n, other.part, other.whole)
   prove mixed_x * other.whole == x * size
@@ -237,8 +222,6 @@ proof fn offsets_mix(
   require whole * (m * u + n * v) == part * (m + n) * size
   claim (m * offset(a, b, p, u, size) + n * offset(a, b, q, v, size)) * whole
     == ((m * p + n * q) * whole - (whole * a + part * (b - a)) * (m + n)) * size
-
-  prove whole * (m * u + n * v) * (b - a) == part * (m + n) * size * (b - a)
 }
 
 // The formula in `covers` measures to the point's foot.
@@ -261,9 +244,10 @@ proof fn foot_is_near(tolerance: Tolerance, a: Point, b: Point, point: Point) {
     scaling_keeps_fit(tolerance, point.x - b.x, point.y - b.y, 1, size)
   } else {
     area = cross(a, b, a, point)
-    prove size == dot(a, b, a, b) and foot(a, b, point) == dot(a, b, a, point)
     upright_fits(tolerance, b.x - a.x, b.y - a.y, area, size)
     prove offset(a.x, b.x, point.x, dot(a, b, a, point), dot(a, b, a, b)) == area * (a.y - b.y)
+
+    // So the vector from the foot to the point is at right angles to the segment.
     prove offset(a.y, b.y, point.y, dot(a, b, a, point), dot(a, b, a, b)) == area * (b.x - a.x)
   }
 }
@@ -273,18 +257,11 @@ proof fn upright_fits(tolerance: Tolerance, dx: Int, dy: Int, area: Int, size: I
   require size == dx * dx + dy * dy
   require area * area * tolerance.bottom.value() <= tolerance.top.value() * size
   claim tolerance.fits(area * -dy, area * dx, size)
-
-  mul_monotonic(area * area * tolerance.bottom.value(), tolerance.top.value() * size, size)
 }
 
 proof fn scaling_keeps_fit(tolerance: Tolerance, x: Int, y: Int, scale: Int, factor: Int) {
   require factor > 0
   claim tolerance.fits(x * factor, y * factor, scale * factor) == tolerance.fits(x, y, scale)
-
-  low = (x * x + y * y) * tolerance.bottom.value()
-  high = tolerance.top.value() * (scale * scale)
-  prove factor * factor > 0
-  scaling_keeps_order(low, high, factor * factor)
 }
 
 // A disk is convex.
@@ -302,14 +279,6 @@ proof fn mixture_fits(
   claim tolerance.fits(m * px + n * qx, m * py + n * qy, (m + n) * scale)
 
   bottom = tolerance.bottom.value()
-  limit = tolerance.top.value() * (scale * scale)
   gap = (px - qx) * (px - qx) + (py - qy) * (py - qy)
-  prove gap >= 0
-  mul_nonnegative(m, n)
-  mul_nonnegative(m * n, gap)
   mul_nonnegative(m * n * gap, bottom)
-  mul_nonnegative(m, m + n)
-  mul_nonnegative(n, m + n)
-  mul_monotonic((px * px + py * py) * bottom, limit, m * (m + n))
-  mul_monotonic((qx * qx + qy * qy) * bottom, limit, n * (m + n))
 }

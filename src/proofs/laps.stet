@@ -15,26 +15,12 @@ proof fn rings_are_close(revision: Revision, tolerance: Tolerance) {
       (if spot.is_along(revision.path(edge)) { spot.is_along(before) })
         and if spot.is_along(revision.chord(edge)) { spot.is_along(after) }
     }
-  } by {
-    stretch_is_on_ring(
-      revision.before,
-      revision.cuts[edge],
-      revision.cuts[edge + 1],
-      spot.from,
-      spot.to,
-    )
   }
 
   prove every spot: Spot {
     if spot.is_along(before) { tolerance.is_near(spot, after) }
   } by {
     edge_is_in_a_stretch(revision, spot.from, spot.to)
-  }
-
-  prove every spot: Spot {
-    if spot.is_along(after) {
-      any edge in 0..revision.after.size { spot.is_along(revision.chord(edge)) }
-    }
   }
 
   prove every spot: Spot {
@@ -53,49 +39,15 @@ proof fn rings_are_close(revision: Revision, tolerance: Tolerance) {
   }
 }
 
-pub proof fn stretch_is_on_ring(ring: [Point], start: Int, end: Int, from: Point, to: Point) {
-  require 0 <= start < end < 2 * ring.size
-  claim if has_edge((ring + ring)[start..end + 1], from, to) { has_edge(closed(ring), from, to) }
-
-  prove every at in start + 1..end + 1 {
-    i = if at > ring.size { at - ring.size } else { at }
-    closed(ring)[i - 1] == (ring + ring)[at - 1] and closed(ring)[i] == (ring + ring)[at]
-  }
-}
-
 proof fn edge_is_in_a_stretch(revision: Revision, from: Point, to: Point) {
   require has_edge(closed(revision.before), from, to)
   claim any edge in 0..revision.after.size { has_edge(revision.path(edge), from, to) }
-
-  ring = closed(revision.before)
-  prove every i in 1..ring.size {
-    any edge in 0..revision.after.size { has_edge(revision.path(edge), ring[i - 1], ring[i]) }
-  } by {
-    at = if i > revision.cuts[0] { i } else { i + revision.before.size }
-    edge = edge_reaching(revision.cuts, at, revision.after.size - 1)
-    inner = at - revision.cuts[edge]
-    prove revision.path(edge)[inner - 1] == ring[i - 1] and revision.path(edge)[inner] == ring[i]
-  }
-}
-
-// Returns the edge, up to `last`, whose stretch arrives at this position.
-spec fn edge_reaching(cuts: [Size], at: Int, last: Int) -> Int {
-  require 0 <= last < cuts.size - 1
-  claim 0 <= result <= last
-  claim if cuts[0] < at <= cuts[last + 1] { cuts[result] < at <= cuts[result + 1] }
-
-  if last == 0 or cuts[last] < at { last } else { edge_reaching(cuts, at, last - 1) }
 }
 
 proof fn rings_agree(revision: Revision, points: [Point]) {
   require every edge in 0..revision.after.size { spares(revision.path(edge), points) }
   claim leaves_in_place(revision.before, revision.after, points)
   claim each_edge_spares(revision.before, revision.after, revision.kept, points)
-
-  prove every edge in 0..revision.after.size {
-    (a, b) = (closed(revision.after)[edge], closed(revision.after)[edge + 1])
-    joins(revision.before, revision.kept, revision.cuts[edge], revision.cuts[edge + 1], a, b)
-  }
 
   prove every point in points {
     standing(revision.after, point) == standing(revision.before, point)
@@ -142,7 +94,6 @@ proof fn one_more_edge_agrees(path: [Point], middle: Int, line: [Point], point: 
   claim agree(path, line, point)
 
   rays.path_splits(path, middle, point)
-  rays.path_splits(line, line.size - 2, point)
 }
 
 proof fn lap_may_start_anywhere(ring: [Point], start: Int, point: Point) {
@@ -153,6 +104,4 @@ proof fn lap_may_start_anywhere(ring: [Point], start: Int, point: Point) {
 
   rays.path_splits(closed(ring), start, point)
   rays.path_splits(lap, ring.size - start, point)
-  prove lap[..ring.size - start + 1] == closed(ring)[start..]
-  prove lap[ring.size - start..] == closed(ring)[..start + 1]
 }

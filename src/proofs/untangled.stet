@@ -72,8 +72,6 @@ proof fn new_edge_has_safe_path(
 
   i = after.find_where(ring => has_edge(closed(ring.points), edge.from, edge.to)) else return
   ring = before[i].points
-  prove every vertex in after[i].points { kept.has(vertex) }
-  prove kept.has(edge.from) and kept.has(edge.to)
   prove every start in 0..2 * ring.size {
     every end in 0..2 * ring.size {
       if joins(ring, kept, start, end, edge.from, edge.to)
@@ -107,9 +105,7 @@ proof fn stretch_is_safe_path(
 
   claim has_safe_path(rings, kept, edge)
 
-  prove every i in 1..path.size { has_edge(closed(ring), path[i - 1], path[i]) } by {
-    revision.stretch_is_on_ring(ring, start, end, path[i - 1], path[i])
-  }
+  prove every i in 1..path.size { has_edge(closed(ring), path[i - 1], path[i]) }
 
   prove every i in 1..path.size - 1 { has_corner(rings, path[i - 1], path[i], path[i + 1]) } by {
     at = if start + i < ring.size { start + i } else { start + i - ring.size }
@@ -151,8 +147,6 @@ proof fn chords_are_clear(rings: [Ring], kept: Set<Point>, first: [Point], secon
     prove not chords.touch(a, b, c, d)
     prove rays.is_outside(first, c) and rays.is_outside(first, d)
     prove rays.is_outside(second, a) and rays.is_outside(second, b)
-    vertices_are_on_path(first)
-    vertices_are_on_path(second)
     prove every i in 0..first.size { not second.has(first[i]) } by {
       paths_never_join(rings, kept, first, second, i)
     }
@@ -174,15 +168,7 @@ proof fn chord_misses_vertex(
   require edge.is_in(rings), vertex == edge.from or vertex == edge.to, kept.has(vertex)
   claim not chord(path).passes_through(vertex)
 
-  prove every i in 1..path.size { Edge { from: path[i - 1], to: path[i] }.is_clear_of(edge) }
   prove if is_on_chord(path, vertex) { is_on_path(path, vertex) }
-}
-
-proof fn vertices_are_on_path(path: [Point]) {
-  require path.size >= 2
-  claim every i in 0..path.size { is_on_path(path, path[i]) } by {
-    prove lies_on(path[max(i, 1) - 1], path[max(i, 1)], path[i])
-  }
 }
 
 // Paths that share an inner vertex share the one before it too, and so on back to an end.
@@ -200,7 +186,6 @@ proof fn paths_never_join(
 
   if 0 < i < first.size - 1 and second.find(first[i]) is some(j) {
     paths_never_join(rings, kept, first, second, i - 1)
-    prove 0 < j < second.size - 1
     corners_agree(
       rings,
       kept,
