@@ -20,7 +20,7 @@ pub type Fault =
 
 // `before` is the survey of `map`, and `rings` are to replace its rings.
 pub fn find_fault(map: Atlas, before: Survey, rings: [Ring], tolerance: Tolerance) -> Fault? {
-  claim if result is none { rules.is_faithful(map, rings, tolerance) }
+  claim if result is none { rules.is_faithful(map, before.rings, rings, tolerance) }
 
   if rings.map(ring => ring.role()) != map.rings.map(ring => ring.role()) { return :strayed }
   if before.rings.size != rings.size { return :strayed }

@@ -4,13 +4,13 @@
 import cli
 import io
 import system
-import ./atlas { Atlas }
+import ./atlas { Atlas, Ring }
 import ./audit
 import ./geojson
 import ./report
 import ./rules
 import ./simplify
-import ./survey
+import ./survey { Survey }
 import ./tolerance { Tolerance }
 
 // The claim on `run` covers the only way to write a file.
@@ -39,23 +39,29 @@ fn read_map(map: Path, out: Path) -> List<u8> {
   io.reader(map).read_all()
 }
 
+fn survey_input(map: Atlas) -> Survey {
+  survey.of(map) catch flaw { fail Failure.invalid_map(flaw.message(map.regions)) }
+}
+
 fn save_map(out: Path, text: Str) { io.save_or_print(out, add => add(text)) }
 
 // Both files are maps, with the same regions and towns, and the second has faithful rings.
-spec fn is_version_of(source: [u8], text: [u8], tolerance: Tolerance) -> Bool {
+spec fn is_version_of(source: [u8], split: [Ring], text: [u8], tolerance: Tolerance) -> Bool {
   geojson.atlas_in(source) is some(before)
     and geojson.atlas_in(text) is some(after)
     and after.regions == before.regions
     and after.towns == before.towns
-    and rules.is_faithful(before, after.rings, tolerance)
+    and rules.is_faithful(before, split, after.rings, tolerance)
 }
 
 fn run(options: Options) {
   // What's saved is a faithful version of the map that was read, at the tolerance that was typed.
   claim before save_map(_, text) {
     any read_map(_, _) returned source {
-      any limit: Tolerance {
-        limit.is_written_as(options.tolerance) and is_version_of(source, text, limit)
+      any survey_input(_) returned found {
+        any limit: Tolerance {
+          limit.is_written_as(options.tolerance) and is_version_of(source, found.rings, text, limit)
+        }
       }
     }
   }
@@ -68,7 +74,7 @@ fn run(options: Options) {
 
   document = geojson.parse(source) catch e { fail Failure.invalid_map(e.message) }
   map = document.atlas() catch e { fail Failure.invalid_map(e.message) }
-  found = survey.of(map) catch flaw { fail Failure.invalid_map(flaw.message(map.regions)) }
+  found = survey_input(map)
   outcome = simplify.run(found, map.towns, limit)
   text = document.text_with(outcome.rings)
   if geojson.atlas_in(text) != (Atlas { ..map, rings: outcome.rings }) {

@@ -14,19 +14,17 @@ import ./tolerance { Tolerance, zero }
 
 // The new map comes from the old one in two moves. Vertices are added along its edges, which gives
 // the rings in `split`, and then those that aren't in `kept` are removed.
-pub spec fn is_faithful(before: Atlas, after: [Ring], tolerance: Tolerance) -> Bool {
+pub spec fn is_faithful(before: Atlas, split: [Ring], after: [Ring], tolerance: Tolerance) -> Bool {
   towns = before.towns.map(town => town.point)
   after.map(ring => ring.role()) == before.rings.map(ring => ring.role())
     and passes_over_none(before.rings, after, towns)
-    and any split: List<Ring> {
-      only_gains_vertices(before.rings, split)
-        and any kept: Set<Point> { hold(split, after, kept, towns, tolerance) }
-    }
+    and only_gains_vertices(before.rings, split)
+    and any kept: Set<Point> { hold(split, after, kept, towns, tolerance) }
 }
 
 // Each ring keeps its vertices in order, and runs along exactly the same line.
 pub spec fn only_gains_vertices(before: [Ring], after: [Ring]) -> Bool {
-  after.size == before.size and every i, ring in before {
+  zero.is_written_as("0") and after.size == before.size and every i, ring in before {
     after[i].points == ring.points or any own: Set<Point> {
       ring.points == after[i].points.filter(point => own.has(point))
         and is_close(after[i].points, ring.points, own, zero)
