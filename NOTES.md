@@ -6,10 +6,10 @@ thousands of towns lie between the coils or teeth of one border. With a toleranc
 these takes about 5 s or less.
 - The spiral of test/large.sh, with a town in its arm at every tenth vertex, takes over 400 s at a
   tolerance of 10^7. One shortcut grows a vertex at a time, and is measured anew each time.
-- A comb of 150,000 long, slanted teeth with 15,000 towns among them takes from 20 s to over 300 s at
-  a tolerance of 10^9. Each town is within the bounds of thousands of edges.
+- A comb of 150,000 long, slanted teeth with 15,000 towns among them takes from 20 s to over 300 s
+  at a tolerance of 10^9. Each town is within the bounds of thousands of edges.
 
-To mend that, the parts of a path would need convex hulls in place of rectangles, for measuring
+The likely mend is to give the parts of a path convex hulls in place of rectangles, for measuring
 distances and for placing points. The rule stands until the owner decides.
 
 ## Rules that must always hold

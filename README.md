@@ -45,22 +45,22 @@ might be smaller.
 - The tests of which side of a line a point is on, whether it's on a segment, whether two segments
   cross and whether a point is within the tolerance of a segment never round or overflow.
 - Each shortcut that's taken is within the tolerance of every original vertex that it skips.
-- What a shortcut does to a point is what a plain count over every edge would give, and the search
-  for towns and vertices in its way skips none that it affects.
+- What a shortcut does to a point is what a plain count over every edge would give, and the final
+  check's search skips no town or vertex that it affects.
 - Two edges that are reported as crossing do cross.
 
-**Checked on every run, by a check that's proved.** The new map's text is read back and compared with
-the input before it's saved, and nothing else writes a file. If the check fails, that's a bug, and
-the program stops with 101. It's proved to pass only if all of this is true (src/rules.stet):
+**Checked on every run, by a check that's proved.** The new map's text is read back and compared
+with the input before it's saved, and nothing else writes a file. If the check fails, that's a bug,
+and the program stops with 101. It's proved to pass only if all of this is true (src/rules.stet):
 - The new map has the same towns, and the same regions, polygons and holes.
 - Each ring keeps its vertices in order. Any that it gains are exactly on its old edges.
-- Every spot on a new edge is within the tolerance of the stretch that it replaced, and every spot on
-  an old ring is within the tolerance of the new one.
+- Every spot on a new edge is within the tolerance of the stretch that it replaced, and every spot
+  on an old ring is within the tolerance of the new one.
 - Each town is inside, outside or on each ring just as it was, and so is each vertex that remains.
 - A vertex that goes, goes from every ring, and was joined to the same two vertices in each. So the
   junctions stay, and neighbors keep the same vertices along their border.
-- No two edges cross, and no vertex is in the middle of an edge, if that was so before any vertex was
-  removed.
+- No two edges cross, and no vertex is in the middle of an edge, if that was so before any vertex
+  was removed.
 
 The last two start from the input's rings with their neighbors' vertices added. That none of those
 vertices was missed, and that no edges crossed to begin with, is up to the sweep that validates the
