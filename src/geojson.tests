@@ -40,6 +40,10 @@ test "coordinates are never rounded" {
   expect complaint(source(["T: {x},0"])).starts_with(`"features[0].geometry.coordinates[0]": `)
 }
 
+test "a whole coordinate may be written as C or Java writes a float" {
+  expect map_of(["T: 3.000000,1.2345678E7"]).towns[0].point == Point { x: 3, y: 12_345_678 }
+}
+
 test "shapes that aren't regions or towns are refused" {
   expect complaint(source(["A: 0,0 9,0 9,0"])) == `a ring of "A" has fewer than 3 vertices`
   expect complaint(with_geometry(`{"type":"Polygon","coordinates":[[]]}`))
