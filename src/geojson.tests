@@ -1,3 +1,4 @@
+import random
 import ./samples { map_of, source }
 
 fn complaint(text: Str) -> Text {
@@ -42,6 +43,35 @@ test "coordinates are never rounded" {
 
 test "a whole coordinate may be written as C or Java writes a float" {
   expect map_of(["T: 3.000000,1.2345678E7"]).towns[0].point == Point { x: 3, y: 12_345_678 }
+}
+
+// Returns the ways to write the number whole.fraction, with its point after each digit in turn.
+fn spellings(whole: Str, fraction: Str) -> List<Text> {
+  digits = whole + fraction
+  var all: List<Text> = ["{whole}.{fraction}", "0.{digits}e+{whole.size}"]
+  for at in 1..digits.size { all.push("{digits[..at]}.{digits[at..]}E{whole.size - at}") }
+  all.push("{digits}e-{fraction.size}")
+  all
+}
+
+test "a coordinate of up to 15 digits is read by its value, however it's spelled" (seed: u32) {
+  var rng = random.new(seed)
+  n = rng.between(1, Int(10).pow(rng.between(1, 15)) - 1)
+  zeros = "0".repeat(rng.between(1, 30))
+  for x in spellings("{n}", zeros) {
+    expect map_of(["T: {x},-{x}"]).towns[0].point == Point { x: n, y: -n }
+    expect map_of(["A: 0,0 {x},0 0,-{x}"]) == map_of(["A: 0,0 {n},0 0,-{n}"])
+  }
+
+  for x in spellings("{n}", zeros + "1") { expect atlas_in(source(["T: {x},0"])) is none }
+}
+
+test "a longer coordinate is refused if it's spelled as a float, which may have rounded it" {
+  expect map_of(["T: 999999999999999.0,0"]).towns[0].point.x == 999_999_999_999_999
+  sign = each("", "-")
+  for x in spellings(each("1000000000000000", "9007199254740992"), "0") {
+    expect atlas_in(source(["T: {sign}{x},0"])) is none
+  }
 }
 
 test "shapes that aren't regions or towns are refused" {
