@@ -44,6 +44,7 @@ distances and for placing points. The rule stands until the owner decides.
 - A ring that crosses or touches itself is reported by two edges that cross, or by the point where
   it touches itself. That goes for holes and shared borders too.
 - If a map has several flaws, only one is reported, and always the same one.
-- A coordinate may be written as `3.0`, unless it's so large that a float might have rounded it.
+- A whole coordinate may be written with a point or an exponent, as in `3.000` or `1.5E7`, unless
+  its value has more than 15 digits, so that a float might have rounded it.
 - Members that the program doesn't use are copied unchanged, so a `bbox` may no longer be tight.
 - OUT is replaced all at once or not at all, and may not be the same file as MAP.

@@ -22,7 +22,8 @@ data PointShape { coordinates: Position, rest: json.Unknown }
 data PolygonShape { coordinates: Polygon, rest: json.Unknown }
 data MultiPolygonShape { coordinates: List<Polygon>, rest: json.Unknown }
 
-type Position = (Int, Int)
+data Coordinate { value: Int }
+type Position = (Coordinate, Coordinate)
 type Polygon = List<List<Position>>
 
 Document is Json { kind as "type" }
@@ -35,6 +36,26 @@ Geometry is Json {
   point as "Point"
   polygon as "Polygon"
   multi_polygon as "MultiPolygon"
+}
+
+// A float may have rounded a number of more than 15 digits.
+const max_float_coordinate = 999_999_999_999_999
+
+// The library's own reader of Ints takes 3.0, but not 3.00 or 3e0.
+Coordinate is StandIn {
+  rejection =
+    "must be a whole number that fits in 64 bits, or in 15 digits if it has a point or an exponent"
+
+  fn stand_in(self) -> json.Number { json.Number.from_int(@value) }
+
+  fn from_stand_in(take number: json.Number) -> Coordinate? {
+    Coordinate { value: try (number.int() else whole_float(number)) }
+  }
+}
+
+fn whole_float(number: json.Number) -> Int? {
+  limit = max_float_coordinate
+  json.parse(number.source).root().decimal(-limit, limit, places: 0) catch _ { none }
 }
 
 pub data FormatError { message: Text }
@@ -96,7 +117,11 @@ fn outline(name: Str, positions: [Position]) -> Outline {
   Outline.of(points) else fail FormatError { message: "a ring of {name} has fewer than 3 vertices" }
 }
 
-fn to_point(position: Position) -> Point { Point { x: position.0, y: position.1 } }
+fn to_point(position: Position) -> Point { Point { x: position.0.value, y: position.1.value } }
+
+fn to_position(point: Point) -> Position {
+  (Coordinate { value: point.x }, Coordinate { value: point.y })
+}
 
 // Writes the document with new rings, one for each that `atlas` listed.
 pub fn Document.text_with(take self, rings: [Ring]) -> Text {
@@ -116,7 +141,7 @@ pub fn Document.text_with(take self, rings: [Ring]) -> Text {
 
 fn refill(edit polygon: Polygon, rings: [Ring], edit next: Int) {
   for edit positions in polygon {
-    positions = rings[next].points.map(point => (point.x, point.y))
+    positions = rings[next].points.map(to_position)
     positions.push(positions[0])
     next += 1
   }

@@ -1,5 +1,5 @@
 import random
-import ./samples { map_of, source }
+import ./samples { map_of, source, spelled }
 
 fn complaint(text: Str) -> Text {
   _ = parse(text).atlas() catch e { return e.message }
@@ -60,7 +60,8 @@ test "a coordinate of up to 15 digits is read by its value, however it's spelled
   zeros = "0".repeat(rng.between(1, 30))
   for x in spellings("{n}", zeros) {
     expect map_of(["T: {x},-{x}"]).towns[0].point == Point { x: n, y: -n }
-    expect map_of(["A: 0,0 {x},0 0,-{x}"]) == map_of(["A: 0,0 {n},0 0,-{n}"])
+    text = with_geometry(`{"type":"Polygon","coordinates":` + "[[[0,0],[{x},0],[0,-{x}],[0,0]]]}")
+    expect spelled(parse(text).atlas().rings[0].points) == "0,0 {n},0 0,-{n}"
   }
 
   for x in spellings("{n}", zeros + "1") { expect atlas_in(source(["T: {x},0"])) is none }
