@@ -96,3 +96,16 @@ test "a feature whose name isn't text is called by its position" {
   text = with_geometry(`{"type":"Point","coordinates":[1,2]},"properties":` + properties)
   expect parse(text).atlas().towns[0].name == "features[0]"
 }
+
+test "a feature keeps its name if a property is repeated, and the last name counts" {
+  properties = each(`{"name":"T","id":1,"id":2}`, `{"name":"U","name":"T"}`)
+  text = with_geometry(`{"type":"Point","coordinates":[1,2]},"properties":` + properties)
+  expect parse(text).atlas().towns[0].name == `"T"`
+}
+
+test "a feature keeps its name, whatever else its properties hold" {
+  other = each(`{"a":1,"a":2}`, `"\ud800"`, "1e999", "[".repeat(20_000) + "]".repeat(20_000))
+  properties = `{"name":"T","other":` + other + "}"
+  text = with_geometry(`{"type":"Point","coordinates":[1,2]},"properties":` + properties)
+  expect parse(text).atlas().towns[0].name == `"T"`
+}
