@@ -40,6 +40,7 @@ distances and for placing points. The rule stands until the owner decides.
   town. It leaves out a border that has nothing left but its junctions.
 - The report counts a vertex once, however many rings have it.
 - A feature with no name is called by its position, as in `features[3]`. Names needn't be unique.
+  If a feature has two, the last one counts.
 - Any other kind of geometry, an empty polygon or a third coordinate makes the map invalid.
 - A ring that crosses or touches itself is reported by two edges that cross, or by the point where
   it touches itself. That goes for holes and shared borders too.

@@ -87,7 +87,11 @@ pub fn Document.atlas(self) -> Atlas {
 // The result is one line that's safe to show in a terminal, whatever the name holds.
 fn Feature.name(self, index: Int) -> Text {
   unnamed = "features[{index}]"
-  properties = json.parse((@properties else return unnamed).text()) catch _ { return unnamed }
+  any_json = json.Options { allow_duplicates: true, keep_deeper_raw: true }
+  properties = json.parse_with((@properties else return unnamed).text(), any_json) catch e {
+    fail FormatError { message: "the properties of {unnamed}: {e}" }
+  }
+
   printf.replace_control_chars(json.quote(properties.at("name").as_text() else return unnamed))
 }
 
