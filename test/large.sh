@@ -2,38 +2,7 @@
 # Runs large maps through the built program, $PROGRAM. Their shapes are the ones that would take
 # minutes or hours if a step were quadratic. The program checks each result before it saves it.
 set -eu
-
-# Runs the awk code in $1, which draws a map by calling begin_region, vertex, end_region and town.
-draw() {
-  awk '
-    function begin_feature(type) {
-      printf "%s{\"type\":\"Feature\",\"geometry\":{\"type\":\"%s\",\"coordinates\":", comma, type
-      comma = ","
-    }
-    function position(x, y) { return sprintf("[%.0f,%.0f]", x, y) }
-    function town(x, y) { begin_feature("Point"); print position(x, y) "}}" }
-    function begin_region() { begin_feature("Polygon"); printf "[["; first = "" }
-    function vertex(x, y) { if (first == "") first = position(x, y); printf "%s,", position(x, y) }
-    function end_region() { print first "]]}}" }
-    function polar(radius, angle) { vertex(radius * cos(angle), radius * sin(angle)) }
-    BEGIN {
-      printf "{\"type\":\"FeatureCollection\",\"features\":["
-      '"$1"'
-      print "]}"
-    }' > map
-}
-
-expect_vertices() {
-  timeout 120 "$PROGRAM" map new --tolerance "$1" > report
-  grep -qxF "Vertices: $2" report || { echo "expected '$2', but got:"; head -6 report; exit 1; }
-}
-
-expect_flaw() {
-  code=0
-  timeout 120 "$PROGRAM" map refused --tolerance 1 2> message || code=$?
-  [ "$code" = 1 ] && [ ! -e refused ] || { echo "expected a refusal, but got $code"; exit 1; }
-  echo "simplify-map: invalid map: $1" | diff - message
-}
+. "$(dirname "$0")/helpers.sh"
 
 # Squares with wavy sides, and a town in each. Only the junctions and the map's corners remain.
 draw '
