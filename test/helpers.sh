@@ -1,13 +1,16 @@
 # What the scripts that run large maps through $PROGRAM have in common.
 
 # Runs the awk code in $1, which draws a map by calling begin_region, vertex, end_region and town.
+# It may first set tilt, which turns the map by that many radians.
 draw() {
   awk '
     function begin_feature(type) {
       printf "%s{\"type\":\"Feature\",\"geometry\":{\"type\":\"%s\",\"coordinates\":", comma, type
       comma = ","
     }
-    function position(x, y) { return sprintf("[%.0f,%.0f]", x, y) }
+    function position(x, y) {
+      return sprintf("[%.0f,%.0f]", x * cos(tilt) - y * sin(tilt), x * sin(tilt) + y * cos(tilt))
+    }
     function town(x, y) { begin_feature("Point"); print position(x, y) "}}" }
     function begin_region() { begin_feature("Polygon"); printf "[["; first = "" }
     function vertex(x, y) { if (first == "") first = position(x, y); printf "%s,", position(x, y) }

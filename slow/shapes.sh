@@ -1,0 +1,53 @@
+#!/bin/sh
+# A large map is simplified in under a minute whichever way it's turned, with or without towns, and
+# at any tolerance. The program checks each result before it saves it.
+#
+# This takes some minutes, so the gate doesn't run it. Usage: slow/shapes.sh PROGRAM
+set -eu
+. "$(dirname "$0")/../test/helpers.sh"
+PROGRAM=$(realpath "$1")
+folder=$(mktemp -d)
+trap 'rm -r "$folder"' EXIT
+cd "$folder"
+
+# Each shape has about 600,000 vertices, and 30,000 towns if has_towns is set.
+comb='
+  begin_region()
+  for (i = 0; i <= 600000; i++) {
+    vertex(i * 100, i % 2 * (is_ragged ? 1000000 + i * i % 8999993 : 10000000))
+  }
+  vertex(60000000, -1000000); vertex(0, -1000000)
+  end_region()
+  for (i = 1; has_towns && i < 600000; i += 20) town(i * 100, (1000000 + i * i % 8999993) / 2)'
+spiral='
+  begin_region()
+  for (i = 0; i < 300000; i++) polar(100000 + i, i * 0.006283)
+  for (i = 299999; i >= 0; i--) polar(100500 + i, i * 0.006283)
+  end_region()
+  for (i = 5; has_towns && i < 300000; i += 10) {
+    town((100250 + i) * cos(i * 0.006283), (100250 + i) * sin(i * 0.006283))
+  }'
+
+failures=0
+
+try_shape() {
+  for tilt in 0 0.7; do
+    for has_towns in 0 1; do
+      draw "tilt = $tilt; has_towns = $has_towns; $2"
+      for tolerance in 1000 1000000 1000000000; do
+        start=$(date +%s)
+        code=0
+        timeout 60 "$PROGRAM" map new --tolerance "$tolerance" > report || code=$?
+        [ "$code" = 0 ] || failures=$((failures + 1))
+        seconds=$(($(date +%s) - start))
+        echo "$1, tilt $tilt, towns $has_towns, tolerance $tolerance: exit $code after $seconds s"
+      done
+    done
+  done
+}
+
+try_shape "even comb" "$comb"
+try_shape "ragged comb" "is_ragged = 1; $comb"
+try_shape "spiral of 300 turns" "$spiral"
+echo "$failures failed"
+[ "$failures" = 0 ]
