@@ -45,8 +45,15 @@ pub fn turn(a: Point, b: Point, c: Point, d: Point) -> Side {
   claim (result == :left) == (cross(a, b, c, d) > 0)
   claim (result == :right) == (cross(a, b, c, d) < 0)
 
-  sign = cross_product(a, b, c, d).sign()
+  sign = quick_cross_sign(a, b, c, d) else cross_product(a, b, c, d).sign()
   if sign > 0 { :left } else if sign < 0 { :right } else { :straight }
+}
+
+// Returns none if a vector doesn't fit in Ints, which takes a map that spans half of the grid.
+fn quick_cross_sign(a: Point, b: Point, c: Point, d: Point) -> Int? {
+  first = i128(try b.x.checked_sub(a.x)) * i128(try d.y.checked_sub(c.y))
+  second = i128(try b.y.checked_sub(a.y)) * i128(try d.x.checked_sub(c.x))
+  Int(first > second) - Int(first < second)
 }
 
 // Says where a point is, for someone who looks from a to b.

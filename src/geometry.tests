@@ -26,3 +26,11 @@ test "segments that touch or overlap don't cross" {
   expect not segments_cross(at(0, 0), at(4, 0), at(2, 0), at(6, 0))
   expect not segments_cross(at(0, 0), at(4, 0), at(5, -1), at(5, 1))
 }
+
+test "a side is exact whether or not the differences fit in an Int" {
+  low = each(0, -1, Int.min_value())
+  (a, b) = (Point { x: low, y: low }, Point { x: Int.max_value(), y: Int.max_value() })
+  expect side(a, b, Point { x: 7, y: 8 }) == :left
+  expect side(a, b, Point { x: 7, y: 7 }) == :straight
+  expect side(b, a, Point { x: 7, y: 8 }) == :right
+}
