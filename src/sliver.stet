@@ -1,43 +1,25 @@
 // The ground between a path and the shortcut that joins its ends. This is the ground that would
 // change hands, so a shortcut is safe if there's no town or other vertex on it.
 import ./geometry { Bounds, Point, Side, cross, is_on_segment, side, turn }
+import ./path_parts { Part, are_parts_of, parts_of }
 import ./rays { crossing, crossings, is_enclosed, is_on_chord, is_on_path }
 
 const edges_per_leaf = 8
 
 pub type Sliver {
   pub readonly path: List<Point>,
-  // Each part comes after its halves, so the last one is the whole path.
   parts: List<Part>,
   // The path's farthest points on each side of the shortcut.
   leftmost: Point,
   rightmost: Point,
 }
-  claim @path.size >= 2 and are_measured(@path, @parts)
-  claim @parts.last() is some(whole) and whole.start == 0 and whole.end == @path.size - 1
+  claim @path.size >= 2 and are_parts_of(@path, @parts)
   claim is_leftmost(@leftmost, @path, @path[0], @path[@path.size - 1])
   claim is_leftmost(@rightmost, @path, @path[@path.size - 1], @path[0])
 
 // No vertex is farther to the left than `limit`, for someone who looks from a to b.
 spec fn is_leftmost(limit: Point, path: [Point], a: Point, b: Point) -> Bool {
   every vertex in path { cross(a, b, a, vertex) <= cross(a, b, a, limit) }
-}
-
-// The path from one of its vertices to a later one. A short part isn't split into halves.
-data Part { start: Size, end: Size, bounds: Bounds, halves: (Size, Size)? }
-
-spec fn are_measured(path: [Point], parts: [Part]) -> Bool {
-  every at, part in parts {
-    part.start <= part.end < path.size
-      and (every i in part.start..part.end + 1 { part.bounds.has(path[i]) })
-      and if part.halves is some((first, second)) {
-        first < at
-          and second < at
-          and parts[first].start == part.start
-          and parts[first].end == parts[second].start
-          and parts[second].end == part.end
-      }
-  }
 }
 
 // What happens to a point if the shortcut replaces the path. One that's on both is unaffected.
@@ -57,7 +39,7 @@ pub fn Sliver.new(take path: List<Point>) -> Sliver {
   claim result.path == old path
 
   (from, to) = (path[0], path[path.size - 1])
-  var leftmost = from, rightmost = from, parts = List<Part>()
+  var leftmost = from, rightmost = from
   for at in 1..path.size - 1 {
     invariant is_leftmost(leftmost, path[..at], from, to)
     invariant is_leftmost(rightmost, path[..at], to, from)
@@ -67,30 +49,8 @@ pub fn Sliver.new(take path: List<Point>) -> Sliver {
     if turn(from, to, rightmost, point) == :right { rightmost = point }
   }
 
-  _ = measure(path, 0, path.size - 1, edit parts)
+  parts = parts_of(path, edges_per_leaf)
   Sliver { path, parts, leftmost, rightmost }
-}
-
-// Adds this part of the path to the list, after its halves, and returns its position.
-fn measure(path: [Point], start: Size, end: Size, edit parts: List<Part>) -> Size {
-  proved require start <= end < path.size and are_measured(path, parts)
-  claim are_measured(path, parts) and (old parts).is_prefix_of(parts)
-  claim result == parts.size - 1 and parts[result].start == start and parts[result].end == end
-
-  var part = Part { start, end, bounds: Bounds.around(path[start]), halves: none }
-  if end - start > edges_per_leaf {
-    middle = (start + end) / 2
-    first = measure(path, start, middle, edit parts)
-    second = measure(path, middle, end, edit parts)
-    other = parts[second].bounds
-    part.bounds = parts[first].bounds.including(other.low).including(other.high)
-    part.halves = (first, second)
-  } else {
-    for at in start..end + 1 { part.bounds = part.bounds.including(path[at]) }
-  }
-
-  parts.push(part)
-  parts.size - 1
 }
 
 pub fn Sliver.from(self) -> Point { @path[0] }
