@@ -1,7 +1,11 @@
 // One border as it's being simplified: its original vertices, and which of them it still has.
 import ./borders { Border }
 import ./geometry { Point }
+import ./path_parts { Part, are_parts_of, parts_of }
 import ./tolerance { Tolerance }
+
+// Trying a part's bounds costs as much as four vertices, so it isn't worth it for a short one.
+const edges_per_leaf = 64
 
 // A straight line between two of a course's positions, in place of all that's between them.
 pub data Shortcut { start: Size, end: Size }
@@ -14,10 +18,12 @@ pub type Course {
   pub readonly is_loop: Bool,
   // How many more vertices it can lose. A line needs its two ends, and a ring needs three vertices.
   pub readonly spare: Int,
+  parts: List<Part>,
   is_kept: List<Bool>,
   steps: List<Size>,     // From each kept vertex to the next.
   previous: List<Size>,  // The kept vertex before each one.
 }
+  claim are_parts_of(@points, @parts)
   // Every original vertex that an edge skips is within the tolerance of that edge.
   claim every vertex in 0..@steps.size {
     stays_near(@points, vertex, vertex + @steps[vertex], @tolerance)
@@ -32,8 +38,10 @@ pub fn Course.new(border: Border, tolerance: Tolerance) -> Course {
   edges = border.points.size - 1
   size = if border.is_loop { edges } else { edges + 1 }
   is_closed = border.points[0] == border.points[edges]
+  points = if border.is_loop { border.points[..edges] + border.points } else { border.points }
   Course {
-    points: if border.is_loop { border.points[..edges] + border.points } else { border.points },
+    parts: parts_of(points, edges_per_leaf),
+    points,
     tolerance,
     is_loop: border.is_loop,
     spare: if is_closed { edges - 3 } else { edges - 1 },
@@ -82,10 +90,30 @@ pub fn Course.stray_point(self, shortcut: Shortcut) -> Point? {
     not @tolerance.covers(@points[shortcut.start], @points[shortcut.end], point)
   }
 
-  for at in shortcut.start + 1..shortcut.end {
-    if not @tolerance.allows(@points[shortcut.start], @points[shortcut.end], @points[at]) {
-      return @points[at]
-    }
+  @stray_point_in(@parts.size - 1, shortcut)
+}
+
+// A shortcut may grow a vertex at a time, so measuring all that it skips would take quadratic time.
+fn Course.stray_point_in(self, index: Size, shortcut: Shortcut) -> Point? {
+  require index < @parts.size, shortcut.start <= shortcut.end < @points.size
+  spec from = @points[shortcut.start]
+  spec to = @points[shortcut.end]
+  claim (result is none) == every at in shortcut.start + 1..shortcut.end {
+    if @parts[index].start <= at < @parts[index].end { @tolerance.covers(from, to, @points[at]) }
+  }
+
+  claim if result is some(point) { not @tolerance.covers(from, to, point) }
+
+  part = @parts[index]
+  (a, b) = (@points[shortcut.start], @points[shortcut.end])
+  (low, high) = (max(part.start, shortcut.start + 1), min(part.end, shortcut.end))
+  if high - low > edges_per_leaf and part.halves is some((first, second)) {
+    if @tolerance.allows_all(a, b, part.bounds) { return none }
+    return @stray_point_in(first, shortcut) else @stray_point_in(second, shortcut)
+  }
+
+  for at in low..high {
+    if not @tolerance.allows(a, b, @points[at]) { return @points[at] }
   }
 
   none

@@ -1,4 +1,6 @@
-import ./samples { points_of, tolerance_of }
+import random
+import ./model
+import ./samples { points_of, spelled, tolerance_of }
 
 fn course_of(points: Str, is_loop: Bool, tolerance: Str) -> Course {
   Course.new(Border { points: points_of(points), is_loop, regions: [0] }, tolerance_of(tolerance))
@@ -32,4 +34,22 @@ test "a loop can lose its first vertex" {
   expect course.spare == 1
   expect course.path(course.shortcut_past(1) else panic("it's kept")) == [4, 1, 2]
   expect course.path(course.shortcut_past(4) else panic("it's kept")) == [3, 4, 1]
+}
+
+test "a long shortcut's stray point is the first that a plain search finds" (seed: u32) {
+  var rng = random.new(seed), y = 0
+  points = List.filled_by(600, x => {
+    y += rng.between(-2, 2)
+    Point { x, y }
+  })
+
+  tolerance = rng.below(40)
+  course = course_of(spelled(points), false, "{tolerance}")
+  for _ in 0..10 {
+    start = rng.below(599)
+    end = rng.between(start + 1, 599)
+    edge = (points[start], points[end])
+    expect course.stray_point(Shortcut { start, end })
+      == points[start..end].first_where(point => not model.is_within(edge, point, tolerance))
+  }
 }

@@ -89,8 +89,8 @@ fn farthest(points: [Point], low: Size, high: Size, a: Point, b: Point) -> Size 
 // A vertex to try, and the number of original edges that its shortcut had when it was queued.
 data Candidate { span: Int, corner: Corner }
 
-// Trying a shortcut takes time in proportion to its span. So the shortest go first, which keeps one
-// shortcut from growing along a whole border a vertex at a time.
+// Trying a shortcut can take time in proportion to its span. So the shortest go first, and one only
+// grows along a whole border a vertex at a time if nothing else can go.
 fn is_before(a: Candidate, b: Candidate) -> Bool {
   (a.span, a.corner.border, a.corner.vertex) < (b.span, b.corner.border, b.corner.vertex)
 }

@@ -2,7 +2,7 @@
 part proofs/distance
 
 import big
-import ./geometry { Point, cross, cross_product, dot, dot_product }
+import ./geometry { Bounds, Point, cross, cross_product, dot, dot_product }
 import ./rays { has_edge }
 import ./wide { Wide }
 
@@ -110,6 +110,21 @@ pub fn Tolerance.allows(self, a: Point, b: Point, point: Point) -> Bool {
 
   distance = squared_distance(a, b, point)
   not distance.top.mul(@bottom).is_above(@top.mul(distance.bottom))
+}
+
+// Returns true if the whole rectangle is within the tolerance of the segment from a to b.
+pub fn Tolerance.allows_all(self, a: Point, b: Point, bounds: Bounds) -> Bool {
+  claim every point: Point {
+    if result and bounds.has(point) { @covers(a, b, point) }
+  } by {
+    corners_are_enough(self, a, b, bounds, point)
+  }
+
+  (low, high) = (bounds.low, bounds.high)
+  @allows(a, b, low)
+    and @allows(a, b, Point { x: low.x, y: high.y })
+    and @allows(a, b, Point { x: high.x, y: low.y })
+    and @allows(a, b, high)
 }
 
 // The fraction top / bottom, where bottom is positive.

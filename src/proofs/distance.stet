@@ -88,6 +88,58 @@ pub proof fn near_point_is_covered(tolerance: Tolerance, point: Point, spot: Spo
   }
 }
 
+// A rectangle is covered if its corners are.
+proof fn corners_are_enough(
+  tolerance: Tolerance,
+  a: Point,
+  b: Point,
+  bounds: Bounds,
+  point: Point,
+) {
+  spec top_left = Point { x: bounds.low.x, y: bounds.high.y }
+  spec bottom_right = Point { x: bounds.high.x, y: bounds.low.y }
+
+  require tolerance.covers(a, b, bounds.low), tolerance.covers(a, b, top_left)
+  require tolerance.covers(a, b, bottom_right), tolerance.covers(a, b, bounds.high)
+  require bounds.has(point)
+
+  claim tolerance.covers(a, b, point)
+
+  (low, high) = (bounds.low, bounds.high)
+  (left, right) = (Point { x: low.x, y: point.y }, Point { x: high.x, y: point.y })
+  between_is_covered(tolerance, a, b, left, spot_at(low, top_left, left))
+  between_is_covered(tolerance, a, b, right, spot_at(bottom_right, high, right))
+  between_is_covered(tolerance, a, b, point, spot_at(left, right, point))
+}
+
+// For a point on a segment that runs up or to the right.
+spec fn spot_at(from: Point, to: Point, point: Point) -> Spot {
+  whole = max(1, to.x - from.x + to.y - from.y)
+  Spot { from, to, part: point.x - from.x + point.y - from.y, whole }
+}
+
+// A point is covered if it's at a spot between two that are.
+proof fn between_is_covered(tolerance: Tolerance, a: Point, b: Point, point: Point, spot: Spot) {
+  require tolerance.covers(a, b, spot.from), tolerance.covers(a, b, spot.to)
+  require spot.is_on(spot.from, spot.to)
+  require spot.x() == point.x * spot.whole, spot.y() == point.y * spot.whole
+  claim tolerance.covers(a, b, point)
+
+  path_is_near_shortcut(tolerance, a, b, spot)
+  prove every other: Spot {
+    if other.is_on(a, b) and tolerance.reaches(spot, other) { tolerance.covers(a, b, point) }
+  } by {
+    scaling_keeps_fit(
+      tolerance,
+      point.x * other.whole - other.x(),
+      point.y * other.whole - other.y(),
+      other.whole,
+      spot.whole,
+    )
+    near_point_is_covered(tolerance, point, other)
+  }
+}
+
 // A step away from a point, in the direction (dx, dy), doesn't get any nearer to it.
 proof fn end_is_nearer(
   tolerance: Tolerance,
