@@ -116,6 +116,11 @@ pub fn Bounds.meets(self, other: Bounds) -> Bool {
     and other.low.y <= @high.y
 }
 
+// It may be off by one.
+pub fn Bounds.center(self) -> Point {
+  Point { x: @low.x / 2 + @high.x / 2, y: @low.y / 2 + @high.y / 2 }
+}
+
 pub fn Bounds.is_wide(self) -> Bool {
   difference(@high.x, @low.x).is_above(difference(@high.y, @low.y))
 }

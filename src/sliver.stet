@@ -1,26 +1,24 @@
 // The ground between a path and the shortcut that joins its ends. This is the ground that would
 // change hands, so a shortcut is safe if there's no town or other vertex on it.
-import ./geometry { Bounds, Point, Side, cross, is_on_segment, side, turn }
+import ./geometry { Bounds, Point, Side, is_on_segment, side }
 import ./path_parts { Part, are_parts_of, parts_of }
 import ./rays { crossing, crossings, is_enclosed, is_on_chord, is_on_path }
+import ./strips { Strip, outside_strip }
 
 const edges_per_leaf = 8
 
 pub type Sliver {
   pub readonly path: List<Point>,
   parts: List<Part>,
-  // The path's farthest points on each side of the shortcut.
-  leftmost: Point,
-  rightmost: Point,
+  // For each part whose bounds fit it badly, a strip along its length.
+  strips: List<Strip?>,
+  // The whole path is in this strip, which is parallel to the shortcut.
+  corridor: Strip,
 }
-  claim @path.size >= 2 and are_parts_of(@path, @parts)
-  claim is_leftmost(@leftmost, @path, @path[0], @path[@path.size - 1])
-  claim is_leftmost(@rightmost, @path, @path[@path.size - 1], @path[0])
-
-// No vertex is farther to the left than `limit`, for someone who looks from a to b.
-spec fn is_leftmost(limit: Point, path: [Point], a: Point, b: Point) -> Bool {
-  every vertex in path { cross(a, b, a, vertex) <= cross(a, b, a, limit) }
-}
+  claim @path.size >= 2 and are_parts_of(@path, @parts) and @corridor.holds(@path)
+  claim @strips.size == @parts.size and every at, part in @parts {
+    if @strips[at] is some(strip) { strip.holds(@path[part.start..part.end + 1]) }
+  }
 
 // What happens to a point if the shortcut replaces the path. One that's on both is unaffected.
 pub type Effect = unaffected | left_behind | hit | passed_over
@@ -38,27 +36,34 @@ pub fn Sliver.new(take path: List<Point>) -> Sliver {
   require path.size >= 2
   claim result.path == old path
 
-  (from, to) = (path[0], path[path.size - 1])
-  var leftmost = from, rightmost = from
-  for at in 1..path.size - 1 {
-    invariant is_leftmost(leftmost, path[..at], from, to)
-    invariant is_leftmost(rightmost, path[..at], to, from)
+  parts = parts_of(path, edges_per_leaf)
+  var strips = List<Strip?>()
+  for at, part in parts {
+    invariant strips.size == at and every i, done in parts[..at] {
+      if strips[i] is some(strip) { strip.holds(path[done.start..done.end + 1]) }
+    }
 
-    point = path[at]
-    if turn(from, to, leftmost, point) == :left { leftmost = point }
-    if turn(from, to, rightmost, point) == :right { rightmost = point }
+    needs_strip = at == parts.size - 1 or doubles_back(part, parts)
+    strips.push(if needs_strip { Strip.lengthwise(path[part.start..part.end + 1]) } else { none })
   }
 
-  parts = parts_of(path, edges_per_leaf)
-  Sliver { path, parts, leftmost, rightmost }
+  corridor = Strip.along(path[0], path[path.size - 1], path)
+  Sliver { path, parts, strips, corridor }
+}
+
+// The two halves have much the same bounds, as the slanted teeth of a comb do.
+fn doubles_back(part: Part, parts: [Part]) -> Bool {
+  (first, second) = part.halves else return false
+  (a, b) = (parts[first].bounds, parts[second].bounds)
+  a.has(b.center()) and b.has(a.center())
 }
 
 pub fn Sliver.from(self) -> Point { @path[0] }
 pub fn Sliver.to(self) -> Point { @path[@path.size - 1] }
 fn Sliver.bounds(self) -> Bounds { @parts[@parts.size - 1].bounds }
 
-// If this is false, no point in the rectangle is affected. The sliver lies between two lines that
-// are parallel to the shortcut, which rules out most of the bounds of a long diagonal.
+// If this is false, no point in the rectangle is affected. The strips rule out most of the bounds
+// of a long diagonal, whether the shortcut runs along it or cuts it off.
 pub fn Sliver.may_reach(self, bounds: Bounds) -> Bool {
   claim every point: Point {
     if not result and bounds.has(point) { effect(@path, point) == :unaffected }
@@ -66,29 +71,14 @@ pub fn Sliver.may_reach(self, bounds: Bounds) -> Bool {
 
   proof ends_are_unaffected(@path)
   proof outside_is_unaffected(@path, @bounds())
-  proof beyond_is_unaffected(@path, @from(), @to(), @leftmost)
-  proof beyond_is_unaffected(@path, @to(), @from(), @rightmost)
+  proof beyond_is_unaffected(@path, @corridor)
 
   // An end is never affected, and a busy junction is in the index once for each of its borders.
   if bounds == Bounds.around(@from()) or bounds == Bounds.around(@to()) { return false }
-  bounds.meets(@bounds())
-    and not is_beyond(bounds, @from(), @to(), @leftmost)
-    and not is_beyond(bounds, @to(), @from(), @rightmost)
-}
-
-// Returns true if the whole rectangle is to the left of the line through `limit` that has the
-// direction from a to b.
-fn is_beyond(bounds: Bounds, a: Point, b: Point, limit: Point) -> Bool {
-  claim every point: Point {
-    if result and bounds.has(point) { cross(a, b, limit, point) > 0 }
-  }
-
-  rightmost_corner = Point {
-    x: if b.y > a.y { bounds.high.x } else { bounds.low.x },
-    y: if b.x > a.x { bounds.low.y } else { bounds.high.y },
-  }
-
-  turn(a, b, limit, rightmost_corner) == :left
+  if not bounds.meets(@bounds()) or @corridor.misses(bounds) { return false }
+  strip = @strips[@parts.size - 1] else return true
+  proof beyond_is_unaffected(@path, strip)
+  not strip.misses(bounds)
 }
 
 // A point changes sides if its ray crosses the path and the shortcut an odd number of times.
@@ -118,6 +108,11 @@ fn Sliver.count_crossings(self, at: Size, point: Point) -> Size? {
   // This part and its chord can't enclose a point outside its bounds, so the chord can stand in.
   if not part.bounds.has(point) {
     proof rays.outside_bounds(path, part.bounds, point)
+    return ray_crossings(@path[part.start], @path[part.end], point)
+  }
+
+  if @strips[at] is some(strip) and strip.misses(Bounds.around(point)) {
+    proof outside_strip(path, strip, point)
     return ray_crossings(@path[part.start], @path[part.end], point)
   }
 
@@ -155,12 +150,12 @@ proof fn ends_are_unaffected(path: [Point]) {
   claim effect(path, path[0]) == :unaffected and effect(path, path[path.size - 1]) == :unaffected
 }
 
-proof fn beyond_is_unaffected(path: [Point], a: Point, b: Point, limit: Point) {
-  require path.size > 0, is_leftmost(limit, path, a, b)
+proof fn beyond_is_unaffected(path: [Point], strip: Strip) {
+  require path.size > 0, strip.holds(path)
   claim every point: Point {
-    if cross(a, b, limit, point) > 0 { effect(path, point) == :unaffected }
+    if not strip.has(point) { effect(path, point) == :unaffected }
   } by {
-    rays.outside_half_plane(path, b.x - a.x, b.y - a.y, point)
+    outside_strip(path, strip, point)
   }
 }
 

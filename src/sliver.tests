@@ -56,3 +56,27 @@ test "a long path has the effects that a plain count of crossings gives" (seed: 
     expect effect == :unaffected or sliver.may_reach(bounds)
   }
 }
+
+test "a search skips the ground beside a slanted tooth, though it's within the tooth's bounds" {
+  sliver = Sliver.new(points_of(each("0,0 100,100 4,0", "0,0 48,52 100,100")))
+  expect not sliver.may_reach(Bounds.around(points_of(each("60,50", "40,50"))[0]))
+  expect sliver.may_reach(Bounds.around(points_of("50,50")[0]))
+}
+
+test "a slanted comb has the effects that a plain count of crossings gives" (seed: u32) {
+  var rng = random.new(seed)
+  slant = rng.between(-2, 2)
+  path = List.filled_by(rng.between(2, 80), i => {
+    y = i % 2 * rng.between(20, 60)
+    Point { x: i + slant * y, y }
+  })
+
+  sliver = Sliver.new(path)
+  for _ in 0..50 {
+    y = rng.between(-1, 60)
+    point = Point { x: rng.between(-5, 85) + slant * y, y }
+    effect = plain_effect(path, point)
+    expect sliver.effect_on(point) == effect
+    expect effect == :unaffected or sliver.may_reach(Bounds.around(point))
+  }
+}

@@ -1,0 +1,80 @@
+// The ground between two parallel lines. Unlike a rectangle, it can fit a slanted path closely.
+import ./geometry { Bounds, Point, cross, turn }
+import ./rays { is_outside }
+
+// The lines have the direction from a to b, and pass through `leftmost` and `rightmost`.
+pub type Strip { a: Point, b: Point, leftmost: Point, rightmost: Point }
+
+pub spec fn Strip.has(self, point: Point) -> Bool {
+  cross(@a, @b, @a, @rightmost) <= cross(@a, @b, @a, point) <= cross(@a, @b, @a, @leftmost)
+}
+
+pub spec fn Strip.holds(self, path: [Point]) -> Bool {
+  every vertex in path { @has(vertex) }
+}
+
+// Returns the narrowest strip around the path that has the direction from a to b.
+pub fn Strip.along(a: Point, b: Point, path: [Point]) -> Strip {
+  require path.size > 0
+  claim result.holds(path)
+
+  var leftmost = path[0], rightmost = path[0]
+  for at, point in path {
+    invariant (Strip { a, b, leftmost, rightmost }).holds(path[..at])
+
+    if turn(a, b, leftmost, point) == :left { leftmost = point }
+    if turn(a, b, rightmost, point) == :right { rightmost = point }
+  }
+
+  Strip { a, b, leftmost, rightmost }
+}
+
+// Returns a strip around the path that points from its start to a far vertex. That's at most a few
+// times as wide as the narrowest.
+pub fn Strip.lengthwise(path: [Point]) -> Strip {
+  require path.size > 0
+  claim result.holds(path)
+
+  start = path[0]
+  far = path.max_by(point => grid_distance(start, point)) else panic("a path has vertices")
+  Strip.along(start, far, path)
+}
+
+fn grid_distance(a: Point, b: Point) -> i128 {
+  (i128(b.x) - i128(a.x)).abs() + (i128(b.y) - i128(a.y)).abs()
+}
+
+pub fn Strip.misses(self, bounds: Bounds) -> Bool {
+  claim every point: Point {
+    if result and bounds.has(point) { not @has(point) }
+  }
+
+  is_beyond(bounds, @a, @b, @leftmost) or is_beyond(bounds, @b, @a, @rightmost)
+}
+
+// Returns true if the whole rectangle is to the left of the line through `limit` that has the
+// direction from a to b.
+fn is_beyond(bounds: Bounds, a: Point, b: Point, limit: Point) -> Bool {
+  claim every point: Point {
+    if result and bounds.has(point) { cross(a, b, limit, point) > 0 }
+  }
+
+  rightmost_corner = Point {
+    x: if b.y > a.y { bounds.high.x } else { bounds.low.x },
+    y: if b.x > a.x { bounds.low.y } else { bounds.high.y },
+  }
+
+  turn(a, b, limit, rightmost_corner) == :left
+}
+
+pub proof fn outside_strip(path: [Point], strip: Strip, point: Point) {
+  require path.size > 0, strip.holds(path), not strip.has(point)
+  claim is_outside(path, point)
+
+  (a, b) = (strip.a, strip.b)
+  if cross(a, b, strip.leftmost, point) > 0 {
+    rays.outside_half_plane(path, b.x - a.x, b.y - a.y, point)
+  } else {
+    rays.outside_half_plane(path, a.x - b.x, a.y - b.y, point)
+  }
+}
