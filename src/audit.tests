@@ -32,6 +32,10 @@ test "an overlap, a gap and a new touch are caught" {
   expect fault_of([north, island], [straight_north, island]) == :junctions_changed
 }
 
+test "a lake that closes between two neighbors is caught" {
+  expect fault_of([north, straight_south], [straight_north, straight_south]) == :borders_changed
+}
+
 test "a town that changes its place is caught" {
   town = each("T: 10,1", "T: 10,0", "T: 5,1")
   expect fault_of([north, south, town], [straight_north, straight_south]) == :town_moved
