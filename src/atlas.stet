@@ -18,7 +18,14 @@ pub type Outline = List<Point> where it.size >= 3
 pub data Town { name: Text, point: Point }
 
 // Returns all that's known of a ring apart from its vertices.
-pub fn Ring.role(self) -> (Size, Size, Bool) { (@region, @polygon, @is_hole) }
+pub fn Ring.role(self) -> (Size, Size, Bool) {
+  claim every other: Ring {
+    (self == Ring { ..other, points: @points })
+      == (result == (other.region, other.polygon, other.is_hole))
+  }
+
+  (@region, @polygon, @is_hole)
+}
 
 // Returns the vertex at a position that may have gone around the ring, in either direction.
 pub fn Ring.vertex(self, at: Int) -> Point { @points[at.floor_mod(@points.size)] }

@@ -11,6 +11,8 @@ pub Point is Shown {
 }
 
 pub fn in_order(a: Point, b: Point) -> (Point, Point) {
+  claim result.0 <= result.1 and (result == (a, b) or result == (b, a))
+
   if a < b { (a, b) } else { (b, a) }
 }
 
