@@ -21,6 +21,10 @@ expect_vertices 20 "989101 before, 5041 after"
 # With no tolerance each side keeps 49 of its vertices, so the final check has many edges to search.
 expect_vertices 0 "989101 before, 492101 after"
 
+# All of that large map reached the file.
+mv new map
+expect_vertices 20 "492101 before, 5041 after"
+
 # A zigzag that keeps growing, whose farthest vertex is always next to its end.
 draw '
   begin_region()
