@@ -74,6 +74,7 @@ fn fault_in_rings(
   if not junctions.check_kept(before, kept) { return :junctions_changed }
   landmarks = Landmarks.new(kept.keys() + towns)
   for i, ring in before {
+    // These three rules are shown a ring at a time.
     invariant rules.only_loses_vertices(before[..i], after[..i], kept)
     invariant rules.stays_close(before[..i], after[..i], kept, tolerance)
     invariant rules.passes_over_none(before[..i], after[..i], landmarks.points)

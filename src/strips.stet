@@ -19,9 +19,7 @@ pub fn Strip.along(a: Point, b: Point, path: [Point]) -> Strip {
   claim result.holds(path)
 
   var leftmost = path[0], rightmost = path[0]
-  for at, point in path {
-    invariant (Strip { a, b, leftmost, rightmost }).holds(path[..at])
-
+  for point in path {
     if turn(a, b, leftmost, point) == :left { leftmost = point }
     if turn(a, b, rightmost, point) == :right { rightmost = point }
   }

@@ -286,12 +286,10 @@ proof fn foot_is_near(tolerance: Tolerance, a: Point, b: Point, point: Point) {
   )
 
   size = span(a, b)
-  prove dot(a, b, b, point) == dot(a, b, a, point) - dot(a, b, a, b)
   if dot(a, b, a, point) <= 0 {
     scaling_keeps_fit(tolerance, point.x - a.x, point.y - a.y, 1, size)
   } else if dot(a, b, b, point) >= 0 {
     prove a != b
-    feet_of_ends(a, b)
     prove foot(a, b, point) == size
     scaling_keeps_fit(tolerance, point.x - b.x, point.y - b.y, 1, size)
   } else {

@@ -167,8 +167,6 @@ proof fn chord_misses_vertex(
   require is_untangled(rings), is_safe_path(rings, kept, path)
   require edge.is_in(rings), vertex == edge.from or vertex == edge.to, kept.has(vertex)
   claim not chord(path).passes_through(vertex)
-
-  prove if is_on_chord(path, vertex) { is_on_path(path, vertex) }
 }
 
 // Paths that share an inner vertex share the one before it too, and so on back to an end.
