@@ -28,6 +28,17 @@ spiral='
     town((100250 + i) * cos(i * 0.006283), (100250 + i) * sin(i * 0.006283))
   }'
 
+# A spiral of 600 turns with towns all along its arm, where one shortcut grows a vertex at a time.
+draw '
+  begin_region()
+  for (i = 0; i < 300000; i++) polar(100000 + i * 2, i * 0.012566)
+  for (i = 299999; i >= 0; i--) polar(100500 + i * 2, i * 0.012566)
+  end_region()
+  for (i = 5; i < 300000; i += 10) {
+    town((100250 + i * 2) * cos(i * 0.012566), (100250 + i * 2) * sin(i * 0.012566))
+  }'
+expect_vertices 10000000 "600000 before, 85 after"
+
 failures=0
 
 try_shape() {

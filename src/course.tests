@@ -53,3 +53,10 @@ test "a long shortcut's stray point is the first that a plain search finds" (see
       == points[start..end].first_where(point => not model.is_within(edge, point, tolerance))
   }
 }
+
+// Measuring every skipped vertex each time would take 5 billion steps, and run out of time.
+test "a shortcut can grow a vertex at a time along a long border" {
+  points = List.filled_by(100_000, x => Point { x, y: x % 2 })
+  var course = course_of(spelled(points), false, "1000")
+  for vertex in 1..points.size - 1 { expect course.remove(vertex) is none }
+}
