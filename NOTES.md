@@ -1,16 +1,15 @@
 # Notes
 
 ## Open question
-**Does rule 9 have to hold when the tolerance is as large as the map?** It doesn't today, if
-thousands of towns lie between the coils or teeth of one border. With a tolerance of 1,000, each of
-these takes about 5 s or less.
-- The spiral of test/large.sh, with a town in its arm at every tenth vertex, takes over 400 s at a
-  tolerance of 10^7. One shortcut grows a vertex at a time, and is measured anew each time.
-- A comb of 150,000 long, slanted teeth with 15,000 towns among them takes from 20 s to over 300 s
-  at a tolerance of 10^9. Each town is within the bounds of thousands of edges.
+**Does rule 9 have to hold where thousands of long lines run side by side?** It doesn't today. A
+search beside one of them looks at many of the others, so the time grows faster than the map.
+- A million vertices in 333,333 long, slanted strips take about 50 s, even at a tolerance of 20.
+- A spiral of 600,000 vertices and 6,000 turns takes about 110 s at a tolerance of 10^6, and over
+  300 s at 10^9 if it has 30,000 towns in its arm. With 600 turns, that takes about 30 s.
 
-The likely mend is to give the parts of a path convex hulls in place of rectangles, for measuring
-distances and for placing points. The rule stands until the owner decides.
+The likely mend is to keep the whole map as triangles and walk from one to the next, in place of
+searching an index of points. The final check's search would then need a new proof. The rule stands
+until the owner decides.
 
 ## Rules that must always hold
 1. No border strays from its original course by more than the tolerance.

@@ -19,9 +19,9 @@ That saves the new map, and prints why each remaining vertex had to stay. The re
       (54, 30) town: the shortcut would move "Millford" at (52, 30) out of "West"
 
 The exit code is 1 for an invalid map, 2 for a wrong command line or a map that can't be read, and 3
-if the new map or the report can't be written. A million vertices take a few seconds and about 400 MB.
-A map with thousands of towns between the coils or teeth of a border can take many minutes, if the
-tolerance is as large as the map. NOTES.md has the cases.
+if the new map or the report can't be written. A million vertices take a few seconds and 300 to
+500 MB. A map where thousands of long lines run side by side, as in a tight spiral, can take minutes.
+NOTES.md has the cases.
 
 ## Maps
 A map is a GeoJSON FeatureCollection. Each Polygon or MultiPolygon is a region, each Point is a town,
@@ -75,9 +75,11 @@ had collapsed into one edge.
 - Reading a map, copying the members that aren't used, and putting the checked text in the file.
 - The sweep: that it refuses every invalid map and no other, and that the flaw that it reports is
   really in the regions named.
-- That the simplifier's map passes the final check, and that no more vertices could go.
+- That the simplifier's map passes the final check, that each ring still runs the same way around,
+  and that no more vertices could go.
 - That each reported reason is true and is the first that applies, and the report's counts.
-- The speed, on the large maps in test/large.sh.
+- The speed, on the large maps in test/. `slow/shapes.sh tmp/simplify-map` tries more of them, and
+  isn't part of `stet test`.
 
 The geometry is compared with a plain model on random maps, which are also magnified to fill 64 bits
 and sheared until their lines are nearly parallel. The model looks for each reported flaw too, in
