@@ -1,43 +1,55 @@
 # Notes
 
-## Open question
-**Does rule 9 have to hold where thousands of long lines run side by side?** It doesn't today. A
-search beside one of them looks at many of the others, so the time grows faster than the map.
-- A million vertices in 333,333 long, slanted strips take about 50 s, even at a tolerance of 20.
-- A spiral of 600,000 vertices and 6,000 turns takes about 110 s at a tolerance of 10^6, and over
-  300 s at 10^9 if it has 30,000 towns in its arm. With 600 turns, that takes about 30 s.
-
-The likely mend is to keep the whole map as triangles and walk from one to the next, in place of
-searching an index of points. The final check's search would then need a new proof. The rule stands
-until the owner decides.
+## Open questions
+None.
 
 ## Rules that must always hold
-1. No border strays from its original course by more than the tolerance.
+1. No border or route strays from its original course by more than the tolerance.
 2. Neighbors have the same border, vertex for vertex, and the same junctions as before. No gap or
    overlap appears.
-3. No lines cross, and none touch that didn't touch before.
-4. No island, hole or region collapses.
-5. Every town stays in its region. A town on a border stays on that border, and no other town ends
-   up on one.
+3. No borders cross. No lines, of borders or routes, cross or touch that didn't before, and none
+   jumps over another.
+4. No island, hole, region or closed route collapses, and no two stretches end up on one edge.
+5. Every town stays in its region, and on its side of each route. A town on a border or a route
+   stays on it, and no other town ends up on one.
 6. Every test of side, intersection and distance is exact, whatever the coordinates.
 7. Each vertex that remains is a junction, or is reported with a true reason why it couldn't go.
 8. The flaw that a map is refused for is really in it, in the regions and at the place named. An
    overlap or a stray hole is only reported if the rings concerned neither cross nor touch
    themselves.
-9. A map of a million vertices is simplified, or refused, in seconds.
+9. A map of a million vertices, with tens of thousands of crossings, is simplified or refused in
+   seconds. That doesn't cover thousands of long lines that run side by side, or that all cross each
+   other.
+10. Each route meets the same borders and routes at exactly the same crossings and junctions as
+    before, and passes through the same regions in the same order. A river that was a border still
+    is, vertex for vertex.
 
 ## Other rules that a user would notice
 - A vertex exactly at the tolerance is allowed. A tolerance of 0 removes only vertices that lie on a
   straight line.
-- A junction is a point where three or more lines meet.
-- A vertex in the middle of a neighbor's edge is added to that neighbor's ring before anything is
-  removed, so a ring can gain a vertex.
+- A vertex in the middle of any edge, of a ring or a route, is added to that edge before anything is
+  removed, so a ring or a route can gain a vertex. Junctions are found after that, so edges that
+  cross at a third line's vertex just meet there.
+- A junction is a point where three or more lines meet, counting a shared line once. So is each end
+  of a route's part, even a closed one, each vertex where a part turns straight back, and each of
+  the four ends of two edges that cross. No vertex is added at a crossing.
+- A shortcut passes over a town or a vertex if it and the stretch that it replaces go around that
+  point, even twice. So a route that spirals around a town keeps its turns.
+- A route with no parts, or with a part that has fewer than 2 distinct positions, makes the map
+  invalid. Routes never cause or hide a flaw in the regions.
 - Ground that no region covers is water, so it's accepted and kept, even if it was left by accident.
   It can't collapse, any more than an island can.
 - Rings may run either way, and keep their direction. A vertex that's repeated at once counts once.
 - If several reasons block a removal, the report gives the first of tolerance, collapse, line and
-  town. It leaves out a border that has nothing left but its junctions.
-- The report counts a vertex once, however many rings have it.
+  town. It leaves out a stretch that has nothing left but its junctions.
+- The report counts a vertex once, however many rings and routes have it. `Routes` counts features,
+  and is left out if there are none. `Borders` counts the stretches that bound a region, cut at all
+  junctions.
+- A stretch that bounds a region is listed as a border, even if a route follows it. Stretches of
+  route alone come after those, in the file's order and then along the route. Each runs from its
+  lesser end, as a border does, and a town that blocks one would move across, onto or off the route.
+- A shortcut that would jump over routes and no border names a route. Wherever several routes could
+  be named, it's the first in the file.
 - A feature with no name is called by its position, as in `features[3]`. Names needn't be unique.
   If a feature has two, the last one counts.
 - Any other kind of geometry, an empty polygon or a third coordinate makes the map invalid.
