@@ -1,8 +1,14 @@
-// A map of regions and towns, apart from any file format.
+// A map of regions, towns and routes, apart from any file format.
 import ./geometry { Point }
 
-// `regions` has each region's name, in the form that messages show.
-pub data Atlas { regions: List<Text>, rings: List<Ring>, towns: List<Town> }
+// `regions` and `routes` have their names, in the form that messages show.
+pub data Atlas {
+  regions: List<Text>,
+  rings: List<Ring>,
+  towns: List<Town>,
+  routes: List<Text> = [],
+  route_parts: List<RoutePart> = [],
+}
 
 // The outline of a polygon, or one of its holes. It may run in either direction.
 pub data Ring {
@@ -14,6 +20,12 @@ pub data Ring {
 
 // The last point is joined to the first, and no point is the same as the one that it's joined to.
 pub type Outline = List<Point> where it.size >= 3
+
+// One unbroken line of a road or a river. It may cross or follow itself, and encloses nothing.
+pub data RoutePart { route: Size, points: Polyline }
+
+// No point is the same as the one before it.
+pub type Polyline = List<Point> where it.size >= 2
 
 pub data Town { name: Text, point: Point }
 

@@ -1,7 +1,7 @@
-// Reads and writes a map as GeoJSON. Polygons are regions, and points are towns.
+// Reads and writes a map as GeoJSON. Polygons are regions, points are towns, and lines are routes.
 import json { Json }
 import printf
-import ./atlas { Atlas, Outline, Ring, Town }
+import ./atlas { Atlas, Outline, Polyline, Ring, RoutePart, Town }
 import ./geometry { Point }
 
 // Each `rest` holds the members that this program doesn't use, so that they're written back.
@@ -17,14 +17,23 @@ data Feature {
 type DocumentKind = feature_collection
 type FeatureKind = feature
 
-type Geometry = point(PointShape) | polygon(PolygonShape) | multi_polygon(MultiPolygonShape)
+type Geometry =
+  | point(PointShape)
+  | line(LineShape)
+  | multi_line(MultiLineShape)
+  | polygon(PolygonShape)
+  | multi_polygon(MultiPolygonShape)
+
 data PointShape { coordinates: Position, rest: json.Unknown }
+data LineShape { coordinates: Line, rest: json.Unknown }
+data MultiLineShape { coordinates: List<Line>, rest: json.Unknown }
 data PolygonShape { coordinates: Polygon, rest: json.Unknown }
 data MultiPolygonShape { coordinates: List<Polygon>, rest: json.Unknown }
 
 data Coordinate { value: Int }
 type Position = (Coordinate, Coordinate)
-type Polygon = List<List<Position>>
+type Line = List<Position>
+type Polygon = List<Line>
 
 Document is Json { kind as "type" }
 Feature is Json { kind as "type" }
@@ -34,6 +43,8 @@ FeatureKind is Json { feature as "Feature" }
 Geometry is Json {
   tag = :member("type")
   point as "Point"
+  line as "LineString"
+  multi_line as "MultiLineString"
   polygon as "Polygon"
   multi_polygon as "MultiPolygon"
 }
@@ -69,13 +80,15 @@ pub fn atlas_in(source: [u8]) -> Atlas? {
   parse(source).atlas() catch _ { none }
 }
 
-// The rings are listed in the order that the file has them.
+// The rings and the routes' parts are listed in the order that the file has them.
 pub fn Document.atlas(self) -> Atlas {
   var map = Atlas { regions: [], rings: [], towns: [] }
   for index, feature in @features {
     name = feature.name(index)
     match feature.geometry {
       :point(shape) => map.towns.push(Town { name, point: to_point(shape.coordinates) })
+      :line(shape) => add_route(edit map, name, [shape.coordinates])
+      :multi_line(shape) => add_route(edit map, name, shape.coordinates)
       :polygon(shape) => add_region(edit map, name, [shape.coordinates])
       :multi_polygon(shape) => add_region(edit map, name, shape.coordinates)
     }
@@ -121,21 +134,44 @@ fn outline(name: Str, positions: [Position]) -> Outline {
   Outline.of(points) else fail FormatError { message: "a ring of {name} has fewer than 3 vertices" }
 }
 
+fn add_route(edit map: Atlas, name: Str, lines: [Line]) {
+  if lines.is_empty() {
+    fail FormatError { message: "{name} has fewer than 2 vertices" }
+  }
+
+  route = map.routes.size
+  map.routes.push(name)
+  for positions in lines {
+    map.route_parts.push(RoutePart { route, points: polyline(name, positions) })
+  }
+}
+
+fn polyline(name: Str, positions: [Position]) -> Polyline {
+  var points = positions.map(to_point)
+  points.dedup()
+  Polyline.of(points)
+    else fail FormatError { message: "a part of {name} has fewer than 2 vertices" }
+}
+
 fn to_point(position: Position) -> Point { Point { x: position.0.value, y: position.1.value } }
 
 fn to_position(point: Point) -> Position {
   (Coordinate { value: point.x }, Coordinate { value: point.y })
 }
 
-// Writes the document with new rings, one for each that `atlas` listed.
-pub fn Document.text_with(take self, rings: [Ring]) -> Text {
-  var next = 0
+// Writes the document with new rings and parts of routes, one for each that `atlas` listed.
+pub fn Document.text_with(take self, rings: [Ring], parts: [RoutePart]) -> Text {
+  var next_ring = 0, next_part = 0
   for edit feature in @features {
     match edit feature.geometry {
       :point(_) => {}
-      :polygon(shape) => refill(edit shape.coordinates, rings, edit next)
+      :line(shape) => refill_line(edit shape.coordinates, parts, edit next_part)
+      :multi_line(shape) => for edit line in shape.coordinates {
+        refill_line(edit line, parts, edit next_part)
+      }
+      :polygon(shape) => refill_polygon(edit shape.coordinates, rings, edit next_ring)
       :multi_polygon(shape) => for edit polygon in shape.coordinates {
-        refill(edit polygon, rings, edit next)
+        refill_polygon(edit polygon, rings, edit next_ring)
       }
     }
   }
@@ -143,7 +179,12 @@ pub fn Document.text_with(take self, rings: [Ring]) -> Text {
   json.encode(self) + "\n"
 }
 
-fn refill(edit polygon: Polygon, rings: [Ring], edit next: Int) {
+fn refill_line(edit line: Line, parts: [RoutePart], edit next: Int) {
+  line = parts[next].points.map(to_position)
+  next += 1
+}
+
+fn refill_polygon(edit polygon: Polygon, rings: [Ring], edit next: Int) {
   for edit positions in polygon {
     positions = rings[next].points.map(to_position)
     positions.push(positions[0])

@@ -18,18 +18,39 @@ test "polygons, holes and towns are read and written back" {
   expect map.rings.map(ring => (ring.region, ring.polygon, ring.is_hole))
     == [(0, 0, false), (0, 0, true), (0, 1, false), (1, 2, false)]
   expect map.towns == [Town { name: `"T"`, point: Point { x: 3, y: -4 } }]
-  expect document.text_with(map.rings) == text
+  expect document.text_with(map.rings, []) == text
+}
+
+test "routes are read, and written back in their places with their types and directions" {
+  text = source(["R: ~ 9,9 5,4 0,0", "A: 0,0 9,0 0,9", "S: ~ 1,1 2,2 1,1 ~ 7,0 3,0"])
+  map = parse(text).atlas()
+  expect map.routes == [`"R"`, `"S"`] and map.regions == [`"A"`]
+  expect map.route_parts.map(part => "{part.route}: {spelled(part.points)}")
+    == ["0: 9,9 5,4 0,0", "1: 1,1 2,2 1,1", "1: 7,0 3,0"]
+  expect parse(text).text_with(map.rings, map.route_parts) == text
+
+  single = with_geometry(`{"type":"MultiLineString","coordinates":[[[0,0],[9,0]]],"note":1}`)
+  expect parse(single).text_with([], parse(single).atlas().route_parts) == single + "\n"
+}
+
+test "a route needs a part, and each part needs two distinct positions" {
+  expect complaint(source([
+    "R: " + each("~", "~ 1,1", "~ 1,1 1,1", "~ 0,0 9,9 ~", "~ 0,0 9,9 ~ 1,1"),
+  ])) == `a part of "R" has fewer than 2 vertices`
+  expect complaint(with_geometry(`{"type":"MultiLineString","coordinates":[]}`))
+    == "features[0] has fewer than 2 vertices"
 }
 
 test "members that the program doesn't use are kept" {
   text = `{"type":"FeatureCollection","features":[{"type":"Feature","properties":{"area":1.50},`
     + `"geometry":{"type":"Point","coordinates":[1,2],"note":true},"id":7}],"crs":null}`
-  expect parse(text).text_with([]) == text + "\n"
+  expect parse(text).text_with([], []) == text + "\n"
   expect parse(text).atlas().towns[0].name == "features[0]"
 }
 
 test "a vertex that's repeated at once counts once" {
   expect map_of(["A: 0,0 0,0 9,0 9,0 0,9 0,0"]) == map_of(["A: 0,0 9,0 0,9"])
+  expect map_of(["R: ~ 0,0 0,0 9,0 9,0 0,0 0,0"]) == map_of(["R: ~ 0,0 9,0 0,0"])
 }
 
 test "coordinates are never rounded" {
@@ -75,7 +96,7 @@ test "a longer coordinate is refused if it's spelled as a float, which may have 
   }
 }
 
-test "shapes that aren't regions or towns are refused" {
+test "shapes that aren't regions, towns or routes are refused" {
   expect complaint(source(["A: 0,0 9,0 9,0"])) == `a ring of "A" has fewer than 3 vertices`
   expect complaint(with_geometry(`{"type":"Polygon","coordinates":[[]]}`))
     == "a ring of features[0] has fewer than 3 vertices"
@@ -83,12 +104,14 @@ test "shapes that aren't regions or towns are refused" {
     == "a ring of features[0] doesn't end where it starts, at (0, 0)"
   expect complaint(with_geometry(`{"type":"` + each("", "Multi") + `Polygon","coordinates":[]}`))
     == "features[0] has an empty polygon"
-  expect complaint(with_geometry(`{"type":"LineString","coordinates":[[0,0],[9,0]]}`))
-    == `"features[0].geometry.type": must be Point, Polygon or MultiPolygon`
+  expect complaint(with_geometry(`{"type":"MultiPoint","coordinates":[[0,0],[9,0]]}`))
+    == `"features[0].geometry.type": must be Point, LineString, MultiLineString, Polygon or MultiPolygon`
+  expect complaint(with_geometry("null")).starts_with(`"features[0].geometry": `)
 }
 
 test "a third coordinate is refused" {
-  expect complaint(source([each("T: 1,2,3", "A: 0,0 9,0,5 0,9")])).contains(".geometry.coordinates")
+  feature = each("T: 1,2,3", "A: 0,0 9,0,5 0,9", "R: ~ 0,0 9,0,5")
+  expect complaint(source([feature])).contains(".geometry.coordinates")
 }
 
 test "a feature whose name isn't text is called by its position" {

@@ -76,7 +76,7 @@ fn run(options: Options) {
   map = document.atlas() catch e { fail Failure.invalid_map(e.message) }
   found = survey_input(map)
   outcome = simplify.run(found, map.towns, limit)
-  text = document.text_with(outcome.rings)
+  text = document.text_with(outcome.rings, map.route_parts)
   if geojson.atlas_in(text) != (Atlas { ..map, rings: outcome.rings }) {
     panic("the new map didn't read back as it was written, so it wasn't saved")
   }

@@ -5,7 +5,8 @@ import ./geometry { Point }
 import ./tolerance { Tolerance }
 
 // Writes GeoJSON for features such as "A: 0,0 9,0 9,9". A lone point is a town. A slash comes
-// before a hole, and a plus before another polygon of the same region.
+// before a hole, and a plus before another polygon of the same region. A tilde comes before each
+// part of a route.
 pub fn source(features: [Str]) -> Text {
   `{"type":"FeatureCollection","features":[` + features.map(feature).join(",") + "]}\n"
 }
@@ -14,7 +15,12 @@ pub fn map_of(features: [Str]) -> Atlas { geojson.parse(source(features)).atlas(
 
 fn feature(text: Str) -> Text {
   (name, some(shape)) = text.cut(':') else panic("a feature needs a name")
-  (kind, coordinates) = if shape.words().count() == 1 {
+  parts = shape.split('~').list()[1..].map(line)
+  (kind, coordinates) = if parts is [only] {
+    ("LineString", "{only}")
+  } else if not parts.is_empty() {
+    ("MultiLineString", "[{parts.join(",")}]")
+  } else if shape.words().count() == 1 {
     ("Point", "[{shape.trim()}]")
   } else if shape.has('+') {
     ("MultiPolygon", "[{shape.split('+').map(polygon).join(",")}]")
@@ -25,6 +31,8 @@ fn feature(text: Str) -> Text {
   geometry = "\{\"type\":\"{kind}\",\"coordinates\":{coordinates}}"
   "\{\"type\":\"Feature\",\"properties\":\{\"name\":\"{name}\"},\"geometry\":{geometry}}"
 }
+
+fn line(text: Str) -> Text { "[{text.words().map(word => "[{word}]").join(",")}]" }
 
 fn polygon(text: Str) -> Text { "[{text.split('/').map(ring).join(",")}]" }
 
