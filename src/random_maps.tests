@@ -1,6 +1,6 @@
 // Grows small, crowded maps by random changes. On so few grid points, lines often touch or line up.
 import random { Rng }
-import ./atlas { Atlas, Outline, Ring, Town }
+import ./atlas { Atlas, Outline, Polyline, Ring, RoutePart, Town }
 import ./geometry { Point }
 import ./survey
 
@@ -119,4 +119,57 @@ pub fn random_map(seed: u32) -> Atlas {
     _ = survey.of(candidate) catch _ { return false }
     true
   })
+}
+
+// The map may be magnified first, or the routes would often make every vertex a junction.
+pub fn random_map_with_routes(seed: u32) -> Atlas {
+  var rng = random.new(seed)
+  zoom = rng.between(1, 3)
+  var map = moved(random_map(seed), p => Point { x: p.x * zoom, y: p.y * zoom })
+  if rng.chance(0.2) { map.rings.clear() }
+  for route in 0..rng.between(1, 4) {
+    map.routes.push("R{route}")
+    for _ in 0..rng.between(1, 2) {
+      map.route_parts.push(RoutePart { route, points: wander(map, edit rng, 12 * zoom) })
+    }
+  }
+
+  for _ in 0..rng.below(6) {
+    part = rng.choice(map.route_parts) else panic("there's a route")
+    vertex = part.points[rng.below(part.points.size)]
+    point = Point { x: vertex.x + rng.between(-1, 1), y: vertex.y + rng.between(-1, 1) }
+    map.towns.push(Town { name: "T", point })
+  }
+
+  map
+}
+
+// Returns a line that now and then follows another, turns back or returns to its start.
+fn wander(map: Atlas, edit rng: Rng, width: Int) -> Polyline {
+  others = map.rings.map(ring => copy ring.points[..]) + map.route_parts.map(p => copy p.points[..])
+  var points: List<Point> = [spot(edit rng, width)]
+  for _ in 0..rng.between(1, 10) {
+    match rng.below(20) {
+      0 | 1 => if rng.choice(others) is some(other) {
+        stretch = other[rng.below(other.size)..].first_items(rng.between(1, 6))
+        if rng.chance(0.5) { points.clear() }
+        points.append(if rng.chance(0.5) { copy stretch } else { stretch.reversed() })
+      }
+      2 => points.append(points.last_items(rng.between(2, 4)).reversed())
+      3 => points.push(points[0])
+      else => points.push(near(edit rng, points[points.size - 1]))
+    }
+  }
+
+  points.dedup()
+  Polyline.of(points) else wander(map, edit rng, width)
+}
+
+pub fn moved(map: Atlas, move: fn(Point) -> Point) -> Atlas {
+  Atlas {
+    ..map,
+    rings: map.rings.map(ring => Ring { ..ring, points: ring.points.map(move) }),
+    towns: map.towns.map(town => Town { ..town, point: move(town.point) }),
+    route_parts: map.route_parts.map(part => RoutePart { ..part, points: part.points.map(move) }),
+  }
 }
