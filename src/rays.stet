@@ -32,6 +32,20 @@ pub spec fn crossings(path: [Point], point: Point) -> Int {
   crossings(path[..last], point) + crossing(path[last - 1], path[last], point)
 }
 
+// Like `crossing`, but -1 if the segment runs downward.
+pub spec fn winding(a: Point, b: Point, point: Point) -> Int {
+  if a.y < b.y { crossing(a, b, point) } else { -crossing(a, b, point) }
+}
+
+// For a closed path, this is how many times it goes counterclockwise around the point.
+pub spec fn windings(path: [Point], point: Point) -> Int {
+  claim (crossings(path, point) - result) % 2 == 0
+
+  if path.size < 2 { return 0 }
+  last = path.size - 1
+  windings(path[..last], point) + winding(path[last - 1], path[last], point)
+}
+
 pub type Standing = on_ring | inside | outside
 
 pub spec fn standing(ring: [Point], point: Point) -> Standing {
@@ -44,10 +58,9 @@ pub spec fn is_on_chord(path: [Point], point: Point) -> Bool {
   path.size > 0 and lies_on(path[0], path[path.size - 1], point)
 }
 
-// The ring that's made of the path and its chord encloses the point.
+// The path and its chord go around the point, once or more. A route that spirals may do so twice.
 pub spec fn is_enclosed(path: [Point], point: Point) -> Bool {
-  path.size > 0
-    and (crossings(path, point) + crossing(path[0], path[path.size - 1], point)) % 2 == 1
+  path.size > 0 and windings(path, point) != winding(path[0], path[path.size - 1], point)
 }
 
 pub spec fn is_outside(path: [Point], point: Point) -> Bool {
@@ -58,6 +71,8 @@ pub proof fn path_splits(path: [Point], middle: Int, point: Point) {
   require 0 <= middle < path.size
   claim crossings(path, point)
     == crossings(path[..middle + 1], point) + crossings(path[middle..], point)
+  claim windings(path, point)
+    == windings(path[..middle + 1], point) + windings(path[middle..], point)
   claim is_on_path(path, point)
     == (is_on_path(path[..middle + 1], point) or is_on_path(path[middle..], point))
 }

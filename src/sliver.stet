@@ -1,8 +1,8 @@
 // The ground between a path and the shortcut that joins its ends. This is the ground that would
 // change hands, so a shortcut is safe if there's no town or other vertex on it.
-import ./geometry { Bounds, Point, Side, is_on_segment, side }
+import ./geometry { Bounds, Point, is_on_segment, side }
 import ./path_parts { Part, are_parts_of, parts_of }
-import ./rays { crossing, crossings, is_enclosed, is_on_chord, is_on_path }
+import ./rays { is_enclosed, is_on_chord, is_on_path, winding, windings }
 import ./strips { Strip, outside_strip }
 
 const edges_per_leaf = 8
@@ -81,68 +81,66 @@ pub fn Sliver.may_reach(self, bounds: Bounds) -> Bool {
   not strip.misses(bounds)
 }
 
-// A point changes sides if its ray crosses the path and the shortcut an odd number of times.
+// A point is passed over unless the path and the shortcut wind past its ray equally.
 pub fn Sliver.effect_on(self, point: Point) -> Effect {
   claim result == effect(@path, point)
 
   proof outside_is_unaffected(@path, @bounds())
   if not @bounds().has(point) { return :unaffected }
   is_on_shortcut = is_on_segment(@from(), @to(), point)
-  path_crossings = @count_crossings(@parts.size - 1, point)
+  path_windings = @count_windings(@parts.size - 1, point)
     else return if is_on_shortcut { :unaffected } else { :left_behind }
   if is_on_shortcut { return :hit }
-  total = path_crossings + ray_crossings(@from(), @to(), point)
-  if total % 2 == 1 { :passed_over } else { :unaffected }
+  if path_windings == edge_winding(@from(), @to(), point) { :unaffected } else { :passed_over }
 }
 
-// Returns a number that's odd if the ray crosses this part of the path an odd number of times, or
-// none if the point is on it.
-fn Sliver.count_crossings(self, at: Size, point: Point) -> Size? {
+// Returns how many more times this part of the path crosses the ray upward than downward, or none
+// if the point is on it.
+fn Sliver.count_windings(self, at: Size, point: Point) -> Int? {
   require at < @parts.size
   spec path = @path[@parts[at].start..@parts[at].end + 1]
   claim (result is none) == is_on_path(path, point)
-  claim if result is some(count) { count % 2 == crossings(path, point) % 2 }
+  claim if result is some(count) { count == windings(path, point) }
 
   part = @parts[at]
 
   // This part and its chord can't enclose a point outside its bounds, so the chord can stand in.
   if not part.bounds.has(point) {
     proof rays.outside_bounds(path, part.bounds, point)
-    return ray_crossings(@path[part.start], @path[part.end], point)
+    return edge_winding(@path[part.start], @path[part.end], point)
   }
 
   if @strips[at] is some(strip) and strip.misses(Bounds.around(point)) {
     proof outside_strip(path, strip, point)
-    return ray_crossings(@path[part.start], @path[part.end], point)
+    return edge_winding(@path[part.start], @path[part.end], point)
   }
 
   if part.halves is some((first, second)) {
     proof rays.path_splits(path, @parts[first].end - part.start, point)
-    return try @count_crossings(first, point) + try @count_crossings(second, point)
+    return try @count_windings(first, point) + try @count_windings(second, point)
   }
 
   count_edge_by_edge(@path[part.start..part.end + 1], point)
 }
 
-fn count_edge_by_edge(path: [Point], point: Point) -> Size? {
+fn count_edge_by_edge(path: [Point], point: Point) -> Int? {
   claim (result is none) == is_on_path(path, point)
-  claim if result is some(count) { count == crossings(path, point) }
+  claim if result is some(count) { count == windings(path, point) }
 
   var count = 0
   for i in 1..path.size {
     if is_on_segment(path[i - 1], path[i], point) { return none }
-    count += ray_crossings(path[i - 1], path[i], point)
+    count += edge_winding(path[i - 1], path[i], point)
   }
 
   count
 }
 
-fn ray_crossings(a: Point, b: Point, point: Point) -> Size {
-  claim result == crossing(a, b, point)
+fn edge_winding(a: Point, b: Point, point: Point) -> Int {
+  claim result == winding(a, b, point)
 
   if (a.y > point.y) == (b.y > point.y) { return 0 }
-  west: Side = if b.y > a.y { :left } else { :right }
-  Int(side(a, b, point) == west)
+  if b.y > a.y { Int(side(a, b, point) == :left) } else { -Int(side(a, b, point) == :right) }
 }
 
 proof fn ends_are_unaffected(path: [Point]) {

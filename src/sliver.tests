@@ -19,6 +19,11 @@ test "a path that crosses its shortcut has ground on both sides" {
   expect sliver.effect_on(points_of(point)[0]) == effect
 }
 
+test "a point that a spiral goes around twice is passed over" {
+  spiral = Sliver.new(points_of("2,0 0,3 -4,0 0,-5 6,0 0,7 -8,0 0,-9 10,0"))
+  expect spiral.effect_on(points_of(each("0,0", "-5,0"))[0]) == :passed_over
+}
+
 // Casts its ray upward, and tries every edge.
 fn plain_effect(path: [Point], point: Point) -> Effect {
   var is_on_path = false, is_on_shortcut = false, crossings = 0
@@ -29,14 +34,14 @@ fn plain_effect(path: [Point], point: Point) -> Effect {
       if i + 1 < path.size { is_on_path = true } else { is_on_shortcut = true }
     }
 
-    if (a.x > point.x) != (b.x > point.x) and (area < 0) == (b.x > a.x) { crossings += 1 }
+    if (a.x > point.x) != (b.x > point.x) and (area < 0) == (b.x > a.x) { crossings += area.sign() }
   }
 
   if is_on_path {
     return if is_on_shortcut { :unaffected } else { :left_behind }
   }
 
-  if is_on_shortcut { :hit } else if crossings % 2 == 1 { :passed_over } else { :unaffected }
+  if is_on_shortcut { :hit } else if crossings != 0 { :passed_over } else { :unaffected }
 }
 
 fn near(point: Point, reach: Int, edit rng: random.Rng) -> Point {
