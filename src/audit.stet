@@ -1,6 +1,6 @@
 // Checks a finished map against the original, without relying on how it was simplified.
 import parallel
-import ./atlas { Atlas, Ring }
+import ./atlas { Atlas, Ring, RoutePart }
 import ./borders
 import ./geometry { Point }
 import ./junctions
@@ -18,8 +18,14 @@ pub type Fault =
   | borders_changed
   | town_moved
 
-// `before` is the survey of `map`, and `rings` are to replace its rings.
-pub fn find_fault(map: Atlas, before: Survey, rings: [Ring], tolerance: Tolerance) -> Fault? {
+// `before` is the survey of `map`, and `rings` and `parts` are to replace its own.
+pub fn find_fault(
+  map: Atlas,
+  before: Survey,
+  rings: [Ring],
+  parts: [RoutePart],
+  tolerance: Tolerance,
+) -> Fault? {
   claim if result is none { rules.is_faithful(map, before.rings, rings, tolerance) }
 
   if rings.map(ring => ring.role()) != map.rings.map(ring => ring.role()) { return :strayed }
@@ -29,7 +35,7 @@ pub fn find_fault(map: Atlas, before: Survey, rings: [Ring], tolerance: Toleranc
 
   // The two halves take about as long as each other.
   (surveyed, compared) = parallel.both_complete(
-    () => fault_in_survey(map, before, rings),
+    () => fault_in_survey(map, before, rings, parts),
     () => fault_in_rings(before.rings, rings, vertices_of(rings), towns, tolerance),
   )
 
@@ -89,10 +95,11 @@ fn fault_in_rings(
 }
 
 // Surveys the new map as if it were the input. This half relies on the sweep, which is only tested.
-fn fault_in_survey(map: Atlas, before: Survey, rings: [Ring]) -> Fault? {
-  after = survey.of(Atlas { ..map, rings }) catch _ { return :invalid }
+fn fault_in_survey(map: Atlas, before: Survey, rings: [Ring], parts: [RoutePart]) -> Fault? {
+  after = survey.of(Atlas { ..map, rings, route_parts: parts }) catch _ { return :invalid }
   if after.junctions != before.junctions { return :junctions_changed }
-  if after.rings != rings or neighbors(after) != neighbors(before) { return :borders_changed }
+  if after.rings != rings or after.route_parts != parts { return :borders_changed }
+  if neighbors(after) != neighbors(before) { return :borders_changed }
   if after.places != before.places { return :town_moved }
   none
 }

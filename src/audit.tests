@@ -10,8 +10,8 @@ const straight_north = "A: 0,0 20,0 10,30"
 const straight_south = "B: 0,0 20,0 10,-30"
 
 fn fault_of(old_features: [Str], new_features: [Str], tolerance: Str = "2") -> Fault? {
-  map = map_of(old_features)
-  find_fault(map, survey.of(map), map_of(new_features).rings, tolerance_of(tolerance))
+  (map, after) = (map_of(old_features), map_of(new_features))
+  find_fault(map, survey.of(map), after.rings, after.route_parts, tolerance_of(tolerance))
 }
 
 test "a sound simplification passes" {
@@ -84,7 +84,7 @@ test "a survey that bends an edge or loses a corner is caught" {
   )
 
   wrong = survey.of(map_of(["A: {ring}"]))
-  expect find_fault(map, wrong, wrong.rings, tolerance_of("99")) == fault
+  expect find_fault(map, wrong, wrong.rings, [], tolerance_of("99")) == fault
 }
 
 test "a ring that moves to another region is caught" {
@@ -114,7 +114,7 @@ test "whatever passes the final check keeps every rule, by the plain model" (see
     tolerance = rng.choice([1, 2, 99]) else panic("there are choices")
     limit = tolerance_of("{tolerance}")
     rings = carelessly_thinned(found.rings, edit rng)
-    if find_fault(map, found, rings, limit) is none {
+    if find_fault(map, found, rings, [], limit) is none {
       model.expect_sound(found.rings, rings, map.towns, tolerance)
     }
 

@@ -1,4 +1,5 @@
-// Cuts a map's rings into borders, so that a stretch that two neighbors share is handled once.
+// Cuts a map's rings and routes into borders, so that a shared stretch is handled once. A stretch
+// of route alone is simplified just as a border is, so here it's a border of no regions.
 import ./atlas { Ring }
 import ./geometry { Point }
 import ./survey { Survey }
@@ -8,15 +9,18 @@ pub data Border {
   points: List<Point>,
   // A loop is a whole ring with no junction, so it has no fixed ends. It starts at its least point.
   is_loop: Bool,
-  // One region if there's open ground on the other side, and otherwise two.
+  // One region if there's open ground on the other side, and otherwise two. A route alone has none.
   regions: List<Size>,
+  // For a stretch of route alone, the first route in the file that runs along it.
+  route: Size? = none,
 }
 
+// Those of the regions come first. The rest are in the file's order, and then along each route.
 pub fn find(map: Survey) -> List<Border> {
   // A border is known by its first edge.
   var borders = Map<(Point, Point), Border>()
   for ring in map.rings {
-    for points in take cut(ring, map.junctions) {
+    for points in take cut_ring(ring, map.junctions) {
       first_edge = (points[0], points[1])
       is_loop = not map.junctions.has(points[0])
       edit border = borders.get_or_insert(first_edge, Border { points, is_loop, regions: [] })
@@ -24,16 +28,28 @@ pub fn find(map: Survey) -> List<Border> {
     }
   }
 
+  for part in map.route_parts {
+    for points in take cut(part.points, map.junctions) {
+      first_edge = (points[0], points[1])
+      if borders.has(first_edge) { continue }
+      borders[first_edge] = Border { points, is_loop: false, regions: [], route: part.route }
+    }
+  }
+
   borders.values()
 }
 
-fn cut(ring: Ring, junctions: Set<Point>) -> List<List<Point>> {
+fn cut_ring(ring: Ring, junctions: Set<Point>) -> List<List<Point>> {
   start = ring.points.find_where(point => junctions.has(point)) else ring.least_vertex()
-  var pieces = List<List<Point>>(), piece: List<Point> = [ring.vertex(start)]
-  for step in 1..=ring.points.size {
-    point = ring.vertex(start + step)
+  cut(ring.points[start..] + ring.points[..start + 1], junctions)
+}
+
+fn cut(path: [Point], junctions: Set<Point>) -> List<List<Point>> {
+  var pieces = List<List<Point>>(), piece: List<Point> = [path[0]]
+  for at in 1..path.size {
+    point = path[at]
     piece.push(point)
-    if step == ring.points.size or junctions.has(point) {
+    if at == path.size - 1 or junctions.has(point) {
       pieces.push(in_standard_direction(replace(edit piece, [point])))
     }
   }
@@ -41,7 +57,7 @@ fn cut(ring: Ring, junctions: Set<Point>) -> List<List<Point>> {
   pieces
 }
 
-// Both neighbors have to arrive at the same list, whichever way their rings run.
+// All that share a stretch have to arrive at the same list, whichever way they run.
 fn in_standard_direction(take points: List<Point>) -> List<Point> {
   last = points.size - 1
   if (points[last], points[last - 1]) < (points[0], points[1]) { points.reverse() }

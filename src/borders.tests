@@ -21,3 +21,19 @@ test "a ring with one junction starts and ends there" {
   expect listed(["A: 0,0 5,5 0,9", "B: 9,0 9,9 5,5"])
     == ["[0] line 5,5 0,0 0,9 5,5", "[1] line 5,5 9,0 9,9 5,5"]
 }
+
+test "a stretch of route alone comes after the borders, and belongs to the first route on it" {
+  features: List<Str> = [
+    "R: ~ 30,0 25,1 20,0 9,0 0,0",
+    "A: 0,0 9,0 0,9",
+    "S: ~ 20,9 20,0 25,1 30,0",
+  ]
+  expect listed(features) == [
+    "[0] line 0,0 9,0",
+    "[0] line 0,0 0,9 9,0",
+    "[] line 20,0 25,1 30,0",
+    "[] line 9,0 20,0",
+    "[] line 20,0 20,9",
+  ]
+  expect find(survey.of(map_of(features))).map(border => border.route) == [none, none, 0, 0, 1]
+}

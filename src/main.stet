@@ -17,12 +17,12 @@ import ./tolerance { Tolerance }
 claim never uses files except [read_map, save_map]
 claim never uses save_map except [run]
 
-// Simplifies the regions of the GeoJSON file MAP, saves the new map as OUT, and prints why each
-// remaining vertex had to stay.
+// Simplifies the regions and routes of the GeoJSON file MAP, saves the new map as OUT, and prints
+// why each remaining vertex had to stay.
 data Options {
   map: cli.File,
   out: cli.File,
-  tolerance: Text,  // the farthest that a border may stray, in grid units, such as 10 or 2.5
+  tolerance: Text,  // the farthest that a line may stray, in grid units, such as 10 or 2.5
 }
 
 Options is cli.Cli {
@@ -76,12 +76,13 @@ fn run(options: Options) {
   map = document.atlas() catch e { fail Failure.invalid_map(e.message) }
   found = survey_input(map)
   outcome = simplify.run(found, map.towns, limit)
-  text = document.text_with(outcome.rings, map.route_parts)
-  if geojson.atlas_in(text) != (Atlas { ..map, rings: outcome.rings }) {
+  (rings, route_parts) = (outcome.rings, outcome.route_parts)
+  text = document.text_with(rings, route_parts)
+  if geojson.atlas_in(text) != (Atlas { ..map, rings, route_parts }) {
     panic("the new map didn't read back as it was written, so it wasn't saved")
   }
 
-  if audit.find_fault(map, found, outcome.rings, limit) is some(fault) {
+  if audit.find_fault(map, found, rings, route_parts, limit) is some(fault) {
     panic("the new map failed its final check ({fault}), so it wasn't saved")
   }
 

@@ -2,6 +2,8 @@
 //
 // Only points have to be searched for, and not edges. An edge that crosses a shortcut can't also
 // cross the path that the shortcut replaces, so one of its ends is in the sliver between the two.
+// Routes do cross other lines, but both ends of such an edge are junctions, so no shortcut replaces
+// it.
 import ./borders { Border }
 import ./course { Course, Shortcut, stays_near }
 import ./geometry { Point, in_order, segments_cross }

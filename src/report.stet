@@ -10,7 +10,7 @@ pub fn text(map: Atlas, found: Survey, outcome: Outcome) -> Text {
   var out = summary(map, found, outcome)
   for entry in outcome.borders {
     if entry.blocked.is_empty() { continue }
-    out.add("\n{heading(entry.border, map.regions)}\n")
+    out.add("\n{heading(entry.border, map)}\n")
     for blocked in entry.blocked {
       out.add("  {blocked.vertex} {kind_of(blocked.reason).name}: ")
       out.add("the shortcut would {harm(blocked.reason, map, found.places)}\n")
@@ -32,9 +32,11 @@ fn kind_of(reason: Refusal) -> Kind {
   }
 }
 
-// A vertex counts once, however many rings have it.
+// A vertex counts once, however many rings and routes have it.
 fn summary(map: Atlas, found: Survey, outcome: Outcome) -> Text {
   all_borders = outcome.borders
+  routes = if map.routes.is_empty() { "" } else { "Routes: {map.routes.size}\n" }
+  of_regions = all_borders.count(entry => not entry.border.regions.is_empty())
   shared = all_borders.count(entry => entry.border.regions.size == 2)
   junctions = found.junctions.size
   before = junctions + all_borders.sum(entry => inner_vertices(entry.border))
@@ -48,7 +50,7 @@ fn summary(map: Atlas, found: Survey, outcome: Outcome) -> Text {
   """
     Regions: {map.regions.size}
     Towns: {map.towns.size}
-    Borders: {all_borders.size} ({shared} shared)
+    {routes}Borders: {of_regions} ({shared} shared)
     Vertices: {before} before, {after} after
     Junctions, which always stay: {junctions}
     Blocked removals: {blocked} ({kinds.join(", ")})
@@ -60,14 +62,15 @@ fn inner_vertices(border: Border) -> Int {
   border.points.size - if border.is_loop { 1 } else { 2 }
 }
 
-fn heading(border: Border, names: [Text]) -> Text {
+fn heading(border: Border, map: Atlas) -> Text {
+  ends = "from {border.points[0]} to {border.points[border.points.size - 1]}"
+  if border.route is some(route) { return "Route {map.routes[route]}, {ends}:" }
   sides = match border.regions {
-    [first, second] => "between {names[first]} and {names[second]}"
-    else => "of {names[border.regions[0]]}"
+    [first, second] => "between {map.regions[first]} and {map.regions[second]}"
+    else => "of {map.regions[border.regions[0]]}"
   }
 
-  if border.is_loop { return "Closed border {sides}:" }
-  "Border {sides}, from {border.points[0]} to {border.points[border.points.size - 1]}:"
+  if border.is_loop { "Closed border {sides}:" } else { "Border {sides}, {ends}:" }
 }
 
 fn harm(reason: Refusal, map: Atlas, places: [Place]) -> Text {

@@ -2,7 +2,7 @@
 //
 // The first pass tries long shortcuts, as Douglas and Peucker's method does. The second tries each
 // vertex that's left, since what was in its way may have gone by then.
-import ./atlas { Ring, Town }
+import ./atlas { Ring, RoutePart, Town }
 import ./borders { Border }
 import ./course { Course, Shortcut }
 import ./geometry { Point }
@@ -10,7 +10,7 @@ import ./network { Corner, Network, Refusal }
 import ./survey { Survey }
 import ./tolerance { Tolerance, squared_distance }
 
-pub data Outcome { rings: List<Ring>, borders: List<BorderOutcome> }
+pub data Outcome { rings: List<Ring>, route_parts: List<RoutePart>, borders: List<BorderOutcome> }
 
 // `blocked` has each vertex that the border still has, apart from its junctions.
 pub data BorderOutcome { border: Border, blocked: List<Blocked> }
@@ -29,9 +29,13 @@ pub fn run(map: Survey, towns: [Town], tolerance: Tolerance) -> Outcome {
     outcomes.push(BorderOutcome { border, blocked })
   }
 
-  // Every ring is filtered by the same set, so neighbors can't disagree about their border.
+  // Every line is filtered by the same set, so no two can disagree about a stretch that they share.
   rings = map.rings.map(ring => Ring { ..ring, points: ring.points.filter(p => kept.has(p)) })
-  Outcome { rings, borders: outcomes }
+  route_parts = map.route_parts.map(part => {
+    RoutePart { ..part, points: part.points.filter(p => kept.has(p)) }
+  })
+
+  Outcome { rings, route_parts, borders: outcomes }
 }
 
 fn blocked_on(lines: Network, border: Size) -> List<Blocked> {

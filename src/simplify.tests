@@ -6,7 +6,8 @@ import ./samples { map_of, spelled, tolerance_of }
 
 fn simplified(features: [Str], tolerance: Str) -> List<Text> {
   map = map_of(features)
-  run(survey.of(map), map.towns, tolerance_of(tolerance)).rings.map(ring => spelled(ring.points))
+  outcome = run(survey.of(map), map.towns, tolerance_of(tolerance))
+  outcome.rings.map(ring => spelled(ring.points)) + outcome.route_parts.map(p => spelled(p.points))
 }
 
 test "with no tolerance, only the vertices on straight lines go" {
@@ -65,6 +66,34 @@ test "a vertex goes once the vertex in its way has gone" {
 }
 
 test "a map may have no regions" { expect simplified(["T: 1,1"], "1").is_empty() }
+
+test "a river that was a border still is, and keeps its direction" {
+  bank = "20,0 26,5 25,7 26,9 20,20"
+  expect simplified(["A: {bank} 0,9", "R: ~ 20,40 21,30 20,20 26,9 26,5 20,0"], "0")
+    == ["{bank} 0,9", "20,40 21,30 20,20 26,9 26,5 20,0"]
+  expect simplified(["A: {bank} 0,9", "R: ~ 20,40 21,30 20,20 26,9 25,7 26,5 20,0"], "3")
+    == ["20,0 26,5 20,20 0,9", "20,40 20,20 26,5 20,0"]
+}
+
+test "a bridge never moves" {
+  expect simplified(["R: ~ 0,0 5,1 9,0 11,1 15,0 20,0", "S: ~ 10,-9 11,-5 10,-2 10,2 10,9"], "99")
+    == ["0,0 9,0 11,1 20,0", "10,-9 10,-2 10,2 10,9"]
+}
+
+test "a road doesn't cut across the next district's corner" {
+  expect simplified(["A: 10,2 0,-20 20,-20", "R: ~ 0,0 5,3 10,4 20,0"], "9")[1] == "0,0 10,4 20,0"
+}
+
+test "a closed route isn't flattened, and two routes aren't laid onto one edge" {
+  expect simplified(["R: ~ 0,0 9,0 9,9 4,8 0,0"], "99") == ["0,0 9,0 9,9 0,0"]
+  expect simplified(["R: ~ 0,0 5,1 9,0", "S: ~ 0,0 5,-1 9,0"], "99") == ["0,0 9,0", "0,0 5,-1 9,0"]
+}
+
+test "a route that spirals twice around a town still does" {
+  spiral = "R: ~ 2,0 0,3 -4,0 0,-5 6,0 0,7 -8,0 0,-9 10,0"
+  expect simplified([spiral], "99") == ["2,0 10,0"]
+  expect simplified([spiral, "T: 0,0"], "99")[0].words().count() > 6
+}
 
 // Returns the position of a ring that has the vertex, and the edge that would replace it there.
 fn edge_past(rings: [Ring], vertex: Point) -> (Size, model.Segment) {
@@ -142,7 +171,7 @@ test "on random maps every rule holds, and each vertex stays for the first true 
   for tolerance in [0, 1, 2, 99] {
     outcome = run(found, map.towns, tolerance_of("{tolerance}"))
     expect_sound(found.rings, outcome.rings, map.towns, tolerance)
-    expect audit.find_fault(map, found, outcome.rings, tolerance_of("{tolerance}")) is none
+    expect audit.find_fault(map, found, outcome.rings, [], tolerance_of("{tolerance}")) is none
 
     blocked = outcome.borders.flat_map(entry => entry.blocked)
     for entry in blocked {
@@ -164,7 +193,7 @@ fn simplified_elsewhere(map: Atlas, tolerance: Int, move: fn(Point) -> Point) ->
   far_map = Atlas { ..map, rings: moved(map.rings, move), towns }
   (found, limit) = (survey.of(far_map), tolerance_of("{tolerance}"))
   rings = run(found, towns, limit).rings
-  expect audit.find_fault(far_map, found, rings, limit) is none
+  expect audit.find_fault(far_map, found, rings, [], limit) is none
   rings
 }
 

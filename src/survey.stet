@@ -4,15 +4,18 @@
 // slightly, so it meets the points in their sorted order, and an upright edge is no special case.
 // The front is the edges that the line cuts, from bottom to top. Edges can only cross after they've
 // been next to each other there, and the edge below a point says which polygon the point is in.
-import ./atlas { Atlas, Ring, Town }
+import ./atlas { Atlas, Ring, RoutePart, Town }
 import ./block_list { BlockList, Run }
 import ./geometry { Point, are_crossing, segments_cross, side }
+import ./overlay { Overlay }
 
 pub data Survey {
-  // The map's rings, with a vertex added wherever another ring has one in the middle of an edge. So
-  // neighbors have the same vertices along the border that they share.
+  // The map's rings and routes, with a vertex added wherever there's one in the middle of an edge.
+  // So all that share a stretch have the same vertices along it.
   rings: List<Ring>,
-  // The points where three or more lines meet.
+  route_parts: List<RoutePart> = [],
+  // The points where three or more lines meet, where a route's part ends or turns straight back,
+  // and the ends of edges that cross.
   junctions: Set<Point>,
   // Where each town is.
   places: List<Place>,
@@ -54,7 +57,7 @@ pub fn of(map: Atlas) -> Survey {
     are_crossing(first.from, first.to, second.from, second.to)
   }
 
-  sweep_across(map.rings, map.towns, :lines_and_polygons) catch flaw {
+  found = sweep_across(map.rings, map.towns, :lines_and_polygons) catch flaw {
     // These two are true whatever else is wrong.
     if flaw is :crossing(_, _) | :borders_itself(_, _) { fail flaw }
 
@@ -64,6 +67,11 @@ pub fn of(map: Atlas) -> Survey {
     for i in 0..map.rings.size { _ = sweep_across(map.rings[i..i + 1], [], :lines) }
     fail flaw
   }
+
+  // Routes may run anywhere, so they have no say in whether the map is valid.
+  if map.route_parts.is_empty() { return found }
+  Overlay { rings, route_parts, junctions } = take overlay.of(found.rings, map.route_parts)
+  Survey { rings, route_parts, junctions, places: found.places }
 }
 
 // Checking the polygons takes it for granted that no ring crosses or touches itself.

@@ -69,6 +69,11 @@ test "edges that cross at another ring's vertex still cross" {
     == `the edge of "A" from (0, 0) to (10, 10) crosses the edge of "A" from (0, 10) to (10, 0)`
 }
 
+test "a route doesn't hide a crossing by having a vertex there" {
+  twisted = "A: 0,0 10,10 10,0 0,10"
+  expect verdict([twisted, "R: ~ 5,5 5,20"]) == verdict([twisted])
+}
+
 test "a ring that crosses itself at a vertex is reported by that point" {
   expect verdict(["Moor: 0,0 40,20 60,30 30,0 40,20 50,60"])
     == `a ring of "Moor" touches itself at (40, 20)`
