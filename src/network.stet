@@ -17,6 +17,7 @@ pub type Refusal =
   | touches(vertex: Point)
   | crosses(from: Point, to: Point)
   | passes_over(vertex: Point)
+  | passes_over_route(route: Size, vertex: Point)  // The vertex is on no border.
   | moves_town(town: Size, effect: Effect)
 
 // A vertex of one border. A junction is a corner of each border that ends there.
@@ -24,6 +25,7 @@ pub data Corner { border: Size, vertex: Size }
 
 pub type Network {
   pub readonly courses: List<Course>,
+  routes: List<Size?>,  // Each border's `route`.
   corners: List<Corner>,
   first_corner: List<Size>,  // Where each border's corners begin.
   kept_corners: PointIndex,
@@ -42,7 +44,15 @@ pub fn Network.new(borders: [Border], towns: [Point], tolerance: Tolerance) -> N
   }
 
   kept_corners = PointIndex.new(corners.map(corner => courses[corner.border].points[corner.vertex]))
-  Network { courses, corners, first_corner, kept_corners, towns: PointIndex.new(towns), straight }
+  Network {
+    courses,
+    routes: borders.map(border => border.route),
+    corners,
+    first_corner,
+    kept_corners,
+    towns: PointIndex.new(towns),
+    straight,
+  }
 }
 
 pub fn Network.point(self, corner: Corner) -> Point {
@@ -63,7 +73,7 @@ pub fn Network.try_shortcut(edit self, border: Size, shortcut: Shortcut) -> Refu
   none
 }
 
-// Returns the first reason that applies. It doesn't look for `crosses`, and says `passes_over`.
+// Returns the first reason that applies. It says `passes_over` where `explain` may say more.
 fn Network.refusal(self, border: Size, shortcut: Shortcut) -> Refusal? {
   claim if result is none {
     course = @courses[border]
@@ -105,7 +115,8 @@ fn Network.town_in_the_way(self, sliver: Sliver) -> Refusal? {
   :moves_town(town, sliver.effect_on(@towns.point(town)))
 }
 
-// Like `refusal`, but goes on to look for an edge that the shortcut would cross, for the report.
+// Like `refusal`, but goes on to look for an edge that the shortcut would cross, or else a route to
+// name, for the report.
 pub fn Network.explain(self, border: Size, shortcut: Shortcut) -> Refusal? {
   reason = try @refusal(border, shortcut)
   if reason is not :passes_over(_) { return reason }
@@ -115,11 +126,24 @@ pub fn Network.explain(self, border: Size, shortcut: Shortcut) -> Refusal? {
   id = @kept_corners.find(
     bounds => sliver.may_reach(bounds),
     (id, _) => @neighbor_across(@corners[id], sliver) is not none,
-  ) else return reason
+  ) else return @route_passed_over(sliver) else reason
   corner = @corners[id]
   neighbor = @neighbor_across(corner, sliver) else panic("it was just found")
   (from, to) = in_order(@point(corner), neighbor)
   :crosses(from, to)
+}
+
+// Returns the first route in the file that has a vertex in the sliver, unless a border has one too.
+fn Network.route_passed_over(self, sliver: Sliver) -> Refusal? {
+  if @routes.last() is some(none) { return none }  // The map has no stretch of route alone.
+  ids = @kept_corners.find_all(
+    bounds => sliver.may_reach(bounds),
+    point => sliver.effect_on(point) == :passed_over,
+  )
+
+  // The borders are listed before the routes, and those are in the file's order.
+  corner = @corners[ids.min() else panic("a vertex is passed over")]
+  :passes_over_route(try @routes[corner.border], @point(corner))
 }
 
 // Returns the far end of an edge from this corner that crosses the sliver's shortcut.

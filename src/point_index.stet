@@ -198,3 +198,26 @@ fn PointIndex.find_below(
 
   none
 }
+
+// Like `find`, but returns the id of every such point.
+pub fn PointIndex.find_all(
+  self,
+  may_hold: fn(Bounds) -> Bool,
+  accepts: fn(Point) -> Bool,
+) -> List<Size> {
+  var ids = List<Size>(), waiting: List<Size> = if @nodes.is_empty() { [] } else { [0] }
+  while waiting.pop() is some(at) {
+    node = @nodes[at]
+    if node.present == 0 or not may_hold(node.bounds) { continue }
+    if node.children is some(first) {
+      waiting.extend([first, first + 1])
+      continue
+    }
+
+    for entry in @entries[node.low..node.high] {
+      if entry.is_present and accepts(entry.point) { ids.push(entry.id) }
+    }
+  }
+
+  ids
+}

@@ -10,6 +10,9 @@ test "the index finds the same points as a plain search" (seed: u32, count: u8) 
     if rng.chance(0.3) { index.remove(id) } else if window.has(point) { expected.push(id) }
   }
 
+  all = index.find_all(bounds => bounds.meets(window), point => window.has(point))
+  expect all.sorted() == expected
+
   var found = List<Size>()
   while index.find(bounds => bounds.meets(window), (_, point) => window.has(point)) is some(id) {
     found.push(id)
@@ -21,4 +24,5 @@ test "the index finds the same points as a plain search" (seed: u32, count: u8) 
 
 test "an empty index finds nothing" {
   expect PointIndex.new([]).find(_ => true, (_, _) => true) is none
+  expect PointIndex.new([]).find_all(_ => true, _ => true).is_empty()
 }

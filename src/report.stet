@@ -13,7 +13,7 @@ pub fn text(map: Atlas, found: Survey, outcome: Outcome) -> Text {
     out.add("\n{heading(entry.border, map)}\n")
     for blocked in entry.blocked {
       out.add("  {blocked.vertex} {kind_of(blocked.reason).name}: ")
-      out.add("the shortcut would {harm(blocked.reason, map, found.places)}\n")
+      out.add("the shortcut would {harm(blocked.reason, entry.border, map, found.places)}\n")
     }
   }
 
@@ -26,7 +26,7 @@ type Kind = tolerance | line | collapse | town
 fn kind_of(reason: Refusal) -> Kind {
   match reason {
     :too_far(_) => :tolerance
-    :touches(_) | :crosses(_, _) | :passes_over(_) => :line
+    :touches(_) | :crosses(_, _) | :passes_over(_) | :passes_over_route(_, _) => :line
     :collapses => :collapse
     :moves_town(_, _) => :town
   }
@@ -73,18 +73,30 @@ fn heading(border: Border, map: Atlas) -> Text {
   if border.is_loop { "Closed border {sides}:" } else { "Border {sides}, {ends}:" }
 }
 
-fn harm(reason: Refusal, map: Atlas, places: [Place]) -> Text {
+fn harm(reason: Refusal, border: Border, map: Atlas, places: [Place]) -> Text {
   match reason {
     :too_far(original) => "pass too far from {original}"
     :collapses => "flatten an island, a hole, a region or a gap"
     :touches(vertex) => "touch the vertex {vertex}"
     :crosses(from, to) => "cross the edge from {from} to {to}"
     :passes_over(vertex) => "jump over the border at {vertex}"
+    :passes_over_route(route, vertex) => "jump over {map.routes[route]} at {vertex}"
     :moves_town(index, effect) => {
       town = map.towns[index]
-      "move {town.name} at {town.point} {destination(effect, places[index], map.regions)}"
+      ending = match border.route {
+        some(route) => "{preposition(effect)} {map.routes[route]}"
+        none => destination(effect, places[index], map.regions)
+      }
+
+      "move {town.name} at {town.point} {ending}"
     }
   }
+}
+
+table preposition(effect: Effect) -> Str {
+  :hit         => "onto"
+  :left_behind => "off"
+  else         => "across"
 }
 
 fn destination(effect: Effect, place: Place, names: [Text]) -> Text {

@@ -54,6 +54,23 @@ test "each reason names what's in the way" {
     == `town: the shortcut would move "T" at (10, 11) into a region`
 }
 
+test "a town's reason names the first route on the stretch, unless that's a border" {
+  (road, lane) = ("Road: ~ 0,10 10,14 20,10", "Lane: ~ 20,10 10,14 0,10")
+  (town, ending) = each(("10,11", "across"), ("10,10", "onto"), ("5,12", "off"))
+  expect roof_line([road, lane, "T: {town}"]).ends_with(") {ending} \"Road\"")
+  expect roof_line([road, house, "T: {town}"]) == roof_line([house, "T: {town}"])
+}
+
+test "a jump names the first route that it's over, unless it's over a border" {
+  jump = "line: the shortcut would jump over"
+  expect roof_line([house, "Far: ~ 5,5 9,5", "Lane: ~ 0,10 12,12", "Track: ~ 0,10 8,11"])
+    == jump + ` "Lane" at (12, 12)`
+  expect roof_line([house, "Lane: ~ 20,10 8,11", "Track: ~ 0,10 8,11"])
+    == jump + ` "Lane" at (8, 11)`
+  expect roof_line(["Lane: ~ 0,10 9,12", "{house} / 10,11 9,12 11,12"])
+    == "{jump} the border at (9, 12)"
+}
+
 test "a name can't break a line of the report" {
   expect report_for([`A\n\u001b: 0,0 9,0 0,9`], "1").contains(`Closed border of "A\n\u001b":`)
   expect report_for([`A\u009b: 0,0 9,0 0,9`], "1").contains(`Closed border of "A�":`)

@@ -128,6 +128,7 @@ fn is_true(blocked: Blocked, before: [Ring], after: [Ring], towns: [Town], toler
       and edges.any(other => other.0 == point)
       and model.is_in_triangle(edge.0, blocked.vertex, edge.1, point)
       and is_spoiled_without(after, blocked.vertex)
+    :passes_over_route(_, _) => false  // These maps have no routes.
     :moves_town(town, _) => {
       point = towns[town].point
       model.place(without(after, blocked.vertex), point) != model.place(after, point)
@@ -154,7 +155,8 @@ fn is_first(blocked: Blocked, before: [Ring], after: [Ring], tolerance: Int) -> 
   match blocked.reason {
     :too_far(_) => true
     :collapses => not strays
-    :touches(_) | :crosses(_, _) | :passes_over(_) => not strays and not collapses
+    :touches(_) | :crosses(_, _) | :passes_over(_) | :passes_over_route(_, _) =>
+      not strays and not collapses
     :moves_town(_, _) => not strays
       and not collapses
       and not is_spoiled_without(after, blocked.vertex)
