@@ -1,7 +1,8 @@
 // These tests run the real main on a simulated machine.
 import server/scenarios { CommandResult, check_all_or_nothing, read_file, run_command, write_file }
 import ./model
-import ./random_maps { random_map }
+import ./random_maps { random_map, random_map_with_routes }
+import ./route_model
 import ./samples { source, spelled, tolerance_of }
 
 const triangle = source(["A: 0,0 9,0 0,9"])
@@ -122,7 +123,11 @@ fn source_of(map: Atlas) -> Text {
       + polygons.map(polygon => polygon.map(ring => spelled(ring.points)).join(" / ")).join(" + ")
   })
 
-  features = regions + map.towns.map(town => "T: {spelled([town.point])}")
+  routes = map.route_parts.chunks_by(part => part.route).map(parts => {
+    "S: " + parts.map(part => "~ {spelled(part.points)}").join(" ")
+  })
+
+  features = routes + regions + map.towns.map(town => "T: {spelled([town.point])}")
   source(features.map(feature => feature[..]))
 }
 
@@ -142,6 +147,26 @@ test "a random map is saved as it was simplified, and the report's counts are ri
   with_map(source_of(map), () => {
     report = run_command("in out -t 1.5").stdout
     expect read_file("out") == source_of(simplified)
+    expect report.contains("Vertices: {before} before, {after} after\n")
+    expect report.contains("Junctions, which always stay: {junctions}\n")
+    expect report.contains("Blocked removals: {after - junctions} (")
+    expect report.count(": the shortcut would ") == after - junctions
+  })
+}
+
+test "a random map with routes is saved as it was simplified, with the right counts" (seed: u32)
+    with scenarios {
+  set_time_limit(120s)
+  map = in_file_order(random_map_with_routes(seed))
+  outcome = simplify.run(survey.of(map), map.towns, tolerance_of("2.5"))
+  simplified = Atlas { ..map, rings: outcome.rings, route_parts: outcome.route_parts }
+
+  (before, after) = (route_model.vertices(map).size, route_model.vertices(simplified).size)
+  junctions = route_model.junctions(route_model.split(map)).size
+  with_map(source_of(map), () => {
+    report = run_command("in out -t 2.5").stdout
+    expect read_file("out") == source_of(simplified)
+    expect report.contains("Towns: {map.towns.size}\nRoutes: {map.routes.size}\n")
     expect report.contains("Vertices: {before} before, {after} after\n")
     expect report.contains("Junctions, which always stay: {junctions}\n")
     expect report.contains("Blocked removals: {after - junctions} (")

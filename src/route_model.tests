@@ -1,7 +1,8 @@
 // A slow and plain account of what routes add to a map, in the manner of model.tests.
 import ./atlas { Atlas, Ring, RoutePart }
 import ./geometry { Point }
-import ./model { Segment, cross, is_on }
+import ./model { Segment, area, cross, is_on }
+import ./survey { Place }
 
 // Lists the rings, each with its first vertex again at its end, and then the routes' parts.
 pub fn lines(map: Atlas) -> List<List<Point>> {
@@ -58,4 +59,81 @@ pub fn junctions(map: Atlas) -> Set<Point> {
   }
 
   found
+}
+
+// Returns the old vertices that each edge of a new line stands for, with its ends. A ring may have
+// lost its first vertex, so the old line may have to be followed around again.
+pub fn replaced(before: [Point], after: [Point]) -> List<List<Point>> {
+  twice = before + before[1..]
+  var start = twice.find(after[0]) else panic("a new vertex appeared")
+  after[1..].map(end => {
+    steps = twice[start..].find(end) else panic("a new vertex appeared")
+    start += steps
+    copy twice[start - steps..start + 1]
+  })
+}
+
+// The point is on both the path and its shortcut, or it's on neither and they don't go around it.
+pub fn is_spared(path: [Point], p: Point) -> Bool {
+  shortcut = (path[path.size - 1], path[0])
+  is_on_path = edges(path).any(edge => is_on(edge, p))
+  if is_on_path or is_on(shortcut, p) { return is_on_path and is_on(shortcut, p) }
+  above = (edges(path) + [shortcut]).filter(((a, b)) => {
+    (a.x <= p.x < b.x and area(a, b, p) < 0) or (b.x <= p.x < a.x and area(a, b, p) > 0)
+  })
+
+  above.sum(((a, b)) => (b.x - a.x).sign()) == 0
+}
+
+// For each line, lists the junctions along it and the edges that it crosses.
+fn meetings(map: Atlas) -> List<(List<Point>, List<(Segment, Segment)>)> {
+  (all, fixed) = (lines(map).flat_map(edges), junctions(map))
+  lines(map).map(line => {
+    crossed = edges(line).flat_map(edge => all.filter(e => cross(edge, e)).map(e => (edge, e)))
+    (line[..line.size - 1].filter(p => fixed.has(p)), crossed)
+  })
+}
+
+// For each part, lists the places that its vertices and the middles of its edges are in.
+fn journeys(map: Atlas) -> List<List<Place>> {
+  doubled = map.rings.map(ring => Ring { ..ring, points: ring.points.map(p => sum(p, p)) })
+  map.route_parts.map(part => {
+    var places = edges(part.points)
+      .flat_map(((a, b)) => [sum(a, a), sum(a, b), sum(b, b)].map(p => model.place(doubled, p)))
+    places.dedup()
+    places
+  })
+}
+
+fn sum(a: Point, b: Point) -> Point { Point { x: a.x + b.x, y: a.y + b.y } }
+
+// Removing a vertex leaves this as it was, unless that lays one edge onto another.
+fn edges_less_vertices(map: Atlas) -> Int {
+  Set.of(lines(map).flat_map(edges).map(((a, b)) => (min(a, b), max(a, b)))).size
+    - vertices(map).size
+}
+
+// Judges a new map by every rule. `before` has to have been split.
+pub fn expect_sound(before: Atlas, after: Atlas, tolerance: Int) {
+  model.expect_sound(before.rings, after.rings, before.towns, tolerance)
+  expect split(after) == after and junctions(after) == junctions(before)
+  expect meetings(after) == meetings(before) and journeys(after) == journeys(before)
+  expect edges_less_vertices(after) == edges_less_vertices(before)
+
+  kept = vertices(after)
+  for i, ring in before.rings {
+    expect ring.points.filter(p => kept.has(p)) == after.rings[i].points
+  }
+
+  for i, part in before.route_parts {
+    expect RoutePart { ..part, points: part.points.filter(p => kept.has(p)) }
+      == after.route_parts[i]
+  }
+
+  for i, line in lines(after) {
+    for path in replaced(lines(before)[i], line).filter(path => path.size > 2) {
+      expect path.all(p => model.is_within((path[0], path[path.size - 1]), p, tolerance))
+      expect (kept + before.towns.map(town => town.point)).all(p => is_spared(path, p))
+    }
+  }
 }

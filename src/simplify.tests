@@ -1,7 +1,8 @@
 import ./atlas { Atlas }
 import ./audit
 import ./model { expect_sound }
-import ./random_maps { random_map }
+import ./random_maps { moved, random_map, random_map_with_routes }
+import ./route_model
 import ./samples { map_of, spelled, tolerance_of }
 
 fn simplified(features: [Str], tolerance: Str) -> List<Text> {
@@ -186,17 +187,80 @@ test "on random maps every rule holds, and each vertex stays for the first true 
   }
 }
 
-fn moved(rings: [Ring], move: fn(Point) -> Point) -> List<Ring> {
-  rings.map(ring => Ring { ..ring, points: ring.points.map(move) })
+// Returns the first route in the file that has the vertex, or none if a ring has it.
+fn route_at(map: Atlas, vertex: Point) -> Size? {
+  if map.rings.any(ring => ring.points.has(vertex)) { return none }
+  map.route_parts.first_where(part => part.points.has(vertex))?.route
 }
 
-fn simplified_elsewhere(map: Atlas, tolerance: Int, move: fn(Point) -> Point) -> List<Ring> {
-  towns = map.towns.map(town => Town { ..town, point: move(town.point) })
-  far_map = Atlas { ..map, rings: moved(map.rings, move), towns }
+// Works out all the harm that removing the vertex would do, on a map with routes.
+fn is_first_true_reason(blocked: Blocked, before: Atlas, after: Atlas, tolerance: Int) -> Bool {
+  (vertex, lines) = (blocked.vertex, route_model.lines(after))
+  i = lines.find_where(line => line.has(vertex)) else return false
+  paths = route_model.replaced(route_model.lines(before)[i], lines[i])
+  at = paths.find_where(path => path.last() == vertex) else return false
+  original = paths[at] + paths[(at + 1) % paths.size]
+  (a, b) = (original[0], original[original.size - 1])
+  edges = lines.flat_map(line => route_model.edges(line) + route_model.edges(line.reversed()))
+
+  strays = original.filter(p => not model.is_within((a, b), p, tolerance))
+  if not strays.is_empty() { return blocked.reason is :too_far(p) and strays.has(p) }
+  if edges.has((a, b)) { return blocked.reason == :collapses }
+
+  crossed = edges.filter(edge => model.cross((a, b), edge))
+  others = route_model.vertices(after).filter(p => p != a and p != vertex and p != b)
+  touched = others.filter(p => model.is_on((a, b), p))
+  jumped = others.filter(p => crossed.is_empty() and model.is_in_triangle(a, vertex, b, p))
+  match blocked.reason {
+    :too_far(_) | :collapses => false
+    :touches(p) => touched.has(p)
+    :crosses(from, to) => crossed.has((from, to))
+    :passes_over(p) => jumped.has(p) and route_at(after, p) is none
+    :passes_over_route(route, p) => jumped.has(p)
+      and route_at(after, p) == route
+      and jumped.all(other => route_at(after, other) is some(named) and route <= named)
+    :moves_town(town, effect) => {
+      p = after.towns[town].point
+      crossed.is_empty()
+        and touched.is_empty()
+        and jumped.is_empty()
+        and not route_model.is_spared([a, vertex, b], p)
+        and (effect == :hit) == model.is_on((a, b), p)
+        and (effect == :passed_over) == model.is_in_triangle(a, vertex, b, p)
+    }
+  }
+}
+
+test "with routes every rule holds, and each vertex stays for the first true reason" (seed: u32) {
+  set_time_limit(120s)
+  map = random_map_with_routes(seed)
+  (found, before) = (survey.of(map), route_model.split(map))
+  for tolerance in [0, 1, 3, 99] {
+    limit = tolerance_of("{tolerance}")
+    outcome = run(found, map.towns, limit)
+    after = Atlas { ..map, rings: outcome.rings, route_parts: outcome.route_parts }
+    route_model.expect_sound(before, after, tolerance)
+    expect audit.find_fault(map, found, after.rings, after.route_parts, limit) is none
+
+    for entry in outcome.borders {
+      for blocked in entry.blocked {
+        expect is_first_true_reason(blocked, before, after, tolerance)
+        expect entry.border.route == route_at(after, blocked.vertex)
+      }
+    }
+
+    listed = outcome.borders.flat_map(entry => entry.blocked.map(blocked => blocked.vertex))
+    expect (listed + route_model.junctions(before).keys()).sorted()
+      == route_model.vertices(after).sorted()
+  }
+}
+
+fn simplified_elsewhere(map: Atlas, tolerance: Int, move: fn(Point) -> Point) -> Atlas {
+  far_map = moved(map, move)
   (found, limit) = (survey.of(far_map), tolerance_of("{tolerance}"))
-  rings = run(found, towns, limit).rings
-  expect audit.find_fault(far_map, found, rings, [], limit) is none
-  rings
+  outcome = run(found, far_map.towns, limit)
+  expect audit.find_fault(far_map, found, outcome.rings, outcome.route_parts, limit) is none
+  Atlas { ..far_map, rings: outcome.rings, route_parts: outcome.route_parts }
 }
 
 // A random map's coordinates are well within -64 to 64.
@@ -207,6 +271,18 @@ test "a map that's magnified to fill 64 bits is simplified in the same way" (see
   map = random_map(seed)
   small = simplified_elsewhere(map, 2, point => point)
   expect simplified_elsewhere(map, 2 << 57, magnified) == moved(small, magnified)
+}
+
+// A random map with routes is within -256 to 256.
+fn magnified_less(point: Point) -> Point {
+  Point { x: point.x * (1 << 55), y: point.y * (1 << 55) }
+}
+
+test "a map with routes that's magnified is simplified in the same way" (seed: u32) {
+  set_time_limit(120s)
+  map = random_map_with_routes(seed)
+  small = simplified_elsewhere(map, 3, point => point)
+  expect simplified_elsewhere(map, 3 << 55, magnified_less) == moved(small, magnified_less)
 }
 
 // Keeps areas and sides, but makes every line so nearly parallel that floats couldn't tell them
@@ -222,5 +298,12 @@ test "the rules hold on a map whose lines are all nearly parallel" (seed: u32) {
   set_time_limit(120s)
   map = random_map(seed)
   after = moved(simplified_elsewhere(map, Int.max_value(), sheared), unsheared)
-  expect_sound(survey.of(map).rings, after, map.towns, 999)
+  expect_sound(survey.of(map).rings, after.rings, map.towns, 999)
+}
+
+test "the rules hold for routes that are all nearly parallel" (seed: u32) {
+  set_time_limit(120s)
+  map = random_map_with_routes(seed)
+  after = moved(simplified_elsewhere(map, Int.max_value(), sheared), unsheared)
+  route_model.expect_sound(route_model.split(map), after, 999)
 }
