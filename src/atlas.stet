@@ -27,6 +27,9 @@ pub data RoutePart { route: Size, points: Polyline }
 // No point is the same as the one before it.
 pub type Polyline = List<Point> where it.size >= 2
 
+// A map's rings and routes at some stage of the work, for claims to use.
+pub spec data Lines { rings: List<Ring>, parts: List<RoutePart> }
+
 pub data Town { name: Text, point: Point }
 
 // Returns all that's known of a ring apart from its vertices.

@@ -1,11 +1,12 @@
 // Checks a finished map against the original, without relying on how it was simplified.
 import parallel
-import ./atlas { Atlas, Ring, RoutePart }
+import ./atlas { Atlas, Lines, Ring, RoutePart }
 import ./borders
 import ./geometry { Point }
 import ./junctions
 import ./landmarks { Landmarks }
-import ./revision { Revision }
+import ./revision { Revision, each_edge_spares }
+import ./route_revision { check_shortens }
 import ./rules
 import ./survey { Survey }
 import ./tolerance { Tolerance, zero }
@@ -13,6 +14,7 @@ import ./tolerance { Tolerance, zero }
 pub type Fault =
   | strayed
   | passed_a_landmark
+  | route_changed
   | invalid
   | junctions_changed
   | borders_changed
@@ -26,59 +28,106 @@ pub fn find_fault(
   parts: [RoutePart],
   tolerance: Tolerance,
 ) -> Fault? {
-  claim if result is none { rules.is_faithful(map, before.rings, rings, tolerance) }
+  claim if result is none {
+    split = Lines { rings: before.rings, parts: before.route_parts }
+    rules.is_faithful(map, split, Lines { rings, parts }, tolerance)
+  }
 
   if rings.map(ring => ring.role()) != map.rings.map(ring => ring.role()) { return :strayed }
   if before.rings.size != rings.size { return :strayed }
   towns = map.towns.map(town => town.point)
-  if not has_same_lines(map.rings, before.rings, towns) { return :strayed }
+  town_marks = Landmarks.new(towns)
+  if not has_same_lines(map.rings, before.rings, town_marks) { return :strayed }
+  if not has_same_routes(map.route_parts, before.route_parts, town_marks) { return :route_changed }
 
   // The two halves take about as long as each other.
   (surveyed, compared) = parallel.both_complete(
     () => fault_in_survey(map, before, rings, parts),
-    () => fault_in_rings(before.rings, rings, vertices_of(rings), towns, tolerance),
+    () => fault_in_lines(before, rings, parts, vertices_of(rings, parts), towns, tolerance),
   )
 
   surveyed else compared
 }
 
 // The sweep adds vertices to the rings. If it did that right, taking them out again moves nothing.
-fn has_same_lines(input: [Ring], split: [Ring], towns: [Point]) -> Bool {
+fn has_same_lines(input: [Ring], split: [Ring], towns: Landmarks) -> Bool {
   require input.size == split.size
   claim if result {
-    rules.only_gains_vertices(input, split) and rules.passes_over_none(input, split, towns)
+    rules.only_gains_vertices(input, split) and rules.passes_over_none(input, split, towns.points)
   }
 
-  landmarks = Landmarks.new(towns)
   for i, ring in input {
     if split[i].points == ring.points { continue }
     own = Set.of(ring.points)
     revision = Revision.of(split[i].points, ring.points, own) else return false
-    if not revision.is_within(zero) or not revision.spares_all(landmarks) { return false }
+    if not revision.is_within(zero) or not revision.spares_all(towns) { return false }
   }
 
   true
 }
 
-fn vertices_of(rings: [Ring]) -> Set<Point> {
+fn has_same_routes(input: [RoutePart], split: [RoutePart], towns: Landmarks) -> Bool {
+  claim if result { rules.routes_only_gain_vertices(input, split, towns.points) }
+
+  if input.size != split.size { return false }
+  for i, part in input {
+    if split[i].route != part.route { return false }
+    if not check_shortens(split[i].points, part.points, Set(), zero, towns) { return false }
+  }
+
+  true
+}
+
+fn vertices_of(rings: [Ring], parts: [RoutePart]) -> Set<Point> {
   var vertices = Set<Point>()
   for ring in rings { vertices.extend(ring.points) }
+  for part in parts { vertices.extend(part.points) }
   vertices
 }
 
-// Compares each ring with the one that it replaces. This half of the check is proved.
-fn fault_in_rings(
-  before: [Ring],
-  after: [Ring],
+// Compares each line with the one that it replaces. This half of the check is proved.
+fn fault_in_lines(
+  before: Survey,
+  rings: [Ring],
+  parts: [RoutePart],
   kept: Set<Point>,
   towns: [Point],
   tolerance: Tolerance,
 ) -> Fault? {
-  require before.size == after.size
-  claim if result is none { rules.hold(before, after, kept, towns, tolerance) }
+  require before.rings.size == rings.size
+  spec split = Lines { rings: before.rings, parts: before.route_parts }
+  claim if result is none {
+    rules.hold(split, Lines { rings, parts }, kept, towns, tolerance)
+  }
 
-  if not junctions.check_kept(before, kept) { return :junctions_changed }
+  if not junctions.check_kept(before.rings, before.route_parts, kept) { return :junctions_changed }
   landmarks = Landmarks.new(kept.keys() + towns)
+  if fault_in_rings(before.rings, rings, kept, tolerance, landmarks) is some(fault) { return fault }
+  if not are_shortened(before.route_parts, parts, kept, tolerance, landmarks) {
+    return :route_changed
+  }
+
+  proof rules.stays_untangled(before.rings, rings, kept, landmarks.points)
+  none
+}
+
+fn fault_in_rings(
+  before: [Ring],
+  after: [Ring],
+  kept: Set<Point>,
+  tolerance: Tolerance,
+  landmarks: Landmarks,
+) -> Fault? {
+  require before.size == after.size
+  claim if result is none {
+    rules.only_loses_vertices(before, after, kept)
+      and rules.stays_close(before, after, kept, tolerance)
+      and rules.passes_over_none(before, after, landmarks.points)
+      and every i, ring in before {
+        each_edge_spares(ring.points, after[i].points, kept, landmarks.points)
+      }
+  }
+
   for i, ring in before {
     // These three rules are shown a ring at a time.
     invariant rules.only_loses_vertices(before[..i], after[..i], kept)
@@ -90,8 +139,28 @@ fn fault_in_rings(
     if not revision.spares_all(landmarks) { return :passed_a_landmark }
   }
 
-  proof rules.stays_untangled(before, after, kept, landmarks.points)
   none
+}
+
+fn are_shortened(
+  before: [RoutePart],
+  after: [RoutePart],
+  kept: Set<Point>,
+  tolerance: Tolerance,
+  landmarks: Landmarks,
+) -> Bool {
+  claim if result {
+    rules.routes_are_shortened(before, after, kept, tolerance, landmarks.points)
+  }
+
+  if before.size != after.size { return false }
+  for i, part in before {
+    if after[i].route != part.route { return false }
+    if after[i].points != part.points.filter(point => kept.has(point)) { return false }
+    if not check_shortens(part.points, after[i].points, kept, tolerance, landmarks) { return false }
+  }
+
+  true
 }
 
 // Surveys the new map as if it were the input. This half relies on the sweep, which is only tested.

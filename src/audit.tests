@@ -1,7 +1,8 @@
 import random
-import ./atlas { Outline }
+import ./atlas { Outline, Polyline }
 import ./model
-import ./random_maps { random_map }
+import ./random_maps { random_map, random_map_with_routes }
+import ./route_model
 import ./samples { map_of, tolerance_of }
 
 const north = "A: 0,0 10,2 20,0 10,30"
@@ -43,9 +44,11 @@ test "a town that changes its place is caught" {
 
 // Leaves the sweep out, as if it had a slip that hid the fault.
 fn fault_without_sweep(old_features: [Str], new_features: [Str], tolerance: Str = "2") -> Fault? {
-  (map, after) = (map_of(old_features), map_of(new_features).rings)
+  (map, after) = (map_of(old_features), map_of(new_features))
   towns = map.towns.map(town => town.point)
-  fault_in_rings(map.rings, after, vertices_of(after), towns, tolerance_of(tolerance))
+  unswept = Survey { rings: map.rings, route_parts: map.route_parts, junctions: Set(), places: [] }
+  (rings, parts) = (after.rings, after.route_parts)
+  fault_in_lines(unswept, rings, parts, vertices_of(rings, parts), towns, tolerance_of(tolerance))
 }
 
 test "a vertex that only one neighbor loses is caught without the sweep" {
@@ -94,9 +97,51 @@ test "a ring that moves to another region is caught" {
   ) == :strayed
 }
 
+const road = "R: ~ 0,0 10,2 20,0"
+const straight_road = "R: ~ 0,0 20,0"
+
+test "a route that strays, turns around, loses an end or vanishes is caught without the sweep" {
+  expect fault_without_sweep([road], [straight_road]) is none
+  expect fault_without_sweep([road], [straight_road], "1.9") == :route_changed
+  wrong = each("R: ~ 20,0 0,0", "R: ~ 0,0 10,2", "R: ~ 10,2 20,0", "R: ~ 0,0 10,1 20,0", "T: 9,9")
+  expect fault_without_sweep([road], [wrong], "99") == :route_changed
+}
+
+test "a town or a line that a route passes, hits or leaves is caught without the sweep" {
+  other = each("T: 10,1", "T: 10,0", "T: 5,1", "C: 9,1 11,1 10,-5", "S: ~ 10,1 10,-5")
+  expect fault_without_sweep([road, other], [straight_road, other]) == :route_changed
+}
+
+test "a border that leaves its river or passes a route is caught without the sweep" {
+  expect fault_without_sweep([north, road], [straight_north, straight_road]) is none
+  expect fault_without_sweep([north, road], [north, straight_road]) == :route_changed
+  expect fault_without_sweep([north, road], [straight_north, road]) == :strayed
+  track = "S: ~ 0,0 10,1"
+  expect fault_without_sweep([north, track], [straight_north, track]) == :passed_a_landmark
+}
+
+test "a fork or a turn that a route loses is caught without the sweep" {
+  expect fault_without_sweep([road, "S: ~ 0,0 10,2 20,4"], [straight_road, "S: ~ 0,0 20,4"], "9")
+    == :junctions_changed
+  expect fault_without_sweep(["R: ~ 0,0 9,0 11,1 9,0 20,0"], [straight_road]) == :junctions_changed
+}
+
+test "a bridge that moves and two routes on one edge are caught" {
+  river = "S: ~ 4,-9 4,9"
+  expect fault_of([road, river], [straight_road, river]) == :junctions_changed
+  expect fault_of(["R: ~ 0,0 10,2 20,0 ~ 0,0 20,0"], ["R: ~ 0,0 20,0 ~ 0,0 20,0"])
+    == :borders_changed
+}
+
+test "a survey that bends a route is caught" {
+  wrong = survey.of(map_of([road]))
+  expect find_fault(map_of([straight_road]), wrong, [], wrong.route_parts, tolerance_of("99"))
+    == :route_changed
+}
+
 // Removes a few vertices without a thought. Now and then a ring keeps one that its neighbors lose.
 fn carelessly_thinned(rings: [Ring], edit rng: random.Rng) -> List<Ring> {
-  vertices = vertices_of(rings).keys()
+  vertices = vertices_of(rings, []).keys()
   gone = List.filled_by(rng.between(1, 3), _ => rng.choice(vertices))
   rings.map(ring => {
     thinned = Outline.of(ring.points.filter(point => not gone.has(point)))
@@ -119,11 +164,37 @@ test "whatever passes the final check keeps every rule, by the plain model" (see
     }
 
     // The claims on the proved half are worded with rays, and the model's tests aren't.
-    if fault_in_rings(found.rings, rings, vertices_of(rings), towns, limit) is none {
+    if fault_in_lines(found, rings, [], vertices_of(rings, []), towns, limit) is none {
       edges = rings.flat_map(model.edges)
       expect edges.all(edge => not edges.any(other => model.cross(edge, other)))
       expect towns.all(town => model.place(rings, town) == model.place(map.rings, town))
-      expect vertices_of(rings).has_all(Set.of(model.junctions(map.rings)))
+      expect vertices_of(rings, []).has_all(Set.of(model.junctions(map.rings)))
+    }
+  }
+}
+
+test "whatever passes the final check keeps every rule for routes too" (seed: u32) {
+  set_time_limit(120s)
+  map = random_map_with_routes(seed)
+  found = survey.of(map)
+  before = route_model.split(map)
+  var rng = random.new(seed)
+  for _ in 0..30 {
+    tolerance = rng.choice([1, 3, 99]) else panic("there are choices")
+    gone = List.filled_by(rng.between(1, 2), _ => rng.choice(route_model.vertices(map)))
+    var after = copy before
+    for edit ring in after.rings {
+      ring.points = Outline.of(ring.points.filter(point => not gone.has(point))) else continue
+    }
+
+    for edit part in after.route_parts {
+      var points = part.points.filter(point => not gone.has(point))
+      points.dedup()
+      if rng.chance(0.9) { part.points = Polyline.of(points) else continue }
+    }
+
+    if find_fault(map, found, after.rings, after.route_parts, tolerance_of("{tolerance}")) is none {
+      route_model.expect_sound(before, after, tolerance)
     }
   }
 }

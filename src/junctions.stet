@@ -1,6 +1,6 @@
-// Finds where rings part ways by looking only at their vertices, so that the final check needn't
+// Finds where lines part ways by looking only at their vertices, so that the final check needn't
 // take the sweep's word for it.
-import ./atlas { Ring }
+import ./atlas { Lines, Ring, RoutePart }
 import ./geometry { Point, in_order }
 
 // The two vertices that a ring's vertex is joined to, whichever way the ring runs.
@@ -13,50 +13,82 @@ pub spec fn joined_to(ring: [Point], at: Int) -> (Point, Point) {
   )
 }
 
-// A vertex that isn't kept is joined to the same two vertices in every ring that has it. So each
-// junction is kept, and so is each end of a border that two neighbors share.
-pub spec fn are_kept(rings: [Ring], kept: Set<Point>) -> Bool {
-  every first in rings {
-    every second in rings {
-      every i, vertex in first.points {
-        every j, other in second.points {
-          if vertex == other and not kept.has(vertex) {
-            joined_to(first.points, i) == joined_to(second.points, j)
-          }
+// Some ring or route passes through the vertex, and joins it to these two.
+pub spec fn has_corner(lines: Lines, vertex: Point, ends: (Point, Point)) -> Bool {
+  (any ring in lines.rings {
+    any at, point in ring.points { point == vertex and joined_to(ring.points, at) == ends }
+  })
+    or any part in lines.parts {
+      any at in 1..part.points.size - 1 {
+        part.points[at] == vertex and joined_to(part.points, at) == ends
+      }
+    }
+}
+
+// A vertex that isn't kept is joined to the same two vertices wherever a line passes through it,
+// and those differ. So a vertex is kept if lines part ways there, or if one turns straight back.
+pub spec fn are_kept(lines: Lines, kept: Set<Point>) -> Bool {
+  every vertex: Point {
+    every first: (Point, Point) {
+      every second: (Point, Point) {
+        if not kept.has(vertex)
+            and has_corner(lines, vertex, first)
+            and has_corner(lines, vertex, second) {
+          first == second and first.0 != first.1
         }
       }
     }
   }
 }
 
-pub fn check_kept(rings: [Ring], kept: Set<Point>) -> Bool {
-  claim if result { are_kept(rings, kept) }
+// What each vertex that isn't kept is joined to.
+type Joins = Map<Point, (Point, Point)>
 
-  var joins = Map<Point, (Point, Point)>()
+pub fn check_kept(rings: [Ring], parts: [RoutePart], kept: Set<Point>) -> Bool {
+  claim if result { are_kept(Lines { rings, parts }, kept) }
+
+  var joins: Joins = Map()
   for index, ring in rings {
-    for at, vertex in ring.points {
-      invariant every done in rings[..index] {
-        is_listed(done.points, done.points.size, kept, joins)
-      }
-
-      invariant is_listed(ring.points, at, kept, joins)
-
-      if kept.has(vertex) { continue }
-      ends = in_order(ring.vertex(at - 1), ring.vertex(at + 1))
-      if joins.get_or_insert(vertex, ends) != ends { return false }
+    invariant every done in rings[..index] {
+      is_listed(done.points, 0, done.points.size, kept, joins)
     }
+
+    if not list_joins(ring.points, 0, ring.points.size, kept, edit joins) { return false }
+  }
+
+  for index, part in parts {
+    invariant every done in rings { is_listed(done.points, 0, done.points.size, kept, joins) }
+    invariant every done in parts[..index] {
+      is_listed(done.points, 1, done.points.size - 1, kept, joins)
+    }
+
+    if not list_joins(part.points, 1, part.points.size - 1, kept, edit joins) { return false }
   }
 
   true
 }
 
-spec fn is_listed(
-  ring: [Point],
-  end: Int,
-  kept: Set<Point>,
-  joins: Map<Point, (Point, Point)>,
-) -> Bool {
-  end <= ring.size and every at in 0..end {
-    kept.has(ring[at]) or joins.get(ring[at]) == joined_to(ring, at)
+// Returns false if a vertex from start to end should have been kept.
+fn list_joins(line: [Point], start: Size, end: Size, kept: Set<Point>, edit joins: Joins) -> Bool {
+  require start <= end <= line.size
+  claim if result { is_listed(line, start, end, kept, joins) }
+  claim every vertex, ends in old joins { joins.get(vertex) == ends }
+
+  for at in start..end {
+    invariant is_listed(line, start, at, kept, joins)
+    invariant every vertex, ends in old joins { joins.get(vertex) == ends }
+
+    if kept.has(line[at]) { continue }
+    ends = in_order(line[(at - 1).floor_mod(line.size)], line[(at + 1) % line.size])
+    if ends.0 == ends.1 or joins.get_or_insert(line[at], ends) != ends { return false }
+  }
+
+  true
+}
+
+spec fn is_listed(line: [Point], start: Int, end: Int, kept: Set<Point>, joins: Joins) -> Bool {
+  0 <= start and end <= line.size and every at in start..end {
+    ends = joined_to(line, at)
+    kept.has(line[at]) or (joins.get(line[at]) == ends and ends.0 != ends.1)
   }
 }

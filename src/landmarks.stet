@@ -1,4 +1,4 @@
-// The points that no border may pass over, hit or leave behind: the towns, and the vertices that
+// The points that no line may pass over, hit or leave behind: the towns, and the vertices that
 // remain.
 import ./geometry { Bounds, Point }
 import ./point_index { PointIndex }

@@ -4,7 +4,7 @@
 import cli
 import io
 import system
-import ./atlas { Atlas, Ring }
+import ./atlas { Atlas, Lines }
 import ./audit
 import ./geojson
 import ./report
@@ -45,13 +45,19 @@ fn survey_input(map: Atlas) -> Survey {
 
 fn save_map(out: Path, text: Str) { io.save_or_print(out, add => add(text)) }
 
-// Both files are maps, with the same regions and towns, and the second has faithful rings.
-spec fn is_version_of(source: [u8], split: [Ring], text: [u8], tolerance: Tolerance) -> Bool {
+// Both files are maps, with the same regions, towns and routes, and the second has faithful lines.
+spec fn is_version_of(source: [u8], found: Survey, text: [u8], tolerance: Tolerance) -> Bool {
   geojson.atlas_in(source) is some(before)
     and geojson.atlas_in(text) is some(after)
     and after.regions == before.regions
     and after.towns == before.towns
-    and rules.is_faithful(before, split, after.rings, tolerance)
+    and after.routes == before.routes
+    and rules.is_faithful(
+      before,
+      Lines { rings: found.rings, parts: found.route_parts },
+      Lines { rings: after.rings, parts: after.route_parts },
+      tolerance,
+    )
 }
 
 fn run(options: Options) {
@@ -60,7 +66,7 @@ fn run(options: Options) {
     any read_map(_, _) returned source {
       any survey_input(_) returned found {
         any limit: Tolerance {
-          limit.is_written_as(options.tolerance) and is_version_of(source, found.rings, text, limit)
+          limit.is_written_as(options.tolerance) and is_version_of(source, found, text, limit)
         }
       }
     }

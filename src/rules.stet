@@ -2,23 +2,25 @@
 // sweep, or on how the map was simplified.
 part proofs/untangled
 
-import ./atlas { Atlas, Ring }
+import ./atlas { Atlas, Lines, Ring, RoutePart }
 import ./chords
 import ./geometry { Point, are_crossing, in_order, lies_on }
 import ./junctions
 import ./landmarks { spares }
 import ./rays { closed, has_edge, is_on_chord, is_on_path }
 import ./revision { each_edge_spares, is_close, joins, leaves_in_place }
+import ./route_revision { shortens }
 import ./sliver
 import ./tolerance { Tolerance, zero }
 
 // The new map comes from the old one in two moves. Vertices are added along its edges, which gives
-// the rings in `split`, and then those that aren't in `kept` are removed.
-pub spec fn is_faithful(before: Atlas, split: [Ring], after: [Ring], tolerance: Tolerance) -> Bool {
+// the lines in `split`, and then those that aren't in `kept` are removed.
+pub spec fn is_faithful(before: Atlas, split: Lines, after: Lines, tolerance: Tolerance) -> Bool {
   towns = before.towns.map(town => town.point)
-  after.map(ring => ring.role()) == before.rings.map(ring => ring.role())
-    and passes_over_none(before.rings, after, towns)
-    and only_gains_vertices(before.rings, split)
+  after.rings.map(ring => ring.role()) == before.rings.map(ring => ring.role())
+    and passes_over_none(before.rings, after.rings, towns)
+    and only_gains_vertices(before.rings, split.rings)
+    and routes_only_gain_vertices(before.route_parts, split.parts, towns)
     and any kept: Set<Point> { hold(split, after, kept, towns, tolerance) }
 }
 
@@ -32,19 +34,48 @@ pub spec fn only_gains_vertices(before: [Ring], after: [Ring]) -> Bool {
   }
 }
 
+// So does each part of a route. It may gain one of its own vertices, where it touches itself.
+pub spec fn routes_only_gain_vertices(
+  before: [RoutePart],
+  after: [RoutePart],
+  towns: [Point],
+) -> Bool {
+  zero.is_written_as("0") and after.size == before.size and every i, part in before {
+    after[i].route == part.route and shortens(after[i].points, part.points, Set(), zero, towns)
+  }
+}
+
 pub spec fn hold(
-  before: [Ring],
-  after: [Ring],
+  before: Lines,
+  after: Lines,
   kept: Set<Point>,
   towns: [Point],
   tolerance: Tolerance,
 ) -> Bool {
-  only_loses_vertices(before, after, kept)
+  only_loses_vertices(before.rings, after.rings, kept)
     and junctions.are_kept(before, kept)
-    and stays_close(before, after, kept, tolerance)
-    and passes_over_none(before, after, towns)
-    and passes_over_none(before, after, kept.keys())
-    and if is_untangled(before) { is_untangled(after) }
+    and stays_close(before.rings, after.rings, kept, tolerance)
+    and passes_over_none(before.rings, after.rings, towns)
+    and passes_over_none(before.rings, after.rings, kept.keys())
+    and routes_are_shortened(before.parts, after.parts, kept, tolerance, kept.keys() + towns)
+    and if is_untangled(before.rings) { is_untangled(after.rings) }
+}
+
+// Each part keeps its route, its ends and just the vertices in `kept`. Each of its new edges is
+// close to the stretch that it replaced, and neither passes over, hits nor leaves any of the
+// points.
+pub spec fn routes_are_shortened(
+  before: [RoutePart],
+  after: [RoutePart],
+  kept: Set<Point>,
+  tolerance: Tolerance,
+  points: [Point],
+) -> Bool {
+  after.size == before.size and every i, part in before {
+    after[i].route == part.route
+      and after[i].points == part.points.filter(point => kept.has(point))
+      and shortens(part.points, after[i].points, kept, tolerance, points)
+  }
 }
 
 // Each ring keeps its vertices in order, and one that leaves a ring leaves them all.

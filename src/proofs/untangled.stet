@@ -2,7 +2,8 @@
 part of rules
 
 pub proof fn stays_untangled(before: [Ring], after: [Ring], kept: Set<Point>, points: [Point]) {
-  require only_loses_vertices(before, after, kept), junctions.are_kept(before, kept)
+  require only_loses_vertices(before, after, kept),
+    junctions.are_kept(Lines { rings: before, parts: [] }, kept)
   require every point in kept { points.has(point) }
   require every i, ring in before { each_edge_spares(ring.points, after[i].points, kept, points) }
   claim if is_untangled(before) { is_untangled(after) }
@@ -118,7 +119,7 @@ proof fn stretch_is_safe_path(
 }
 
 proof fn edges_are_clear(rings: [Ring], kept: Set<Point>, first: Edge, second: Edge) {
-  require is_untangled(rings), junctions.are_kept(rings, kept)
+  require is_untangled(rings), junctions.are_kept(Lines { rings, parts: [] }, kept)
   require has_safe_path(rings, kept, first), has_safe_path(rings, kept, second)
   claim first.is_clear_of(second)
 
@@ -134,7 +135,7 @@ proof fn edges_are_clear(rings: [Ring], kept: Set<Point>, first: Edge, second: E
 }
 
 proof fn chords_are_clear(rings: [Ring], kept: Set<Point>, first: [Point], second: [Point]) {
-  require is_untangled(rings), junctions.are_kept(rings, kept)
+  require is_untangled(rings), junctions.are_kept(Lines { rings, parts: [] }, kept)
   require is_safe_path(rings, kept, first), is_safe_path(rings, kept, second)
   claim chord(first).is_clear_of(chord(second))
 
@@ -177,7 +178,7 @@ proof fn paths_never_join(
   second: [Point],
   i: Int,
 ) {
-  require junctions.are_kept(rings, kept), 0 <= i < first.size
+  require junctions.are_kept(Lines { rings, parts: [] }, kept), 0 <= i < first.size
   require is_safe_path(rings, kept, first), is_safe_path(rings, kept, second)
   require not second.has(first[0]), not second.has(first[first.size - 1])
   claim not second.has(first[i])
@@ -201,7 +202,7 @@ proof fn corners_agree(
   a: (Point, Point),
   b: (Point, Point),
 ) {
-  require junctions.are_kept(rings, kept), not kept.has(vertex)
+  require junctions.are_kept(Lines { rings, parts: [] }, kept), not kept.has(vertex)
   require has_corner(rings, a.0, vertex, a.1), has_corner(rings, b.0, vertex, b.1)
   claim a.0 == b.0 or a.0 == b.1
 }
