@@ -5,7 +5,7 @@ import ./borders
 import ./geometry { Point }
 import ./junctions
 import ./landmarks { Landmarks }
-import ./revision { Revision, each_edge_spares }
+import ./revision { Revision }
 import ./route_revision { check_shortens }
 import ./rules
 import ./survey { Survey }
@@ -107,7 +107,8 @@ fn fault_in_lines(
     return :route_changed
   }
 
-  proof rules.stays_untangled(before.rings, rings, kept, landmarks.points)
+  proof rules.rings_stay_untangled(split, rings, kept, tolerance, landmarks.points)
+  proof rules.nothing_new_crosses(split, Lines { rings, parts }, kept, tolerance, landmarks.points)
   none
 }
 
@@ -123,9 +124,7 @@ fn fault_in_rings(
     rules.only_loses_vertices(before, after, kept)
       and rules.stays_close(before, after, kept, tolerance)
       and rules.passes_over_none(before, after, landmarks.points)
-      and every i, ring in before {
-        each_edge_spares(ring.points, after[i].points, kept, landmarks.points)
-      }
+      and rules.rings_spare(before, after, kept, landmarks.points)
   }
 
   for i, ring in before {

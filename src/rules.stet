@@ -9,7 +9,7 @@ import ./junctions
 import ./landmarks { spares }
 import ./rays { closed, has_edge, is_on_chord, is_on_path }
 import ./revision { each_edge_spares, is_close, joins, leaves_in_place }
-import ./route_revision { shortens }
+import ./route_revision { may_replace, shortens }
 import ./sliver
 import ./tolerance { Tolerance, zero }
 
@@ -58,7 +58,8 @@ pub spec fn hold(
     and passes_over_none(before.rings, after.rings, towns)
     and passes_over_none(before.rings, after.rings, kept.keys())
     and routes_are_shortened(before.parts, after.parts, kept, tolerance, kept.keys() + towns)
-    and if is_untangled(before.rings) { is_untangled(after.rings) }
+    and (if is_untangled(before.rings) { is_untangled(after.rings) })
+    and if has_fixed_crossings(before, kept) { has_no_new_tangle(before, after) }
 }
 
 // Each part keeps its route, its ends and just the vertices in `kept`. Each of its new edges is
@@ -105,21 +106,54 @@ pub spec fn passes_over_none(before: [Ring], after: [Ring], points: [Point]) -> 
 pub spec fn is_untangled(rings: [Ring]) -> Bool {
   every first: Edge {
     every second: Edge {
-      if first.is_in(rings) and second.is_in(rings) { first.is_clear_of(second) }
+      if first.is_in_a_ring(rings) and second.is_in_a_ring(rings) {
+        not first.crosses(second) and first.misses_ends_of(second)
+      }
+    }
+  }
+}
+
+// No vertex is in the middle of an edge, and two edges only cross if their four ends are kept.
+pub spec fn has_fixed_crossings(lines: Lines, kept: Set<Point>) -> Bool {
+  every first: Edge {
+    every second: Edge {
+      if first.is_in(lines) and second.is_in(lines) {
+        first.misses_ends_of(second)
+          and if first.crosses(second) { first.is_kept(kept) and second.is_kept(kept) }
+      }
+    }
+  }
+}
+
+// No vertex is in the middle of an edge, and two edges only cross if the old map had them both.
+pub spec fn has_no_new_tangle(before: Lines, after: Lines) -> Bool {
+  every first: Edge {
+    every second: Edge {
+      if first.is_in(after) and second.is_in(after) { first.is_no_worse_with(second, before) }
     }
   }
 }
 
 data Edge { from: Point, to: Point }
 
-spec fn Edge.is_in(self, rings: [Ring]) -> Bool {
+spec fn Edge.is_in(self, lines: Lines) -> Bool {
+  @is_in_a_ring(lines.rings) or any part in lines.parts { has_edge(part.points, @from, @to) }
+}
+
+spec fn Edge.is_in_a_ring(self, rings: [Ring]) -> Bool {
   any ring in rings { has_edge(closed(ring.points), @from, @to) }
 }
 
-spec fn Edge.is_clear_of(self, other: Edge) -> Bool {
-  not are_crossing(@from, @to, other.from, other.to)
-    and not @passes_through(other.from)
-    and not @passes_through(other.to)
+spec fn Edge.is_kept(self, kept: Set<Point>) -> Bool { kept.has(@from) and kept.has(@to) }
+
+spec fn Edge.is_no_worse_with(self, other: Edge, before: Lines) -> Bool {
+  @misses_ends_of(other) and if @crosses(other) { @is_in(before) and other.is_in(before) }
+}
+
+spec fn Edge.crosses(self, other: Edge) -> Bool { are_crossing(@from, @to, other.from, other.to) }
+
+spec fn Edge.misses_ends_of(self, other: Edge) -> Bool {
+  not @passes_through(other.from) and not @passes_through(other.to)
 }
 
 spec fn Edge.passes_through(self, point: Point) -> Bool {
