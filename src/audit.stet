@@ -108,6 +108,7 @@ fn fault_in_lines(
   }
 
   proof rules.rings_stay_untangled(split, rings, kept, tolerance, landmarks.points)
+  proof rules.fixed_edges_stay(split, Lines { rings, parts }, kept, tolerance, landmarks.points)
   proof rules.nothing_new_crosses(split, Lines { rings, parts }, kept, tolerance, landmarks.points)
   none
 }

@@ -1,6 +1,6 @@
 // What a new map owes to the old one, in a form that claims can use. Nothing here depends on the
 // sweep, or on how the map was simplified.
-part proofs/untangled
+part proofs/fixed_edges, proofs/untangled
 
 import ./atlas { Atlas, Lines, Ring, RoutePart }
 import ./chords
@@ -60,6 +60,7 @@ pub spec fn hold(
     and routes_are_shortened(before.parts, after.parts, kept, tolerance, kept.keys() + towns)
     and (if is_untangled(before.rings) { is_untangled(after.rings) })
     and if has_fixed_crossings(before, kept) { has_no_new_tangle(before, after) }
+    and keeps_fixed_edges(before, after, kept)
 }
 
 // Each part keeps its route, its ends and just the vertices in `kept`. Each of its new edges is
@@ -131,6 +132,13 @@ pub spec fn has_no_new_tangle(before: Lines, after: Lines) -> Bool {
     every second: Edge {
       if first.is_in(after) and second.is_in(after) { first.is_no_worse_with(second, before) }
     }
+  }
+}
+
+// An edge stays if both of its ends do. So no crossing is lost.
+pub spec fn keeps_fixed_edges(before: Lines, after: Lines, kept: Set<Point>) -> Bool {
+  every edge: Edge {
+    if edge.is_in(before) and edge.is_kept(kept) { edge.is_in(after) }
   }
 }
 
