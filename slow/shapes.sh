@@ -27,6 +27,25 @@ spiral='
   for (i = 5; has_towns && i < 300000; i += 10) {
     town((100250 + i) * cos(i * 0.006283), (100250 + i) * sin(i * 0.006283))
   }'
+spiral_road='
+  begin_route()
+  for (i = 0; i < 600000; i++) {
+    waypoint((100000 + i) * cos(i * 0.003), (100000 + i) * sin(i * 0.003))
+  }
+  end_route()
+  for (i = 5; has_towns && i < 600000; i += 20) {
+    town((101000 + i) * cos(i * 0.003), (101000 + i) * sin(i * 0.003))
+  }'
+wandering_road='
+  begin_route()
+  for (i = 0; i < 600000; i++) {
+    heading += (i * i % 10007 / 10007 - 0.5) * 0.6
+    x += 1000 * cos(heading); y += 1000 * sin(heading)
+    waypoint(x, y)
+    xs[i] = x; ys[i] = y
+  }
+  end_route()
+  for (i = 5; has_towns && i < 600000; i += 20) town(xs[i] + 300, ys[i])'
 
 # A spiral of 600 turns with towns all along its arm, where one shortcut grows a vertex at a time.
 draw '
@@ -60,5 +79,7 @@ try_shape() {
 try_shape "even comb" "$comb"
 try_shape "ragged comb" "is_ragged = 1; $comb"
 try_shape "spiral of 300 turns" "$spiral"
+try_shape "spiral road" "$spiral_road"
+try_shape "wandering road" "$wandering_road"
 echo "$failures failed"
 [ "$failures" = 0 ]

@@ -1,7 +1,8 @@
 # What the scripts that run large maps through $PROGRAM have in common.
 
-# Runs the awk code in $1, which draws a map by calling begin_region, vertex, end_region and town.
-# It may first set tilt, which turns the map by that many radians.
+# Runs the awk code in $1, which draws a map by calling begin_region, vertex and end_region,
+# begin_route, waypoint and end_route, and town. It may first set tilt, which turns the map by that
+# many radians.
 draw() {
   awk '
     function begin_feature(type) {
@@ -15,6 +16,9 @@ draw() {
     function begin_region() { begin_feature("Polygon"); printf "[["; first = "" }
     function vertex(x, y) { if (first == "") first = position(x, y); printf "%s,", position(x, y) }
     function end_region() { print first "]]}}" }
+    function begin_route() { begin_feature("LineString"); gap = "[" }
+    function waypoint(x, y) { printf "%s%s", gap, position(x, y); gap = "," }
+    function end_route() { print "]}}" }
     function polar(radius, angle) { vertex(radius * cos(angle), radius * sin(angle)) }
     BEGIN {
       printf "{\"type\":\"FeatureCollection\",\"features\":["
