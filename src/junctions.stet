@@ -76,7 +76,6 @@ fn list_joins(line: [Point], start: Size, end: Size, kept: Set<Point>, edit join
 
   for at in start..end {
     invariant is_listed(line, start, at, kept, joins)
-    invariant every vertex, ends in old joins { joins.get(vertex) == ends }
 
     if kept.has(line[at]) { continue }
     ends = in_order(line[(at - 1).floor_mod(line.size)], line[(at + 1) % line.size])

@@ -116,6 +116,7 @@ fn Sliver.count_windings(self, at: Size, point: Point) -> Int? {
   }
 
   if part.halves is some((first, second)) {
+    // The count for the whole part is the sum of those for its halves.
     proof rays.path_splits(path, @parts[first].end - part.start, point)
     return try @count_windings(first, point) + try @count_windings(second, point)
   }

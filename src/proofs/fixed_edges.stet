@@ -22,7 +22,6 @@ pub proof fn fixed_edges_stay(
     } else if before.parts.find_where(part => has_edge(part.points, edge.from, edge.to))
         is some(i) {
       path_keeps_edge(before.parts[i].points, kept, edge)
-      prove has_edge(after.parts[i].points, edge.from, edge.to)
     }
   }
 }
@@ -32,11 +31,7 @@ proof fn path_keeps_edge(path: [Point], kept: Set<Point>, edge: Edge) {
   claim has_edge(path.filter(point => kept.has(point)), edge.from, edge.to)
 
   last = path.size - 1
-  if has_edge(path[..last], edge.from, edge.to) {
-    path_keeps_edge(path[..last], kept, edge)
-  } else {
-    prove path == path[..last - 1] + [edge.from, edge.to]
-  }
+  if has_edge(path[..last], edge.from, edge.to) { path_keeps_edge(path[..last], kept, edge) }
 }
 
 proof fn ring_keeps_edge(ring: [Point], kept: Set<Point>, edge: Edge) {

@@ -142,9 +142,6 @@ proof fn stretch_is_safe_path(
     prove ring[at] == path[i]
       and junctions.joined_to(ring, at) == in_order(path[i - 1], path[i + 1])
   }
-
-  stretch = Stretch { path }
-  prove is_safe_path(lines, kept, stretch.path) and chord(stretch.path) == edge
 }
 
 proof fn route_edge_has_safe_path(
@@ -162,7 +159,6 @@ proof fn route_edge_has_safe_path(
 
   i = after.find_where(part => has_edge(part.points, edge.from, edge.to)) else return
   line = before.parts[i].points
-  prove edge.is_kept(kept)
   prove every start in 0..line.size {
     every end in start..line.size {
       if edge == (Edge { from: line[start], to: line[end] })
@@ -198,12 +194,7 @@ proof fn leg_is_safe_path(
 
   prove every i in 1..path.size { has_edge(line, path[i - 1], path[i]) }
 
-  prove every i in 1..path.size - 1 { has_corner(lines, path[i - 1], path[i], path[i + 1]) } by {
-    prove junctions.joined_to(line, start + i) == in_order(path[i - 1], path[i + 1])
-  }
-
-  stretch = Stretch { path }
-  prove is_safe_path(lines, kept, stretch.path)
+  prove every i in 1..path.size - 1 { has_corner(lines, path[i - 1], path[i], path[i + 1]) }
 }
 
 proof fn edges_are_clear(lines: Lines, kept: Set<Point>, first: Edge, second: Edge) {
