@@ -1,7 +1,8 @@
 # simplify-map
 
-Makes a lighter version of a map of adjoining regions. Neighbors keep identical borders and the same
-junctions, no lines cross or newly touch, no island collapses, and every town stays in its region.
+Makes a lighter version of a map of adjoining regions, with its roads and rivers. Neighbors keep
+identical borders and the same junctions, no lines newly cross or touch, no island collapses, and
+every town stays in its region and on its side of each road.
 
     stet build -o tmp/simplify-map
     tmp/simplify-map examples/districts.geojson tmp/light.geojson --tolerance 5
@@ -20,24 +21,36 @@ That saves the new map, and prints why each remaining vertex had to stay. The re
 
 The exit code is 1 for an invalid map, 2 for a wrong command line or a map that can't be read, and 3
 if the new map or the report can't be written. A million vertices take a few seconds and 300 to
-500 MB. A map where thousands of long lines run side by side, as in a tight spiral, can take minutes.
-NOTES.md has the cases.
+700 MB, even with tens of thousands of crossings.
+
+**That speed doesn't cover thousands of long lines that run side by side, or that all cross each
+other.** Those can take minutes. For example, 333,333 long, slanted strips take about 50 s, and a
+spiral of 6,000 turns takes from two minutes to over five.
 
 ## Maps
-A map is a GeoJSON FeatureCollection. Each Polygon or MultiPolygon is a region, each Point is a town,
-and the property `name` is used in messages. Coordinates are signed 64-bit integers, and the
-tolerance is a decimal number in the same units. Only the rings change in the new map.
+A map is a GeoJSON FeatureCollection. Each Polygon or MultiPolygon is a region, each Point is a
+town, each LineString or MultiLineString is a route, and the property `name` is used in messages.
+Any other geometry is refused, and so is a null one. Coordinates are signed 64-bit integers, and the
+tolerance is a plain decimal number in the same units, such as `10` or `0.5`. Forms such as `.5` and
+`1e3` are refused. Only the vertices of rings and routes change in the new map.
 
 - Regions may have holes and islands, enclose each other and touch at points.
-- A map is refused if edges cross, regions overlap, a ring touches itself, a hole isn't inside its
+- A map is refused if borders cross, regions overlap, a ring touches itself, a hole isn't inside its
   polygon, or two rings of one region share an edge.
 - Neighbors needn't list the same vertices along the border that they share.
 - **A town exactly on a border belongs to every region that it touches,** and stays exactly on that
   border. No other town ends up on one. A town outside all the regions stays outside.
+- A route may run anywhere, and may cross, touch or follow borders, other routes and itself. It
+  encloses no region, and a map may have routes alone. Each of its parts needs two distinct
+  positions.
+- A stretch that routes and borders share is simplified once, so a river stays on the border that it
+  forms. A route keeps its ends, the vertices where it turns straight back, and the four vertices
+  around each crossing, so a bridge never moves.
+- A town exactly on a route stays on it, and no other town ends up on one.
 
-Long shortcuts are tried first, as in the Douglas-Peucker method, and then single vertices until none
-can go. So no one vertex of the result could be removed safely, though another choice of vertices
-might be smaller.
+Long shortcuts are tried first, as in the Douglas-Peucker method, and then single vertices until
+none can go. So no one vertex of the result could be removed safely, though another choice of
+vertices might be smaller.
 
 ## How far it can be trusted
 **Proved,** for all inputs:
@@ -47,41 +60,54 @@ might be smaller.
 - Each shortcut that's taken is within the tolerance of every original vertex that it skips.
 - What a shortcut does to a point is what a plain count over every edge would give, and the final
   check's search skips no town or vertex that it affects.
-- Two edges that are reported as crossing do cross.
+- Two edges that a map is refused for do cross.
+- The point that's worked out for a crossing is exactly on both lines, and such points are compared
+  with each other and with lines without rounding.
 
 **Checked on every run, by a check that's proved.** The new map's text is read back and compared
 with the input before it's saved, and nothing else writes a file. If the check fails, that's a bug,
 and the program stops with 101. It's proved to pass only if all of this is true (src/rules.stet):
-- The new map has the same towns, and the same regions, polygons and holes.
-- Each ring keeps its vertices in order. Any that it gains are exactly on its old edges.
+- The new map has the same towns, the same regions, polygons and holes, and the same routes and
+  parts.
+- Each ring and each part of a route keeps its vertices in order, and a part keeps its ends. Any
+  vertices that they gain are exactly on their old edges.
 - Every spot on a new edge is within the tolerance of the stretch that it replaced, and every spot
-  on an old ring is within the tolerance of the new one.
+  on an old ring or route is within the tolerance of the new one.
 - Each town is inside, outside or on each ring just as it was, and so is each vertex that remains.
-- A vertex that goes, goes from every ring, and was joined to the same two vertices in each. So the
-  junctions stay, and neighbors keep the same vertices along their border.
-- No two edges cross, and no vertex is in the middle of an edge, if that was so before any vertex
-  was removed.
+- No shortcut on a route passes over a town or a vertex that remains, runs into one or leaves one
+  behind.
+- A vertex that goes, goes from every ring and route, and was joined to the same two different
+  vertices in each. So forks and turns stay, and a shared stretch has the same vertices in each
+  line.
+- No two borders cross, and no ring's vertex is in the middle of one, if that was so before any
+  vertex was removed.
+- With the routes, just the same edges cross as before, and no vertex is in the middle of an edge,
+  if none was before and the four ends of each crossing were kept.
 
-The last two start from the input's rings with their neighbors' vertices added. That none of those
-vertices was missed, and that no edges crossed to begin with, is up to the sweep that validates the
-input, which is only tested. The others don't rely on the sweep. All of them are about the two files
-as this program's reader sees them, and the reader is only tested.
+The last three start from the input's lines with the vertices that lie on them added. That none of
+those vertices was missed, that no borders crossed to begin with, and that every crossing of a route
+was found, is up to the two sweeps that survey the input, which are only tested. The others don't
+rely on the sweeps. All of them are about the two files as this program's reader sees them, and the
+reader is only tested.
 
-**Checked on every run, by that sweep:** the new map is valid, has no new junction, and has the same
-regions on the sides of each border. Only this part of the final check would catch two borders that
-had collapsed into one edge.
+**Checked on every run, by those sweeps:** the new map is valid, has the same junctions, and has the
+same regions on the sides of each border. Only this part of the final check would catch two
+stretches that had collapsed into one edge, or a crossing that had lost one of its four ends.
 
 **Only tested:**
 - Reading a map, copying the members that aren't used, and putting the checked text in the file.
-- The sweep: that it refuses every invalid map and no other, and that the flaw that it reports is
-  really in the regions named.
+- The sweeps: that they refuse every invalid map and no other, that the flaw that's reported is
+  really in the regions named, and that they find each place where a route touches or crosses a
+  line.
+- That each route passes through the same regions in the same order.
 - That the simplifier's map passes the final check, that each ring still runs the same way around,
   and that no more vertices could go.
-- That each reported reason is true and is the first that applies, and the report's counts.
+- That each reported reason is true and is the first that applies, the routes that it names, and the
+  report's counts.
 - The speed, on the large maps in test/. `slow/shapes.sh tmp/simplify-map` tries more of them, and
   isn't part of `stet test`.
 
-The geometry is compared with a plain model on random maps, which are also magnified to fill 64 bits
-and sheared until their lines are nearly parallel. The model looks for each reported flaw too, in
-small maps that were spoiled at random, and judges what the final check lets through of maps that
-were thinned at random.
+The geometry is compared with a plain model on random maps, with and without routes, which are also
+magnified to fill 64 bits and sheared until their lines are nearly parallel. The model looks for
+each reported flaw too, in small maps that were spoiled at random, and judges what the final check
+lets through of maps that were thinned at random.
