@@ -4,7 +4,8 @@
 None.
 
 ## Rules that must always hold
-1. No border or route strays from its original course by more than the tolerance.
+1. No region or route strays from its original course by more than the tolerance that it was given.
+   That's its property `tolerance`, or else `--tolerance`.
 2. Neighbors have the same border, vertex for vertex, and the same junctions as before. No gap or
    overlap appears.
 3. No borders cross. No lines, of borders or routes, cross or touch that didn't before, and none
@@ -23,10 +24,18 @@ None.
 10. Each route meets the same borders and routes at exactly the same crossings and junctions as
     before, and passes through the same regions in the same order. A river that was a border still
     is, vertex for vertex.
+11. A map without the property `tolerance` gets the answer that it got before there was one, and as
+    fast.
 
 ## Other rules that a user would notice
 - A vertex exactly at the tolerance is allowed. A tolerance of 0 removes only vertices that lie on a
   straight line.
+- A stretch that several regions or routes share is simplified at the finest of their tolerances,
+  since rules 1, 2 and 10 allow nothing coarser. One without the property counts there with
+  `--tolerance`. Lines that only cross or meet at a point don't affect each other's tolerance.
+- A feature's `tolerance` is `null`, or a JSON number that `--tolerance` would accept, of any
+  length. Anything else, even `-0` or `1e0`, makes the map invalid. If it's there twice, only the
+  last one is looked at, and on a town it's never looked at.
 - A vertex in the middle of any edge, of a ring or a route, is added to that edge before anything is
   removed, so a ring or a route can gain a vertex. Junctions are found after that, so edges that
   cross at a third line's vertex just meet there.
