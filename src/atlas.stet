@@ -1,5 +1,6 @@
 // A map of regions, towns and routes, apart from any file format.
 import ./geometry { Point }
+import ./tolerance { Tolerance }
 
 // `regions` and `routes` have their names, in the form that messages show.
 pub data Atlas {
@@ -8,7 +9,13 @@ pub data Atlas {
   towns: List<Town>,
   routes: List<Text> = [],
   route_parts: List<RoutePart> = [],
+  region_tolerances: OwnTolerances = Map(),
+  route_tolerances: OwnTolerances = Map(),
 }
+
+// By the number of each region or route that has one. A tolerance may have any number of digits, so
+// it's shared and not copied.
+pub type OwnTolerances = Map<Size, Frozen<Tolerance>>
 
 // The outline of a polygon, or one of its holes. It may run in either direction.
 pub data Ring {

@@ -3,6 +3,7 @@ import json { Json }
 import printf
 import ./atlas { Atlas, Outline, Polyline, Ring, RoutePart, Town }
 import ./geometry { Point }
+import ./tolerance { Tolerance }
 
 // Each `rest` holds the members that this program doesn't use, so that they're written back.
 pub type Document { kind: DocumentKind, features: List<Feature>, rest: json.Unknown }
@@ -84,37 +85,55 @@ pub fn atlas_in(source: [u8]) -> Atlas? {
 pub fn Document.atlas(self) -> Atlas {
   var map = Atlas { regions: [], rings: [], towns: [] }
   for index, feature in @features {
-    name = feature.name(index)
+    Properties { name, tolerance } = take feature.read_properties(index)
     match feature.geometry {
       :point(shape) => map.towns.push(Town { name, point: to_point(shape.coordinates) })
-      :line(shape) => add_route(edit map, name, [shape.coordinates])
-      :multi_line(shape) => add_route(edit map, name, shape.coordinates)
-      :polygon(shape) => add_region(edit map, name, [shape.coordinates])
-      :multi_polygon(shape) => add_region(edit map, name, shape.coordinates)
+      :line(shape) => add_route(edit map, name, tolerance, [shape.coordinates])
+      :multi_line(shape) => add_route(edit map, name, tolerance, shape.coordinates)
+      :polygon(shape) => add_region(edit map, name, tolerance, [shape.coordinates])
+      :multi_polygon(shape) => add_region(edit map, name, tolerance, shape.coordinates)
     }
   }
 
   map
 }
 
-// The result is one line that's safe to show in a terminal, whatever the name holds.
-fn Feature.name(self, index: Int) -> Text {
-  unnamed = "features[{index}]"
+// The name is one line that's safe to show in a terminal, whatever the file holds.
+data Properties { name: Text, tolerance: Frozen<Tolerance>? = none }
+
+fn Feature.read_properties(self, index: Int) -> Properties {
+  var name = "features[{index}]"
+  raw = @properties else return Properties { name }
   any_json = json.Options { allow_duplicates: true, keep_deeper_raw: true }
-  properties = json.parse_with((@properties else return unnamed).text(), any_json) catch e {
-    fail FormatError { message: "the properties of {unnamed}: {e}" }
+  properties = json.parse_with(raw.text(), any_json) catch e {
+    fail FormatError { message: "the properties of {name}: {e}" }
   }
 
-  printf.replace_control_chars(json.quote(properties.at("name").as_text() else return unnamed))
+  if properties.at("name").as_text() is some(text) {
+    name = printf.replace_control_chars(json.quote(text))
+  }
+
+  if @geometry is :point(_) { return Properties { name } }
+  match properties.at("tolerance").value() {
+    :missing | :null => Properties { name }
+    :number(written) if Tolerance.parse(written) is some(tolerance) => Properties {
+      name,
+      tolerance: Frozen.of(tolerance),
+    }
+    else => fail FormatError {
+      message: "the tolerance of {name} must be a plain number from 0 up, such as 10 or 2.5",
+    }
+  }
 }
 
-fn add_region(edit map: Atlas, name: Str, polygons: [Polygon]) {
+fn add_region(edit map: Atlas, name: Str, tolerance: Frozen<Tolerance>?, polygons: [Polygon]) {
   if polygons.is_empty() or polygons.any(rings => rings.is_empty()) {
     fail FormatError { message: "{name} has an empty polygon" }
   }
 
   region = map.regions.size
   map.regions.push(name)
+  if tolerance is some(own) { map.region_tolerances[region] = own }
   for rings in polygons {
     polygon = if map.rings.last() is some(last) { last.polygon + 1 } else { 0 }
     for index, positions in rings {
@@ -134,13 +153,14 @@ fn outline(name: Str, positions: [Position]) -> Outline {
   Outline.of(points) else fail FormatError { message: "a ring of {name} has fewer than 3 vertices" }
 }
 
-fn add_route(edit map: Atlas, name: Str, lines: [Line]) {
+fn add_route(edit map: Atlas, name: Str, tolerance: Frozen<Tolerance>?, lines: [Line]) {
   if lines.is_empty() {
     fail FormatError { message: "{name} has fewer than 2 vertices" }
   }
 
   route = map.routes.size
   map.routes.push(name)
+  if tolerance is some(own) { map.route_tolerances[route] = own }
   for positions in lines {
     map.route_parts.push(RoutePart { route, points: polyline(name, positions) })
   }

@@ -1,5 +1,5 @@
 import random
-import ./samples { map_of, source, spelled }
+import ./samples { map_of, source, spelled, tolerance_of }
 
 fn complaint(text: Str) -> Text {
   _ = parse(text).atlas() catch e { return e.message }
@@ -131,4 +131,61 @@ test "a feature keeps its name, whatever else its properties hold" {
   properties = `{"name":"T","other":` + other + "}"
   text = with_geometry(`{"type":"Point","coordinates":[1,2]},"properties":` + properties)
   expect parse(text).atlas().towns[0].name == `"T"`
+}
+
+fn own(tolerances: [(Size, Str)]) -> atlas.OwnTolerances {
+  Map.of(tolerances, ((number, text)) => (number, Frozen.of(tolerance_of(text))))
+}
+
+test "each kind of region and route may have a tolerance, which is written back as it came" {
+  text = source([
+    "A: 0,0 9,0 0,9",
+    "R @ 0: ~ 0,0 9,9",
+    "B @ 2.50: 0,0 9,0 0,9",
+    "T @ 7: 1,1",
+    "S @ null: ~ 0,0 9,9",
+    "C @ 12: 0,0 9,0 0,9 + 20,0 29,0 20,9",
+    "U @ 0.0: ~ 0,0 9,9 ~ 1,1 2,2",
+  ])
+  map = parse(text).atlas()
+  expect map.region_tolerances == own([(1, "2.50"), (2, "12")])
+  expect map.route_tolerances == own([(0, "0"), (2, "0.0")])
+  expect parse(text).text_with(map.rings, map.route_parts) == text
+}
+
+test "a feature's tolerance keeps all of its digits" {
+  written = each("0.{"9".repeat(20_000)}", "1{"0".repeat(20_000)}", "9007199254740993")
+  text = source(["R @ {written}: ~ 0,0 9,9"])
+  map = parse(text).atlas()
+  expect map.route_tolerances == own([(0, written)])
+  expect parse(text).text_with([], map.route_parts) == text
+}
+
+test "a tolerance that isn't a plain number is refused, unless it's a town's" {
+  deep = "[".repeat(20_000) + "]".repeat(20_000)
+  number = ["-1", "-0", "-0.0", "1e3", "1E0", "2.5e-1", "1e999"]
+  other = [`"5"`, `""`, `"null"`, `"\ud800"`, "true", "false", "[5]", "\{}", deep[..]]
+  shape = each("0,0 9,0 0,9", "0,0 9,0 0,9 + 20,0 29,0 20,9", "~ 0,0 9,9", "~ 0,0 9,9 ~ 1,1 2,2")
+  for value in number[..] + other {
+    expect complaint(source(["A @ {value}: {shape}"]))
+      == `the tolerance of "A" must be a plain number from 0 up, such as 10 or 2.5`
+    expect map_of(["T @ {value}: 1,1"]) == map_of(["T: 1,1"])
+  }
+}
+
+fn route_with(properties: Str) -> Text {
+  with_geometry(`{"type":"LineString","coordinates":[[0,0],[9,9]]},"properties":` + properties)
+}
+
+test "only the last tolerance counts, and a feature needs no name to have one" {
+  first = `{"tolerance":` + each("1", "-1", "null")
+  expect parse(route_with(first + `,"tolerance":2}`)).atlas().route_tolerances == own([(0, "2")])
+  expect parse(route_with(first + `,"tolerance":null}`)).atlas().route_tolerances.is_empty()
+  expect complaint(route_with(first + `,"tolerance":true}`))
+    .starts_with("the tolerance of features[0] must be")
+}
+
+test "a tolerance anywhere else in a feature isn't its own" {
+  properties = each("7", `[{"tolerance":1}]`, `{"a":{"tolerance":1}}`, `null,"tolerance":1`)
+  expect parse(route_with(properties)).atlas().route_tolerances.is_empty()
 }

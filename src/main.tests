@@ -401,3 +401,20 @@ test "a route with a part of one vertex is refused" with scenarios {
       == refused(1, `invalid map: a part of "Mill Road" has fewer than 2 vertices`)
   })
 }
+
+test "a feature with a wrong tolerance is refused by name, and nothing is saved" with scenarios {
+  isles =
+    source(["Harbor Isle: 0,0 50,-3 100,0 50,80", "Moor Isle @ -1: 200,0 250,-3 300,0 250,80"])
+  (name, map) = each(
+    ("Moor Isle", isles),
+    ("Track", source([`Track @ "5": ~ 0,0 20,2 40,0`])),
+    ("Track", source(["Track @ 1e3: ~ 0,0 20,2 40,0"])),
+  )
+
+  with_map(map, () => {
+    rule = "must be a plain number from 0 up, such as 10 or 2.5"
+    expect run_command("in out -t 5")
+      == refused(1, "invalid map: the tolerance of \"{name}\" {rule}")
+    expect read_file("out") is none
+  })
+}

@@ -6,7 +6,7 @@ import ./tolerance { Tolerance }
 
 // Writes GeoJSON for features such as "A: 0,0 9,0 9,9". A lone point is a town. A slash comes
 // before a hole, and a plus before another polygon of the same region. A tilde comes before each
-// part of a route.
+// part of a route. In "A @ 2.5: …", what follows the @ is the JSON of the feature's tolerance.
 pub fn source(features: [Str]) -> Text {
   `{"type":"FeatureCollection","features":[` + features.map(feature).join(",") + "]}\n"
 }
@@ -14,7 +14,9 @@ pub fn source(features: [Str]) -> Text {
 pub fn map_of(features: [Str]) -> Atlas { geojson.parse(source(features)).atlas() }
 
 fn feature(text: Str) -> Text {
-  (name, some(shape)) = text.cut(':') else panic("a feature needs a name")
+  (label, some(shape)) = text.cut(':') else panic("a feature needs a name")
+  (name, own) = label.cut_text(" @ ")
+  tolerance = if own is some(value) { ",\"tolerance\":{value}" } else { "" }
   parts = shape.split('~').list()[1..].map(line)
   (kind, coordinates) = if parts is [only] {
     ("LineString", "{only}")
@@ -29,7 +31,8 @@ fn feature(text: Str) -> Text {
   }
 
   geometry = "\{\"type\":\"{kind}\",\"coordinates\":{coordinates}}"
-  "\{\"type\":\"Feature\",\"properties\":\{\"name\":\"{name}\"},\"geometry\":{geometry}}"
+  properties = "\{\"name\":\"{name}\"{tolerance}}"
+  "\{\"type\":\"Feature\",\"properties\":{properties},\"geometry\":{geometry}}"
 }
 
 fn line(text: Str) -> Text { "[{text.words().map(word => "[{word}]").join(",")}]" }
