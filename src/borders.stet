@@ -11,8 +11,13 @@ pub data Border {
   is_loop: Bool,
   // One region if there's open ground on the other side, and otherwise two. A route alone has none.
   regions: List<Size>,
-  // For a stretch of route alone, the first route in the file that runs along it.
-  route: Size? = none,
+  // Each route that runs along it, in the file's order.
+  routes: List<Size> = [],
+}
+
+// Returns the route that a stretch of route alone is named for.
+pub fn Border.route(self) -> Size? {
+  if @regions.is_empty() { @routes.first() } else { none }
 }
 
 // Those of the regions come first. The rest are in the file's order, and then along each route.
@@ -31,8 +36,9 @@ pub fn find(map: Survey) -> List<Border> {
   for part in map.route_parts {
     for points in take cut(part.points, map.junctions) {
       first_edge = (points[0], points[1])
-      if borders.has(first_edge) { continue }
-      borders[first_edge] = Border { points, is_loop: false, regions: [], route: part.route }
+      edit border =
+        borders.get_or_insert(first_edge, Border { points, is_loop: false, regions: [] })
+      if border.routes.last() != part.route { border.routes.push(part.route) }
     }
   }
 

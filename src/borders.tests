@@ -35,5 +35,16 @@ test "a stretch of route alone comes after the borders, and belongs to the first
     "[] line 9,0 20,0",
     "[] line 20,0 20,9",
   ]
-  expect find(survey.of(map_of(features))).map(border => border.route) == [none, none, 0, 0, 1]
+  expect find(survey.of(map_of(features))).map(border => border.route()) == [none, none, 0, 0, 1]
+}
+
+test "a border lists each route that runs along it once, and none that only meets it" {
+  features: List<Str> = [
+    "A: 0,0 9,0 0,9",
+    "R: ~ 0,0 20,0 0,0 ~ 9,0 20,0",
+    "S: ~ 9,0 9,-9",
+    "U: ~ 20,0 0,0",
+  ]
+  expect find(survey.of(map_of(features))).map(b => "{b.routes} {spelled(b.points)}")
+    == ["[0, 2] 0,0 9,0", "[] 0,0 0,9 9,0", "[0, 2] 9,0 20,0", "[1] 9,-9 9,0"]
 }

@@ -46,7 +46,7 @@ pub fn Network.new(borders: [Border], towns: [Point], tolerance: Tolerance) -> N
   kept_corners = PointIndex.new(corners.map(corner => courses[corner.border].points[corner.vertex]))
   Network {
     courses,
-    routes: borders.map(border => border.route),
+    routes: borders.map(border => border.route()),
     corners,
     first_corner,
     kept_corners,

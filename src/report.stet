@@ -64,7 +64,7 @@ fn inner_vertices(border: Border) -> Int {
 
 fn heading(border: Border, map: Atlas) -> Text {
   ends = "from {border.points[0]} to {border.points[border.points.size - 1]}"
-  if border.route is some(route) { return "Route {map.routes[route]}, {ends}:" }
+  if border.route() is some(route) { return "Route {map.routes[route]}, {ends}:" }
   sides = match border.regions {
     [first, second] => "between {map.regions[first]} and {map.regions[second]}"
     else => "of {map.regions[border.regions[0]]}"
@@ -83,7 +83,7 @@ fn harm(reason: Refusal, border: Border, map: Atlas, places: [Place]) -> Text {
     :passes_over_route(route, vertex) => "jump over {map.routes[route]} at {vertex}"
     :moves_town(index, effect) => {
       town = map.towns[index]
-      ending = match border.route {
+      ending = match border.route() {
         some(route) => "{preposition(effect)} {map.routes[route]}"
         none => destination(effect, places[index], map.regions)
       }

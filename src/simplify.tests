@@ -245,7 +245,7 @@ test "with routes every rule holds, and each vertex stays for the first true rea
     for entry in outcome.borders {
       for blocked in entry.blocked {
         expect is_first_true_reason(blocked, before, after, tolerance)
-        expect entry.border.route == route_at(after, blocked.vertex)
+        expect entry.border.route() == route_at(after, blocked.vertex)
       }
     }
 
