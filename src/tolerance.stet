@@ -51,6 +51,10 @@ pub spec fn Tolerance.is_written_as(self, text: Str) -> Bool {
   @top.value() == numerator * numerator and @bottom.value() == scale * scale
 }
 
+pub fn Tolerance.is_finer_than(self, other: Tolerance) -> Bool {
+  other.top.mul(@bottom).is_above(@top.mul(other.bottom))
+}
+
 // The point is within the tolerance of the segment from a to b.
 pub spec fn Tolerance.covers(self, a: Point, b: Point, point: Point) -> Bool {
   if dot(a, b, a, point) <= 0 {

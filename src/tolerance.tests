@@ -33,3 +33,12 @@ test "a tolerance may have more digits than fit in 128 bits" {
   expect not of("5.{zeros}1").allows(at(0, 0), at(9, 0), at(1, 6))
   expect of("1{zeros}").allows(at(0, 0), at(9, 0), at(Int.min_value(), Int.max_value()))
 }
+
+test "tolerances are compared by their exact values" {
+  rising: List<Str> = ["0", "0.59999999999999999999", "0.6", "0.60000000000000000001", "9", "10"]
+  for i, first in rising {
+    for j, second in rising { expect of(first).is_finer_than(of(second)) == (i < j) }
+  }
+
+  expect not of("3").is_finer_than(of("3.0")) and not of("3.0").is_finer_than(of("3"))
+}
