@@ -17,6 +17,21 @@ pub data Atlas {
 // it's shared and not copied.
 pub type OwnTolerances = Map<Size, Frozen<Tolerance>>
 
+// How far each region and route may stray. `general` is for those with no tolerance of their own.
+pub data Tolerances { regions: OwnTolerances, routes: OwnTolerances, general: Tolerance }
+
+pub fn Atlas.tolerances(self, general: Tolerance) -> Tolerances {
+  Tolerances { regions: @region_tolerances, routes: @route_tolerances, general }
+}
+
+pub fn Tolerances.of_ring(self, ring: Ring) -> read Tolerance {
+  if @regions.get(ring.region) is some(own) { own.value } else { @general }
+}
+
+pub fn Tolerances.of_part(self, part: RoutePart) -> read Tolerance {
+  if @routes.get(part.route) is some(own) { own.value } else { @general }
+}
+
 // The outline of a polygon, or one of its holes. It may run in either direction.
 pub data Ring {
   region: Size,

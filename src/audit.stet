@@ -1,6 +1,6 @@
 // Checks a finished map against the original, without relying on how it was simplified.
 import parallel
-import ./atlas { Atlas, Lines, Ring, RoutePart }
+import ./atlas { Atlas, Lines, Ring, RoutePart, Tolerances }
 import ./borders
 import ./geometry { Point }
 import ./junctions
@@ -26,11 +26,11 @@ pub fn find_fault(
   before: Survey,
   rings: [Ring],
   parts: [RoutePart],
-  tolerance: Tolerance,
+  general: Tolerance,
 ) -> Fault? {
   claim if result is none {
     split = Lines { rings: before.rings, parts: before.route_parts }
-    rules.is_faithful(map, split, Lines { rings, parts }, tolerance)
+    rules.is_faithful(map, split, Lines { rings, parts }, general)
   }
 
   if rings.map(ring => ring.role()) != map.rings.map(ring => ring.role()) { return :strayed }
@@ -39,11 +39,12 @@ pub fn find_fault(
   town_marks = Landmarks.new(towns)
   if not has_same_lines(map.rings, before.rings, town_marks) { return :strayed }
   if not has_same_routes(map.route_parts, before.route_parts, town_marks) { return :route_changed }
+  tolerances = map.tolerances(general)
 
   // The two halves take about as long as each other.
   (surveyed, compared) = parallel.both_complete(
     () => fault_in_survey(map, before, rings, parts),
-    () => fault_in_lines(before, rings, parts, vertices_of(rings, parts), towns, tolerance),
+    () => fault_in_lines(before, rings, parts, vertices_of(rings, parts), towns, tolerances),
   )
 
   surveyed else compared
@@ -92,24 +93,27 @@ fn fault_in_lines(
   parts: [RoutePart],
   kept: Set<Point>,
   towns: [Point],
-  tolerance: Tolerance,
+  tolerances: Tolerances,
 ) -> Fault? {
   require before.rings.size == rings.size
   spec split = Lines { rings: before.rings, parts: before.route_parts }
   claim if result is none {
-    rules.hold(split, Lines { rings, parts }, kept, towns, tolerance)
+    rules.hold(split, Lines { rings, parts }, kept, towns, tolerances)
   }
 
   if not junctions.check_kept(before.rings, before.route_parts, kept) { return :junctions_changed }
   landmarks = Landmarks.new(kept.keys() + towns)
-  if fault_in_rings(before.rings, rings, kept, tolerance, landmarks) is some(fault) { return fault }
-  if not are_shortened(before.route_parts, parts, kept, tolerance, landmarks) {
+  if fault_in_rings(before.rings, rings, kept, tolerances, landmarks) is some(fault) {
+    return fault
+  }
+
+  if not are_shortened(before.route_parts, parts, kept, tolerances, landmarks) {
     return :route_changed
   }
 
-  proof rules.rings_stay_untangled(split, rings, kept, tolerance, landmarks.points)
-  proof rules.fixed_edges_stay(split, Lines { rings, parts }, kept, tolerance, landmarks.points)
-  proof rules.nothing_new_crosses(split, Lines { rings, parts }, kept, tolerance, landmarks.points)
+  proof rules.rings_stay_untangled(split, rings, kept, tolerances, landmarks.points)
+  proof rules.fixed_edges_stay(split, Lines { rings, parts }, kept, tolerances, landmarks.points)
+  proof rules.nothing_new_crosses(split, Lines { rings, parts }, kept, tolerances, landmarks.points)
   none
 }
 
@@ -117,13 +121,13 @@ fn fault_in_rings(
   before: [Ring],
   after: [Ring],
   kept: Set<Point>,
-  tolerance: Tolerance,
+  tolerances: Tolerances,
   landmarks: Landmarks,
 ) -> Fault? {
   require before.size == after.size
   claim if result is none {
     rules.only_loses_vertices(before, after, kept)
-      and rules.stays_close(before, after, kept, tolerance)
+      and rules.stays_close(before, after, kept, tolerances)
       and rules.passes_over_none(before, after, landmarks.points)
       and rules.rings_spare(before, after, kept, landmarks.points)
   }
@@ -131,11 +135,11 @@ fn fault_in_rings(
   for i, ring in before {
     // These three rules are shown a ring at a time.
     invariant rules.only_loses_vertices(before[..i], after[..i], kept)
-    invariant rules.stays_close(before[..i], after[..i], kept, tolerance)
+    invariant rules.stays_close(before[..i], after[..i], kept, tolerances)
     invariant rules.passes_over_none(before[..i], after[..i], landmarks.points)
 
     revision = Revision.of(ring.points, after[i].points, kept) else return :strayed
-    if not revision.is_within(tolerance) { return :strayed }
+    if not revision.is_within(tolerances.of_ring(ring)) { return :strayed }
     if not revision.spares_all(landmarks) { return :passed_a_landmark }
   }
 
@@ -146,17 +150,18 @@ fn are_shortened(
   before: [RoutePart],
   after: [RoutePart],
   kept: Set<Point>,
-  tolerance: Tolerance,
+  tolerances: Tolerances,
   landmarks: Landmarks,
 ) -> Bool {
   claim if result {
-    rules.routes_are_shortened(before, after, kept, tolerance, landmarks.points)
+    rules.routes_are_shortened(before, after, kept, tolerances, landmarks.points)
   }
 
   if before.size != after.size { return false }
   for i, part in before {
     if after[i].route != part.route { return false }
     if after[i].points != part.points.filter(point => kept.has(point)) { return false }
+    tolerance = tolerances.of_part(part)
     if not check_shortens(part.points, after[i].points, kept, tolerance, landmarks) { return false }
   }
 

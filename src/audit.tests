@@ -48,7 +48,8 @@ fn fault_without_sweep(old_features: [Str], new_features: [Str], tolerance: Str 
   towns = map.towns.map(town => town.point)
   unswept = Survey { rings: map.rings, route_parts: map.route_parts, junctions: Set(), places: [] }
   (rings, parts) = (after.rings, after.route_parts)
-  fault_in_lines(unswept, rings, parts, vertices_of(rings, parts), towns, tolerance_of(tolerance))
+  tolerances = map.tolerances(tolerance_of(tolerance))
+  fault_in_lines(unswept, rings, parts, vertices_of(rings, parts), towns, tolerances)
 }
 
 test "a vertex that only one neighbor loses is caught without the sweep" {
@@ -139,6 +140,21 @@ test "a survey that bends a route is caught" {
     == :route_changed
 }
 
+test "each line is held to its own tolerance, even on a stretch that it shares" {
+  (a, b, r, fault) = each(
+    (" @ 2", " @ 2", " @ 2", none),
+    (" @ 1.9", " @ 9", " @ 9", some(Fault.strayed)),
+    (" @ 9", " @ 1.9", " @ 9", some(Fault.strayed)),
+    (" @ 9", " @ 9", " @ 1.9", some(Fault.route_changed)),
+  )
+
+  expect fault_of(
+    ["A{a}: 0,0 10,2 20,0 10,30", "B{b}: 0,0 10,2 20,0 10,-30", "R{r}: ~ 0,0 10,2 20,0"],
+    [straight_north, straight_south, straight_road],
+    each("0", "99"),
+  ) == fault
+}
+
 // Removes a few vertices without a thought. Now and then a ring keeps one that its neighbors lose.
 fn carelessly_thinned(rings: [Ring], edit rng: random.Rng) -> List<Ring> {
   vertices = vertices_of(rings, []).keys()
@@ -164,7 +180,8 @@ test "whatever passes the final check keeps every rule, by the plain model" (see
     }
 
     // The claims on the proved half are worded with rays, and the model's tests aren't.
-    if fault_in_lines(found, rings, [], vertices_of(rings, []), towns, limit) is none {
+    if fault_in_lines(found, rings, [], vertices_of(rings, []), towns, map.tolerances(limit))
+        is none {
       edges = rings.flat_map(model.edges)
       expect edges.all(edge => not edges.any(other => model.cross(edge, other)))
       expect towns.all(town => model.place(rings, town) == model.place(map.rings, town))

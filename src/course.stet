@@ -14,7 +14,7 @@ pub data Shortcut { start: Size, end: Size }
 // A position in that list stands for the vertex `position % size`.
 pub type Course {
   pub readonly points: List<Point>,
-  pub readonly tolerance: Tolerance,
+  pub readonly tolerance: Frozen<Tolerance>,
   pub readonly is_loop: Bool,
   // How many more vertices it can lose. A line needs its two ends, and a ring needs three vertices.
   pub readonly spare: Int,
@@ -26,7 +26,7 @@ pub type Course {
   claim are_parts_of(@points, @parts)
   // Every original vertex that an edge skips is within the tolerance of that edge.
   claim every vertex in 0..@steps.size {
-    stays_near(@points, vertex, vertex + @steps[vertex], @tolerance)
+    stays_near(@points, vertex, vertex + @steps[vertex], @tolerance.value)
   }
 
 pub spec fn stays_near(points: [Point], start: Int, end: Int, tolerance: Tolerance) -> Bool {
@@ -34,7 +34,7 @@ pub spec fn stays_near(points: [Point], start: Int, end: Int, tolerance: Toleran
     and every at in start + 1..end { tolerance.covers(points[start], points[end], points[at]) }
 }
 
-pub fn Course.new(border: Border, tolerance: Tolerance) -> Course {
+pub fn Course.new(border: Border, tolerance: Frozen<Tolerance>) -> Course {
   edges = border.points.size - 1
   size = if border.is_loop { edges } else { edges + 1 }
   is_closed = border.points[0] == border.points[edges]
@@ -85,9 +85,9 @@ pub fn Course.path(self, shortcut: Shortcut) -> List<Size> {
 // already gone, or small errors could add up to a large one.
 pub fn Course.stray_point(self, shortcut: Shortcut) -> Point? {
   require shortcut.start <= shortcut.end < @points.size
-  claim (result is none) == stays_near(@points, shortcut.start, shortcut.end, @tolerance)
+  claim (result is none) == stays_near(@points, shortcut.start, shortcut.end, @tolerance.value)
   claim if result is some(point) {
-    not @tolerance.covers(@points[shortcut.start], @points[shortcut.end], point)
+    not @tolerance.value.covers(@points[shortcut.start], @points[shortcut.end], point)
   }
 
   @stray_point_in(@parts.size - 1, shortcut)
@@ -99,21 +99,23 @@ fn Course.stray_point_in(self, index: Size, shortcut: Shortcut) -> Point? {
   spec from = @points[shortcut.start]
   spec to = @points[shortcut.end]
   claim (result is none) == every at in shortcut.start + 1..shortcut.end {
-    if @parts[index].start <= at < @parts[index].end { @tolerance.covers(from, to, @points[at]) }
+    if @parts[index].start <= at < @parts[index].end {
+      @tolerance.value.covers(from, to, @points[at])
+    }
   }
 
-  claim if result is some(point) { not @tolerance.covers(from, to, point) }
+  claim if result is some(point) { not @tolerance.value.covers(from, to, point) }
 
   part = @parts[index]
   (a, b) = (@points[shortcut.start], @points[shortcut.end])
   (low, high) = (max(part.start, shortcut.start + 1), min(part.end, shortcut.end))
   if high - low > edges_per_leaf and part.halves is some((first, second)) {
-    if @tolerance.allows_all(a, b, part.bounds) { return none }
+    if @tolerance.value.allows_all(a, b, part.bounds) { return none }
     return @stray_point_in(first, shortcut) else @stray_point_in(second, shortcut)
   }
 
   for at in low..high {
-    if not @tolerance.allows(a, b, @points[at]) { return @points[at] }
+    if not @tolerance.value.allows(a, b, @points[at]) { return @points[at] }
   }
 
   none
@@ -121,7 +123,7 @@ fn Course.stray_point_in(self, index: Size, shortcut: Shortcut) -> Point? {
 
 // Returns the vertices that it removed.
 pub fn Course.follow(edit self, shortcut: Shortcut) -> List<Size> {
-  proved require stays_near(@points, shortcut.start, shortcut.end, @tolerance)
+  proved require stays_near(@points, shortcut.start, shortcut.end, @tolerance.value)
 
   path = @path(shortcut)
   removed = copy path[1..path.size - 1]

@@ -3,7 +3,8 @@ import ./model
 import ./samples { points_of, spelled, tolerance_of }
 
 fn course_of(points: Str, is_loop: Bool, tolerance: Str) -> Course {
-  Course.new(Border { points: points_of(points), is_loop, regions: [0] }, tolerance_of(tolerance))
+  border = Border { points: points_of(points), is_loop, regions: [0] }
+  Course.new(border, Frozen.of(tolerance_of(tolerance)))
 }
 
 // Returns the point that would stray, if that stops it.

@@ -18,7 +18,7 @@ claim never uses files except [read_map, save_map]
 claim never uses save_map except [run]
 
 // Simplifies the regions and routes of the GeoJSON file MAP, saves the new map as OUT, and prints
-// why each remaining vertex had to stay.
+// why each remaining vertex had to stay. A feature's property "tolerance" overrides --tolerance.
 data Options {
   map: cli.File,
   out: cli.File,
@@ -52,6 +52,8 @@ spec fn is_version_of(source: [u8], found: Survey, text: [u8], tolerance: Tolera
     and after.regions == before.regions
     and after.towns == before.towns
     and after.routes == before.routes
+    and after.region_tolerances == before.region_tolerances
+    and after.route_tolerances == before.route_tolerances
     and rules.is_faithful(
       before,
       Lines { rings: found.rings, parts: found.route_parts },
@@ -61,7 +63,8 @@ spec fn is_version_of(source: [u8], found: Survey, text: [u8], tolerance: Tolera
 }
 
 fn run(options: Options) {
-  // What's saved is a faithful version of the map that was read, at the tolerance that was typed.
+  // What's saved is a faithful version of the map that was read, at each feature's own tolerance,
+  // or else the one that was typed.
   claim before save_map(_, text) {
     any read_map(_, _) returned source {
       any survey_input(_) returned found {
@@ -81,7 +84,7 @@ fn run(options: Options) {
   document = geojson.parse(source) catch e { fail Failure.invalid_map(e.message) }
   map = document.atlas() catch e { fail Failure.invalid_map(e.message) }
   found = survey_input(map)
-  outcome = simplify.run(found, map.towns, limit)
+  outcome = simplify.run(map, found, limit)
   (rings, route_parts) = (outcome.rings, outcome.route_parts)
   text = document.text_with(rings, route_parts)
   if geojson.atlas_in(text) != (Atlas { ..map, rings, route_parts }) {

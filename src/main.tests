@@ -137,10 +137,7 @@ test "a random map is saved as it was simplified, and the report's counts are ri
     with scenarios {
   set_time_limit(120s)
   map = in_file_order(random_map(seed))
-  simplified = Atlas {
-    ..map,
-    rings: simplify.run(survey.of(map), map.towns, tolerance_of("1.5")).rings,
-  }
+  simplified = Atlas { ..map, rings: simplify.run(map, survey.of(map), tolerance_of("1.5")).rings }
 
   (before, after) = (count_vertices(map), count_vertices(simplified))
   junctions = model.junctions(map.rings).size
@@ -158,7 +155,7 @@ test "a random map with routes is saved as it was simplified, with the right cou
     with scenarios {
   set_time_limit(120s)
   map = in_file_order(random_map_with_routes(seed))
-  outcome = simplify.run(survey.of(map), map.towns, tolerance_of("2.5"))
+  outcome = simplify.run(map, survey.of(map), tolerance_of("2.5"))
   simplified = Atlas { ..map, rings: outcome.rings, route_parts: outcome.route_parts }
 
   (before, after) = (route_model.vertices(map).size, route_model.vertices(simplified).size)
@@ -417,4 +414,110 @@ test "a feature with a wrong tolerance is refused by name, and nothing is saved"
       == refused(1, "invalid map: the tolerance of \"{name}\" {rule}")
     expect read_file("out") is none
   })
+}
+
+// The saved map has to be the input's very text, less the positions that are `lost`.
+fn expect_loses(features: [Str], tolerance: Str, lost: [Str], report: Str) {
+  var saved = source(features)
+  for position in lost { saved = saved.replace("[{position}],", "") }
+  with_map(source(features), () => {
+    expect run_command("in out -t {tolerance}") == CommandResult { stdout: report }
+    expect read_file("out") == saved
+  })
+}
+
+test "a region's own tolerance may be finer or coarser than the general one" with scenarios {
+  (harbor, moor, general) = each((" @ 1", "", "5"), (" @ null", " @ 3.0", "1"))
+  features: List<Text> = [
+    "Harbor Isle{harbor}: 0,0 50,-3 100,0 50,80",
+    "Moor Isle{moor}: 200,0 250,-3 300,0 250,80",
+    "Piers: ~ 0,0 0,-20 ~ 100,0 100,-20 ~ 200,0 200,-20 ~ 300,0 300,-20",
+  ]
+  report = """
+    Regions: 2
+    Towns: 0
+    Routes: 1
+    Borders: 4 (0 shared)
+    Vertices: 12 before, 11 after
+    Junctions, which always stay: 8
+    Blocked removals: 3 (3 tolerance, 0 line, 0 collapse, 0 town)
+
+    Border of "Harbor Isle", from (0, 0) to (100, 0):
+      (50, -3) tolerance: the shortcut would pass too far from (50, -3)
+
+    Border of "Harbor Isle", from (0, 0) to (100, 0):
+      (50, 80) tolerance: the shortcut would pass too far from (50, 80)
+
+    Border of "Moor Isle", from (200, 0) to (300, 0):
+      (250, 80) tolerance: the shortcut would pass too far from (250, 80)
+
+    """
+  expect_loses(features.map(feature => feature[..]), general, ["250,-3"], report)
+}
+
+test "a route's own tolerance covers all of its parts" with scenarios {
+  features: List<Str> = [
+    "High Street @ 0: ~ 0,0 20,0 40,0 ~ 0,20 20,22 40,20",
+    "Track: ~ 0,40 20,42 40,40",
+  ]
+  report = """
+    Regions: 0
+    Towns: 0
+    Routes: 2
+    Borders: 0 (0 shared)
+    Vertices: 9 before, 7 after
+    Junctions, which always stay: 6
+    Blocked removals: 1 (1 tolerance, 0 line, 0 collapse, 0 town)
+
+    Route "High Street", from (0, 20) to (40, 20):
+      (20, 22) tolerance: the shortcut would pass too far from (20, 22)
+
+    """
+  expect_loses(features, "5", ["20,0", "20,42"], report)
+}
+
+test "a feature's tolerance is taken exactly as it's written" with scenarios {
+  features: List<Str> = [
+    "Upper Lane @ 0.6: ~ 0,100 21,115 40,130",
+    "Lower Lane @ 0.59999999999999999999: ~ 0,0 21,15 40,30",
+  ]
+  report = """
+    Regions: 0
+    Towns: 0
+    Routes: 2
+    Borders: 0 (0 shared)
+    Vertices: 6 before, 5 after
+    Junctions, which always stay: 4
+    Blocked removals: 1 (1 tolerance, 0 line, 0 collapse, 0 town)
+
+    Route "Lower Lane", from (0, 0) to (40, 30):
+      (21, 15) tolerance: the shortcut would pass too far from (21, 15)
+
+    """
+  expect_loses(features, "5", ["21,115"], report)
+}
+
+test "a route isn't held to the tolerance of the region that it's in, or of a town" with scenarios {
+  features: List<Str> = [
+    "Harbor Isle: 0,0 50,-3 100,0 50,80",
+    "Track @ 10: ~ 30,20 50,28 70,20",
+    `Millford @ "high": 50,50`,
+  ]
+  report = """
+    Regions: 1
+    Towns: 1
+    Routes: 1
+    Borders: 1 (0 shared)
+    Vertices: 7 before, 6 after
+    Junctions, which always stay: 2
+    Blocked removals: 4 (4 tolerance, 0 line, 0 collapse, 0 town)
+
+    Closed border of "Harbor Isle":
+      (0, 0) tolerance: the shortcut would pass too far from (0, 0)
+      (50, -3) tolerance: the shortcut would pass too far from (50, -3)
+      (100, 0) tolerance: the shortcut would pass too far from (100, 0)
+      (50, 80) tolerance: the shortcut would pass too far from (50, 80)
+
+    """
+  expect_loses(features, "1", ["50,28"], report)
 }

@@ -34,8 +34,10 @@ pub type Network {
   straight: Set<(Point, Point)>,
 }
 
-pub fn Network.new(borders: [Border], towns: [Point], tolerance: Tolerance) -> Network {
-  courses = borders.map(border => Course.new(border, tolerance))
+pub fn Network.new(borders: [Border], tolerances: [Frozen<Tolerance>], towns: [Point]) -> Network {
+  require tolerances.size == borders.size
+
+  courses = List.filled_by(borders.size, i => Course.new(borders[i], tolerances[i]))
   var corners = List<Corner>(), first_corner = List<Size>(), straight = Set<(Point, Point)>()
   for border, course in courses {
     first_corner.push(corners.size)
@@ -77,7 +79,7 @@ pub fn Network.try_shortcut(edit self, border: Size, shortcut: Shortcut) -> Refu
 fn Network.refusal(self, border: Size, shortcut: Shortcut) -> Refusal? {
   claim if result is none {
     course = @courses[border]
-    stays_near(course.points, shortcut.start, shortcut.end, course.tolerance)
+    stays_near(course.points, shortcut.start, shortcut.end, course.tolerance.value)
   }
 
   course = @courses[border]

@@ -1,3 +1,4 @@
+import ./finest
 import ./samples { map_of, points_of, tolerance_of }
 import ./survey
 
@@ -8,7 +9,8 @@ fn at(text: Str) -> Point { points_of(text)[0] }
 
 fn network_of(features: [Str], tolerance: Str) -> Network {
   map = map_of(features)
-  Network.new(borders.find(survey.of(map)), map.towns.map(t => t.point), tolerance_of(tolerance))
+  all = borders.find(survey.of(map))
+  Network.new(all, finest.along(all, map, tolerance_of(tolerance)), map.towns.map(t => t.point))
 }
 
 fn Network.shortcut_past(self, point: Str) -> (Size, Shortcut) {

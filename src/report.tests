@@ -5,7 +5,7 @@ const house = "A: 0,0 20,0 20,10 10,14 0,10"
 fn report_for(features: [Str], tolerance: Str) -> Text {
   map = map_of(features)
   found = survey.of(map)
-  text(map, found, simplify.run(found, map.towns, tolerance_of(tolerance)))
+  text(map, found, simplify.run(map, found, tolerance_of(tolerance)))
 }
 
 fn roof_line(features: [Str]) -> Text {

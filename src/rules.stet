@@ -2,7 +2,7 @@
 // sweep, or on how the map was simplified.
 part proofs/fixed_edges, proofs/untangled
 
-import ./atlas { Atlas, Lines, Ring, RoutePart }
+import ./atlas { Atlas, Lines, Ring, RoutePart, Tolerances }
 import ./chords
 import ./geometry { Point, are_crossing, in_order, lies_on }
 import ./junctions
@@ -15,13 +15,29 @@ import ./tolerance { Tolerance, zero }
 
 // The new map comes from the old one in two moves. Vertices are added along its edges, which gives
 // the lines in `split`, and then those that aren't in `kept` are removed.
-pub spec fn is_faithful(before: Atlas, split: Lines, after: Lines, tolerance: Tolerance) -> Bool {
+pub spec fn is_faithful(before: Atlas, split: Lines, after: Lines, general: Tolerance) -> Bool {
   towns = before.towns.map(town => town.point)
+  tolerances = Tolerances {
+    regions: before.region_tolerances,
+    routes: before.route_tolerances,
+    general,
+  }
+
   after.rings.map(ring => ring.role()) == before.rings.map(ring => ring.role())
     and passes_over_none(before.rings, after.rings, towns)
     and only_gains_vertices(before.rings, split.rings)
     and routes_only_gain_vertices(before.route_parts, split.parts, towns)
-    and any kept: Set<Point> { hold(split, after, kept, towns, tolerance) }
+    and any kept: Set<Point> { hold(split, after, kept, towns, tolerances) }
+}
+
+// A line is held to its own feature's tolerance, whatever the lines that it shares a stretch with
+// were given.
+pub spec fn given_to_ring(ring: Ring, tolerances: Tolerances) -> Tolerance {
+  tolerances.regions.get(ring.region)?.value else tolerances.general
+}
+
+pub spec fn given_to_part(part: RoutePart, tolerances: Tolerances) -> Tolerance {
+  tolerances.routes.get(part.route)?.value else tolerances.general
 }
 
 // Each ring keeps its vertices in order, and runs along exactly the same line.
@@ -50,14 +66,14 @@ pub spec fn hold(
   after: Lines,
   kept: Set<Point>,
   towns: [Point],
-  tolerance: Tolerance,
+  tolerances: Tolerances,
 ) -> Bool {
   only_loses_vertices(before.rings, after.rings, kept)
     and junctions.are_kept(before, kept)
-    and stays_close(before.rings, after.rings, kept, tolerance)
+    and stays_close(before.rings, after.rings, kept, tolerances)
     and passes_over_none(before.rings, after.rings, towns)
     and passes_over_none(before.rings, after.rings, kept.keys())
-    and routes_are_shortened(before.parts, after.parts, kept, tolerance, kept.keys() + towns)
+    and routes_are_shortened(before.parts, after.parts, kept, tolerances, kept.keys() + towns)
     and (if is_untangled(before.rings) { is_untangled(after.rings) })
     and if has_fixed_crossings(before, kept) { has_no_new_tangle(before, after) }
     and keeps_fixed_edges(before, after, kept)
@@ -70,13 +86,13 @@ pub spec fn routes_are_shortened(
   before: [RoutePart],
   after: [RoutePart],
   kept: Set<Point>,
-  tolerance: Tolerance,
+  tolerances: Tolerances,
   points: [Point],
 ) -> Bool {
   after.size == before.size and every i, part in before {
     after[i].route == part.route
       and after[i].points == part.points.filter(point => kept.has(point))
-      and shortens(part.points, after[i].points, kept, tolerance, points)
+      and shortens(part.points, after[i].points, kept, given_to_part(part, tolerances), points)
   }
 }
 
@@ -91,10 +107,11 @@ pub spec fn stays_close(
   before: [Ring],
   after: [Ring],
   kept: Set<Point>,
-  tolerance: Tolerance,
+  tolerances: Tolerances,
 ) -> Bool {
-  after.size == before.size
-    and every i, ring in before { is_close(ring.points, after[i].points, kept, tolerance) }
+  after.size == before.size and every i, ring in before {
+    is_close(ring.points, after[i].points, kept, given_to_ring(ring, tolerances))
+  }
 }
 
 // No point changes between being inside a ring, outside it and on it.

@@ -2,9 +2,10 @@
 //
 // The first pass tries long shortcuts, as Douglas and Peucker's method does. The second tries each
 // vertex that's left, since what was in its way may have gone by then.
-import ./atlas { Ring, RoutePart, Town }
+import ./atlas { Atlas, Ring, RoutePart }
 import ./borders { Border }
 import ./course { Course, Shortcut }
+import ./finest
 import ./geometry { Point }
 import ./network { Corner, Network, Refusal }
 import ./survey { Survey }
@@ -16,13 +17,15 @@ pub data Outcome { rings: List<Ring>, route_parts: List<RoutePart>, borders: Lis
 pub data BorderOutcome { border: Border, blocked: List<Blocked> }
 pub data Blocked { vertex: Point, reason: Refusal }
 
-pub fn run(map: Survey, towns: [Town], tolerance: Tolerance) -> Outcome {
-  all_borders = borders.find(map)
-  var lines = Network.new(all_borders, towns.map(town => town.point), tolerance)
+// `found` is the survey of `map`, and `general` is for the features with no tolerance of their own.
+pub fn run(map: Atlas, found: Survey, general: Tolerance) -> Outcome {
+  all_borders = borders.find(found)
+  tolerances = finest.along(all_borders, map, general)
+  var lines = Network.new(all_borders, tolerances, map.towns.map(town => town.point))
   for border in 0..all_borders.size { take_long_shortcuts(edit lines, border) }
   remove_single_vertices(edit lines)
 
-  var kept = map.junctions, outcomes = List<BorderOutcome>()
+  var kept = found.junctions, outcomes = List<BorderOutcome>()
   for index, border in take all_borders {
     blocked = blocked_on(lines, index)
     for each_blocked in blocked { kept.add(each_blocked.vertex) }
@@ -30,8 +33,8 @@ pub fn run(map: Survey, towns: [Town], tolerance: Tolerance) -> Outcome {
   }
 
   // Every line is filtered by the same set, so no two can disagree about a stretch that they share.
-  rings = map.rings.map(ring => Ring { ..ring, points: ring.points.filter(p => kept.has(p)) })
-  route_parts = map.route_parts.map(part => {
+  rings = found.rings.map(ring => Ring { ..ring, points: ring.points.filter(p => kept.has(p)) })
+  route_parts = found.route_parts.map(part => {
     RoutePart { ..part, points: part.points.filter(p => kept.has(p)) }
   })
 

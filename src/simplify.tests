@@ -1,4 +1,4 @@
-import ./atlas { Atlas }
+import ./atlas { Town }
 import ./audit
 import ./model { expect_sound }
 import ./random_maps { moved, random_map, random_map_with_routes }
@@ -7,7 +7,7 @@ import ./samples { map_of, spelled, tolerance_of }
 
 fn simplified(features: [Str], tolerance: Str) -> List<Text> {
   map = map_of(features)
-  outcome = run(survey.of(map), map.towns, tolerance_of(tolerance))
+  outcome = run(map, survey.of(map), tolerance_of(tolerance))
   outcome.rings.map(ring => spelled(ring.points)) + outcome.route_parts.map(p => spelled(p.points))
 }
 
@@ -172,7 +172,7 @@ test "on random maps every rule holds, and each vertex stays for the first true 
   map = random_map(seed)
   found = survey.of(map)
   for tolerance in [0, 1, 2, 99] {
-    outcome = run(found, map.towns, tolerance_of("{tolerance}"))
+    outcome = run(map, found, tolerance_of("{tolerance}"))
     expect_sound(found.rings, outcome.rings, map.towns, tolerance)
     expect audit.find_fault(map, found, outcome.rings, [], tolerance_of("{tolerance}")) is none
 
@@ -237,7 +237,7 @@ test "with routes every rule holds, and each vertex stays for the first true rea
   (found, before) = (survey.of(map), route_model.split(map))
   for tolerance in [0, 1, 3, 99] {
     limit = tolerance_of("{tolerance}")
-    outcome = run(found, map.towns, limit)
+    outcome = run(map, found, limit)
     after = Atlas { ..map, rings: outcome.rings, route_parts: outcome.route_parts }
     route_model.expect_sound(before, after, tolerance)
     expect audit.find_fault(map, found, after.rings, after.route_parts, limit) is none
@@ -258,7 +258,7 @@ test "with routes every rule holds, and each vertex stays for the first true rea
 fn simplified_elsewhere(map: Atlas, tolerance: Int, move: fn(Point) -> Point) -> Atlas {
   far_map = moved(map, move)
   (found, limit) = (survey.of(far_map), tolerance_of("{tolerance}"))
-  outcome = run(found, far_map.towns, limit)
+  outcome = run(far_map, found, limit)
   expect audit.find_fault(far_map, found, outcome.rings, outcome.route_parts, limit) is none
   Atlas { ..far_map, rings: outcome.rings, route_parts: outcome.route_parts }
 }
@@ -306,4 +306,13 @@ test "the rules hold for routes that are all nearly parallel" (seed: u32) {
   map = random_map_with_routes(seed)
   after = moved(simplified_elsewhere(map, Int.max_value(), sheared), unsheared)
   route_model.expect_sound(route_model.split(map), after, 999)
+}
+
+test "a coarse region stays detailed only where a finer neighbor or river runs along it" {
+  moor = "A @ 9: 0,0 50,3 100,0 78,40 50,80"
+  expect simplified([moor, "B @ 2: 0,0 50,3 100,0 50,-80"], "5")
+    == ["0,0 50,3 100,0 50,80", "0,0 50,3 100,0 50,-80"]
+  expect simplified([moor, "R: ~ 0,0 50,3 100,0"], "2")
+    == ["0,0 50,3 100,0 50,80", "0,0 50,3 100,0"]
+  expect simplified([moor, "R @ 3: ~ 0,0 50,3 100,0"], "0") == ["0,0 100,0 50,80", "0,0 100,0"]
 }

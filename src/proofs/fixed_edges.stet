@@ -5,11 +5,11 @@ pub proof fn fixed_edges_stay(
   before: Lines,
   after: Lines,
   kept: Set<Point>,
-  tolerance: Tolerance,
+  tolerances: Tolerances,
   points: [Point],
 ) {
   require only_loses_vertices(before.rings, after.rings, kept)
-  require routes_are_shortened(before.parts, after.parts, kept, tolerance, points)
+  require routes_are_shortened(before.parts, after.parts, kept, tolerances, points)
   claim keeps_fixed_edges(before, after, kept)
 
   prove every edge: Edge {

@@ -11,13 +11,13 @@ pub proof fn nothing_new_crosses(
   before: Lines,
   after: Lines,
   kept: Set<Point>,
-  tolerance: Tolerance,
+  tolerances: Tolerances,
   points: [Point],
 ) {
   require only_loses_vertices(before.rings, after.rings, kept), junctions.are_kept(before, kept)
   require every point in kept { points.has(point) }
   require rings_spare(before.rings, after.rings, kept, points)
-  require routes_are_shortened(before.parts, after.parts, kept, tolerance, points)
+  require routes_are_shortened(before.parts, after.parts, kept, tolerances, points)
   claim if has_fixed_crossings(before, kept) { has_no_new_tangle(before, after) }
 
   prove every edge: Edge {
@@ -26,7 +26,7 @@ pub proof fn nothing_new_crosses(
     if edge.is_in_a_ring(after.rings) {
       ring_edge_has_safe_path(before, after.rings, kept, points, edge)
     } else {
-      route_edge_has_safe_path(before, after.parts, kept, tolerance, points, edge)
+      route_edge_has_safe_path(before, after.parts, kept, tolerances, points, edge)
     }
   }
 
@@ -46,7 +46,7 @@ pub proof fn rings_stay_untangled(
   before: Lines,
   after: [Ring],
   kept: Set<Point>,
-  tolerance: Tolerance,
+  tolerances: Tolerances,
   points: [Point],
 ) {
   require only_loses_vertices(before.rings, after, kept), junctions.are_kept(before, kept)
@@ -55,7 +55,7 @@ pub proof fn rings_stay_untangled(
   claim if is_untangled(before.rings) { is_untangled(after) }
 
   (old_rings, new_rings) = (Lines { ..before, parts: [] }, Lines { rings: after, parts: [] })
-  nothing_new_crosses(old_rings, new_rings, kept, tolerance, points)
+  nothing_new_crosses(old_rings, new_rings, kept, tolerances, points)
 }
 
 // The path follows an old line from one kept vertex to the next, and its chord affects none.
@@ -148,17 +148,18 @@ proof fn route_edge_has_safe_path(
   before: Lines,
   after: [RoutePart],
   kept: Set<Point>,
-  tolerance: Tolerance,
+  tolerances: Tolerances,
   points: [Point],
   edge: Edge,
 ) {
-  require routes_are_shortened(before.parts, after, kept, tolerance, points)
+  require routes_are_shortened(before.parts, after, kept, tolerances, points)
   require any part in after { has_edge(part.points, edge.from, edge.to) }
   require every point in kept { points.has(point) }
   claim has_safe_path(before, kept, edge)
 
   i = after.find_where(part => has_edge(part.points, edge.from, edge.to)) else return
   line = before.parts[i].points
+  tolerance = given_to_part(before.parts[i], tolerances)
   prove every start in 0..line.size {
     every end in start..line.size {
       if edge == (Edge { from: line[start], to: line[end] })
