@@ -1,9 +1,10 @@
 import random
 import ./atlas { Outline, Polyline }
 import ./model
-import ./random_maps { random_map, random_map_with_routes }
+import ./random_maps { give_tolerances, random_map, random_map_with_routes }
 import ./route_model
 import ./samples { map_of, tolerance_of }
+import ./simplify
 
 const north = "A: 0,0 10,2 20,0 10,30"
 const south = "B: 0,0 10,2 20,0 10,-30"
@@ -213,5 +214,19 @@ test "whatever passes the final check keeps every rule for routes too" (seed: u3
     if find_fault(map, found, after.rings, after.route_parts, tolerance_of("{tolerance}")) is none {
       route_model.expect_sound(before, after, tolerance)
     }
+  }
+}
+
+test "a map that was simplified at other tolerances passes only if no line strays" (seed: u32) {
+  set_time_limit(120s)
+  var map = random_map_with_routes(seed), rng = random.new(seed)
+  (found, before) = (survey.of(map), route_model.split(map))
+  outcome = simplify.run(map, found, tolerance_of("2"))
+  after = Atlas { ..map, rings: outcome.rings, route_parts: outcome.route_parts }
+  for _ in 0..10 {
+    general = rng.below(3)
+    limits = give_tolerances(edit map, edit rng, general)
+    fault = find_fault(map, found, after.rings, after.route_parts, tolerance_of("{general}"))
+    expect (fault is none) == route_model.is_within_limits(before, after, limits)
   }
 }

@@ -1,7 +1,8 @@
 // Grows small, crowded maps by random changes. On so few grid points, lines often touch or line up.
 import random { Rng }
-import ./atlas { Atlas, Outline, Polyline, Ring, RoutePart, Town }
+import ./atlas { Atlas, Outline, OwnTolerances, Polyline, Ring, RoutePart, Town }
 import ./geometry { Point }
+import ./samples { tolerance_of }
 import ./survey
 
 // Keeps each change that `is_valid` accepts.
@@ -163,6 +164,24 @@ fn wander(map: Atlas, edit rng: Rng, width: Int) -> Polyline {
 
   points.dedup()
   Polyline.of(points) else wander(map, edit rng, width)
+}
+
+// Gives most features a tolerance of their own. Returns how far each ring may then stray, followed
+// by each part of a route.
+pub fn give_tolerances(edit map: Atlas, edit rng: Rng, general: Int) -> List<Int> {
+  regions = draw_tolerances(edit map.region_tolerances, edit rng, map.regions.size, general)
+  routes = draw_tolerances(edit map.route_tolerances, edit rng, map.routes.size, general)
+  map.rings.map(ring => regions[ring.region]) + map.route_parts.map(part => routes[part.route])
+}
+
+fn draw_tolerances(edit own: OwnTolerances, edit rng: Rng, count: Size, general: Int) -> List<Int> {
+  own.clear()
+  List.filled_by(count, number => {
+    if rng.chance(0.3) { return general }
+    distance = rng.choice([0, 1, 2, 3, 99]) else panic("there are choices")
+    own[number] = Frozen.of(tolerance_of("{distance}"))
+    distance
+  })
 }
 
 pub fn moved(map: Atlas, move: fn(Point) -> Point) -> Atlas {

@@ -137,3 +137,25 @@ pub fn expect_sound(before: Atlas, after: Atlas, tolerance: Int) {
     }
   }
 }
+
+// Each line stays within its own limit. They're in the order of `lines`.
+pub fn is_within_limits(before: Atlas, after: Atlas, limits: [Int]) -> Bool {
+  for i, line in lines(after) {
+    for path in replaced(lines(before)[i], line) {
+      shortcut = (path[0], path[path.size - 1])
+      if not path.all(p => model.is_within(shortcut, p, limits[i])) { return false }
+    }
+  }
+
+  true
+}
+
+// A vertex can only go if every line that has it stays within its limit.
+pub fn limit_at(map: Atlas, limits: [Int], vertex: Point) -> Int {
+  var found = List<Int>()
+  for i, line in lines(map) {
+    if line.has(vertex) { found.push(limits[i]) }
+  }
+
+  found.min() else panic("no line has the vertex")
+}

@@ -1,7 +1,8 @@
+import random
 import ./atlas { Town }
 import ./audit
 import ./model { expect_sound }
-import ./random_maps { moved, random_map, random_map_with_routes }
+import ./random_maps { give_tolerances, moved, random_map, random_map_with_routes }
 import ./route_model
 import ./samples { map_of, spelled, tolerance_of }
 
@@ -251,6 +252,33 @@ test "with routes every rule holds, and each vertex stays for the first true rea
 
     listed = outcome.borders.flat_map(entry => entry.blocked.map(blocked => blocked.vertex))
     expect (listed + route_model.junctions(before).keys()).sorted()
+      == route_model.vertices(after).sorted()
+  }
+}
+
+test "each feature keeps to its own tolerance, and no vertex stays that all could spare" (
+  seed: u32,
+) {
+  set_time_limit(120s)
+  var rng = random.new(seed)
+  var map = if seed % 4 == 0 { random_map(seed) } else { random_map_with_routes(seed) }
+  (found, before) = (survey.of(map), route_model.split(map))
+  for general in [0, 2, 99] {
+    limits = give_tolerances(edit map, edit rng, general)
+    typed = tolerance_of("{general}")
+    outcome = run(map, found, typed)
+    after = Atlas { ..map, rings: outcome.rings, route_parts: outcome.route_parts }
+    expect route_model.is_within_limits(before, after, limits)
+    route_model.expect_sound(before, after, 99)
+    expect audit.find_fault(map, found, after.rings, after.route_parts, typed) is none
+
+    blocked = outcome.borders.flat_map(entry => entry.blocked)
+    for entry in blocked {
+      limit = route_model.limit_at(after, limits, entry.vertex)
+      expect is_first_true_reason(entry, before, after, limit)
+    }
+
+    expect (blocked.map(entry => entry.vertex) + route_model.junctions(before).keys()).sorted()
       == route_model.vertices(after).sorted()
   }
 }
