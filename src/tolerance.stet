@@ -2,13 +2,19 @@
 part proofs/distance
 
 import big
+import ./bracket { Bracket }
 import ./geometry { Bounds, Point, cross, cross_product, dot, dot_product }
 import ./rays { has_edge }
 import ./wide { Wide }
 
 // The square of the distance is the fraction top / bottom. Comparing squares avoids a square root.
-pub type Tolerance { top: Wide, bottom: Wide }
+pub type Tolerance { top: Wide, bottom: Wide, bracket: Box<Bracket>? = none }
   claim @top.value() >= 0 and @bottom.value() > 0
+  claim if @bracket is some(near) { near.value.holds(@top.value(), @bottom.value()) }
+
+// A tolerance that's written with more characters than this gets a bracket, or each vertex would
+// cost time for all of its digits.
+const max_short_size = 200
 
 pub const zero = Tolerance { top: :small(0), bottom: :small(1) }
 
@@ -24,9 +30,11 @@ pub fn Tolerance.parse(text: Str) -> Tolerance? {
     numerator = numerator.mul(scale).add(try parse_digits(fraction))
   }
 
+  (top, bottom) = (numerator.mul(numerator), scale.mul(scale))
   Tolerance {
-    top: wide.from_big(numerator.to_integer()).squared(),
-    bottom: wide.from_big(scale.to_integer()).squared(),
+    bracket: if text.size > max_short_size { Box.of(Bracket.around(top, bottom)) } else { none },
+    top: wide.from_big(top.to_integer()),
+    bottom: wide.from_big(bottom.to_integer()),
   }
 }
 
@@ -113,6 +121,11 @@ pub fn Tolerance.allows(self, a: Point, b: Point, point: Point) -> Bool {
   claim result == @covers(a, b, point)
 
   distance = squared_distance(a, b, point)
+  if @bracket is some(near)
+      and near.value.is_at_least(distance.top, distance.bottom) is some(answer) {
+    return answer
+  }
+
   not distance.top.mul(@bottom).is_above(@top.mul(distance.bottom))
 }
 

@@ -42,3 +42,28 @@ test "tolerances are compared by their exact values" {
 
   expect not of("3").is_finer_than(of("3.0")) and not of("3.0").is_finer_than(of("3"))
 }
+
+test "the last digit of a long tolerance counts" {
+  length = each(10, 33, 197, 198, 199, 3000)
+  (zeros, nines) = ("0".repeat(length), "9".repeat(length))
+  expect of("0.6{zeros}{each("", "1")}").allows(at(0, 0), at(40, 30), at(21, 15))
+  expect not of("0.5{nines}").allows(at(0, 0), at(40, 30), at(21, 15))
+  expect of("0.{zeros}").allows(at(0, 0), at(40, 30), at(20, 15))
+
+  // This point is 5/13 from the segment, and no decimal is exactly that.
+  digits = "384615".repeat(length)
+  expect of("0.{digits}4").allows(at(0, 0), at(12, 5), at(1, 0))
+  expect not of("0.{digits}3").allows(at(0, 0), at(12, 5), at(1, 0))
+}
+
+test "zeros at the end of a tolerance change nothing" (a: Point, b: Point, point: Point, n: u64) {
+  expect of("{n}.5{"0".repeat(300)}").allows(a, b, point) == of("{n}.5").allows(a, b, point)
+}
+
+test "a tolerance that's far wider than the grid allows every point" (
+  a: Point,
+  b: Point,
+  p: Point,
+) {
+  expect of("9".repeat(300)).allows(a, b, p)
+}
