@@ -36,6 +36,15 @@ fn to_wide(n: big.Nat) -> Wide { wide.from_big(n.to_integer()) }
 // Says whether the long fraction is at least top / bottom, or returns none if it's too close to
 // tell.
 pub fn Bracket.is_at_least(self, top: Wide, bottom: Wide) -> Bool? {
+  claim every long_top: Wide {
+    every long_bottom: Wide {
+      (p, q) = (long_top.value(), long_bottom.value())
+      if result is some(answer) and @holds(p, q) and q > 0 and bottom.value() > 0 {
+        answer == (top.value() * q <= p * bottom.value())
+      }
+    }
+  }
+
   scaled = top.mul(@scale)
   if not scaled.is_above(@low.mul(bottom)) { return true }
   if not (try @high).mul(bottom).is_above(scaled) { return false }

@@ -60,7 +60,21 @@ pub spec fn Tolerance.is_written_as(self, text: Str) -> Bool {
 }
 
 pub fn Tolerance.is_finer_than(self, other: Tolerance) -> Bool {
+  // Whichever of the two it picks, that one allows nothing that the other refuses.
+  claim if result { @is_within(other) } else { other.is_within(self) } by {
+    smaller_is_within(self, other)
+    smaller_is_within(other, self)
+  }
+
   other.top.mul(@bottom).is_above(@top.mul(other.bottom))
+}
+
+pub spec fn Tolerance.is_within(self, other: Tolerance) -> Bool {
+  every first: Spot {
+    every second: Spot {
+      if @reaches(first, second) { other.reaches(first, second) }
+    }
+  }
 }
 
 // The point is within the tolerance of the segment from a to b.
@@ -149,6 +163,8 @@ pub type SquaredDistance { top: Wide, bottom: Wide }
 
 // Measures from the point to the nearest spot on the segment from a to b.
 pub fn squared_distance(a: Point, b: Point, point: Point) -> SquaredDistance {
+  claim result.bottom.value() > 0
+
   if dot_product(a, b, a, point).sign() <= 0 {
     SquaredDistance { top: dot_product(a, point, a, point), bottom: :small(1) }
   } else if dot_product(a, b, b, point).sign() >= 0 {

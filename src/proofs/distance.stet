@@ -332,3 +332,24 @@ proof fn mixture_fits(
   gap = (px - qx) * (px - qx) + (py - qy) * (py - qy)
   mul_nonnegative(m * n * gap, bottom)
 }
+
+proof fn smaller_is_within(fine: Tolerance, coarse: Tolerance) {
+  spec is_smaller =
+    fine.top.value() * coarse.bottom.value() <= coarse.top.value() * fine.bottom.value()
+  claim if is_smaller { fine.is_within(coarse) }
+
+  prove every a: Spot {
+    every b: Spot {
+      if is_smaller and fine.reaches(a, b) { coarse.reaches(a, b) }
+    }
+  } by {
+    (x, y) = (a.x() * b.whole - b.x() * a.whole, a.y() * b.whole - b.y() * a.whole)
+    fits_larger(fine, coarse, x, y, a.whole * b.whole)
+  }
+}
+
+proof fn fits_larger(fine: Tolerance, coarse: Tolerance, x: Int, y: Int, scale: Int) {
+  require fine.top.value() * coarse.bottom.value() <= coarse.top.value() * fine.bottom.value()
+  require fine.fits(x, y, scale)
+  claim coarse.fits(x, y, scale)
+}
