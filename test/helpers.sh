@@ -2,11 +2,13 @@
 
 # Runs the awk code in $1, which draws a map by calling begin_region, vertex and end_region,
 # begin_route, waypoint and end_route, and town. It may first set tilt, which turns the map by that
-# many radians.
+# many radians. While tolerance is set, each feature has it as a property.
 draw() {
   awk '
     function begin_feature(type) {
-      printf "%s{\"type\":\"Feature\",\"geometry\":{\"type\":\"%s\",\"coordinates\":", comma, type
+      printf "%s{\"type\":\"Feature\",", comma
+      if (tolerance != "") printf "\"properties\":{\"tolerance\":%s},", tolerance
+      printf "\"geometry\":{\"type\":\"%s\",\"coordinates\":", type
       comma = ","
     }
     function position(x, y) {
