@@ -62,6 +62,7 @@ pub spec fn Tolerance.is_written_as(self, text: Str) -> Bool {
 pub fn Tolerance.is_finer_than(self, other: Tolerance) -> Bool {
   // Whichever of the two it picks, that one allows nothing that the other refuses.
   claim if result { @is_within(other) } else { other.is_within(self) } by {
+    // There's a step for each answer.
     smaller_is_within(self, other)
     smaller_is_within(other, self)
   }
