@@ -52,12 +52,31 @@ Long shortcuts are tried first, as in the Douglas-Peucker method, and then singl
 none can go. So no one vertex of the result could be removed safely, though another choice of
 vertices might be smaller.
 
+## A feature's own tolerance
+A region or a route may have the property `tolerance`. All of its rings or parts are then simplified
+at that distance in place of `--tolerance`, whether it's finer or coarser:
+
+    { "type": "Feature",
+      "properties": { "name": "High Street", "tolerance": 0.5 },
+      "geometry": { "type": "LineString", "coordinates": [[0, 20], [20, 22], [40, 20]] } }
+
+- The value is a JSON number that's written as a plain decimal from 0 up. Every digit counts, and the
+  new map has it just as it was written.
+- Without the property, or with `null`, a feature uses `--tolerance`, which is always required.
+- Any other value, such as `-1`, `1e3`, `"5"` or `true`, makes the map invalid. On a town the
+  property is ignored.
+- **A shared stretch gets the finest tolerance of the regions and routes that run along it,**
+  including those that use `--tolerance`. So a coarse moor stays detailed where it borders a fine
+  district. A road that only crosses a region, or lies inside it, keeps its own tolerance.
+
 ## How far it can be trusted
 **Proved,** for all inputs:
-- The tolerance is exactly the decimal number that was typed, and any plain decimal is accepted.
+- A tolerance is exactly the decimal number in its text, and any plain decimal is accepted. Two
+  tolerances are compared without rounding.
 - The tests of which side of a line a point is on, whether it's on a segment, whether two segments
   cross and whether a point is within the tolerance of a segment never round or overflow.
-- Each shortcut that's taken is within the tolerance of every original vertex that it skips.
+- Each shortcut that's taken is within its stretch's tolerance of every original vertex that it
+  skips.
 - What a shortcut does to a point is what a plain count over every edge would give, and the final
   check's search skips no town or vertex that it affects.
 - Two edges that a map is refused for do cross.
@@ -68,11 +87,12 @@ vertices might be smaller.
 with the input before it's saved, and nothing else writes a file. If the check fails, that's a bug,
 and the program stops with 101. It's proved to pass only if all of this is true (src/rules.stet):
 - The new map has the same towns, the same regions, polygons and holes, and the same routes and
-  parts.
+  parts. Each region and route has the same tolerance of its own, if it had one.
 - Each ring and each part of a route keeps its vertices in order, and a part keeps its ends. Any
   vertices that they gain are exactly on their old edges.
 - Every spot on a new edge is within the tolerance of the stretch that it replaced, and every spot
-  on an old ring or route is within the tolerance of the new one.
+  on an old ring or route is within the tolerance of the new one. That's the feature's own
+  tolerance, or else `--tolerance`, whatever its neighbors were given.
 - Each town is inside, outside or on each ring just as it was, and so is each vertex that remains.
 - No shortcut on a route passes over a town or a vertex that remains, runs into one or leaves one
   behind.
@@ -95,7 +115,9 @@ same regions on the sides of each border. Only this part of the final check woul
 stretches that had collapsed into one edge, or a crossing that had lost one of its four ends.
 
 **Only tested:**
-- Reading a map, copying the members that aren't used, and putting the checked text in the file.
+- Reading a map, which includes finding each feature's `tolerance` and refusing a wrong one, copying
+  the properties and the members that aren't used, and putting the checked text in the file.
+- That no stretch is simplified at a finer tolerance than its features ask for.
 - The sweeps: that they refuse every invalid map and no other, that the flaw that's reported is
   really in the regions named, and that they find each place where a route touches or crosses a
   line.
@@ -110,4 +132,5 @@ stretches that had collapsed into one edge, or a crossing that had lost one of i
 The geometry is compared with a plain model on random maps, with and without routes, which are also
 magnified to fill 64 bits and sheared until their lines are nearly parallel. The model looks for
 each reported flaw too, in small maps that were spoiled at random, and judges what the final check
-lets through of maps that were thinned at random.
+lets through of maps that were thinned at random. It also judges maps whose features were given
+tolerances at random.
