@@ -60,8 +60,9 @@ at that distance in place of `--tolerance`, whether it's finer or coarser:
       "properties": { "name": "High Street", "tolerance": 0.5 },
       "geometry": { "type": "LineString", "coordinates": [[0, 20], [20, 22], [40, 20]] } }
 
-- The value is a JSON number that's written as a plain decimal from 0 up. Every digit counts, and the
-  new map has it just as it was written.
+- The value is a JSON number that's written as a plain decimal from 0 up. Every digit counts, and
+  the new map has it just as it was written. Even a million digits add little time, except at a
+  vertex whose distance matches the tolerance to some 80 places, where they may all be needed.
 - Without the property, or with `null`, a feature uses `--tolerance`, which is always required.
 - Any other value, such as `-1`, `1e3`, `"5"` or `true`, makes the map invalid. On a town the
   property is ignored.
