@@ -78,15 +78,16 @@ at that distance in place of `--tolerance`, whether it's finer or coarser:
   cross and whether a point is within the tolerance of a segment never round or overflow.
 - Each shortcut that's taken is within its stretch's tolerance of every original vertex that it
   skips.
-- What a shortcut does to a point is what a plain count over every edge would give, and the final
-  check's search skips no town or vertex that it affects.
-- Two edges that a map is refused for do cross.
+- The test of whether a shortcut would pass over a point, run into it or leave it behind is exact.
+- If a map is refused because two edges cross, the two in the message do cross. That they're edges
+  of the regions named is only tested.
 - The point that's worked out for a crossing is exactly on both lines, and such points are compared
   with each other and with lines without rounding.
 
 **Checked on every run, by a check that's proved.** The new map's text is read back and compared
-with the input before it's saved, and nothing else writes a file. If the check fails, that's a bug,
-and the program stops with 101. It's proved to pass only if all of this is true (src/rules.stet):
+with the input before it's saved, and nothing else writes a file. If this final check fails, that's
+a bug: nothing is saved, and the exit code is 101. It's proved to pass only if all of this is true
+of the two maps, as the program reads them (src/rules.stet):
 - The new map has the same towns, the same regions, polygons and holes, and the same routes and
   parts. Each region and route has the same tolerance of its own, if it had one.
 - Each ring and each part of a route keeps its vertices in order, and a part keeps its ends. Any
@@ -97,33 +98,30 @@ and the program stops with 101. It's proved to pass only if all of this is true 
 - Each town is inside, outside or on each ring just as it was, and so is each vertex that remains.
 - No shortcut on a route passes over a town or a vertex that remains, runs into one or leaves one
   behind.
-- A vertex that goes, goes from every ring and route, and was joined to the same two different
-  vertices in each. So forks and turns stay, and a shared stretch has the same vertices in each
-  line.
-- No two borders cross, and no ring's vertex is in the middle of one, if that was so before any
-  vertex was removed.
-- With the routes, just the same edges cross as before, and no vertex is in the middle of an edge,
-  if none was before and the four ends of each crossing were kept.
+- A vertex that's removed is removed from every ring and route, so a shared stretch stays the same
+  in each. A vertex stays if lines part ways there, or if a route turns straight back.
+- No two borders cross, and no ring's vertex is in the middle of a border's edge.
+- Routes cross borders, each other and themselves at just the same edges as before, and no vertex of
+  any line is in the middle of an edge.
 
-The last three start from the input's lines with the vertices that lie on them added. That none of
-those vertices was missed, that no borders crossed to begin with, and that every crossing of a route
-was found, is up to the two sweeps that survey the input, which are only tested. The others don't
-rely on the sweeps. All of them are about the two files as this program's reader sees them, and the
-reader is only tested.
+The last three rules are proved only if some earlier work was right, and that work is only tested.
+All three need each vertex that lay in the middle of an edge to have been added to that edge. The
+second also needs a map whose borders cross to have been refused. The third needs every crossing to
+have been found, and the four vertices around it kept.
 
-**Checked on every run, by those sweeps:** the new map is valid, has the same junctions, and has the
-same regions on the sides of each border. Only this part of the final check would catch two
-stretches that had collapsed into one edge, or a crossing that had lost one of its four ends.
+**Checked on every run, by code that's only tested.** The new map goes through the same checks as
+the input. It has to be valid, so no regions overlap, and to have the same junctions and the same
+regions on the sides of each border. Nothing that's proved would catch a strip of water whose two
+shores had collapsed into one edge, or a crossing that had lost one of its four vertices.
 
 **Only tested:**
 - Reading a map, which includes finding each feature's `tolerance` and refusing a wrong one, copying
   the properties and the members that aren't used, and putting the checked text in the file.
 - That no stretch is simplified at a finer tolerance than its features ask for.
-- The sweeps: that they refuse every invalid map and no other, that the flaw that's reported is
-  really in the regions named, and that they find each place where a route touches or crosses a
-  line.
+- That every invalid map is refused and no other, that the flaw that's reported is really in the
+  regions named, and that each place where lines touch or cross is found.
 - That each route passes through the same regions in the same order.
-- That the simplifier's map passes the final check, that each ring still runs the same way around,
+- That the new map always passes the final check, that each ring still runs the same way around,
   and that no more vertices could go.
 - That each reported reason is true and is the first that applies, the routes that it names, and the
   report's counts.
