@@ -2,7 +2,7 @@
 import random { Rng }
 import ./atlas { Atlas, Outline, OwnTolerances, Polyline, Ring, RoutePart, Town }
 import ./geometry { Point }
-import ./samples { tolerance_of }
+import ./samples { points_of, tolerance_of }
 import ./survey
 
 // Keeps each change that `is_valid` accepts.
@@ -115,11 +115,11 @@ fn bend_edge(edit ring: Ring, a: Point, b: Point, bend: Point) {
   }
 }
 
-pub fn random_map(seed: u32) -> Atlas {
-  grow(seed, 150, candidate => {
-    _ = survey.of(candidate) catch _ { return false }
-    true
-  })
+pub fn random_map(seed: u32) -> Atlas { grow(seed, 150, is_accepted) }
+
+fn is_accepted(map: Atlas) -> Bool {
+  _ = survey.of(map) catch _ { return false }
+  true
 }
 
 // The map may be magnified first, or the routes would often make every vertex a junction.
@@ -164,6 +164,44 @@ fn wander(map: Atlas, edit rng: Rng, width: Int) -> Polyline {
 
   points.dedup()
   Polyline.of(points) else wander(map, edit rng, width)
+}
+
+// A coast or a route that bends around a bay, which is crowded with islands, piers, ferries and
+// towns. Most of them are wholly inside it, so a shortcut across its mouth would jump over them.
+pub fn random_bay(seed: u32) -> Atlas {
+  var rng = random.new(seed)
+  var map = Atlas { regions: ["A", "B", "C"], rings: [], towns: [] }
+  shore = points_of("0,0 30,30 60,0")
+  if rng.chance(0.7) {
+    add_ring(edit map, edit rng, shore + points_of("30,200"), hole_in: none)
+  } else {
+    add_route(edit map, shore)
+  }
+
+  for _ in 0..rng.between(2, 12) {
+    y = rng.between(2, 22)
+    corner = Point { x: rng.between(y + 7, 53 - y), y }
+    shape: List<Point> = [corner, near(edit rng, corner), near(edit rng, corner)]
+    if Set.of(shape).size < 3 { continue }
+    match rng.below(6) {
+      0 | 1 => {
+        var changed = map
+        add_ring(edit changed, edit rng, shape, hole_in: none)
+        if is_accepted(changed) { map = changed }
+      }
+      2 => add_route(edit map, [shore[2 * rng.below(2)], corner])
+      3 => add_route(edit map, shape)
+      4 => if rng.choice(map.rings) is some(ring) { add_route(edit map, copy ring.points[..2]) }
+      else => map.towns.push(Town { name: "T", point: corner })
+    }
+  }
+
+  map
+}
+
+fn add_route(edit map: Atlas, points: List<Point>) {
+  map.route_parts.push(RoutePart { route: map.routes.size, points })
+  map.routes.push("R{map.routes.size}")
 }
 
 // Gives most features a tolerance of their own. Returns how far each ring may then stray, followed

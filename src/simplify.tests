@@ -2,7 +2,7 @@ import random
 import ./atlas { Town }
 import ./audit
 import ./model { expect_sound }
-import ./random_maps { give_tolerances, moved, random_map, random_map_with_routes }
+import ./random_maps { give_tolerances, moved, random_bay, random_map, random_map_with_routes }
 import ./route_model
 import ./samples { map_of, spelled, tolerance_of }
 
@@ -232,11 +232,9 @@ fn is_first_true_reason(blocked: Blocked, before: Atlas, after: Atlas, tolerance
   }
 }
 
-test "with routes every rule holds, and each vertex stays for the first true reason" (seed: u32) {
-  set_time_limit(120s)
-  map = random_map_with_routes(seed)
-  (found, before) = (survey.of(map), route_model.split(map))
-  for tolerance in [0, 1, 3, 99] {
+fn expect_sound_with_true_reasons(map: Atlas, found: Survey, tolerances: [Int]) {
+  before = route_model.split(map)
+  for tolerance in tolerances {
     limit = tolerance_of("{tolerance}")
     outcome = run(map, found, limit)
     after = Atlas { ..map, rings: outcome.rings, route_parts: outcome.route_parts }
@@ -254,6 +252,18 @@ test "with routes every rule holds, and each vertex stays for the first true rea
     expect (listed + route_model.junctions(before).keys()).sorted()
       == route_model.vertices(after).sorted()
   }
+}
+
+test "with routes every rule holds, and each vertex stays for the first true reason" (seed: u32) {
+  set_time_limit(120s)
+  map = random_map_with_routes(seed)
+  expect_sound_with_true_reasons(map, survey.of(map), [0, 1, 3, 99])
+}
+
+test "whatever a shortcut across a crowded bay is said to meet is at the place named" (seed: u32) {
+  set_time_limit(120s)
+  map = random_bay(seed)
+  expect_sound_with_true_reasons(map, survey.of(map), [30])
 }
 
 test "each feature keeps to its own tolerance, and no vertex stays that all could spare" (
