@@ -15,6 +15,7 @@ None.
    stays on it, and no other town ends up on one.
 6. Every test of side, intersection and distance is exact, whatever the coordinates.
 7. Each vertex that remains is a junction, or is reported with a true reason why it couldn't go.
+   Whatever the report says is in a shortcut's way really is at the place named.
 8. The flaw that a map is refused for is really in it, in the regions and at the place named. An
    overlap or a stray hole is only reported if the rings concerned neither cross nor touch
    themselves.
@@ -57,8 +58,9 @@ None.
 - A stretch that bounds a region is listed as a border, even if a route follows it. Stretches of
   route alone come after those, in the file's order and then along the route. Each runs from its
   lesser end, as a border does, and a town that blocks one would move across, onto or off the route.
-- A shortcut that would jump over routes and no border names a route. Wherever several routes could
-  be named, it's the first in the file.
+- A shortcut that would jump over a border names a vertex of a border that it would jump over, even
+  if it would jump over routes too. One that would jump over routes alone names a route. Wherever
+  several routes could be named, it's the first in the file.
 - A feature with no name is called by its position, as in `features[3]`. Names needn't be unique.
   If a feature has two, the last one counts.
 - Any other kind of geometry, an empty polygon or a third coordinate makes the map invalid.

@@ -128,16 +128,17 @@ pub fn Network.explain(self, border: Size, shortcut: Shortcut) -> Refusal? {
   id = @kept_corners.find(
     bounds => sliver.may_reach(bounds),
     (id, _) => @neighbor_across(@corners[id], sliver) is not none,
-  ) else return @route_passed_over(sliver) else reason
+  ) else return @line_passed_over(sliver) else reason
   corner = @corners[id]
   neighbor = @neighbor_across(corner, sliver) else panic("it was just found")
   (from, to) = in_order(@point(corner), neighbor)
   :crosses(from, to)
 }
 
-// Returns the first route in the file that has a vertex in the sliver, unless a border has one too.
-fn Network.route_passed_over(self, sliver: Sliver) -> Refusal? {
-  if @routes.last() is some(none) { return none }  // The map has no stretch of route alone.
+// Names a border's vertex in the sliver, or else the first route in the file that has one there.
+// Returns none if the map has no stretch of route alone, since any vertex will then do.
+fn Network.line_passed_over(self, sliver: Sliver) -> Refusal? {
+  if @routes.last() is some(none) { return none }
   ids = @kept_corners.find_all(
     bounds => sliver.may_reach(bounds),
     point => sliver.effect_on(point) == :passed_over,
@@ -145,7 +146,8 @@ fn Network.route_passed_over(self, sliver: Sliver) -> Refusal? {
 
   // The borders are listed before the routes, and those are in the file's order.
   corner = @corners[ids.min() else panic("a vertex is passed over")]
-  :passes_over_route(try @routes[corner.border], @point(corner))
+  route = @routes[corner.border] else return :passes_over(@point(corner))
+  :passes_over_route(route, @point(corner))
 }
 
 // Returns the far end of an edge from this corner that crosses the sliver's shortcut.
