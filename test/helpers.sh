@@ -1,8 +1,8 @@
 # What the scripts that run large maps through $PROGRAM have in common.
 
 # Runs the awk code in $1, which draws a map by calling begin_region, vertex and end_region,
-# begin_route, waypoint and end_route, and town. It may first set tilt, which turns the map by that
-# many radians. While tolerance is set, each feature has it as a property.
+# begin_route, waypoint and end_route, town, island and archipelago. It may first set tilt, which
+# turns the map by that many radians. While tolerance is set, each feature has it as a property.
 draw() {
   awk '
     function begin_feature(type) {
@@ -22,6 +22,17 @@ draw() {
     function waypoint(x, y) { printf "%s%s", gap, position(x, y); gap = "," }
     function end_route() { print "]}}" }
     function polar(radius, angle) { vertex(radius * cos(angle), radius * sin(angle)) }
+    function island(x, y) {
+      begin_region(); vertex(x, y); vertex(x + 5, y); vertex(x + 5, y + 5); vertex(x, y + 5)
+      end_region()
+    }
+    function archipelago(  i) {
+      for (i = 0; i < 250000; i++) island(i % 500 * 10, int(i / 500) * 10)
+    }
+    function million(text) {
+      while (length(text) < 1000000) text = text text
+      return substr(text, 1, 1000000)
+    }
     BEGIN {
       printf "{\"type\":\"FeatureCollection\",\"features\":["
       '"$1"'
@@ -32,6 +43,12 @@ draw() {
 expect_vertices() {
   timeout 120 "$PROGRAM" map new --tolerance "$1" > report
   grep -qxF "Vertices: $2" report || { echo "expected '$2', but got:"; head -6 report; exit 1; }
+}
+
+# Like expect_vertices, for a map that should take 15 s at most. The limit is on processor time, and
+# is twice that, since scripts run side by side and the machine may be slow.
+expect_in_seconds() {
+  (ulimit -t 30; expect_vertices "$@") || { echo "that map was wrong, or took over 30 s"; exit 1; }
 }
 
 expect_flaw() {
