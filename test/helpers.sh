@@ -34,7 +34,7 @@ draw() {
       return substr(text, 1, 1000000)
     }
     BEGIN {
-      printf "{\"type\":\"FeatureCollection\",\"features\":["
+      print "{\"type\":\"FeatureCollection\",\"features\":["
       '"$1"'
       print "]}"
     }' > map
@@ -49,6 +49,15 @@ expect_vertices() {
 # is twice that, since scripts run side by side and the machine may be slow.
 expect_in_seconds() {
   (ulimit -t 30; expect_vertices "$@") || { echo "that map was wrong, or took over 30 s"; exit 1; }
+}
+
+# Runs expect_in_seconds with the map's features as they were drawn, reversed and shuffled.
+expect_in_any_order() {
+  mv map drawn
+  for order in cat tac "shuf --random-source=drawn"; do
+    { head -1 drawn; sed '1d; $d; s/^,//' drawn | $order | sed '2,$s/^/,/'; tail -1 drawn; } > map
+    expect_in_seconds "$@"
+  done
 }
 
 expect_flaw() {

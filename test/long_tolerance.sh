@@ -9,3 +9,15 @@ draw '
   tolerance = "9." million("3"); island(-9, -9)
   tolerance = "2.5"; archipelago()'
 expect_in_seconds 1 "1000004 before, 1000003 after"
+
+# The long one may be coarser or finer than the rest, equal to them, or the same but for its last
+# digit. Each is a lane with a bend of 2, which goes.
+for long in '"9." million("3")' '"2.4" million("9")' '"2.5" million("0")' \
+  '"2.5" million("0") "1"'; do
+  draw '
+    for (i = 0; i < 100000; i++) {
+      tolerance = i ? "2.5" : '"$long"'
+      begin_route(); waypoint(0, i * 9); waypoint(9, i * 9 + 2); waypoint(18, i * 9); end_route()
+    }'
+  expect_in_any_order 1 "300000 before, 200000 after"
+done
