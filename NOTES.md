@@ -20,8 +20,9 @@ None.
    overlap or a stray hole is only reported if the rings concerned neither cross nor touch
    themselves.
 9. A map of a million vertices, with tens of thousands of crossings, is simplified or refused in
-   seconds. That doesn't cover thousands of long lines that run side by side, or that all cross each
-   other.
+   seconds, in whatever order its features are listed. That doesn't cover thousands of long lines
+   that run side by side, or that all cross each other, or a tolerance of thousands of digits that
+   very many vertices match to some 80 places. The answer is still exact there.
 10. Each route meets the same borders and routes at exactly the same crossings and junctions as
     before, and passes through the same regions in the same order. A river that was a border still
     is, vertex for vertex.
@@ -36,7 +37,8 @@ None.
   `--tolerance`. Lines that only cross or meet at a point don't affect each other's tolerance.
 - A feature's `tolerance` is `null`, or a JSON number that `--tolerance` would accept, of any
   length. Anything else, even `-0` or `1e0`, makes the map invalid. If it's there twice, only the
-  last one is looked at, and on a town it's never looked at.
+  last one is looked at, and on a town it's never looked at. One that isn't JSON at all, such as
+  `.5`, is a syntax error.
 - A vertex in the middle of any edge, of a ring or a route, is added to that edge before anything is
   removed, so a ring or a route can gain a vertex. Junctions are found after that, so edges that
   cross at a third line's vertex just meet there.

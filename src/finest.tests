@@ -1,3 +1,4 @@
+import random
 import ./samples { map_of, tolerance_of }
 import ./survey
 
@@ -27,4 +28,17 @@ test "any route along a stretch can make it finer" {
 test "lines that only cross or meet keep their own tolerances" {
   features: List<Str> = ["A @ 9: 0,5 9,0 9,9", "R @ 0: ~ 5,5 20,5", "S @ 1: ~ 0,5 -9,5"]
   expect_tolerances(features, ["9", "9", "9", "0", "1"])
+}
+
+test "tolerances of very different lengths are ranked by their exact values" (seed: u32) {
+  var rng = random.new(seed), map = map_of([])
+  for route in 0..rng.below(30) {
+    digit = rng.choice(["0", "3", "9"]) else panic("there are choices")
+    text = "{rng.between(4, 5)}.{digit.repeat(1 << rng.below(10))}{rng.below(2)}"
+    map.route_tolerances[route] = Frozen.of(tolerance_of(text))
+  }
+
+  ranked = finest_first(map, tolerance_of("5"))
+  expect Set.of(ranked.map(given => given.holder)).size == map.route_tolerances.size + 1
+  for i in 1..ranked.size { expect not ranked[i].is_finer_than(ranked[i - 1]) }
 }

@@ -680,3 +680,36 @@ test "a jump over routes alone names the first in the file" with scenarios {
     """
   expect_loses(features, "10", [], report)
 }
+
+test "long and short tolerances on one map each count to their last digit" with scenarios {
+  features: List<Text> = [
+    "North @ 3.{"0".repeat(2999)}1: 0,0 50,3 100,0 50,80",
+    "South @ 2.{"9".repeat(3000)}: 0,0 50,-80 100,0 50,3",
+    "Drove @ 9.{"3".repeat(3000)}: ~ 200,0 250,9 300,0",
+    "Track @ 2.5: ~ 400,0 450,3 500,0",
+    "Path @ 3: ~ 600,0 650,3 700,0",
+  ]
+  report = """
+    Regions: 2
+    Towns: 0
+    Routes: 3
+    Borders: 3 (1 shared)
+    Vertices: 14 before, 12 after
+    Junctions, which always stay: 8
+    Blocked removals: 4 (4 tolerance, 0 line, 0 collapse, 0 town)
+
+    Border between "North" and "South", from (0, 0) to (100, 0):
+      (50, 3) tolerance: the shortcut would pass too far from (50, 3)
+
+    Border of "North", from (0, 0) to (100, 0):
+      (50, 80) tolerance: the shortcut would pass too far from (50, 80)
+
+    Border of "South", from (0, 0) to (100, 0):
+      (50, -80) tolerance: the shortcut would pass too far from (50, -80)
+
+    Route "Track", from (400, 0) to (500, 0):
+      (450, 3) tolerance: the shortcut would pass too far from (450, 3)
+
+    """
+  expect_loses(features.map(feature => feature[..]), "1", ["250,9", "650,3"], report)
+}

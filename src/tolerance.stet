@@ -59,6 +59,9 @@ pub spec fn Tolerance.is_written_as(self, text: Str) -> Bool {
   @top.value() == numerator * numerator and @bottom.value() == scale * scale
 }
 
+// The 64-bit digits that it takes up. Comparing two tolerances costs time for all of theirs.
+pub fn Tolerance.limbs(self) -> Int { @top.limbs() + @bottom.limbs() }
+
 pub fn Tolerance.is_finer_than(self, other: Tolerance) -> Bool {
   // Whichever of the two it picks, that one allows nothing that the other refuses.
   claim if result { @is_within(other) } else { other.is_within(self) } by {

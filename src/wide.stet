@@ -73,6 +73,14 @@ pub fn Wide.sign(self) -> Int {
   }
 }
 
+// The 64-bit digits that it takes up.
+pub fn Wide.limbs(self) -> Size {
+  match self {
+    :small(_) => 2
+    :large(n) => n.magnitude.limbs.size
+  }
+}
+
 // Uses the small form if the number fits in it.
 pub fn from_big(n: big.Integer) -> Wide {
   claim result.value() == n.value()
