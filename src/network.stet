@@ -6,9 +6,10 @@
 // it.
 import ./borders { Border }
 import ./course { Course, Shortcut, stays_near }
-import ./geometry { Point, in_order, segments_cross }
-import ./point_index { PointIndex }
+import ./geometry { Bounds, Point, in_order, segments_cross }
+import ./point_index { PointIndex, Summary }
 import ./sliver { Effect, Sliver }
+import ./strips { segment_misses }
 import ./tolerance { Tolerance }
 
 pub type Refusal =
@@ -117,18 +118,31 @@ fn Network.town_in_the_way(self, sliver: Sliver) -> Refusal? {
   :moves_town(town, sliver.effect_on(@towns.point(town)))
 }
 
+// Sums up the corners that are left, for `explain`. Each one reaches as far as its edges do.
+pub fn Network.summary(self) -> Summary {
+  @kept_corners.summary(id => {
+    corner = @corners[id]
+    course = @courses[corner.border]
+    var reach = Bounds.around(course.points[corner.vertex])
+    for vertex in course.neighbors(corner.vertex) { reach = reach.including(course.points[vertex]) }
+    reach
+  })
+}
+
 // Like `refusal`, but goes on to look for an edge that the shortcut would cross, or else a route to
-// name, for the report.
-pub fn Network.explain(self, border: Size, shortcut: Shortcut) -> Refusal? {
+// name, for the report. The sliver may hold most of the map, so these searches use `summary`.
+pub fn Network.explain(self, border: Size, shortcut: Shortcut, kept: Summary) -> Refusal? {
   reason = try @refusal(border, shortcut)
   if reason is not :passes_over(_) { return reason }
 
   course = @courses[border]
   sliver = Sliver.new(course.path(shortcut).map(vertex => course.points[vertex]))
-  id = @kept_corners.find(
-    bounds => sliver.may_reach(bounds),
-    (id, _) => @neighbor_across(@corners[id], sliver) is not none,
-  ) else return @line_passed_over(sliver) else reason
+  id = kept.find(
+    (bounds, reach) => {
+      sliver.may_reach(bounds) and not segment_misses(sliver.from(), sliver.to(), reach)
+    },
+    id => @neighbor_across(@corners[id], sliver) is not none,
+  ) else return @line_passed_over(sliver, kept) else reason
   corner = @corners[id]
   neighbor = @neighbor_across(corner, sliver) else panic("it was just found")
   (from, to) = in_order(@point(corner), neighbor)
@@ -137,15 +151,15 @@ pub fn Network.explain(self, border: Size, shortcut: Shortcut) -> Refusal? {
 
 // Names a border's vertex in the sliver, or else the first route in the file that has one there.
 // Returns none if the map has no stretch of route alone, since any vertex will then do.
-fn Network.line_passed_over(self, sliver: Sliver) -> Refusal? {
+fn Network.line_passed_over(self, sliver: Sliver, kept: Summary) -> Refusal? {
   if @routes.last() is some(none) { return none }
-  ids = @kept_corners.find_all(
-    bounds => sliver.may_reach(bounds),
-    point => sliver.effect_on(point) == :passed_over,
-  )
 
   // The borders are listed before the routes, and those are in the file's order.
-  corner = @corners[ids.min() else panic("a vertex is passed over")]
+  id = kept.find_least(
+    bounds => sliver.may_reach(bounds),
+    point => sliver.effect_on(point) == :passed_over,
+  ) else panic("a vertex is passed over")
+  corner = @corners[id]
   route = @routes[corner.border] else return :passes_over(@point(corner))
   :passes_over_route(route, @point(corner))
 }

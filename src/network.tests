@@ -26,7 +26,7 @@ fn Network.remove(edit self, point: Str) -> Refusal? {
 fn roof_refusal(features: [Str], tolerance: Str = "4") -> Refusal? {
   network = network_of(features, tolerance)
   (border, shortcut) = network.shortcut_past("10,14")
-  network.explain(border, shortcut)
+  network.explain(border, shortcut, network.summary())
 }
 
 test "a shortcut may use all of the tolerance, and no more" {

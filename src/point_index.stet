@@ -199,25 +199,82 @@ fn PointIndex.find_below(
   none
 }
 
-// Like `find`, but returns the id of every such point.
-pub fn PointIndex.find_all(
-  self,
-  may_hold: fn(Bounds) -> Bool,
-  accepts: fn(Point) -> Bool,
-) -> List<Size> {
-  var ids = List<Size>(), waiting: List<Size> = if @nodes.is_empty() { [] } else { [0] }
-  while waiting.pop() is some(at) {
-    node = @nodes[at]
-    if node.present == 0 or not may_hold(node.bounds) { continue }
+// An index that won't change any more, with enough about each node to skip it even where its points
+// are in the ground that's searched. Each point has a reach, which is a rectangle of the caller's.
+pub type Summary { index: read PointIndex, digests: List<Digest?> }
+
+// Of the points that a node still has, the least id, and the bounds of all their reaches.
+data Digest { least_id: Size, reach: Bounds }
+
+fn combined(first: Digest?, second: Digest?) -> Digest? {
+  (some(a), some(b)) = (first, second) else return first else second
+  Digest {
+    least_id: min(a.least_id, b.least_id),
+    reach: a.reach.including(b.reach.low).including(b.reach.high),
+  }
+}
+
+pub fn PointIndex.summary(self, reach_of: fn(Size) -> Bounds) -> Summary {
+  var digests: List<Digest?> = List.filled(@nodes.size, none)
+  for at, node in reverse @nodes {
     if node.children is some(first) {
-      waiting.extend([first, first + 1])
+      digests[at] = combined(digests[first], digests[first + 1])
       continue
     }
 
     for entry in @entries[node.low..node.high] {
-      if entry.is_present and accepts(entry.point) { ids.push(entry.id) }
+      if not entry.is_present { continue }
+      digests[at] = combined(digests[at], Digest { least_id: entry.id, reach: reach_of(entry.id) })
     }
   }
 
-  ids
+  Summary { index: self, digests }
+}
+
+// Like the index's `find`, but `may_hold` is given the points' reach after their bounds.
+pub fn Summary.find(
+  self,
+  may_hold: fn(Bounds, Bounds) -> Bool,
+  accepts: fn(Size) -> Bool,
+) -> Size? {
+  var waiting: List<Size> = if @digests.is_empty() { [] } else { [0] }
+  while waiting.pop() is some(at) {
+    (node, some(digest)) = (@index.nodes[at], @digests[at]) else continue
+    if not may_hold(node.bounds, digest.reach) { continue }
+    if node.children is some(first) {
+      waiting.extend([first + 1, first])
+      continue
+    }
+
+    for entry in @index.entries[node.low..node.high] {
+      if entry.is_present and accepts(entry.id) { return entry.id }
+    }
+  }
+
+  none
+}
+
+// Returns the least id of the points that `accepts` likes.
+pub fn Summary.find_least(self, may_hold: fn(Bounds) -> Bool, accepts: fn(Point) -> Bool) -> Size? {
+  var least: Size? = none, waiting: List<Size> = if @digests.is_empty() { [] } else { [0] }
+  while waiting.pop() is some(at) {
+    (node, some(digest)) = (@index.nodes[at], @digests[at]) else continue
+    if not is_less(digest.least_id, least) or not may_hold(node.bounds) { continue }
+    if node.children is some(first) {
+      // The half with the least id is searched first, so that the other can usually be skipped.
+      is_in_first = @digests[first]?.least_id == digest.least_id
+      waiting.extend(if is_in_first { [first + 1, first] } else { [first, first + 1] })
+      continue
+    }
+
+    for entry in @index.entries[node.low..node.high] {
+      if entry.is_present and is_less(entry.id, least) and accepts(entry.point) { least = entry.id }
+    }
+  }
+
+  least
+}
+
+fn is_less(id: Size, least: Size?) -> Bool {
+  if least is some(other) { id < other } else { true }
 }

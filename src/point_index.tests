@@ -10,11 +10,13 @@ test "the index finds the same points as a plain search" (seed: u32, count: u8) 
     if rng.chance(0.3) { index.remove(id) } else if window.has(point) { expected.push(id) }
   }
 
-  all = index.find_all(bounds => bounds.meets(window), point => window.has(point))
-  expect all.sorted() == expected
-
   var found = List<Size>()
   while index.find(bounds => bounds.meets(window), (_, point) => window.has(point)) is some(id) {
+    summary = index.summary(other => Bounds.around(points[other]))
+    expect summary.find((_, reach) => reach.meets(window), other => window.has(points[other])) == id
+    expect summary.find_least(bounds => bounds.meets(window), point => window.has(point))
+      == expected.first_where(other => not found.has(other))
+
     found.push(id)
     index.remove(id)
   }
@@ -23,6 +25,9 @@ test "the index finds the same points as a plain search" (seed: u32, count: u8) 
 }
 
 test "an empty index finds nothing" {
-  expect PointIndex.new([]).find(_ => true, (_, _) => true) is none
-  expect PointIndex.new([]).find_all(_ => true, _ => true).is_empty()
+  index = PointIndex.new([])
+  expect index.find(_ => true, (_, _) => true) is none
+  summary = index.summary(_ => panic("there are no points"))
+  expect summary.find((_, _) => true, _ => true) is none
+  expect summary.find_least(_ => true, _ => true) is none
 }

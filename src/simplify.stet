@@ -8,6 +8,7 @@ import ./course { Course, Shortcut }
 import ./finest
 import ./geometry { Point }
 import ./network { Corner, Network, Refusal }
+import ./point_index { Summary }
 import ./survey { Survey }
 import ./tolerance { Tolerance, squared_distance }
 
@@ -25,9 +26,10 @@ pub fn run(map: Atlas, found: Survey, general: Tolerance) -> Outcome {
   for border in 0..all_borders.size { take_long_shortcuts(edit lines, border) }
   remove_single_vertices(edit lines)
 
+  summary = lines.summary()
   var kept = found.junctions, outcomes = List<BorderOutcome>()
   for index, border in take all_borders {
-    blocked = blocked_on(lines, index)
+    blocked = blocked_on(lines, index, summary)
     for each_blocked in blocked { kept.add(each_blocked.vertex) }
     outcomes.push(BorderOutcome { border, blocked })
   }
@@ -41,12 +43,13 @@ pub fn run(map: Atlas, found: Survey, general: Tolerance) -> Outcome {
   Outcome { rings, route_parts, borders: outcomes }
 }
 
-fn blocked_on(lines: Network, border: Size) -> List<Blocked> {
+fn blocked_on(lines: Network, border: Size, summary: Summary) -> List<Blocked> {
   course = lines.courses[border]
   var blocked = List<Blocked>()
   for vertex in 0..course.size() {
     shortcut = course.shortcut_past(vertex) else continue
-    reason = lines.explain(border, shortcut) else panic("every vertex that could go has gone")
+    reason =
+      lines.explain(border, shortcut, summary) else panic("every vertex that could go has gone")
     blocked.push(Blocked { vertex: course.points[vertex], reason })
   }
 

@@ -50,6 +50,13 @@ pub fn Strip.misses(self, bounds: Bounds) -> Bool {
   is_beyond(bounds, @a, @b, @leftmost) or is_beyond(bounds, @b, @a, @rightmost)
 }
 
+// Returns true if the segment from a to b doesn't meet the rectangle.
+pub fn segment_misses(a: Point, b: Point, bounds: Bounds) -> Bool {
+  not Bounds.around(a).including(b).meets(bounds)
+    or is_beyond(bounds, a, b, a)
+    or is_beyond(bounds, b, a, a)
+}
+
 // Returns true if the whole rectangle is to the left of the line through `limit` that has the
 // direction from a to b.
 fn is_beyond(bounds: Bounds, a: Point, b: Point, limit: Point) -> Bool {
