@@ -3,7 +3,7 @@
 import ./geometry { Bounds, Point, is_on_segment, side }
 import ./path_parts { Part, are_parts_of, parts_of }
 import ./rays { is_enclosed, is_on_chord, is_on_path, winding, windings }
-import ./strips { Strip, outside_strip }
+import ./strips { Strip, outside_strip, segment_misses }
 
 const edges_per_leaf = 8
 
@@ -62,9 +62,40 @@ pub fn Sliver.from(self) -> Point { @path[0] }
 pub fn Sliver.to(self) -> Point { @path[@path.size - 1] }
 fn Sliver.bounds(self) -> Bounds { @parts[@parts.size - 1].bounds }
 
-// If this is false, no point in the rectangle is affected. The strips rule out most of the bounds
-// of a long diagonal, whether the shortcut runs along it or cuts it off.
+// If this is false, no point in the rectangle is affected.
 pub fn Sliver.may_reach(self, bounds: Bounds) -> Bool {
+  claim every point: Point {
+    if not result and bounds.has(point) { effect(@path, point) == :unaffected }
+  }
+
+  if not @is_near(bounds) { return false }
+
+  // If neither the shortcut nor the path runs through it, all of its points fare alike.
+  is_whole = segment_misses(@from(), @to(), bounds) and @passes_by(@parts.size - 1, bounds)
+  not is_whole or @effect_on(bounds.low) != :unaffected
+}
+
+// Returns true if this part of the path doesn't meet the rectangle.
+fn Sliver.passes_by(self, at: Size, bounds: Bounds) -> Bool {
+  require at < @parts.size
+
+  part = @parts[at]
+  if not part.bounds.meets(bounds) { return true }
+  if @strips[at] is some(strip) and strip.misses(bounds) { return true }
+  if part.halves is some((first, second)) {
+    return @passes_by(first, bounds) and @passes_by(second, bounds)
+  }
+
+  for i in part.start..part.end {
+    if not segment_misses(@path[i], @path[i + 1], bounds) { return false }
+  }
+
+  true
+}
+
+// A quick first test. The strips rule out most of the bounds of a long diagonal, whether the
+// shortcut runs along it or cuts it off.
+fn Sliver.is_near(self, bounds: Bounds) -> Bool {
   claim every point: Point {
     if not result and bounds.has(point) { effect(@path, point) == :unaffected }
   }

@@ -68,6 +68,16 @@ test "a search skips the ground beside a slanted tooth, though it's within the t
   expect sliver.may_reach(Bounds.around(points_of("50,50")[0]))
 }
 
+test "a search skips the ground beside a bend or inside a hook, and enters what's passed over" {
+  hook = Sliver.new(points_of("0,0 0,90 90,90 90,0 80,0 80,80 10,80 10,0"))
+  expect not hook.may_reach(Bounds { low: Point { x: 11, y: 0 }, high: Point { x: 79, y: 79 } })
+  expect hook.may_reach(Bounds { low: Point { x: 1, y: 1 }, high: Point { x: 9, y: 89 } })
+
+  bend = Sliver.new(points_of("0,0 10,50 100,0"))
+  expect not bend.may_reach(Bounds { low: Point { x: 56, y: 25 }, high: Point { x: 99, y: 49 } })
+  expect bend.may_reach(Bounds { low: Point { x: 55, y: 25 }, high: Point { x: 99, y: 49 } })
+}
+
 test "a slanted comb has the effects that a plain count of crossings gives" (seed: u32) {
   var rng = random.new(seed)
   slant = rng.between(-2, 2)

@@ -52,6 +52,7 @@ pub fn Strip.misses(self, bounds: Bounds) -> Bool {
 
 // Returns true if the segment from a to b doesn't meet the rectangle.
 pub fn segment_misses(a: Point, b: Point, bounds: Bounds) -> Bool {
+  if bounds.has(a) or bounds.has(b) { return false }
   not Bounds.around(a).including(b).meets(bounds)
     or is_beyond(bounds, a, b, a)
     or is_beyond(bounds, b, a, a)
