@@ -1,8 +1,9 @@
 # What the scripts that run large maps through $PROGRAM have in common.
 
 # Runs the awk code in $1, which draws a map by calling begin_region, vertex and end_region,
-# begin_route, waypoint and end_route, town, island and archipelago. It may first set tilt, which
-# turns the map by that many radians. While tolerance is set, each feature has it as a property.
+# begin_route, waypoint or circle, and end_route, town, island and archipelago. It may first set
+# tilt, which turns the map by that many radians. While tolerance is set, each feature has it as a
+# property.
 draw() {
   awk '
     function begin_feature(type) {
@@ -22,6 +23,12 @@ draw() {
     function waypoint(x, y) { printf "%s%s", gap, position(x, y); gap = "," }
     function end_route() { print "]}}" }
     function polar(radius, angle) { vertex(radius * cos(angle), radius * sin(angle)) }
+    function circle(radius, count, phase,  j, angle) {
+      for (j = 0; j <= count; j++) {
+        angle = (j % count + phase) * 6.283185307179586 / count
+        waypoint(radius * cos(angle), radius * sin(angle))
+      }
+    }
     function island(x, y) {
       begin_region(); vertex(x, y); vertex(x + 5, y); vertex(x + 5, y + 5); vertex(x, y + 5)
       end_region()
