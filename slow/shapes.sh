@@ -46,6 +46,11 @@ wandering_road='
   }
   end_route()
   for (i = 5; has_towns && i < 600000; i += 20) town(xs[i] + 300, ys[i])'
+staggered_contours='
+  for (k = 0; k < 200; k++) {
+    begin_route(); circle(1e9 - k * 77 % 200 * 1000, 3000, k * k % 199 / 199); end_route()
+  }
+  for (i = 0; has_towns && i < 30000; i++) town(i * 30000, 0)'
 
 # A spiral of 600 turns with towns all along its arm, where one shortcut grows a vertex at a time.
 draw '
@@ -81,5 +86,6 @@ try_shape "ragged comb" "is_ragged = 1; $comb"
 try_shape "spiral of 300 turns" "$spiral"
 try_shape "spiral road" "$spiral_road"
 try_shape "wandering road" "$wandering_road"
+try_shape "staggered contours" "$staggered_contours"
 echo "$failures failed"
 [ "$failures" = 0 ]

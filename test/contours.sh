@@ -4,9 +4,9 @@
 set -eu
 . "$(dirname "$0")/helpers.sh"
 
-# The contours of a cliff, from the outermost in. Each keeps 8 vertices.
+# The contours of a cliff. Each keeps 8 vertices.
 draw 'for (k = 0; k < 200; k++) { begin_route(); circle(1e9 - 500 * k, 5000); end_route() }'
-expect_in_seconds 100000000 "1000000 before, 1600 after"
+expect_in_any_order 100000000 "1000000 before, 1600 after"
 
 # The belts between them, as regions.
 draw '
