@@ -66,7 +66,7 @@ pub fn Network.point(self, corner: Corner) -> Point {
 pub fn Network.try_shortcut(edit self, border: Size, shortcut: Shortcut) -> Refusal? {
   claim if result is not none { identical(self, old self) }
 
-  if @refusal(border, shortcut) is some(reason) { return reason }
+  if @refusal(border, shortcut, :from_bend) is some(reason) { return reason }
   edit course = @courses[border]
   for vertex in course.follow(shortcut) { @kept_corners.remove(@first_corner[border] + vertex) }
   if not course.is_loop and shortcut == (Shortcut { start: 0, end: course.size() - 1 }) {
@@ -76,8 +76,12 @@ pub fn Network.try_shortcut(edit self, border: Size, shortcut: Shortcut) -> Refu
   none
 }
 
+// Where to start looking for a vertex in the way. Of many nested lines, the one nearest to the
+// path's bend is the last to go, so that's the one that's worth waiting for.
+type Search = from_bend | from_left
+
 // Returns the first reason that applies. It says `passes_over` where `explain` may say more.
-fn Network.refusal(self, border: Size, shortcut: Shortcut) -> Refusal? {
+fn Network.refusal(self, border: Size, shortcut: Shortcut, search: Search) -> Refusal? {
   claim if result is none {
     course = @courses[border]
     stays_near(course.points, shortcut.start, shortcut.end, course.tolerance.value)
@@ -91,10 +95,16 @@ fn Network.refusal(self, border: Size, shortcut: Shortcut) -> Refusal? {
   if path.size - 2 > course.spare or @straight.has(ends) { return :collapses }
 
   sliver = Sliver.new(path.map(vertex => course.points[vertex]))
-  @vertex_in_the_way(border, shortcut, sliver) else @town_in_the_way(sliver)
+  @vertex_in_the_way(border, shortcut, sliver, search) else @town_in_the_way(sliver)
 }
 
-fn Network.vertex_in_the_way(self, border: Size, shortcut: Shortcut, sliver: Sliver) -> Refusal? {
+fn Network.vertex_in_the_way(
+  self,
+  border: Size,
+  shortcut: Shortcut,
+  sliver: Sliver,
+  search: Search,
+) -> Refusal? {
   id = try @kept_corners.find(
     bounds => sliver.may_reach(bounds),
     (id, point) => {
@@ -103,6 +113,7 @@ fn Network.vertex_in_the_way(self, border: Size, shortcut: Shortcut, sliver: Sli
       is_own = corner.border == border and shortcut.start <= corner.vertex <= shortcut.end
       not is_own and sliver.effect_on(point) is :hit | :passed_over
     },
+    near: if search == :from_bend { sliver.path[sliver.path.size / 2] } else { none },
   )
 
   vertex = @point(@corners[id])
@@ -132,7 +143,7 @@ pub fn Network.summary(self) -> Summary {
 // Like `refusal`, but goes on to look for an edge that the shortcut would cross, or else a route to
 // name, for the report. The sliver may hold most of the map, so these searches use `summary`.
 pub fn Network.explain(self, border: Size, shortcut: Shortcut, kept: Summary) -> Refusal? {
-  reason = try @refusal(border, shortcut)
+  reason = try @refusal(border, shortcut, :from_left)
   if reason is not :passes_over(_) { return reason }
 
   course = @courses[border]

@@ -154,11 +154,12 @@ pub fn PointIndex.remove(edit self, id: Size) {
 }
 
 // Returns the id of a point that `accepts` likes. A rectangle is skipped unless `may_hold` is true
-// of it.
+// of it. The search starts from `near`, or else from the left or the bottom.
 pub fn PointIndex.find(
   self,
   may_hold: fn(Bounds) -> Bool,
   accepts: fn(Size, Point) -> Bool,
+  near: Point? = none,
 ) -> Size? {
   claim if result is some(id) { @get(id) is some(point) and accepts(id, point) }
   claim every id: Size {
@@ -167,7 +168,7 @@ pub fn PointIndex.find(
     }
   }
 
-  if @nodes.is_empty() { none } else { @find_below(0, may_hold, accepts) }
+  if @nodes.is_empty() { none } else { @find_below(0, may_hold, accepts, near) }
 }
 
 fn PointIndex.find_below(
@@ -175,6 +176,7 @@ fn PointIndex.find_below(
   at: Size,
   may_hold: fn(Bounds) -> Bool,
   accepts: fn(Size, Point) -> Bool,
+  near: Point?,
 ) -> Size? {
   require at < @nodes.size
   claim if result is some(id) { @get(id) is some(point) and accepts(id, point) }
@@ -189,7 +191,10 @@ fn PointIndex.find_below(
   node = @nodes[at]
   if node.present == 0 or not may_hold(node.bounds) { return none }
   if node.children is some(first) {
-    return @find_below(first, may_hold, accepts) else @find_below(first + 1, may_hold, accepts)
+    is_reversed = near is some(point) and node.has_in_second_half(point, @nodes[first + 1])
+    (sooner, later) = if is_reversed { (first + 1, first) } else { (first, first + 1) }
+    return @find_below(sooner, may_hold, accepts, near)
+      else @find_below(later, may_hold, accepts, near)
   }
 
   for entry in @entries[node.low..node.high] {
@@ -197,6 +202,11 @@ fn PointIndex.find_below(
   }
 
   none
+}
+
+// The point is on the second half's side of the line that divides the node. It may be outside both.
+fn Node.has_in_second_half(self, point: Point, second: Node) -> Bool {
+  if @bounds.is_wide() { point.x >= second.bounds.low.x } else { point.y >= second.bounds.low.y }
 }
 
 // An index that won't change any more, with enough about each node to skip it even where its points

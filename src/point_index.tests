@@ -24,6 +24,13 @@ test "the index finds the same points as a plain search" (seed: u32, count: u8) 
   expect found.sorted() == expected
 }
 
+test "a search that starts from a point comes to that point's neighbors first" {
+  index = PointIndex.new(List.filled_by(1000, x => Point { x, y: 0 }))
+  x = each(0, 333, 999)
+  id = index.find(_ => true, (_, _) => true, near: Point { x, y: 5 }) else panic("all are accepted")
+  expect (id - x).abs() < leaf_size
+}
+
 test "an empty index finds nothing" {
   index = PointIndex.new([])
   expect index.find(_ => true, (_, _) => true) is none

@@ -113,12 +113,13 @@ fn enqueue(edit queue: Heap<Candidate>, lines: Network, corner: Corner) {
 // Removes vertices one at a time until none can go. A refusal can only end when one of the vertex's
 // neighbors goes, or the vertex that was in its way, so those are the times that it's tried again.
 fn remove_single_vertices(edit lines: Network) {
-  var queue = Heap<Candidate>(), waiting_for = Map<Point, List<Corner>>()
+  var queue = Heap<Candidate>(), waiting_for = Map<Point, List<Candidate>>()
   for border, course in lines.courses {
     for vertex in 0..course.size() { enqueue(edit queue, lines, Corner { border, vertex }) }
   }
 
-  while queue.pop(is_before) is some(Candidate { span, corner }) {
+  while queue.pop(is_before) is some(candidate) {
+    Candidate { span, corner } = candidate
     border = corner.border
     shortcut = lines.courses[border].shortcut_past(corner.vertex) else continue
     if shortcut.end - shortcut.start != span { continue }  // It has been queued again since.
@@ -128,11 +129,11 @@ fn remove_single_vertices(edit lines: Network) {
       none => {
         for vertex in neighbors { enqueue(edit queue, lines, Corner { border, vertex }) }
         for waiter in waiting_for.swap_remove(lines.point(corner)) else [] {
-          enqueue(edit queue, lines, waiter)
+          queue.push(waiter, is_before)
         }
       }
       some(:touches(vertex) | :passes_over(vertex)) =>
-        waiting_for.get_or_insert(vertex, []).push(corner)
+        waiting_for.get_or_insert(vertex, []).push(candidate)
       some(_) => {}
     }
   }
