@@ -40,6 +40,11 @@ pub fn dot_product(a: Point, b: Point, c: Point, d: Point) -> Wide {
   first.add(difference(b.y, a.y).mul(difference(d.y, c.y)))
 }
 
+// The distance along the grid's lines, which is quick to work out.
+pub fn grid_distance(a: Point, b: Point) -> i128 {
+  (i128(b.x) - i128(a.x)).abs() + (i128(b.y) - i128(a.y)).abs()
+}
+
 pub type Side = left | straight | right
 
 // Says which way the direction from c to d turns from the direction from a to b.

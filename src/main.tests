@@ -713,3 +713,32 @@ test "long and short tolerances on one map each count to their last digit" with 
     """
   expect_loses(features.map(feature => feature[..]), "1", ["250,9", "650,3"], report)
 }
+
+test "nested lines go from the inside out, unless a town holds the innermost" with scenarios {
+  features: List<Str> = [
+    "Contour 1: ~ 0,0 50,9 100,0",
+    "Contour 2: ~ 0,-1 50,8 100,-1",
+    "Contour 3: ~ 0,-2 50,7 100,-2",
+    "Contour 4: ~ 0,-3 50,6 100,-3",
+    "Terrace 1: ~ 200,0 250,9 300,0",
+    "Terrace 2: ~ 200,0 250,8 300,0",
+    "Farm: 250,3",
+  ]
+  report = """
+    Regions: 0
+    Towns: 1
+    Routes: 6
+    Borders: 0 (0 shared)
+    Vertices: 16 before, 12 after
+    Junctions, which always stay: 10
+    Blocked removals: 2 (0 tolerance, 1 line, 0 collapse, 1 town)
+
+    Route "Terrace 1", from (200, 0) to (300, 0):
+      (250, 9) line: the shortcut would jump over "Terrace 2" at (250, 8)
+
+    Route "Terrace 2", from (200, 0) to (300, 0):
+      (250, 8) town: the shortcut would move "Farm" at (250, 3) across "Terrace 2"
+
+    """
+  expect_loses(features, "10", ["50,9", "50,8", "50,7", "50,6"], report)
+}

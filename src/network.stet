@@ -62,6 +62,15 @@ pub fn Network.point(self, corner: Corner) -> Point {
   @courses[corner.border].points[corner.vertex]
 }
 
+pub fn Network.has_vertex(self, border: Size, vertex: Point) -> Bool {
+  id = @kept_corners.find(
+    bounds => bounds.has(vertex),
+    (id, point) => point == vertex and @corners[id].border == border,
+  )
+
+  id is not none
+}
+
 // Takes the shortcut if it's safe. Otherwise it changes nothing, and says why.
 pub fn Network.try_shortcut(edit self, border: Size, shortcut: Shortcut) -> Refusal? {
   claim if result is not none { identical(self, old self) }

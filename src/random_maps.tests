@@ -199,6 +199,34 @@ pub fn random_bay(seed: u32) -> Atlas {
   map
 }
 
+// A few long, wavy routes that are much closer to each other than their own vertices are, in any
+// order, with a town or two among them.
+pub fn random_contours(seed: u32) -> Atlas {
+  var rng = random.new(seed), height = 0, slope = 0
+  heights = List.filled_by(rng.between(64, 70), _ => {
+    slope = (slope + rng.between(-3, 3)).clamp(-9, 9)
+    height += slope
+    height
+  })
+
+  var map = Atlas { regions: [], rings: [], towns: [] }
+  var levels = List.filled_by(rng.between(2, 3), level => level * 3)
+  rng.shuffle(edit levels)
+  for level in levels {
+    add_route(edit map, List.filled_by(heights.size, i => Point {
+      x: i * 20,
+      y: heights[i] + level + rng.below(3),
+    }))
+  }
+
+  for _ in 0..rng.below(3) {
+    i = rng.below(heights.size)
+    map.towns.push(Town { name: "T", point: near(edit rng, Point { x: i * 20, y: heights[i] }) })
+  }
+
+  map
+}
+
 fn add_route(edit map: Atlas, points: List<Point>) {
   map.route_parts.push(RoutePart { route: map.routes.size, points })
   map.routes.push("R{map.routes.size}")

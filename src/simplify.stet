@@ -1,16 +1,16 @@
 // Chooses which shortcuts to try. Whether one is safe is up to the network.
 //
-// The first pass tries long shortcuts, as Douglas and Peucker's method does. The second tries each
-// vertex that's left, since what was in its way may have gone by then.
+// The first pass tries long shortcuts. The second tries each vertex that's left, since what was in
+// its way may have gone by then.
 import ./atlas { Atlas, Ring, RoutePart }
 import ./borders { Border }
-import ./course { Course, Shortcut }
 import ./finest
 import ./geometry { Point }
+import ./long_shortcuts
 import ./network { Corner, Network, Refusal }
 import ./point_index { Summary }
 import ./survey { Survey }
-import ./tolerance { Tolerance, squared_distance }
+import ./tolerance { Tolerance }
 
 pub data Outcome { rings: List<Ring>, route_parts: List<RoutePart>, borders: List<BorderOutcome> }
 
@@ -23,7 +23,7 @@ pub fn run(map: Atlas, found: Survey, general: Tolerance) -> Outcome {
   all_borders = borders.find(found)
   tolerances = finest.along(all_borders, map, general)
   var lines = Network.new(all_borders, tolerances, map.towns.map(town => town.point))
-  for border in 0..all_borders.size { take_long_shortcuts(edit lines, border) }
+  long_shortcuts.take_all(edit lines)
   remove_single_vertices(edit lines)
 
   summary = lines.summary()
@@ -54,46 +54,6 @@ fn blocked_on(lines: Network, border: Size, summary: Summary) -> List<Blocked> {
   }
 
   blocked
-}
-
-fn take_long_shortcuts(edit lines: Network, border: Size) {
-  ends = first_ends(lines.courses[border])
-  for i in 1..ends.size { shorten(edit lines, border, ends[i - 1], ends[i], depth: 0) }
-}
-
-// A closed border starts from a wide triangle, so that a small island isn't left as a splinter.
-fn first_ends(course: Course) -> List<Size> {
-  points = course.points
-  last = if course.is_loop { course.size() } else { course.size() - 1 }
-  if points[0] != points[last] { return [0, last] }
-  second = farthest(points, 1, last, points[0], points[0])
-  third = farthest(points, 1, last, points[0], points[second])
-  [0, min(second, third), max(second, third), last]
-}
-
-// On a zigzag or a spiral, the farthest vertex can be next to an end every time, and that would
-// take quadratic time. So below this depth, a stretch is split somewhere in its middle half.
-const max_uneven_splits = 24
-
-// Tries the shortcut from start to end. If it's refused, splits it at its farthest vertex.
-fn shorten(edit lines: Network, border: Size, start: Size, end: Size, depth: Int) {
-  if end - start < 2 or lines.try_shortcut(border, Shortcut { start, end }) is none { return }
-  points = lines.courses[border].points
-  margin = if depth < max_uneven_splits { 0 } else { (end - start) / 4 }
-  split = farthest(points, start + 1 + margin, end - margin, points[start], points[end])
-  shorten(edit lines, border, start, split, depth + 1)
-  shorten(edit lines, border, split, end, depth + 1)
-}
-
-// Returns the position in low..high whose point is farthest from the segment from a to b.
-fn farthest(points: [Point], low: Size, high: Size, a: Point, b: Point) -> Size {
-  var best = low, record = squared_distance(a, b, points[low])
-  for at in low + 1..high {
-    distance = squared_distance(a, b, points[at])
-    if distance.is_above(record) { (best, record) = (at, distance) }
-  }
-
-  best
 }
 
 // A vertex to try, and the number of original edges that its shortcut had when it was queued.

@@ -2,7 +2,9 @@ import random
 import ./atlas { Town }
 import ./audit
 import ./model { expect_sound }
-import ./random_maps { give_tolerances, moved, random_bay, random_map, random_map_with_routes }
+import ./random_maps {
+  give_tolerances, moved, random_bay, random_contours, random_map, random_map_with_routes,
+}
 import ./route_model
 import ./samples { map_of, spelled, tolerance_of }
 
@@ -264,6 +266,12 @@ test "whatever a shortcut across a crowded bay is said to meet is at the place n
   set_time_limit(120s)
   map = random_bay(seed)
   expect_sound_with_true_reasons(map, survey.of(map), [30])
+}
+
+test "lines that wait for each other keep every rule, and no vertex that could go" (seed: u32) {
+  set_time_limit(120s)
+  map = random_contours(seed)
+  expect_sound_with_true_reasons(map, survey.of(map), [if seed % 2 == 0 { 9 } else { 99 }])
 }
 
 test "each feature keeps to its own tolerance, and no vertex stays that all could spare" (

@@ -1,5 +1,5 @@
 // The ground between two parallel lines. Unlike a rectangle, it can fit a slanted path closely.
-import ./geometry { Bounds, Point, cross, turn }
+import ./geometry { Bounds, Point, cross, grid_distance, turn }
 import ./rays { is_outside }
 
 // The lines have the direction from a to b, and pass through `leftmost` and `rightmost`.
@@ -36,10 +36,6 @@ pub fn Strip.lengthwise(path: [Point]) -> Strip {
   start = path[0]
   far = path.max_by(point => grid_distance(start, point)) else panic("a path has vertices")
   Strip.along(start, far, path)
-}
-
-fn grid_distance(a: Point, b: Point) -> i128 {
-  (i128(b.x) - i128(a.x)).abs() + (i128(b.y) - i128(a.y)).abs()
 }
 
 pub fn Strip.misses(self, bounds: Bounds) -> Bool {
