@@ -7,6 +7,10 @@ import ./strips { Strip, outside_strip, segment_misses }
 
 const edges_per_leaf = 8
 
+// On a spiral, every outer turn's bounds are around a rectangle, and it's quicker to search that
+// than to rule them all out. This is enough to follow one turn of a million edges down to a leaf.
+const max_parts_to_try = 48
+
 pub type Sliver {
   pub readonly path: List<Point>,
   parts: List<Part>,
@@ -71,19 +75,24 @@ pub fn Sliver.may_reach(self, bounds: Bounds) -> Bool {
   if not @is_near(bounds) { return false }
 
   // If neither the shortcut nor the path runs through it, all of its points fare alike.
-  is_whole = segment_misses(@from(), @to(), bounds) and @passes_by(@parts.size - 1, bounds)
+  var tries = 0
+  is_whole =
+    segment_misses(@from(), @to(), bounds) and @passes_by(@parts.size - 1, bounds, edit tries)
   not is_whole or @effect_on(bounds.low) != :unaffected
 }
 
-// Returns true if this part of the path doesn't meet the rectangle.
-fn Sliver.passes_by(self, at: Size, bounds: Bounds) -> Bool {
+// If this is true, this part of the path doesn't meet the rectangle.
+fn Sliver.passes_by(self, at: Size, bounds: Bounds, edit tries: Int) -> Bool {
   require at < @parts.size
+
+  if tries >= max_parts_to_try { return false }
+  tries += 1
 
   part = @parts[at]
   if not part.bounds.meets(bounds) { return true }
   if @strips[at] is some(strip) and strip.misses(bounds) { return true }
   if part.halves is some((first, second)) {
-    return @passes_by(first, bounds) and @passes_by(second, bounds)
+    return @passes_by(first, bounds, edit tries) and @passes_by(second, bounds, edit tries)
   }
 
   for i in part.start..part.end {
