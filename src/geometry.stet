@@ -63,6 +63,11 @@ fn quick_cross_sign(a: Point, b: Point, c: Point, d: Point) -> Int? {
   Int(first > second) - Int(first < second)
 }
 
+// The lines through a and b and through c and d are within about 7 degrees of each other.
+pub fn are_nearly_parallel(a: Point, b: Point, c: Point, d: Point) -> Bool {
+  dot_product(a, b, c, d).squared().is_above(cross_product(a, b, c, d).mul(:small(8)).squared())
+}
+
 // Says where a point is, for someone who looks from a to b.
 pub fn side(a: Point, b: Point, point: Point) -> Side {
   claim (result == :left) == (cross(a, b, a, point) > 0)

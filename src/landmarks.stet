@@ -1,6 +1,7 @@
 // The points that no line may pass over, hit or leave behind: the towns, and the vertices that
 // remain.
-import ./geometry { Bounds, Point }
+import ./cells { Cell }
+import ./geometry { Point }
 import ./point_index { PointIndex }
 import ./sliver { Sliver, effect }
 
@@ -25,7 +26,7 @@ pub fn Landmarks.are_spared_by(self, path: [Point]) -> Bool {
   if path.size == 2 { return true }
   sliver = Sliver.new(path)
   affected = @index.find(
-    bounds => is_out_of_reach(sliver, bounds) != true,
+    cell => is_out_of_reach(sliver, cell) != true,
     (_, point) => is_unaffected(sliver, point) != true,
   )
 
@@ -34,5 +35,5 @@ pub fn Landmarks.are_spared_by(self, path: [Point]) -> Bool {
 
 // These two are never none. To a proof, an optional result shows that the call has returned, which
 // it needs to know of the calls that the index makes (`stet doc PROVE-MORE.grows`).
-fn is_out_of_reach(sliver: Sliver, bounds: Bounds) -> Bool? { not sliver.may_reach(bounds) }
+fn is_out_of_reach(sliver: Sliver, cell: Cell) -> Bool? { not sliver.may_reach(cell) }
 fn is_unaffected(sliver: Sliver, point: Point) -> Bool? { sliver.effect_on(point) == :unaffected }

@@ -64,7 +64,7 @@ pub fn Network.point(self, corner: Corner) -> Point {
 
 pub fn Network.has_vertex(self, border: Size, vertex: Point) -> Bool {
   id = @kept_corners.find(
-    bounds => bounds.has(vertex),
+    cell => cell.bounds.has(vertex),
     (id, point) => point == vertex and @corners[id].border == border,
   )
 
@@ -115,7 +115,7 @@ fn Network.vertex_in_the_way(
   search: Search,
 ) -> Refusal? {
   id = try @kept_corners.find(
-    bounds => sliver.may_reach(bounds),
+    cell => sliver.may_reach(cell),
     (id, point) => {
       // The path's own vertices are meant to be left behind, and on a spiral they're slow to place.
       corner = @corners[id]
@@ -131,7 +131,7 @@ fn Network.vertex_in_the_way(
 
 fn Network.town_in_the_way(self, sliver: Sliver) -> Refusal? {
   town = try @towns.find(
-    bounds => sliver.may_reach(bounds),
+    cell => sliver.may_reach(cell),
     (_, point) => sliver.effect_on(point) != :unaffected,
   )
 
@@ -158,8 +158,8 @@ pub fn Network.explain(self, border: Size, shortcut: Shortcut, kept: Summary) ->
   course = @courses[border]
   sliver = Sliver.new(course.path(shortcut).map(vertex => course.points[vertex]))
   id = kept.find(
-    (bounds, reach) => {
-      sliver.may_reach(bounds) and not segment_misses(sliver.from(), sliver.to(), reach)
+    (cell, reach) => {
+      not segment_misses(sliver.from(), sliver.to(), reach) and sliver.may_reach(cell)
     },
     id => @neighbor_across(@corners[id], sliver) is not none,
   ) else return @line_passed_over(sliver, kept) else reason
@@ -176,7 +176,7 @@ fn Network.line_passed_over(self, sliver: Sliver, kept: Summary) -> Refusal? {
 
   // The borders are listed before the routes, and those are in the file's order.
   id = kept.find_least(
-    bounds => sliver.may_reach(bounds),
+    cell => sliver.may_reach(cell),
     point => sliver.effect_on(point) == :passed_over,
   ) else panic("a vertex is passed over")
   corner = @corners[id]

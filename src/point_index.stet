@@ -1,13 +1,24 @@
 // Finds the points in some part of the map without looking at all the others. It's a k-d tree.
-import ./geometry { Bounds, Point }
+//
+// Where lines are packed side by side, any upright rectangle around one edge holds points of them
+// all. So a node like that is split along its grain, which is the way that those lines run.
+import ./cells { Cell }
+import ./geometry { Bounds, Point, are_nearly_parallel, grid_distance, turn }
+import ./strips { Strip }
 
 const leaf_size = 8
+
+// A smaller node than this has too few lines to be worth splitting along its grain.
+const min_size_for_grain = 24
+
+// The direction from one point to another.
+type Grain = (Point, Point)
 
 // A point's id is its position in the list that the index was made from.
 data Entry { point: Point, id: Size, is_present: Bool }
 
 // A node has the entries from low to high. Its two halves are the nodes `children` and the next.
-data Node { low: Size, high: Size, bounds: Bounds, present: Size, children: Size? }
+data Node { low: Size, high: Size, cell: Cell, present: Size, children: Size? }
 
 pub type PointIndex { entries: List<Entry>, nodes: List<Node>, position_of: List<Size> }
   claim @position_of.size == @entries.size
@@ -35,8 +46,7 @@ spec fn is_tree(nodes: [Node], size: Int) -> Bool {
 }
 
 spec fn surrounds(node: Node, entries: [Entry]) -> Bool {
-  node.high <= entries.size
-    and every at in node.low..node.high { node.bounds.has(entries[at].point) }
+  node.high <= entries.size and every at in node.low..node.high { node.cell.has(entries[at].point) }
 }
 
 // A count that's too high would only make a search slower.
@@ -56,7 +66,7 @@ pub fn PointIndex.new(points: [Point]) -> PointIndex {
 
   var entries = List.filled_by(points.size, id => Entry { point: points[id], id, is_present: true })
   spec unsorted = entries
-  nodes = arrange(edit entries)
+  nodes = arrange(edit entries, points)
   var position_of: List<Size> = List.filled(points.size, 0)
   for position, entry in entries {
     invariant every earlier in 0..position { position_of[entries[earlier].id] == earlier }
@@ -68,14 +78,14 @@ pub fn PointIndex.new(points: [Point]) -> PointIndex {
 }
 
 // Sorts the entries so that each node's are together, and returns the nodes.
-fn arrange(edit entries: List<Entry>) -> List<Node> {
+fn arrange(edit entries: List<Entry>, points: [Point]) -> List<Node> {
   claim is_permutation(entries, old entries) and is_tree(result, entries.size)
   claim every node in result {
     surrounds(node, entries) and node.present == node.high - node.low
   }
 
   var nodes = List<Node>(), next = 0
-  if not entries.is_empty() { nodes.push(node_for(entries, 0, entries.size)) }
+  if not entries.is_empty() { nodes.push(node_for(entries, 0, entries.size, none)) }
   while nodes.get(next) is some(node) {
     // Sorting a node that's still waiting moves no entry into or out of another node.
     invariant 0 <= next and every waiting in next..nodes.size {
@@ -86,12 +96,14 @@ fn arrange(edit entries: List<Entry>) -> List<Node> {
       }
     }
 
-    if node.high - node.low > leaf_size {
-      sort_across(edit entries, node)
-      middle = (node.low + node.high) / 2
+    (low, high) = (node.low, node.high)
+    if high - low > leaf_size {
+      grain = grain_of(entries[low..high], node.cell.bounds, points)
+      sort_across(edit entries, node, grain)
+      middle = (low + high) / 2
       nodes[next].children = nodes.size
-      nodes.push(node_for(entries, node.low, middle))
-      nodes.push(node_for(entries, middle, node.high))
+      nodes.push(node_for(entries, low, middle, grain))
+      nodes.push(node_for(entries, middle, high, grain))
     }
 
     next += 1
@@ -103,8 +115,25 @@ fn arrange(edit entries: List<Entry>) -> List<Node> {
 spec fn are_apart(a: Node, b: Node) -> Bool { a.high <= b.low or b.high <= a.low }
 spec fn is_part(a: Node, b: Node) -> Bool { b.low <= a.low and a.high <= b.high }
 
-// Sorts a node's entries along its longer side.
-fn sort_across(edit entries: List<Entry>, node: Node) {
+// Points are mostly listed line by line, so each one's edge is taken to run to the next. A node has
+// a grain if a few of its edges all run the same way, and each spans a good part of it. A wrong
+// guess only costs time.
+fn grain_of(entries: [Entry], bounds: Bounds, points: [Point]) -> Grain? {
+  if entries.size < min_size_for_grain { return none }
+  middle = entries[entries.size / 2]
+  (a, b) = (middle.point, try points.get(middle.id + 1))
+  for eighths in [1, 3, 5, 7] {
+    entry = entries[entries.size * eighths / 8]
+    (c, d) = (entry.point, try points.get(entry.id + 1))
+    is_long = 4 * grid_distance(c, d) >= grid_distance(bounds.low, bounds.high)
+    if not is_long or not are_nearly_parallel(a, b, c, d) { return none }
+  }
+
+  (a, b)
+}
+
+// Sorts a node's entries from the right of its grain to the left, or else along its longer side.
+fn sort_across(edit entries: List<Entry>, node: Node, grain: Grain?) {
   require node.low <= node.high <= entries.size
   claim is_permutation(entries, old entries)
   claim every other: Node {
@@ -113,17 +142,26 @@ fn sort_across(edit entries: List<Entry>, node: Node) {
     }
   }
 
-  is_wide = node.bounds.is_wide()
+  if grain is some((a, b)) {
+    return entries[node.low..node.high].sort_with((p, q) => turn(a, b, p.point, q.point) == :left)
+  }
+
+  is_wide = node.cell.bounds.is_wide()
   entries[node.low..node.high].sort_by_int(e => if is_wide { e.point.x } else { e.point.y })
 }
 
-fn node_for(entries: [Entry], low: Size, high: Size) -> Node {
-  claim result == Node { low, high, bounds: result.bounds, present: high - low, children: none }
+fn node_for(entries: [Entry], low: Size, high: Size, grain: Grain?) -> Node {
+  claim result == Node { low, high, cell: result.cell, present: high - low, children: none }
   claim surrounds(result, entries)
 
   var bounds = Bounds.around(entries[low].point)
   for entry in entries[low..high] { bounds = bounds.including(entry.point) }
-  Node { low, high, bounds, present: high - low, children: none }
+  var cell = Cell { bounds }
+  if grain is some((a, b)) {
+    cell.strip = Box.of(Strip.along(a, b, entries[low..high].map(entry => entry.point)))
+  }
+
+  Node { low, high, cell, present: high - low, children: none }
 }
 
 pub fn PointIndex.point(self, id: Size) -> Point {
@@ -153,18 +191,18 @@ pub fn PointIndex.remove(edit self, id: Size) {
   }
 }
 
-// Returns the id of a point that `accepts` likes. A rectangle is skipped unless `may_hold` is true
+// Returns the id of a point that `accepts` likes. A cell is skipped unless `may_hold` is true
 // of it. The search starts from `near`, or else from the left or the bottom.
 pub fn PointIndex.find(
   self,
-  may_hold: fn(Bounds) -> Bool,
+  may_hold: fn(Cell) -> Bool,
   accepts: fn(Size, Point) -> Bool,
   near: Point? = none,
 ) -> Size? {
   claim if result is some(id) { @get(id) is some(point) and accepts(id, point) }
   claim every id: Size {
     if result is none and @get(id) is some(point) {
-      not accepts(id, point) or any bounds: Bounds { bounds.has(point) and not may_hold(bounds) }
+      not accepts(id, point) or any cell: Cell { cell.has(point) and not may_hold(cell) }
     }
   }
 
@@ -174,7 +212,7 @@ pub fn PointIndex.find(
 fn PointIndex.find_below(
   self,
   at: Size,
-  may_hold: fn(Bounds) -> Bool,
+  may_hold: fn(Cell) -> Bool,
   accepts: fn(Size, Point) -> Bool,
   near: Point?,
 ) -> Size? {
@@ -184,12 +222,12 @@ fn PointIndex.find_below(
     entry = @entries[position]
     if result is none and entry.is_present {
       not accepts(entry.id, entry.point)
-        or any bounds: Bounds { bounds.has(entry.point) and not may_hold(bounds) }
+        or any cell: Cell { cell.has(entry.point) and not may_hold(cell) }
     }
   }
 
   node = @nodes[at]
-  if node.present == 0 or not may_hold(node.bounds) { return none }
+  if node.present == 0 or not may_hold(node.cell) { return none }
   if node.children is some(first) {
     is_reversed = near is some(point) and node.has_in_second_half(point, @nodes[first + 1])
     (sooner, later) = if is_reversed { (first + 1, first) } else { (first, first + 1) }
@@ -206,7 +244,9 @@ fn PointIndex.find_below(
 
 // The point is on the second half's side of the line that divides the node. It may be outside both.
 fn Node.has_in_second_half(self, point: Point, second: Node) -> Bool {
-  if @bounds.is_wide() { point.x >= second.bounds.low.x } else { point.y >= second.bounds.low.y }
+  if second.cell.strip is some(strip) { return not strip.value.has_on_right(point) }
+  low = second.cell.bounds.low
+  if @cell.bounds.is_wide() { point.x >= low.x } else { point.y >= low.y }
 }
 
 // An index that won't change any more, with enough about each node to skip it even where its points
@@ -241,16 +281,12 @@ pub fn PointIndex.summary(self, reach_of: fn(Size) -> Bounds) -> Summary {
   Summary { index: self, digests }
 }
 
-// Like the index's `find`, but `may_hold` is given the points' reach after their bounds.
-pub fn Summary.find(
-  self,
-  may_hold: fn(Bounds, Bounds) -> Bool,
-  accepts: fn(Size) -> Bool,
-) -> Size? {
+// Like the index's `find`, but `may_hold` is given the points' reach after their cell.
+pub fn Summary.find(self, may_hold: fn(Cell, Bounds) -> Bool, accepts: fn(Size) -> Bool) -> Size? {
   var waiting: List<Size> = if @digests.is_empty() { [] } else { [0] }
   while waiting.pop() is some(at) {
     (node, some(digest)) = (@index.nodes[at], @digests[at]) else continue
-    if not may_hold(node.bounds, digest.reach) { continue }
+    if not may_hold(node.cell, digest.reach) { continue }
     if node.children is some(first) {
       waiting.extend([first + 1, first])
       continue
@@ -265,11 +301,11 @@ pub fn Summary.find(
 }
 
 // Returns the least id of the points that `accepts` likes.
-pub fn Summary.find_least(self, may_hold: fn(Bounds) -> Bool, accepts: fn(Point) -> Bool) -> Size? {
+pub fn Summary.find_least(self, may_hold: fn(Cell) -> Bool, accepts: fn(Point) -> Bool) -> Size? {
   var least: Size? = none, waiting: List<Size> = if @digests.is_empty() { [] } else { [0] }
   while waiting.pop() is some(at) {
     (node, some(digest)) = (@index.nodes[at], @digests[at]) else continue
-    if not is_less(digest.least_id, least) or not may_hold(node.bounds) { continue }
+    if not is_less(digest.least_id, least) or not may_hold(node.cell) { continue }
     if node.children is some(first) {
       // The half with the least id is searched first, so that the other can usually be skipped.
       is_in_first = @digests[first]?.least_id == digest.least_id

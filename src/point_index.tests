@@ -11,10 +11,10 @@ test "the index finds the same points as a plain search" (seed: u32, count: u8) 
   }
 
   var found = List<Size>()
-  while index.find(bounds => bounds.meets(window), (_, point) => window.has(point)) is some(id) {
+  while index.find(cell => cell.bounds.meets(window), (_, point) => window.has(point)) is some(id) {
     summary = index.summary(other => Bounds.around(points[other]))
     expect summary.find((_, reach) => reach.meets(window), other => window.has(points[other])) == id
-    expect summary.find_least(bounds => bounds.meets(window), point => window.has(point))
+    expect summary.find_least(cell => cell.bounds.meets(window), point => window.has(point))
       == expected.first_where(other => not found.has(other))
 
     found.push(id)
@@ -29,6 +29,26 @@ test "a search that starts from a point comes to that point's neighbors first" {
   x = each(0, 333, 999)
   id = index.find(_ => true, (_, _) => true, near: Point { x, y: 5 }) else panic("all are accepted")
   expect (id - x).abs() < leaf_size
+}
+
+test "among 200 packed, slanted lines, a search along an edge tries only a few points" {
+  points = List.filled_by(200 * 20, id => {
+    (line, along) = (id / 20, id % 20 * 100_000 + id / 20 * 7919 % 100_000)
+    Point { x: along, y: along + line * 3 }
+  })
+
+  index = PointIndex.new(points)
+  from = each(5, 2010, 3990)
+  var tried = List<Size>()
+  _ = index.find(
+    cell => not cell.misses(points[from], points[from + 1]),
+    (id, _) => {
+      tried.push(id)
+      false
+    },
+  )
+
+  expect tried.has(from) and tried.has(from + 1) and tried.size < 64
 }
 
 test "an empty index finds nothing" {

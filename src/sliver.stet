@@ -1,13 +1,14 @@
 // The ground between a path and the shortcut that joins its ends. This is the ground that would
 // change hands, so a shortcut is safe if there's no town or other vertex on it.
+import ./cells { Cell }
 import ./geometry { Bounds, Point, is_on_segment, side }
 import ./path_parts { Part, are_parts_of, parts_of }
 import ./rays { is_enclosed, is_on_chord, is_on_path, winding, windings }
-import ./strips { Strip, outside_strip, segment_misses }
+import ./strips { Strip, outside_strip }
 
 const edges_per_leaf = 8
 
-// On a spiral, every outer turn's bounds are around a rectangle, and it's quicker to search that
+// On a spiral, every outer turn's bounds are around a cell, and it's quicker to search the cell
 // than to rule them all out. This is enough to follow one turn of a million edges down to a leaf.
 const max_parts_to_try = 48
 
@@ -66,37 +67,38 @@ pub fn Sliver.from(self) -> Point { @path[0] }
 pub fn Sliver.to(self) -> Point { @path[@path.size - 1] }
 fn Sliver.bounds(self) -> Bounds { @parts[@parts.size - 1].bounds }
 
-// If this is false, no point in the rectangle is affected.
-pub fn Sliver.may_reach(self, bounds: Bounds) -> Bool {
+// If this is false, no point in the cell is affected.
+pub fn Sliver.may_reach(self, cell: Cell) -> Bool {
   claim every point: Point {
-    if not result and bounds.has(point) { effect(@path, point) == :unaffected }
+    if not result and cell.has(point) { effect(@path, point) == :unaffected }
   }
 
-  if not @is_near(bounds) { return false }
+  if not @is_near(cell.bounds) { return false }
 
-  // If neither the shortcut nor the path runs through it, all of its points fare alike.
+  // If neither the shortcut nor the path runs through the cell, all of its points fare alike.
   var tries = 0
-  is_whole =
-    segment_misses(@from(), @to(), bounds) and @passes_by(@parts.size - 1, bounds, edit tries)
-  not is_whole or @effect_on(bounds.low) != :unaffected
+  if not cell.misses(@from(), @to()) { return true }
+  if not @passes_by(@parts.size - 1, cell, edit tries) { return true }
+  sample = cell.sample() else return true
+  @effect_on(sample) != :unaffected
 }
 
-// If this is true, this part of the path doesn't meet the rectangle.
-fn Sliver.passes_by(self, at: Size, bounds: Bounds, edit tries: Int) -> Bool {
+// If this is true, this part of the path doesn't meet the cell.
+fn Sliver.passes_by(self, at: Size, cell: Cell, edit tries: Int) -> Bool {
   require at < @parts.size
 
   if tries >= max_parts_to_try { return false }
   tries += 1
 
   part = @parts[at]
-  if not part.bounds.meets(bounds) { return true }
-  if @strips[at] is some(strip) and strip.misses(bounds) { return true }
+  if not part.bounds.meets(cell.bounds) { return true }
+  if @strips[at] is some(strip) and strip.misses(cell.bounds) { return true }
   if part.halves is some((first, second)) {
-    return @passes_by(first, bounds, edit tries) and @passes_by(second, bounds, edit tries)
+    return @passes_by(first, cell, edit tries) and @passes_by(second, cell, edit tries)
   }
 
   for i in part.start..part.end {
-    if not segment_misses(@path[i], @path[i + 1], bounds) { return false }
+    if not cell.misses(@path[i], @path[i + 1]) { return false }
   }
 
   true

@@ -58,24 +58,34 @@ test "a long path has the effects that a plain count of crossings gives" (seed: 
     effect = plain_effect(path, point)
     expect sliver.effect_on(point) == effect
     bounds = Bounds.around(point).including(near(point, 2, edit rng))
-    expect effect == :unaffected or sliver.may_reach(bounds)
+    expect effect == :unaffected or sliver.may_reach(Cell { bounds })
+
+    others = [near(point, 9, edit rng), near(point, 1, edit rng)]
+    strip = Strip.along(point, others[0], [point, others[0], others[1]])
+    around = Bounds.around(point).including(others[0]).including(others[1])
+    expect effect == :unaffected or sliver.may_reach(Cell { bounds: around, strip: Box.of(strip) })
   }
 }
 
 test "a search skips the ground beside a slanted tooth, though it's within the tooth's bounds" {
   sliver = Sliver.new(points_of(each("0,0 100,100 4,0", "0,0 48,52 100,100")))
-  expect not sliver.may_reach(Bounds.around(points_of(each("60,50", "40,50"))[0]))
-  expect sliver.may_reach(Bounds.around(points_of("50,50")[0]))
+  expect not sliver.may_reach(Cell { bounds: Bounds.around(points_of(each("60,50", "40,50"))[0]) })
+  expect sliver.may_reach(Cell { bounds: Bounds.around(points_of("50,50")[0]) })
+}
+
+fn rectangle(corners: Str) -> Cell {
+  points = points_of(corners)
+  Cell { bounds: Bounds { low: points[0], high: points[1] } }
 }
 
 test "a search skips the ground beside a bend or inside a hook, and enters what's passed over" {
   hook = Sliver.new(points_of("0,0 0,90 90,90 90,0 80,0 80,80 10,80 10,0"))
-  expect not hook.may_reach(Bounds { low: Point { x: 11, y: 0 }, high: Point { x: 79, y: 79 } })
-  expect hook.may_reach(Bounds { low: Point { x: 1, y: 1 }, high: Point { x: 9, y: 89 } })
+  expect not hook.may_reach(rectangle("11,0 79,79"))
+  expect hook.may_reach(rectangle("1,1 9,89"))
 
   bend = Sliver.new(points_of("0,0 10,50 100,0"))
-  expect not bend.may_reach(Bounds { low: Point { x: 56, y: 25 }, high: Point { x: 99, y: 49 } })
-  expect bend.may_reach(Bounds { low: Point { x: 55, y: 25 }, high: Point { x: 99, y: 49 } })
+  expect not bend.may_reach(rectangle("56,25 99,49"))
+  expect bend.may_reach(rectangle("55,25 99,49"))
 }
 
 test "a slanted comb has the effects that a plain count of crossings gives" (seed: u32) {
@@ -92,6 +102,6 @@ test "a slanted comb has the effects that a plain count of crossings gives" (see
     point = Point { x: rng.between(-5, 85) + slant * y, y }
     effect = plain_effect(path, point)
     expect sliver.effect_on(point) == effect
-    expect effect == :unaffected or sliver.may_reach(Bounds.around(point))
+    expect effect == :unaffected or sliver.may_reach(Cell { bounds: Bounds.around(point) })
   }
 }

@@ -3,7 +3,7 @@ import ./geometry { Bounds, Point, cross, grid_distance, turn }
 import ./rays { is_outside }
 
 // The lines have the direction from a to b, and pass through `leftmost` and `rightmost`.
-pub type Strip { a: Point, b: Point, leftmost: Point, rightmost: Point }
+pub type Strip { a: Point, b: Point, pub readonly leftmost: Point, rightmost: Point }
 
 pub spec fn Strip.has(self, point: Point) -> Bool {
   cross(@a, @b, @a, @rightmost) <= cross(@a, @b, @a, point) <= cross(@a, @b, @a, @leftmost)
@@ -45,6 +45,13 @@ pub fn Strip.misses(self, bounds: Bounds) -> Bool {
 
   is_beyond(bounds, @a, @b, @leftmost) or is_beyond(bounds, @b, @a, @rightmost)
 }
+
+pub fn Strip.misses_segment(self, from: Point, to: Point) -> Bool {
+  (@has_on_left(from) and @has_on_left(to)) or (@has_on_right(from) and @has_on_right(to))
+}
+
+fn Strip.has_on_left(self, point: Point) -> Bool { turn(@a, @b, @leftmost, point) == :left }
+pub fn Strip.has_on_right(self, point: Point) -> Bool { turn(@a, @b, @rightmost, point) == :right }
 
 // Returns true if the segment from a to b doesn't meet the rectangle.
 pub fn segment_misses(a: Point, b: Point, bounds: Bounds) -> Bool {
