@@ -42,6 +42,8 @@ None.
 - A vertex in the middle of any edge, of a ring or a route, is added to that edge before anything is
   removed, so a ring or a route can gain a vertex. Junctions are found after that, so edges that
   cross at a third line's vertex just meet there.
+- If that would add over a million vertices to a map with routes, only the junctions are added. The
+  other vertices in the middle of an edge are then the first to be removed, from every line.
 - A junction is a point where three or more lines meet, counting a shared line once. So is each end
   of a route's part, even a closed one, each vertex where a part turns straight back, and each of
   the four ends of two edges that cross. No vertex is added at a crossing.

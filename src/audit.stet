@@ -1,6 +1,6 @@
 // Checks a finished map against the original, without relying on how it was simplified.
 import parallel
-import ./atlas { Atlas, Lines, Ring, RoutePart, Tolerances }
+import ./atlas { Atlas, Lines, Outline, Polyline, Ring, RoutePart, Tolerances }
 import ./borders
 import ./geometry { Point }
 import ./junctions
@@ -36,9 +36,7 @@ pub fn find_fault(
   if rings.map(ring => ring.role()) != map.rings.map(ring => ring.role()) { return :strayed }
   if before.rings.size != rings.size { return :strayed }
   towns = map.towns.map(town => town.point)
-  town_marks = Landmarks.new(towns)
-  if not has_same_lines(map.rings, before.rings, town_marks) { return :strayed }
-  if not has_same_routes(map.route_parts, before.route_parts, town_marks) { return :route_changed }
+  if fault_in_split(map, before, Landmarks.new(towns)) is some(fault) { return fault }
   tolerances = map.tolerances(general)
 
   // The two halves take about as long as each other.
@@ -48,6 +46,69 @@ pub fn find_fault(
   )
 
   surveyed else compared
+}
+
+// Compares the lines that the survey gave with the map's own.
+fn fault_in_split(map: Atlas, found: Survey, towns: Landmarks) -> Fault? {
+  require found.rings.size == map.rings.size
+  claim if result is none {
+    input = Lines { rings: map.rings, parts: map.route_parts }
+    rules.stay_in_place(input, Lines { rings: found.rings, parts: found.route_parts }, towns.points)
+      and rules.passes_over_none(map.rings, found.rings, towns.points)
+  }
+
+  gone = found.left_out
+  if gone.is_empty() {
+    return fault_in_gains(map, found.rings, found.route_parts, towns)
+  }
+
+  if found.rings.any(ring => ring.points.any(point => gone.has(point))) { return :strayed }
+  if found.route_parts.any(part => part.points.any(point => gone.has(point))) {
+    return :route_changed
+  }
+
+  // The lines before and after both have to be these, with more vertices along them.
+  bare = without(map, gone) else return :strayed
+  fault_in_gains(bare, map.rings, map.route_parts, towns)
+    else fault_in_gains(bare, found.rings, found.route_parts, towns)
+}
+
+// Returns none if a line would have too few vertices left.
+fn without(map: Atlas, gone: Set<Point>) -> Atlas? {
+  claim if result is some(bare) {
+    rules.all_lose(
+      Lines { rings: map.rings, parts: map.route_parts },
+      Lines { rings: bare.rings, parts: bare.route_parts },
+      gone,
+    )
+  }
+
+  var rings = List<Ring>(), route_parts = List<RoutePart>()
+  for ring in map.rings {
+    rings.push(Ring { ..ring, points: try Outline.of(ring.points.filter(p => not gone.has(p))) })
+  }
+
+  for part in map.route_parts {
+    points = try Polyline.of(part.points.filter(p => not gone.has(p)))
+    route_parts.push(RoutePart { ..part, points })
+  }
+
+  Atlas { ..map, rings, route_parts }
+}
+
+fn fault_in_gains(map: Atlas, rings: [Ring], parts: [RoutePart], towns: Landmarks) -> Fault? {
+  require rings.size == map.rings.size
+  claim if result is none {
+    rules.only_gain(
+      Lines { rings: map.rings, parts: map.route_parts },
+      Lines { rings, parts },
+      towns.points,
+    ) and rules.passes_over_none(map.rings, rings, towns.points)
+  }
+
+  if not has_same_lines(map.rings, rings, towns) { return :strayed }
+  if not has_same_routes(map.route_parts, parts, towns) { return :route_changed }
+  none
 }
 
 // The sweep adds vertices to the rings. If it did that right, taking them out again moves nothing.

@@ -3,7 +3,7 @@ import ./atlas { Outline, Polyline }
 import ./model
 import ./random_maps { give_tolerances, random_map, random_map_with_routes }
 import ./route_model
-import ./samples { map_of, tolerance_of }
+import ./samples { map_of, points_of, tolerance_of }
 import ./simplify
 
 const north = "A: 0,0 10,2 20,0 10,30"
@@ -139,6 +139,28 @@ test "a survey that bends a route is caught" {
   wrong = survey.of(map_of([road]))
   expect find_fault(map_of([straight_road]), wrong, [], wrong.route_parts, tolerance_of("99"))
     == :route_changed
+}
+
+test "a survey may only leave out a vertex that every line loses, and runs straight through" {
+  map = map_of(["A: 0,0 5,0 20,0 10,2", "R: ~ 0,0 5,0 20,0 30,5 40,0"])
+  (gone, ring, route, fault) = each(
+    ("5,0", "0,0 20,0 10,2", "0,0 20,0 30,5 40,0", none),
+    ("5,0", "0,0 20,0 10,2", "0,0 5,0 20,0 30,5 40,0", some(Fault.route_changed)),
+    ("5,0", "0,0 5,0 20,0 10,2", "0,0 20,0 30,5 40,0", some(Fault.strayed)),
+    ("5,0", "0,0 20,0 10,2", "0,0 20,0 40,0", some(Fault.route_changed)),
+    ("5,0 30,5", "0,0 20,0 10,2", "0,0 20,0 40,0", some(Fault.route_changed)),
+    ("20,0", "0,0 5,0 10,2", "0,0 5,0 30,5 40,0", some(Fault.strayed)),
+  )
+
+  lines = map_of(["A: {ring}", "R: ~ {route}"])
+  found = Survey {
+    ..survey.of(map),
+    rings: lines.rings,
+    route_parts: lines.route_parts,
+    left_out: Set.of(points_of(gone)),
+  }
+
+  expect fault_in_split(map, found, Landmarks.new([])) == fault
 }
 
 test "each line is held to its own tolerance, even on a stretch that it shares" {

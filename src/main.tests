@@ -742,3 +742,39 @@ test "nested lines go from the inside out, unless a town holds the innermost" wi
     """
   expect_loses(features, "10", ["50,9", "50,8", "50,7", "50,6"], report)
 }
+
+test "bus lines along a road gain its junctions, and nothing else" with scenarios {
+  features: List<Str> = [
+    "Road: ~ 0,0 10,0 20,0 30,0 40,0 50,0 60,0 70,0 80,0 90,0 100,0 110,4 120,0",
+    "Bus 1: ~ 0,0 100,0",
+    "Bus 2: ~ 100,0 0,0",
+    "Bus 3: ~ 25,0 75,0",
+    "Lane: ~ 40,0 40,30",
+    "Inn: 60,0",
+  ]
+  report = """
+    Regions: 0
+    Towns: 1
+    Routes: 5
+    Borders: 0 (0 shared)
+    Vertices: 16 before, 8 after
+    Junctions, which always stay: 7
+    Blocked removals: 1 (1 tolerance, 0 line, 0 collapse, 0 town)
+
+    Route "Road", from (100, 0) to (120, 0):
+      (110, 4) tolerance: the shortcut would pass too far from (110, 4)
+
+    """
+  saved = source([
+    "Road: ~ 0,0 25,0 40,0 75,0 100,0 110,4 120,0",
+    "Bus 1: ~ 0,0 25,0 40,0 75,0 100,0",
+    "Bus 2: ~ 100,0 75,0 40,0 25,0 0,0",
+    "Bus 3: ~ 25,0 40,0 75,0",
+    "Lane: ~ 40,0 40,30",
+    "Inn: 60,0",
+  ])
+  with_map(source(features), () => {
+    expect run_command("in out -t 1") == CommandResult { stdout: report }
+    expect read_file("out") == saved
+  })
+}

@@ -8,32 +8,51 @@ import ./block_list { BlockList }
 import ./fine_point { FinePoint }
 import ./geometry { Point, in_order, segments_cross, side, turn }
 
-// The rings and parts have a vertex added wherever there's one in the middle of an edge.
-pub data Overlay { rings: List<Ring>, route_parts: List<RoutePart>, junctions: Set<Point> }
+// The rings and parts have a vertex added wherever there's one in the middle of an edge, unless
+// it's in `left_out`. None of them has those.
+pub data Overlay {
+  rings: List<Ring>,
+  route_parts: List<RoutePart>,
+  junctions: Set<Point>,
+  left_out: Set<Point>,
+}
 
-pub fn of(rings: [Ring], parts: [RoutePart]) -> Overlay {
-  sweep = sweep_across(edges_of(rings, parts))
-  var overlay = Overlay { rings: [], route_parts: [], junctions: sweep.junctions }
-  for ring in rings {
-    var points = sweep.split(ring.points + [ring.points[0]])
+// Hundreds of routes along one road would each gain all of its vertices. So if the lines would gain
+// more than `max_gains` in all, each vertex that's in the middle of an edge and isn't a junction is
+// left out instead. Every line runs straight through it, so none of them moves.
+pub fn of(rings: [Ring], parts: [RoutePart], max_gains: Int) -> Overlay {
+  var sweep = sweep_across(edges_of(rings, parts))
+  for part in parts { sweep.junctions.extend(ends_and_turns(part.points)) }
+
+  var left_out = sweep.mid_edge.difference(sweep.junctions)
+  if not left_out.is_empty() and sweep.adds_more_than(max_gains, edges_of(rings, parts)) {
+    sweep.join_pieces_at(left_out)
+  } else {
+    left_out = Set()
+  }
+
+  split_rings = rings.map(ring => {
+    own = ring.points.filter(point => not left_out.has(point))
+    var points = sweep.split(own + [own[0]])
     points.pop()
-    overlay.rings.push(Ring { ..ring, points })
-  }
+    Ring { ..ring, points }
+  })
 
-  for part in parts {
-    points = sweep.split(part.points)
-    overlay.junctions.extend(ends_and_turns(points))
-    overlay.route_parts.push(RoutePart { ..part, points })
-  }
+  route_parts = parts.map(part => {
+    RoutePart { ..part, points: sweep.split(part.points.filter(point => not left_out.has(point))) }
+  })
 
-  overlay
+  Overlay { rings: split_rings, route_parts, junctions: sweep.junctions, left_out }
 }
 
 // Returns a part's two ends, and each vertex where it turns straight back.
 fn ends_and_turns(points: [Point]) -> List<Point> {
   var found: List<Point> = [points[0], points[points.size - 1]]
   for at in 1..points.size - 1 {
-    if points[at - 1] == points[at + 1] { found.push(points[at]) }
+    (from, vertex, to) = (points[at - 1], points[at], points[at + 1])
+    if (from < vertex) == (to < vertex) and side(from, vertex, to) == :straight {
+      found.push(vertex)
+    }
   }
 
   found
@@ -95,6 +114,8 @@ type Sweep {
   // to top. One that's still in the front is yet to be cut.
   pieces: List<Edge> = [],
   junctions: Set<Point> = Set(),
+  // The vertices that are in the middle of an edge.
+  mid_edge: Set<Point> = Set(),
 }
 
 fn sweep_across(take edges: List<Edge>) -> Sweep {
@@ -151,7 +172,10 @@ fn Sweep.visit(edit self, point: Point, starting: [Edge]) {
   for line in run.items {
     @pieces[line.piece].right = point
     if line.is_crossed { @junctions.extend([line.edge.left, point]) }
-    if line.edge.right != point { edges.push(Edge { left: point, right: line.edge.right }) }
+    if line.edge.right != point {
+      edges.push(Edge { left: point, right: line.edge.right })
+      @mid_edge.add(point)
+    }
   }
 
   var leaving = List<Line>()
@@ -175,6 +199,25 @@ fn Sweep.look_ahead(edit self, lower: Line?, upper: Line?) {
   (a, b) = ((lower else return).edge, (upper else return).edge)
   if b.is_flatter_than(a) and segments_cross(a.left, a.right, b.left, b.right) {
     @crossings.push(FinePoint.at_crossing(a.left, a.right, b.left, b.right), FinePoint.is_before)
+  }
+}
+
+// Says whether splitting the edges would add more vertices than the limit, and stops once it has.
+fn Sweep.adds_more_than(self, limit: Int, edges: [Edge]) -> Bool {
+  var added = 0
+  for edge in edges {
+    added += @split([edge.left, edge.right]).size - 2
+    if added > limit { return true }
+  }
+
+  false
+}
+
+// Makes each piece that ends at one of these vertices run on past it, so that `split` skips it.
+fn Sweep.join_pieces_at(edit self, vertices: Set<Point>) {
+  for at in reverse 0..@pieces.size {
+    piece = @pieces[at]
+    if vertices.has(piece.right) { @pieces[at].right = @next_vertex(piece.right, piece) }
   }
 }
 

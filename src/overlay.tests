@@ -4,9 +4,9 @@ import ./samples { map_of, spelled }
 
 const square = "A: 0,0 10,0 10,10 0,10"
 
-fn overlay_of(features: [Str]) -> Overlay {
+fn overlay_of(features: [Str], max_gains: Int = 1000) -> Overlay {
   map = map_of(features)
-  of(map.rings, map.route_parts)
+  of(map.rings, map.route_parts, max_gains)
 }
 
 fn junctions(features: [Str]) -> Text { spelled(overlay_of(features).junctions.keys().sorted()) }
@@ -47,8 +47,20 @@ test "several edges may cross at one point that's off the grid" {
 test "random maps get the same vertices and junctions as in a plain model" (seed: u32) {
   set_time_limit(120s)
   map = random_map_with_routes(seed)
-  overlay = of(map.rings, map.route_parts)
+  overlay = of(map.rings, map.route_parts, max_gains: Int.max_value())
   expected = route_model.split(map)
   expect overlay.rings == expected.rings and overlay.route_parts == expected.route_parts
   expect overlay.junctions == route_model.junctions(expected)
+}
+
+test "if the lines would gain too many vertices, they only gain the junctions" {
+  features: List<Str> = ["R: ~ 0,0 1,0 2,0 3,0 4,0 5,0", "S: ~ 0,0 4,0", "U: ~ 2,0 2,9"]
+  (max_gains, road, bus, left_out) = each(
+    (3, "0,0 1,0 2,0 3,0 4,0 5,0", "0,0 1,0 2,0 3,0 4,0", ""),
+    (2, "0,0 2,0 4,0 5,0", "0,0 2,0 4,0", "1,0 3,0"),
+  )
+
+  overlay = overlay_of(features, max_gains)
+  expect overlay.route_parts.map(part => spelled(part.points)) == [road, bus, "2,0 2,9"]
+  expect spelled(overlay.left_out.keys()) == left_out
 }

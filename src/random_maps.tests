@@ -145,6 +145,35 @@ pub fn random_map_with_routes(seed: u32) -> Atlas {
   map
 }
 
+// Magnifies a map, and gives its lines more vertices along their edges. Lines that run together get
+// different ones.
+pub fn with_stops(map: Atlas, seed: u32) -> Atlas {
+  var rng = random.new(seed), large = moved(map, p => Point { x: p.x * 4, y: p.y * 4 })
+  for edit ring in large.rings {
+    var points = stops_along(ring.points + [ring.points[0]], edit rng)
+    points.pop()
+    ring.points = points
+  }
+
+  for edit part in large.route_parts { part.points = stops_along(part.points, edit rng) }
+  large
+}
+
+fn stops_along(path: [Point], edit rng: Rng) -> List<Point> {
+  var points: List<Point> = [path[0]]
+  for i in 1..path.size {
+    (a, b) = (path[i - 1], path[i])
+    for step in 1..4 {
+      stop = Point { x: a.x + (b.x - a.x) / 4 * step, y: a.y + (b.y - a.y) / 4 * step }
+      if rng.chance(0.2) { points.push(stop) }
+    }
+
+    points.push(b)
+  }
+
+  points
+}
+
 // Returns a line that now and then follows another, turns back or returns to its start.
 fn wander(map: Atlas, edit rng: Rng, width: Int) -> Polyline {
   others = map.rings.map(ring => copy ring.points[..]) + map.route_parts.map(p => copy p.points[..])

@@ -39,7 +39,7 @@ fn summary(map: Atlas, found: Survey, outcome: Outcome) -> Text {
   of_regions = all_borders.count(entry => not entry.border.regions.is_empty())
   shared = all_borders.count(entry => entry.border.regions.size == 2)
   junctions = found.junctions.size
-  before = junctions + all_borders.sum(entry => inner_vertices(entry.border))
+  before = junctions + found.left_out.size + all_borders.sum(entry => inner_vertices(entry.border))
   blocked = all_borders.sum(entry => entry.blocked.size)
   after = junctions + blocked
   kinds = Kind.all.map(kind => {

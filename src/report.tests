@@ -36,6 +36,12 @@ test "the report counts a shared vertex once, and lists each border that has a b
     """
 }
 
+test "the vertices that the survey left out were there before" {
+  map = map_of(["Road: ~ 0,0 1,0 2,0 3,0", "Bus: ~ 0,0 3,0"])
+  found = survey.of(map, max_gains: 0)
+  expect text(map, found, simplify.run(map, found, tolerance_of("0"))).contains("4 before, 2 after")
+}
+
 test "each reason names what's in the way" {
   expect roof_line([house]) == "removed"
   expect roof_line(["{house} / 10,10 8,5 12,5"])

@@ -13,8 +13,8 @@ import ./route_revision { may_replace, shortens }
 import ./sliver
 import ./tolerance { Tolerance, zero }
 
-// The new map comes from the old one in two moves. Vertices are added along its edges, which gives
-// the lines in `split`, and then those that aren't in `kept` are removed.
+// The new map comes from the old one in two moves. Its lines are given the same vertices where they
+// run together, which gives those in `split`, and then the ones that aren't in `kept` are removed.
 pub spec fn is_faithful(before: Atlas, split: Lines, after: Lines, general: Tolerance) -> Bool {
   towns = before.towns.map(town => town.point)
   tolerances = Tolerances {
@@ -25,8 +25,7 @@ pub spec fn is_faithful(before: Atlas, split: Lines, after: Lines, general: Tole
 
   after.rings.map(ring => ring.role()) == before.rings.map(ring => ring.role())
     and passes_over_none(before.rings, after.rings, towns)
-    and only_gains_vertices(before.rings, split.rings)
-    and routes_only_gain_vertices(before.route_parts, split.parts, towns)
+    and stay_in_place(Lines { rings: before.rings, parts: before.route_parts }, split, towns)
     and any kept: Set<Point> { hold(split, after, kept, towns, tolerances) }
 }
 
@@ -38,6 +37,42 @@ pub spec fn given_to_ring(ring: Ring, tolerances: Tolerances) -> Tolerance {
 
 pub spec fn given_to_part(part: RoutePart, tolerances: Tolerances) -> Tolerance {
   tolerances.routes.get(part.route)?.value else tolerances.general
+}
+
+// No line moves. They only gain vertices, or else they all first lose some that they run straight
+// through, and none gains those back.
+pub spec fn stay_in_place(before: Lines, after: Lines, towns: [Point]) -> Bool {
+  only_gain(before, after, towns) or any bare: Lines {
+    only_gain(bare, before, towns)
+      and only_gain(bare, after, towns)
+      and any gone: Set<Point> { all_lose(before, bare, gone) and have_none_of(after, gone) }
+  }
+}
+
+pub spec fn only_gain(before: Lines, after: Lines, towns: [Point]) -> Bool {
+  only_gains_vertices(before.rings, after.rings)
+    and routes_only_gain_vertices(before.parts, after.parts, towns)
+}
+
+// Each line loses just the vertices that are gone.
+pub spec fn all_lose(before: Lines, after: Lines, gone: Set<Point>) -> Bool {
+  after.rings.size == before.rings.size
+    and after.parts.size == before.parts.size
+    and (every i, ring in before.rings { after.rings[i].points == without(ring.points, gone) })
+    and every i, part in before.parts { after.parts[i].points == without(part.points, gone) }
+}
+
+spec fn without(line: [Point], gone: Set<Point>) -> [Point] {
+  line.filter(point => not gone.has(point))
+}
+
+pub spec fn have_none_of(lines: Lines, gone: Set<Point>) -> Bool {
+  (every ring in lines.rings {
+    every point in ring.points { not gone.has(point) }
+  })
+    and every part in lines.parts {
+      every point in part.points { not gone.has(point) }
+    }
 }
 
 // Each ring keeps its vertices in order, and runs along exactly the same line.

@@ -4,6 +4,7 @@ import ./audit
 import ./model { expect_sound }
 import ./random_maps {
   give_tolerances, moved, random_bay, random_contours, random_map, random_map_with_routes,
+  with_stops,
 }
 import ./route_model
 import ./samples { map_of, spelled, tolerance_of }
@@ -260,6 +261,12 @@ test "with routes every rule holds, and each vertex stays for the first true rea
   set_time_limit(120s)
   map = random_map_with_routes(seed)
   expect_sound_with_true_reasons(map, survey.of(map), [0, 1, 3, 99])
+}
+
+test "the same holds if the lines leave out the vertices that they'd have gained" (seed: u32) {
+  set_time_limit(120s)
+  map = with_stops(random_map_with_routes(seed), seed)
+  expect_sound_with_true_reasons(map, survey.of(map, max_gains: 0), [0, 12])
 }
 
 test "whatever a shortcut across a crowded bay is said to meet is at the place named" (seed: u32) {

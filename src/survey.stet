@@ -14,6 +14,8 @@ pub data Survey {
   // So all that share a stretch have the same vertices along it.
   rings: List<Ring>,
   route_parts: List<RoutePart> = [],
+  // Vertices on straight lines that too many routes would have gained, so that no line has them.
+  left_out: Set<Point> = Set(),
   // The points where three or more lines meet, where a route's part ends or turns straight back,
   // and the ends of edges that cross.
   junctions: Set<Point>,
@@ -51,8 +53,11 @@ fn Stretch.text(self, names: [Text]) -> Text {
   "the edge of {names[@region]} from {@from} to {@to}"
 }
 
+// Gaining this many vertices costs about as much as reading a large map does.
+const usual_max_gains = 1_000_000
+
 // Fails with a Flaw that the map really has, and always with the same one.
-pub fn of(map: Atlas) -> Survey {
+pub fn of(map: Atlas, max_gains: Int = usual_max_gains) -> Survey {
   claim if fails Flaw.crossing(first, second) {
     are_crossing(first.from, first.to, second.from, second.to)
   }
@@ -70,8 +75,9 @@ pub fn of(map: Atlas) -> Survey {
 
   // Routes may run anywhere, so they have no say in whether the map is valid.
   if map.route_parts.is_empty() { return found }
-  Overlay { rings, route_parts, junctions } = take overlay.of(found.rings, map.route_parts)
-  Survey { rings, route_parts, junctions, places: found.places }
+  Overlay { rings, route_parts, junctions, left_out } =
+    take overlay.of(found.rings, map.route_parts, max_gains)
+  Survey { rings, route_parts, left_out, junctions, places: found.places }
 }
 
 // Checking the polygons takes it for granted that no ring crosses or touches itself.
