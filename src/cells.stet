@@ -1,4 +1,5 @@
 // The ground that a node of an index covers.
+import ./chords { are_clear }
 import ./geometry { Bounds, Point }
 import ./strips { Strip, segment_misses }
 
@@ -11,11 +12,25 @@ pub spec fn Cell.has(self, point: Point) -> Bool {
 
 // Returns one of its points. There's always one if the strip was fitted to points in the rectangle.
 pub fn Cell.sample(self) -> Point? {
+  claim every point: Point {
+    if result is some(sample) and @has(point) { @has(sample) }
+  }
+
   strip = @strip else return @bounds.low
   if @bounds.has(strip.value.leftmost) { strip.value.leftmost } else { none }
 }
 
-// If this is true, the segment from a to b doesn't meet the cell.
+// The segment from a to b is clear of every segment in the cell.
+pub spec fn Cell.is_clear_of(self, a: Point, b: Point) -> Bool {
+  every c: Point {
+    every d: Point {
+      if @has(c) and @has(d) { are_clear(a, b, c, d) }
+    }
+  }
+}
+
 pub fn Cell.misses(self, a: Point, b: Point) -> Bool {
+  claim if result { @is_clear_of(a, b) }
+
   (@strip is some(strip) and strip.value.misses_segment(a, b)) or segment_misses(a, b, @bounds)
 }

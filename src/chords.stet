@@ -3,8 +3,10 @@
 //
 // Whether two segments cross can be told by counting rays from their four ends. Added up over all
 // the edges of two paths, the counts for the inner vertices cancel, which leaves just the ends.
+part proofs/clearances
+
 import ./geometry { Point, are_crossing, cross, lies_on }
-import ./rays { crossing, crossings, is_outside }
+import ./rays { crossing, crossings, is_on_chord, is_on_path, is_outside, winding, windings }
 
 pub proof fn chords_do_not_cross(first: [Point], second: [Point]) {
   require first.size >= 2, second.size >= 2, are_apart(first, second)

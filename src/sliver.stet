@@ -1,10 +1,11 @@
 // The ground between a path and the shortcut that joins its ends. This is the ground that would
 // change hands, so a shortcut is safe if there's no town or other vertex on it.
 import ./cells { Cell }
+import ./chords
 import ./geometry { Bounds, Point, is_on_segment, side }
 import ./path_parts { Part, are_parts_of, parts_of }
 import ./rays { is_enclosed, is_on_chord, is_on_path, winding, windings }
-import ./strips { Strip, outside_strip }
+import ./strips { Strip, apart_is_cleared, outside_strip }
 
 const edges_per_leaf = 8
 
@@ -80,12 +81,25 @@ pub fn Sliver.may_reach(self, cell: Cell) -> Bool {
   if not cell.misses(@from(), @to()) { return true }
   if not @passes_by(@parts.size - 1, cell, edit tries) { return true }
   sample = cell.sample() else return true
+  prove every point: Point {
+    if cell.has(point) {
+      (effect(@path, point) == :unaffected) == (effect(@path, sample) == :unaffected)
+    }
+  } by {
+    chords.points_fare_alike(@path, sample, point)
+  }
+
   @effect_on(sample) != :unaffected
 }
 
 // If this is true, this part of the path doesn't meet the cell.
 fn Sliver.passes_by(self, at: Size, cell: Cell, edit tries: Int) -> Bool {
   require at < @parts.size
+  claim every i in @parts[at].start..@parts[at].end {
+    if result { cell.is_clear_of(@path[i], @path[i + 1]) }
+  } by {
+    apart_is_cleared(@path[i], @path[i + 1], @parts[at].bounds, cell.bounds)
+  }
 
   if tries >= max_parts_to_try { return false }
   tries += 1

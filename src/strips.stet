@@ -1,4 +1,5 @@
 // The ground between two parallel lines. Unlike a rectangle, it can fit a slanted path closely.
+import ./chords { are_clear, line_parts }
 import ./geometry { Bounds, Point, cross, grid_distance, turn }
 import ./rays { is_outside }
 
@@ -43,18 +44,54 @@ pub fn Strip.misses(self, bounds: Bounds) -> Bool {
     if result and bounds.has(point) { not @has(point) }
   }
 
+  claim every from: Point {
+    every to: Point {
+      if result and @has(from) and @has(to) { clears(from, to, bounds) }
+    }
+  } by {
+    beyond_is_cleared(from, to, bounds, @a, @b, @leftmost)
+    beyond_is_cleared(from, to, bounds, @b, @a, @rightmost)
+  }
+
   is_beyond(bounds, @a, @b, @leftmost) or is_beyond(bounds, @b, @a, @rightmost)
 }
 
 pub fn Strip.misses_segment(self, from: Point, to: Point) -> Bool {
+  claim every c: Point {
+    every d: Point {
+      if result and @has(c) and @has(d) { are_clear(from, to, c, d) }
+    }
+  } by {
+    if cross(@a, @b, @leftmost, from) > 0 {
+      line_parts(from, to, c, d, @a.x - @b.x, @a.y - @b.y)
+    } else {
+      line_parts(from, to, c, d, @b.x - @a.x, @b.y - @a.y)
+    }
+  }
+
   (@has_on_left(from) and @has_on_left(to)) or (@has_on_right(from) and @has_on_right(to))
 }
 
 fn Strip.has_on_left(self, point: Point) -> Bool { turn(@a, @b, @leftmost, point) == :left }
 pub fn Strip.has_on_right(self, point: Point) -> Bool { turn(@a, @b, @rightmost, point) == :right }
 
+// The segment from a to b is clear of every segment in the rectangle.
+pub spec fn clears(a: Point, b: Point, bounds: Bounds) -> Bool {
+  every c: Point {
+    every d: Point {
+      if bounds.has(c) and bounds.has(d) { are_clear(a, b, c, d) }
+    }
+  }
+}
+
 // Returns true if the segment from a to b doesn't meet the rectangle.
 pub fn segment_misses(a: Point, b: Point, bounds: Bounds) -> Bool {
+  claim if result { clears(a, b, bounds) } by {
+    apart_is_cleared(a, b, Bounds.around(a).including(b), bounds)
+    beyond_is_cleared(a, b, bounds, a, b, a)
+    beyond_is_cleared(a, b, bounds, b, a, a)
+  }
+
   if bounds.has(a) or bounds.has(b) { return false }
   not Bounds.around(a).including(b).meets(bounds)
     or is_beyond(bounds, a, b, a)
@@ -85,5 +122,54 @@ pub proof fn outside_strip(path: [Point], strip: Strip, point: Point) {
     rays.outside_half_plane(path, b.x - a.x, b.y - a.y, point)
   } else {
     rays.outside_half_plane(path, a.x - b.x, a.y - b.y, point)
+  }
+}
+
+proof fn beyond_is_cleared(
+  from: Point,
+  to: Point,
+  bounds: Bounds,
+  a: Point,
+  b: Point,
+  limit: Point,
+) {
+  claim if is_beyond(bounds, a, b, limit)
+      and cross(a, b, limit, from) <= 0
+      and cross(a, b, limit, to) <= 0 {
+    clears(from, to, bounds)
+  }
+
+  if is_beyond(bounds, a, b, limit)
+      and cross(a, b, limit, from) <= 0
+      and cross(a, b, limit, to) <= 0 {
+    prove every c: Point {
+      every d: Point {
+        if bounds.has(c) and bounds.has(d) { are_clear(from, to, c, d) }
+      }
+    } by {
+      prove cross(a, b, limit, c) > 0 and cross(a, b, limit, d) > 0
+      line_parts(from, to, c, d, b.x - a.x, b.y - a.y)
+    }
+  }
+}
+
+pub proof fn apart_is_cleared(from: Point, to: Point, around: Bounds, bounds: Bounds) {
+  require around.has(from), around.has(to)
+  claim if not around.meets(bounds) { clears(from, to, bounds) }
+
+  prove every c: Point {
+    every d: Point {
+      if not around.meets(bounds) and bounds.has(c) and bounds.has(d) { are_clear(from, to, c, d) }
+    }
+  } by {
+    if around.high.y < bounds.low.y {
+      line_parts(from, to, c, d, 1, 0)
+    } else if around.low.y > bounds.high.y {
+      line_parts(from, to, c, d, -1, 0)
+    } else if around.high.x < bounds.low.x {
+      line_parts(from, to, c, d, 0, -1)
+    } else {
+      line_parts(from, to, c, d, 0, 1)
+    }
   }
 }
