@@ -88,8 +88,6 @@ pub spec fn clears(a: Point, b: Point, bounds: Bounds) -> Bool {
 pub fn segment_misses(a: Point, b: Point, bounds: Bounds) -> Bool {
   claim if result { clears(a, b, bounds) } by {
     apart_is_cleared(a, b, Bounds.around(a).including(b), bounds)
-    beyond_is_cleared(a, b, bounds, a, b, a)
-    beyond_is_cleared(a, b, bounds, b, a, a)
   }
 
   if bounds.has(a) or bounds.has(b) { return false }
@@ -133,23 +131,16 @@ proof fn beyond_is_cleared(
   b: Point,
   limit: Point,
 ) {
-  claim if is_beyond(bounds, a, b, limit)
-      and cross(a, b, limit, from) <= 0
-      and cross(a, b, limit, to) <= 0 {
-    clears(from, to, bounds)
-  }
+  spec is_behind = cross(a, b, limit, from) <= 0 and cross(a, b, limit, to) <= 0
+  spec are_parted = is_behind and is_beyond(bounds, a, b, limit)
+  claim if are_parted { clears(from, to, bounds) }
 
-  if is_beyond(bounds, a, b, limit)
-      and cross(a, b, limit, from) <= 0
-      and cross(a, b, limit, to) <= 0 {
-    prove every c: Point {
-      every d: Point {
-        if bounds.has(c) and bounds.has(d) { are_clear(from, to, c, d) }
-      }
-    } by {
-      prove cross(a, b, limit, c) > 0 and cross(a, b, limit, d) > 0
-      line_parts(from, to, c, d, b.x - a.x, b.y - a.y)
+  prove every c: Point {
+    every d: Point {
+      if are_parted and bounds.has(c) and bounds.has(d) { are_clear(from, to, c, d) }
     }
+  } by {
+    line_parts(from, to, c, d, b.x - a.x, b.y - a.y)
   }
 }
 

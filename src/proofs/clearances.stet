@@ -74,7 +74,7 @@ proof fn four_ends_wind(a: End, b: End, c: End, d: End) {
 }
 
 // How far the point is to the left, for someone who looks in the direction (dx, dy).
-pub spec fn leftness(point: Point, dx: Int, dy: Int) -> Int { dx * point.y - dy * point.x }
+spec fn leftness(point: Point, dx: Int, dy: Int) -> Int { dx * point.y - dy * point.x }
 
 // Two segments are clear of each other if a line runs between them.
 pub proof fn line_parts(a: Point, b: Point, c: Point, d: Point, dx: Int, dy: Int) {
