@@ -43,8 +43,10 @@ pub fn Wide.sub(self, other: Wide) -> Wide {
 pub fn Wide.mul(self, other: Wide) -> Wide {
   claim result.value() == @value() * other.value()
 
-  if self is :small(a) and other is :small(b) and a.checked_mul(b) is some(product) {
-    return :small(product)
+  if self is :small(a) and other is :small(b) {
+    // Most factors fit in an Int, and then there's no overflow to test for, which is slow.
+    if Int.of(a) is some(x) and Int.of(b) is some(y) { return :small(i128(x) * i128(y)) }
+    if a.checked_mul(b) is some(product) { return :small(product) }
   }
 
   :large(@to_big().mul(other.to_big()))
