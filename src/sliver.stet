@@ -9,10 +9,6 @@ import ./strips { Strip, apart_is_cleared, outside_strip }
 
 const edges_per_leaf = 8
 
-// On a spiral, every outer turn's bounds are around a cell, and it's quicker to search the cell
-// than to rule them all out. This is enough to follow one turn of a million edges down to a leaf.
-const max_parts_to_try = 48
-
 pub type Sliver {
   pub readonly path: List<Point>,
   parts: List<Part>,
@@ -77,9 +73,8 @@ pub fn Sliver.may_reach(self, cell: Cell) -> Bool {
   if not @is_near(cell.bounds) { return false }
 
   // If neither the shortcut nor the path runs through the cell, all of its points fare alike.
-  var tries = 0
   if not cell.misses(@from(), @to()) { return true }
-  if not @passes_by(@parts.size - 1, cell, edit tries) { return true }
+  if not @passes_by(@parts.size - 1, cell) { return true }
   sample = cell.sample() else return true
   prove every point: Point {
     if cell.has(point) {
@@ -93,7 +88,7 @@ pub fn Sliver.may_reach(self, cell: Cell) -> Bool {
 }
 
 // If this is true, this part of the path doesn't meet the cell.
-fn Sliver.passes_by(self, at: Size, cell: Cell, edit tries: Int) -> Bool {
+fn Sliver.passes_by(self, at: Size, cell: Cell) -> Bool {
   require at < @parts.size
   claim every i in @parts[at].start..@parts[at].end {
     if result { cell.is_clear_of(@path[i], @path[i + 1]) }
@@ -101,14 +96,14 @@ fn Sliver.passes_by(self, at: Size, cell: Cell, edit tries: Int) -> Bool {
     apart_is_cleared(@path[i], @path[i + 1], @parts[at].bounds, cell.bounds)
   }
 
-  if tries >= max_parts_to_try { return false }
-  tries += 1
-
   part = @parts[at]
   if not part.bounds.meets(cell.bounds) { return true }
-  if @strips[at] is some(strip) and strip.misses(cell.bounds) { return true }
+
+  // Where the path doubles back, as a spiral or a comb does, it's quicker to search the cell than
+  // to rule out every turn.
+  if at < @parts.size - 1 and @strips[at] is some(strip) { return strip.misses(cell.bounds) }
   if part.halves is some((first, second)) {
-    return @passes_by(first, cell, edit tries) and @passes_by(second, cell, edit tries)
+    return @passes_by(first, cell) and @passes_by(second, cell)
   }
 
   for i in part.start..part.end {
