@@ -20,14 +20,15 @@ None.
    overlap or a stray hole is only reported if the rings concerned neither cross nor touch
    themselves.
 9. A map of a million vertices, with tens of thousands of crossings, is simplified or refused in
-   seconds, in whatever order its features are listed. That doesn't cover thousands of long lines
-   that run side by side, or that all cross each other, or a tolerance of thousands of digits that
-   very many vertices match to some 80 places. The answer is still exact there.
+   seconds and under 1 GB, in whatever order its features are listed, and also with hundreds of
+   lines along, around or beside each other. That doesn't cover thousands of long lines that run
+   side by side, or that all cross each other, or a tolerance of thousands of digits that very many
+   vertices match to some 80 places. The answer is still exact there.
 10. Each route meets the same borders and routes at exactly the same crossings and junctions as
     before, and passes through the same regions in the same order. A river that was a border still
     is, vertex for vertex.
-11. A map without the property `tolerance` gets the answer that it got before there was one, and as
-    fast.
+11. Speed on an unusual map is never paid for by an ordinary one, which stays as fast and keeps no
+    more than 1% more vertices. Where speed needs it, a map may keep another choice of vertices.
 
 ## Other rules that a user would notice
 - A vertex exactly at the tolerance is allowed. A tolerance of 0 removes only vertices that lie on a

@@ -21,7 +21,10 @@ That saves the new map, and prints why each remaining vertex had to stay. The re
 
 The exit code is 1 for an invalid map, 2 for a wrong command line or a map that can't be read, and 3
 if the new map or the report can't be written. A million vertices take a few seconds and 300 to
-700 MB, even with tens of thousands of crossings.
+700 MB, even with tens of thousands of crossings, or with hundreds of lines along, around or beside
+each other. Lines that are packed a thousand times closer than their own vertices are the slowest of
+those, at 5 to 25 s. A route gains each junction that it runs through, so many routes along a road
+with many junctions make a new map that's larger than the old one, and take time to match.
 
 **That speed doesn't cover thousands of long lines that run side by side, or that all cross each
 other.** Those can take minutes. For example, 333,333 long, slanted strips take about 50 s, and a
@@ -62,7 +65,8 @@ at that distance in place of `--tolerance`, whether it's finer or coarser:
 
 - The value is a JSON number that's written as a plain decimal from 0 up. Every digit counts, and
   the new map has it just as it was written. Even a million digits add little time, except at a
-  vertex whose distance matches the tolerance to some 80 places, where they may all be needed.
+  vertex whose distance matches the tolerance to some 80 places, where they may all be needed. So
+  thousands of digits can take minutes if very many vertices match them. The answer is still exact.
 - Without the property, or with `null`, a feature uses `--tolerance`, which is always required.
 - Any other value, such as `-1`, `1e3`, `"5"` or `true`, makes the map invalid. On a town the
   property is ignored.
@@ -91,7 +95,7 @@ of the two maps, as the program reads them (src/rules.stet):
 - The new map has the same towns, the same regions, polygons and holes, and the same routes and
   parts. Each region and route has the same tolerance of its own, if it had one.
 - Each ring and each part of a route keeps its vertices in order, and a part keeps its ends. Any
-  vertices that they gain are exactly on their old edges.
+  vertices that they gain are exactly on their old lines.
 - Every spot on a new edge is within the tolerance of the stretch that it replaced, and every spot
   on an old ring or route is within the tolerance of the new one. That's the feature's own
   tolerance, or else `--tolerance`, whatever its neighbors were given.
@@ -105,9 +109,10 @@ of the two maps, as the program reads them (src/rules.stet):
   any line is in the middle of an edge.
 
 The last three rules are proved only if some earlier work was right, and that work is only tested.
-All three need each vertex that lay in the middle of an edge to have been added to that edge. The
-second also needs a map whose borders cross to have been refused. The third needs every crossing to
-have been found, and the four vertices around it kept.
+All three need each vertex that lay in the middle of an edge to have been added to that edge, or
+taken out of every line, and no junction to have been taken out that way. The second also needs a
+map whose borders cross to have been refused. The third needs every crossing to have been found, and
+the four vertices around it kept.
 
 **Checked on every run, by code that's only tested.** The new map goes through the same checks as
 the input. It has to be valid, so no regions overlap, and to have the same junctions and the same
@@ -123,13 +128,13 @@ shores had collapsed into one edge, or a crossing that had lost one of its four 
 - That each route passes through the same regions in the same order.
 - That the new map always passes the final check, that each ring still runs the same way around,
   and that no more vertices could go.
-- That each reported reason is true and is the first that applies, the routes that it names, and the
-  report's counts.
+- That each reported reason is true and is the first that applies, that what it names is at the
+  place that it gives, and the report's counts.
 - The speed, on the large maps in test/. `slow/shapes.sh tmp/simplify-map` tries more of them, and
-  isn't part of `stet test`.
+  isn't part of `stet test`. Memory is only measured by hand.
 
 The geometry is compared with a plain model on random maps, with and without routes, which are also
 magnified to fill 64 bits and sheared until their lines are nearly parallel. The model looks for
 each reported flaw too, in small maps that were spoiled at random, and judges what the final check
 lets through of maps that were thinned at random. It also judges maps whose features were given
-tolerances at random.
+tolerances at random, bays that are crowded with borders and routes, and closely packed lines.
