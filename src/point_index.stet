@@ -3,7 +3,7 @@
 // Where lines are packed side by side, any upright rectangle around one edge holds points of them
 // all. So a node like that is split along its grain, which is the way that those lines run.
 import ./cells { Cell }
-import ./geometry { Bounds, Point, are_nearly_parallel, grid_distance, turn }
+import ./geometry { Bounds, Point, are_nearly_parallel, dot_product, grid_distance, turn }
 import ./strips { Strip }
 
 const leaf_size = 8
@@ -116,8 +116,8 @@ spec fn are_apart(a: Node, b: Node) -> Bool { a.high <= b.low or b.high <= a.low
 spec fn is_part(a: Node, b: Node) -> Bool { b.low <= a.low and a.high <= b.high }
 
 // Points are mostly listed line by line, so each one's edge is taken to run to the next. A node has
-// a grain if a few of its edges all run the same way, and each spans a good part of it. A wrong
-// guess only costs time.
+// a grain if a few of its edges are all parallel, each spans a good part of it, and none turns back
+// as a comb's do, whose shortcuts run across them. A wrong guess only costs time.
 fn grain_of(entries: [Entry], bounds: Bounds, points: [Point]) -> Grain? {
   if entries.size < min_size_for_grain { return none }
   middle = entries[entries.size / 2]
@@ -127,6 +127,7 @@ fn grain_of(entries: [Entry], bounds: Bounds, points: [Point]) -> Grain? {
     (c, d) = (entry.point, try points.get(entry.id + 1))
     is_long = 4 * grid_distance(c, d) >= grid_distance(bounds.low, bounds.high)
     if not is_long or not are_nearly_parallel(a, b, c, d) { return none }
+    if dot_product(try points.get(entry.id - 1), c, c, d).sign() <= 0 { return none }
   }
 
   (a, b)

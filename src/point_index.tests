@@ -51,6 +51,11 @@ test "among 200 packed, slanted lines, a search along an edge tries only a few p
   expect tried.has(from) and tried.has(from + 1) and tried.size < 64
 }
 
+test "a comb isn't split along its teeth" {
+  index = PointIndex.new(List.filled_by(4000, x => Point { x, y: x % 2 * 100_000 }))
+  expect index.nodes.all(node => node.cell.strip is none)
+}
+
 test "an empty index finds nothing" {
   index = PointIndex.new([])
   expect index.find(_ => true, (_, _) => true) is none
