@@ -1,8 +1,8 @@
-// The first pass. As in Douglas and Peucker's method, it tries a shortcut along a whole stretch,
-// and splits the stretch at its farthest vertex if that's refused.
+// The first pass. As in Douglas and Peucker's method, it attempts a shortcut along a whole border,
+// and splits the attempt at its farthest vertex if that's refused.
 //
 // But where lines are packed together, as the contours of a cliff are, each is in the way of the
-// next, and nearly every stretch would be split down to single edges. So there a stretch waits for
+// next, and nearly every attempt would be split down to single edges. So there an attempt waits for
 // the line beside it, and is then split where that one was.
 import ./course { Course, Shortcut }
 import ./geometry { Point, grid_distance }
@@ -12,22 +12,22 @@ import ./tolerance { squared_distance }
 // A border with fewer vertices than this never waits. What it keeps is left to the second pass.
 const min_size_to_wait = 64
 
-// Each try takes time for the whole stretch, so it can't wait for every vertex in its way in turn.
+// Each try takes time for the whole path, so an attempt can't wait for each vertex in its way.
 const max_waits = 32
 
 // On a zigzag or a spiral, the best vertex can be next to an end every time, and that would take
-// quadratic time. So below this depth, a stretch is split somewhere in its middle half.
+// quadratic time. So below this depth, an attempt is split somewhere in its middle half.
 const max_uneven_splits = 24
 
-// `depth` counts the splits that led to it.
-data Stretch { border: Size, start: Size, end: Size, depth: Int = 0, waits: Int = 0 }
+// A shortcut that's yet to be tried. `depth` counts the splits that led to it.
+data Attempt { border: Size, start: Size, end: Size, depth: Int = 0, waits: Int = 0 }
 
 type Pass {
-  // The stretches that were put off, by the vertex in their way.
-  waiting_for: Map<Point, List<Stretch>> = Map(),
+  // The attempts that were put off, by the vertex in their way.
+  waiting_for: Map<Point, List<Attempt>> = Map(),
   // Those whose vertex has since been removed or pinned.
-  ready: List<Stretch> = [],
-  // The ends of the stretches of borders that may wait. This pass won't remove them.
+  ready: List<Attempt> = [],
+  // The ends of the attempts on borders that may wait. This pass won't remove them.
   pinned: Set<Point> = Set(),
 }
 
@@ -37,17 +37,17 @@ pub fn take_all(edit lines: Network) {
     ends = first_ends(lines.courses[border])
     for end in ends { pass.pin(lines.courses[border], end) }
     for i in 1..ends.size {
-      pass.shorten(edit lines, Stretch { border, start: ends[i - 1], end: ends[i] })
+      pass.shorten(edit lines, Attempt { border, start: ends[i - 1], end: ends[i] })
     }
   }
 
   loop {
-    while pass.ready.pop() is some(stretch) { pass.shorten(edit lines, stretch) }
+    while pass.ready.pop() is some(attempt) { pass.shorten(edit lines, attempt) }
     if pass.waiting_for.is_empty() { return }
 
     // Nothing is left that could clear the way for these, which may be waiting for each other.
     for _, stuck in replace(edit pass.waiting_for, Map()) {
-      for stretch in stuck { pass.split_at_farthest(edit lines, stretch) }
+      for attempt in stuck { pass.split_at_farthest(edit lines, attempt) }
     }
   }
 }
@@ -62,33 +62,33 @@ fn first_ends(course: Course) -> List<Size> {
   [0, min(second, third), max(second, third), last]
 }
 
-// Takes the stretch's shortcut, or else splits the stretch or puts it off.
-fn Pass.shorten(edit self, edit lines: Network, stretch: Stretch) {
-  Stretch { border, start, end, waits, .. } = stretch
+// Takes the shortcut, or else splits the attempt or puts it off.
+fn Pass.shorten(edit self, edit lines: Network, attempt: Attempt) {
+  Attempt { border, start, end, waits, .. } = attempt
   if end - start < 2 { return }
   match lines.try_shortcut(border, Shortcut { start, end }) {
     none => for gone in lines.courses[border].points[start + 1..end] { @wake(gone) }
     some(:touches(vertex) | :passes_over(vertex))
-        if waits < max_waits and beside(vertex, lines, stretch) is some(at) => {
-      if @pinned.has(vertex) { return @split(edit lines, stretch, at) }
-      @waiting_for.get_or_insert(vertex, []).push(Stretch { ..stretch, waits: waits + 1 })
+        if waits < max_waits and beside(vertex, lines, attempt) is some(at) => {
+      if @pinned.has(vertex) { return @split(edit lines, attempt, at) }
+      @waiting_for.get_or_insert(vertex, []).push(Attempt { ..attempt, waits: waits + 1 })
     }
-    some(_) => @split_at_farthest(edit lines, stretch)
+    some(_) => @split_at_farthest(edit lines, attempt)
   }
 }
 
-fn Pass.split_at_farthest(edit self, edit lines: Network, stretch: Stretch) {
-  points = lines.courses[stretch.border].points
-  (low, high) = stretch.places_to_split()
-  at = farthest(points, low, high, points[stretch.start], points[stretch.end])
-  @split(edit lines, stretch, at)
+fn Pass.split_at_farthest(edit self, edit lines: Network, attempt: Attempt) {
+  points = lines.courses[attempt.border].points
+  (low, high) = attempt.places_to_split()
+  at = farthest(points, low, high, points[attempt.start], points[attempt.end])
+  @split(edit lines, attempt, at)
 }
 
-fn Pass.split(edit self, edit lines: Network, stretch: Stretch, at: Size) {
-  Stretch { border, start, end, depth, .. } = stretch
+fn Pass.split(edit self, edit lines: Network, attempt: Attempt, at: Size) {
+  Attempt { border, start, end, depth, .. } = attempt
   @pin(lines.courses[border], at)
-  @shorten(edit lines, Stretch { border, start, end: at, depth: depth + 1 })
-  @shorten(edit lines, Stretch { border, start: at, end, depth: depth + 1 })
+  @shorten(edit lines, Attempt { border, start, end: at, depth: depth + 1 })
+  @shorten(edit lines, Attempt { border, start: at, end, depth: depth + 1 })
 }
 
 fn Pass.pin(edit self, course: Course, at: Size) {
@@ -102,21 +102,21 @@ fn Pass.wake(edit self, vertex: Point) {
 }
 
 // Returns a range of positions.
-fn Stretch.places_to_split(self) -> (Size, Size) {
+fn Attempt.places_to_split(self) -> (Size, Size) {
   margin = if @depth < max_uneven_splits { 0 } else { (@end - @start) / 4 }
   (@start + 1 + margin, @end - margin)
 }
 
-// Returns the place to split the stretch that's nearest to a vertex, if that's on another line and
-// the two are packed together. They are if it's nearer to the place than the stretch's next one is.
-fn beside(vertex: Point, lines: Network, stretch: Stretch) -> Size? {
-  course = lines.courses[stretch.border]
+// Returns the place to split the attempt that's nearest to a vertex, if that's on another line and
+// the two are packed together. They are if it's nearer to the place than the next vertex is.
+fn beside(vertex: Point, lines: Network, attempt: Attempt) -> Size? {
+  course = lines.courses[attempt.border]
   if course.size() < min_size_to_wait { return none }
   points = course.points
-  (low, high) = stretch.places_to_split()
+  (low, high) = attempt.places_to_split()
   at = low + try points[low..high].find_min_by(point => grid_distance(point, vertex))
   is_packed = grid_distance(points[at], vertex) < grid_distance(points[at], points[at + 1])
-  if is_packed and not lines.has_vertex(stretch.border, vertex) { at } else { none }
+  if is_packed and not lines.has_vertex(attempt.border, vertex) { at } else { none }
 }
 
 // Returns the position in low..high whose point is farthest from the segment from a to b.

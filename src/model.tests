@@ -2,7 +2,7 @@
 // program's data types, so that a slip in the program's geometry isn't repeated here.
 import ./atlas { Ring, Town }
 import ./geometry { Point }
-import ./survey { Flaw, Place, Stretch }
+import ./survey { Flaw, Place, RegionEdge }
 
 pub type Segment = (Point, Point)
 
@@ -30,7 +30,7 @@ pub fn is_in_triangle(a: Point, b: Point, c: Point, p: Point) -> Bool {
   (area(a, b, p).sign() + area(b, c, p).sign() + area(c, a, p).sign()).abs() == 3
 }
 
-// Returns the ends that the segments have in common. If there are two, they share a stretch.
+// Returns the ends that the segments have in common. If there are two, they run together.
 fn contacts(e: Segment, f: Segment) -> Size {
   var ends = [e.0, e.1, f.0, f.1].filter(p => is_on(e, p) and is_on(f, p)).sorted()
   ends.dedup()
@@ -151,7 +151,7 @@ fn any_two<T>(items: [T], are_related: fn(T, T) -> Bool) -> Bool {
   false
 }
 
-fn has_edge(rings: [Ring], edge: Stretch) -> Bool {
+fn has_edge(rings: [Ring], edge: RegionEdge) -> Bool {
   all = rings.filter(ring => ring.region == edge.region).flat_map(edges)
   all.has((edge.from, edge.to)) or all.has((edge.to, edge.from))
 }

@@ -181,9 +181,9 @@ fn wander(map: Atlas, edit rng: Rng, width: Int) -> Polyline {
   for _ in 0..rng.between(1, 10) {
     match rng.below(20) {
       0 | 1 => if rng.choice(others) is some(other) {
-        stretch = other[rng.below(other.size)..].first_items(rng.between(1, 6))
+        followed = other[rng.below(other.size)..].first_items(rng.between(1, 6))
         if rng.chance(0.5) { points.clear() }
-        points.append(if rng.chance(0.5) { copy stretch } else { stretch.reversed() })
+        points.append(if rng.chance(0.5) { copy followed } else { followed.reversed() })
       }
       2 => points.append(points.last_items(rng.between(2, 4)).reversed())
       3 => points.push(points[0])

@@ -1,5 +1,5 @@
 // A ring before and after some of its vertices were removed, with each new edge matched to the
-// stretch of the old ring that it replaced.
+// path along the old ring that it replaced.
 part proofs/laps
 
 import ./geometry { Point }
@@ -12,7 +12,7 @@ pub type Revision {
   pub readonly before: [Point],
   pub readonly after: [Point],
   pub readonly kept: read Set<Point>,
-  // The old ring is listed twice over, so that a stretch past its first vertex is a plain range.
+  // The old ring is listed twice over, so that a path past its first vertex is a plain range.
   twice: List<Point>,
   // The position in `twice` of each new vertex, and then of the first one again.
   cuts: List<Size>,
@@ -20,13 +20,13 @@ pub type Revision {
   claim @twice == @before + @before and @after.size > 0 and @cuts.size == @after.size + 1
   claim @cuts[0] < @before.size and @cuts[@after.size] == @cuts[0] + @before.size
   claim every edge in 0..@after.size {
-    is_stretch(@before, @kept, @cuts[edge], @cuts[edge + 1])
+    skips_none_kept(@before, @kept, @cuts[edge], @cuts[edge + 1])
       and @twice[@cuts[edge]] == closed(@after)[edge]
       and @twice[@cuts[edge + 1]] == closed(@after)[edge + 1]
   }
 
 // Going forward around the ring from one position to the other passes no vertex that's kept.
-pub spec fn is_stretch(ring: [Point], kept: Set<Point>, start: Int, end: Int) -> Bool {
+pub spec fn skips_none_kept(ring: [Point], kept: Set<Point>, start: Int, end: Int) -> Bool {
   0 <= start < end < 2 * ring.size
     and every at in start + 1..end { not kept.has((ring + ring)[at]) }
 }
@@ -45,7 +45,7 @@ pub fn Revision.of(before: [Point], after: [Point], kept: Set<Point>) -> Revisio
     invariant after[..cuts.size] == before[..at].filter(each => kept.has(each))
     invariant cuts.size <= after.size
       and every i, cut in cuts { cut < at and before[cut] == after[i] }
-    invariant every i in 1..cuts.size { is_stretch(before, kept, cuts[i - 1], cuts[i]) }
+    invariant every i in 1..cuts.size { skips_none_kept(before, kept, cuts[i - 1], cuts[i]) }
     invariant every other in 0..at {
       if kept.has(before[other]) { cuts.size > 0 and cuts[0] <= other <= cuts[cuts.size - 1] }
     }
@@ -61,7 +61,7 @@ pub fn Revision.of(before: [Point], after: [Point], kept: Set<Point>) -> Revisio
 }
 
 // The old vertices that a new edge replaced, along with its own two.
-fn Revision.stretch(self, edge: Size) -> [Point] { @twice[@cuts[edge]..@cuts[edge + 1] + 1] }
+fn Revision.replaced_by(self, edge: Size) -> [Point] { @twice[@cuts[edge]..@cuts[edge + 1] + 1] }
 
 spec fn Revision.path(self, edge: Int) -> [Point] {
   require 0 <= edge < @after.size
@@ -70,7 +70,7 @@ spec fn Revision.path(self, edge: Int) -> [Point] {
 }
 
 // The two rings are within the tolerance of each other everywhere, and so are each new edge and the
-// stretch that it replaced.
+// path that it replaced.
 pub spec fn is_close(
   before: [Point],
   after: [Point],
@@ -96,14 +96,14 @@ pub spec fn joins(
   a: Point,
   b: Point,
 ) -> Bool {
-  is_stretch(ring, kept, start, end) and (ring + ring)[start] == a and (ring + ring)[end] == b
+  skips_none_kept(ring, kept, start, end) and (ring + ring)[start] == a and (ring + ring)[end] == b
 }
 
 pub fn Revision.is_within(self, tolerance: Tolerance) -> Bool {
   claim if result { is_close(@before, @after, @kept, tolerance) }
 
   for edge in 0..@after.size {
-    path = @stretch(edge)
+    path = @replaced_by(edge)
     (a, b) = (path[0], path[path.size - 1])
     for at in 1..path.size - 1 {
       if not tolerance.allows(a, b, path[at]) { return false }
@@ -127,7 +127,7 @@ pub spec fn leaves_in_place(before: [Point], after: [Point], points: [Point]) ->
   every point in points { standing(after, point) == standing(before, point) }
 }
 
-// Each new edge replaced a stretch of the old ring without affecting any of the points.
+// Each new edge replaced a path along the old ring without affecting any of the points.
 pub spec fn each_edge_spares(
   before: [Point],
   after: [Point],
@@ -149,7 +149,7 @@ pub fn Revision.spares_all(self, landmarks: Landmarks) -> Bool {
   claim if result { each_edge_spares(@before, @after, @kept, landmarks.points) }
 
   for edge in 0..@after.size {
-    if not landmarks.are_spared_by(@stretch(edge)) { return false }
+    if not landmarks.are_spared_by(@replaced_by(edge)) { return false }
   }
 
   proof rings_agree(self, landmarks.points)

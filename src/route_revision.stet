@@ -1,12 +1,11 @@
 // A part of a route before and after some of its vertices were removed, with each new edge matched
-// to the stretch that it replaced. Unlike a ring, it has two ends, and may pass a vertex many
-// times.
+// to the path that it replaced. Unlike a ring, it has two ends, and may pass a vertex many times.
 import ./geometry { Point }
 import ./landmarks { Landmarks, spares }
 import ./tolerance { Tolerance, vertices_are_enough }
 
 // `after` has the ends of `before`, and some of its other vertices in order. Each of its edges may
-// replace the stretch that it skips.
+// replace the path that it skips.
 pub spec fn shortens(
   before: [Point],
   after: [Point],

@@ -115,8 +115,7 @@ pub spec fn hold(
 }
 
 // Each part keeps its route, its ends and just the vertices in `kept`. Each of its new edges is
-// close to the stretch that it replaced, and neither passes over, hits nor leaves any of the
-// points.
+// close to the path that it replaced, and neither passes over, hits nor leaves any of the points.
 pub spec fn routes_are_shortened(
   before: [RoutePart],
   after: [RoutePart],

@@ -28,13 +28,14 @@ pub type Place = outside | inside(region: Size) | on_border(regions: List<Size>)
 
 // Regions are given by number.
 pub type Flaw =
-  | crossing(first: Stretch, second: Stretch)
+  | crossing(first: RegionEdge, second: RegionEdge)
   | ring_touches_itself(region: Size, point: Point)
   | borders_itself(region: Size, point: Point)
   | stray_hole(region: Size, point: Point)
   | overlap(first: Size, second: Size, point: Point)
 
-pub data Stretch { region: Size, from: Point, to: Point }
+// An edge of one of a region's rings, as a message gives it.
+pub data RegionEdge { region: Size, from: Point, to: Point }
 
 pub fn Flaw.message(self, names: [Text]) -> Text {
   match self {
@@ -49,7 +50,7 @@ pub fn Flaw.message(self, names: [Text]) -> Text {
   }
 }
 
-fn Stretch.text(self, names: [Text]) -> Text {
+fn RegionEdge.text(self, names: [Text]) -> Text {
   "the edge of {names[@region]} from {@from} to {@to}"
 }
 
@@ -251,12 +252,12 @@ fn ring_entered(below: Edge?) -> Size? {
 
 fn Sweep.check_apart(self, lower: Edge?, upper: Edge?) {
   if lower is some(a) and upper is some(b) and segments_cross(a.left, a.right, b.left, b.right) {
-    fail Flaw.crossing(@stretch(a), @stretch(b))
+    fail Flaw.crossing(@region_edge(a), @region_edge(b))
   }
 }
 
-fn Sweep.stretch(self, edge: Edge) -> Stretch {
-  Stretch { region: @rings[edge.ring].region, from: edge.left, to: edge.right }
+fn Sweep.region_edge(self, edge: Edge) -> RegionEdge {
+  RegionEdge { region: @rings[edge.ring].region, from: edge.left, to: edge.right }
 }
 
 fn Sweep.split_rings(self) -> List<Ring> {

@@ -1,5 +1,5 @@
-// A revision's stretches go once around the old ring, so what's true of each stretch and its new
-// edge is true of the two rings.
+// A revision's paths go once around the old ring, so what's true of each path and its new edge is
+// true of the two rings.
 part of revision
 
 proof fn rings_are_close(revision: Revision, tolerance: Tolerance) {
@@ -20,7 +20,7 @@ proof fn rings_are_close(revision: Revision, tolerance: Tolerance) {
   prove every spot: Spot {
     if spot.is_along(before) { tolerance.is_near(spot, after) }
   } by {
-    edge_is_in_a_stretch(revision, spot.from, spot.to)
+    edge_is_in_a_path(revision, spot.from, spot.to)
   }
 
   prove every spot: Spot {
@@ -39,7 +39,7 @@ proof fn rings_are_close(revision: Revision, tolerance: Tolerance) {
   }
 }
 
-proof fn edge_is_in_a_stretch(revision: Revision, from: Point, to: Point) {
+proof fn edge_is_in_a_path(revision: Revision, from: Point, to: Point) {
   require has_edge(closed(revision.before), from, to)
   claim any edge in 0..revision.after.size { has_edge(revision.path(edge), from, to) }
 }

@@ -74,11 +74,11 @@ spec fn has_corner(lines: Lines, from: Point, vertex: Point, to: Point) -> Bool 
   junctions.has_corner(lines, vertex, in_order(from, to))
 }
 
-spec data Stretch { path: List<Point> }
+spec data AnyPath { points: List<Point> }
 
 spec fn has_safe_path(lines: Lines, kept: Set<Point>, edge: Edge) -> Bool {
-  any stretch: Stretch {
-    is_safe_path(lines, kept, stretch.path) and chord(stretch.path) == edge
+  any path: AnyPath {
+    is_safe_path(lines, kept, path.points) and chord(path.points) == edge
   }
 }
 
@@ -110,11 +110,11 @@ proof fn ring_edge_has_safe_path(
       }
     }
   } by {
-    stretch_is_safe_path(before, i, kept, points, start, end, edge)
+    ring_path_is_safe(before, i, kept, points, start, end, edge)
   }
 }
 
-proof fn stretch_is_safe_path(
+proof fn ring_path_is_safe(
   lines: Lines,
   index: Int,
   kept: Set<Point>,
@@ -168,11 +168,11 @@ proof fn route_edge_has_safe_path(
       }
     }
   } by {
-    leg_is_safe_path(before, i, kept, tolerance, points, start, end)
+    route_path_is_safe(before, i, kept, tolerance, points, start, end)
   }
 }
 
-proof fn leg_is_safe_path(
+proof fn route_path_is_safe(
   lines: Lines,
   index: Int,
   kept: Set<Point>,
@@ -203,14 +203,14 @@ proof fn edges_are_clear(lines: Lines, kept: Set<Point>, first: Edge, second: Ed
   require has_safe_path(lines, kept, first), has_safe_path(lines, kept, second)
   claim first.is_no_worse_with(second, lines)
 
-  prove every a: Stretch {
-    every b: Stretch {
-      if is_safe_path(lines, kept, a.path) and is_safe_path(lines, kept, b.path) {
-        chord(a.path).is_no_worse_with(chord(b.path), lines)
+  prove every a: AnyPath {
+    every b: AnyPath {
+      if is_safe_path(lines, kept, a.points) and is_safe_path(lines, kept, b.points) {
+        chord(a.points).is_no_worse_with(chord(b.points), lines)
       }
     }
   } by {
-    chords_are_clear(lines, kept, a.path, b.path)
+    chords_are_clear(lines, kept, a.points, b.points)
   }
 }
 
