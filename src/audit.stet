@@ -1,7 +1,7 @@
 // Checks a finished map against the original, without relying on how it was simplified.
 import parallel
 import ./atlas { Atlas, Lines, Outline, Polyline, Ring, RoutePart, Tolerances }
-import ./borders
+import ./stretches
 import ./geometry { Point }
 import ./junctions
 import ./landmarks { Landmarks }
@@ -17,7 +17,7 @@ pub type Fault =
   | route_changed
   | invalid
   | junctions_changed
-  | borders_changed
+  | stretches_changed
   | town_moved
 
 // `before` is the survey of `map`, and `rings` and `parts` are to replace its own.
@@ -233,18 +233,18 @@ fn are_shortened(
 fn fault_in_survey(map: Atlas, before: Survey, rings: [Ring], parts: [RoutePart]) -> Fault? {
   after = survey.of(Atlas { ..map, rings, route_parts: parts }) catch _ { return :invalid }
   if after.junctions != before.junctions { return :junctions_changed }
-  if after.rings != rings or after.route_parts != parts { return :borders_changed }
-  if neighbors(after) != neighbors(before) { return :borders_changed }
+  if after.rings != rings or after.route_parts != parts { return :stretches_changed }
+  if neighbors(after) != neighbors(before) { return :stretches_changed }
   if after.places != before.places { return :town_moved }
   none
 }
 
-// Lists the regions on the sides of each border, along with its junctions. A gap that opened
+// Lists the regions on the sides of each stretch, along with its junctions. A gap that opened
 // between two neighbors would turn their border into two.
 fn neighbors(map: Survey) -> List<(List<Size>, List<Point>)> {
-  borders.find(map)
-    .map(border => {
-      (border.regions, border.points.filter(point => map.junctions.has(point)))
+  stretches.find(map)
+    .map(stretch => {
+      (stretch.regions, stretch.points.filter(point => map.junctions.has(point)))
     })
     .sorted()
 }

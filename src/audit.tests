@@ -29,13 +29,13 @@ test "a ring that strays, gains a vertex, turns around or vanishes is caught" {
 
 test "an overlap, a gap and a new touch are caught" {
   expect fault_of([north, south], [straight_north, south]) == :invalid
-  expect fault_of([north, south], [north, straight_south]) == :borders_changed
+  expect fault_of([north, south], [north, straight_south]) == :stretches_changed
   island = "C: 10,0 12,-5 8,-5"
   expect fault_of([north, island], [straight_north, island]) == :junctions_changed
 }
 
 test "a lake that closes between two neighbors is caught" {
-  expect fault_of([north, straight_south], [straight_north, straight_south]) == :borders_changed
+  expect fault_of([north, straight_south], [straight_north, straight_south]) == :stretches_changed
 }
 
 test "a town that changes its place is caught" {
@@ -132,7 +132,7 @@ test "a bridge that moves and two routes on one edge are caught" {
   river = "S: ~ 4,-9 4,9"
   expect fault_of([road, river], [straight_road, river]) == :junctions_changed
   expect fault_of(["R: ~ 0,0 10,2 20,0 ~ 0,0 20,0"], ["R: ~ 0,0 20,0 ~ 0,0 20,0"])
-    == :borders_changed
+    == :stretches_changed
 }
 
 test "a survey that bends a route is caught" {

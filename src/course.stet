@@ -1,5 +1,5 @@
-// One border as it's being simplified: its original vertices, and which of them it still has.
-import ./borders { Border }
+// One stretch as it's being simplified: its original vertices, and which of them it still has.
+import ./stretches { Stretch }
 import ./geometry { Point }
 import ./path_parts { Part, are_parts_of, parts_of }
 import ./tolerance { Tolerance }
@@ -34,16 +34,16 @@ pub spec fn stays_near(points: [Point], start: Int, end: Int, tolerance: Toleran
     and every at in start + 1..end { tolerance.covers(points[start], points[end], points[at]) }
 }
 
-pub fn Course.new(border: Border, tolerance: Frozen<Tolerance>) -> Course {
-  edges = border.points.size - 1
-  size = if border.is_loop { edges } else { edges + 1 }
-  is_closed = border.points[0] == border.points[edges]
-  points = if border.is_loop { border.points[..edges] + border.points } else { border.points }
+pub fn Course.new(stretch: Stretch, tolerance: Frozen<Tolerance>) -> Course {
+  edges = stretch.points.size - 1
+  size = if stretch.is_loop { edges } else { edges + 1 }
+  is_closed = stretch.points[0] == stretch.points[edges]
+  points = if stretch.is_loop { stretch.points[..edges] + stretch.points } else { stretch.points }
   Course {
     parts: parts_of(points, edges_per_leaf),
     points,
     tolerance,
-    is_loop: border.is_loop,
+    is_loop: stretch.is_loop,
     spare: if is_closed { edges - 3 } else { edges - 1 },
     is_kept: List.filled(size, true),
     steps: List.filled_by(size, vertex => if vertex < edges { 1 } else { 0 }),

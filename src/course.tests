@@ -3,8 +3,8 @@ import ./model
 import ./samples { points_of, spelled, tolerance_of }
 
 fn course_of(points: Str, is_loop: Bool, tolerance: Str) -> Course {
-  border = Border { points: points_of(points), is_loop, regions: [0] }
-  Course.new(border, Frozen.of(tolerance_of(tolerance)))
+  stretch = Stretch { points: points_of(points), is_loop, regions: [0] }
+  Course.new(stretch, Frozen.of(tolerance_of(tolerance)))
 }
 
 // Returns the point that would stray, if that stops it.
@@ -56,7 +56,7 @@ test "a long shortcut's stray point is the first that a plain search finds" (see
 }
 
 // Measuring every skipped vertex each time would take 5 billion steps, and run out of time.
-test "a shortcut can grow a vertex at a time along a long border" {
+test "a shortcut can grow a vertex at a time along a long stretch" {
   points = List.filled_by(100_000, x => Point { x, y: x % 2 })
   var course = course_of(spelled(points), false, "1000")
   for vertex in 1..points.size - 1 { expect course.remove(vertex) is none }

@@ -1,7 +1,7 @@
-// Gives each border the finest tolerance of the regions and routes that share it. They all have to
+// Gives each stretch the finest tolerance of the regions and routes that share it. They all have to
 // keep the same vertices there, and none may stray farther than it's allowed to.
 import ./atlas { Atlas }
-import ./borders { Border }
+import ./stretches { Stretch }
 import ./tolerance { Tolerance }
 
 // Who a tolerance is for. The general one is for the rest, which have none of their own.
@@ -9,17 +9,17 @@ type Holder = region(Size) | route(Size) | rest
 
 data Given { holder: Holder, tolerance: Frozen<Tolerance> }
 
-pub fn along(borders: [Border], map: Atlas, general: Tolerance) -> List<Frozen<Tolerance>> {
-  // Long tolerances are slow to compare, so they're ranked once, and not for each border.
+pub fn along(stretches: [Stretch], map: Atlas, general: Tolerance) -> List<Frozen<Tolerance>> {
+  // Long tolerances are slow to compare, so they're ranked once, and not for each stretch.
   ranked = finest_first(map, general)
   var ranks = Map<Holder, Size>()
   for rank, given in ranked { ranks[given.holder] = rank }
   general_rank = ranks.get(:rest) else panic("the general tolerance was listed")
 
-  borders.map(border => {
-    holders = border.regions.map(n => Holder.region(n)) + border.routes.map(n => Holder.route(n))
+  stretches.map(stretch => {
+    holders = stretch.regions.map(n => Holder.region(n)) + stretch.routes.map(n => Holder.route(n))
     finest = holders.map(holder => ranks.get(holder) else general_rank).min()
-    ranked[finest else panic("a border has a region or a route")].tolerance
+    ranked[finest else panic("a stretch has a region or a route")].tolerance
   })
 }
 

@@ -5,7 +5,7 @@ import ./survey
 // The general tolerance is 5.
 fn expect_tolerances(features: [Str], expected: [Str]) {
   map = map_of(features)
-  expect along(borders.find(survey.of(map)), map, tolerance_of("5"))
+  expect along(stretches.find(survey.of(map)), map, tolerance_of("5"))
     == expected.map(text => Frozen.of(tolerance_of(text)))
 }
 

@@ -1,4 +1,4 @@
-// The first pass. As in Douglas and Peucker's method, it attempts a shortcut along a whole border,
+// The first pass. As in Douglas and Peucker's method, it attempts a shortcut along a whole stretch,
 // and splits the attempt at its farthest vertex if that's refused.
 //
 // But where lines are packed together, as the contours of a cliff are, each is in the way of the
@@ -9,7 +9,7 @@ import ./geometry { Point, grid_distance }
 import ./network { Network }
 import ./tolerance { squared_distance }
 
-// A border with fewer vertices than this never waits. What it keeps is left to the second pass.
+// A stretch with fewer vertices than this never waits. What it keeps is left to the second pass.
 const min_size_to_wait = 64
 
 // Each try takes time for the whole path, so an attempt can't wait for each vertex in its way.
@@ -20,39 +20,39 @@ const max_waits = 32
 const max_uneven_splits = 24
 
 // A shortcut that's yet to be tried. `depth` counts the splits that led to it.
-data Attempt { border: Size, start: Size, end: Size, depth: Int = 0, waits: Int = 0 }
+data Attempt { stretch: Size, start: Size, end: Size, depth: Int = 0, waits: Int = 0 }
 
 type Pass {
   // The attempts that were put off, by the vertex in their way.
   waiting_for: Map<Point, List<Attempt>> = Map(),
   // Those whose vertex has since been removed or pinned.
   ready: List<Attempt> = [],
-  // The ends of the attempts on borders that may wait. This pass won't remove them.
+  // The ends of the attempts on stretches that may wait. This pass won't remove them.
   pinned: Set<Point> = Set(),
 }
 
-pub fn take_all(edit lines: Network) {
+pub fn take_all(edit network: Network) {
   var pass = Pass {}
-  for border in 0..lines.courses.size {
-    ends = first_ends(lines.courses[border])
-    for end in ends { pass.pin(lines.courses[border], end) }
+  for stretch in 0..network.courses.size {
+    ends = first_ends(network.courses[stretch])
+    for end in ends { pass.pin(network.courses[stretch], end) }
     for i in 1..ends.size {
-      pass.shorten(edit lines, Attempt { border, start: ends[i - 1], end: ends[i] })
+      pass.shorten(edit network, Attempt { stretch, start: ends[i - 1], end: ends[i] })
     }
   }
 
   loop {
-    while pass.ready.pop() is some(attempt) { pass.shorten(edit lines, attempt) }
+    while pass.ready.pop() is some(attempt) { pass.shorten(edit network, attempt) }
     if pass.waiting_for.is_empty() { return }
 
     // Nothing is left that could clear the way for these, which may be waiting for each other.
     for _, stuck in replace(edit pass.waiting_for, Map()) {
-      for attempt in stuck { pass.split_at_farthest(edit lines, attempt) }
+      for attempt in stuck { pass.split_at_farthest(edit network, attempt) }
     }
   }
 }
 
-// A closed border starts from a wide triangle, so that a small island isn't left as a splinter.
+// A closed stretch starts from a wide triangle, so that a small island isn't left as a splinter.
 fn first_ends(course: Course) -> List<Size> {
   points = course.points
   last = if course.is_loop { course.size() } else { course.size() - 1 }
@@ -63,32 +63,32 @@ fn first_ends(course: Course) -> List<Size> {
 }
 
 // Takes the shortcut, or else splits the attempt or puts it off.
-fn Pass.shorten(edit self, edit lines: Network, attempt: Attempt) {
-  Attempt { border, start, end, waits, .. } = attempt
+fn Pass.shorten(edit self, edit network: Network, attempt: Attempt) {
+  Attempt { stretch, start, end, waits, .. } = attempt
   if end - start < 2 { return }
-  match lines.try_shortcut(border, Shortcut { start, end }) {
-    none => for gone in lines.courses[border].points[start + 1..end] { @wake(gone) }
+  match network.try_shortcut(stretch, Shortcut { start, end }) {
+    none => for gone in network.courses[stretch].points[start + 1..end] { @wake(gone) }
     some(:touches(vertex) | :passes_over(vertex))
-        if waits < max_waits and beside(vertex, lines, attempt) is some(at) => {
-      if @pinned.has(vertex) { return @split(edit lines, attempt, at) }
+        if waits < max_waits and beside(vertex, network, attempt) is some(at) => {
+      if @pinned.has(vertex) { return @split(edit network, attempt, at) }
       @waiting_for.get_or_insert(vertex, []).push(Attempt { ..attempt, waits: waits + 1 })
     }
-    some(_) => @split_at_farthest(edit lines, attempt)
+    some(_) => @split_at_farthest(edit network, attempt)
   }
 }
 
-fn Pass.split_at_farthest(edit self, edit lines: Network, attempt: Attempt) {
-  points = lines.courses[attempt.border].points
+fn Pass.split_at_farthest(edit self, edit network: Network, attempt: Attempt) {
+  points = network.courses[attempt.stretch].points
   (low, high) = attempt.places_to_split()
   at = farthest(points, low, high, points[attempt.start], points[attempt.end])
-  @split(edit lines, attempt, at)
+  @split(edit network, attempt, at)
 }
 
-fn Pass.split(edit self, edit lines: Network, attempt: Attempt, at: Size) {
-  Attempt { border, start, end, depth, .. } = attempt
-  @pin(lines.courses[border], at)
-  @shorten(edit lines, Attempt { border, start, end: at, depth: depth + 1 })
-  @shorten(edit lines, Attempt { border, start: at, end, depth: depth + 1 })
+fn Pass.split(edit self, edit network: Network, attempt: Attempt, at: Size) {
+  Attempt { stretch, start, end, depth, .. } = attempt
+  @pin(network.courses[stretch], at)
+  @shorten(edit network, Attempt { stretch, start, end: at, depth: depth + 1 })
+  @shorten(edit network, Attempt { stretch, start: at, end, depth: depth + 1 })
 }
 
 fn Pass.pin(edit self, course: Course, at: Size) {
@@ -109,14 +109,14 @@ fn Attempt.places_to_split(self) -> (Size, Size) {
 
 // Returns the place to split the attempt that's nearest to a vertex, if that's on another line and
 // the two are packed together. They are if it's nearer to the place than the next vertex is.
-fn beside(vertex: Point, lines: Network, attempt: Attempt) -> Size? {
-  course = lines.courses[attempt.border]
+fn beside(vertex: Point, network: Network, attempt: Attempt) -> Size? {
+  course = network.courses[attempt.stretch]
   if course.size() < min_size_to_wait { return none }
   points = course.points
   (low, high) = attempt.places_to_split()
   at = low + try points[low..high].find_min_by(point => grid_distance(point, vertex))
   is_packed = grid_distance(points[at], vertex) < grid_distance(points[at], points[at + 1])
-  if is_packed and not lines.has_vertex(attempt.border, vertex) { at } else { none }
+  if is_packed and not network.has_vertex(attempt.stretch, vertex) { at } else { none }
 }
 
 // Returns the position in low..high whose point is farthest from the segment from a to b.

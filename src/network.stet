@@ -1,10 +1,10 @@
-// All of a map's borders as they're being simplified, and the rules for taking a shortcut.
+// All of a map's stretches as they're being simplified, and the rules for taking a shortcut.
 //
 // Only points have to be searched for, and not edges. An edge that crosses a shortcut can't also
 // cross the path that the shortcut replaces, so one of its ends is in the sliver between the two.
 // Routes do cross other lines, but both ends of such an edge are junctions, so no shortcut replaces
 // it.
-import ./borders { Border }
+import ./stretches { Stretch }
 import ./course { Course, Shortcut, stays_near }
 import ./geometry { Bounds, Point, in_order, segments_cross }
 import ./point_index { PointIndex, Summary }
@@ -21,35 +21,40 @@ pub type Refusal =
   | passes_over_route(route: Size, vertex: Point)  // The vertex is on no border.
   | moves_town(town: Size, effect: Effect)
 
-// A vertex of one border. A junction is a corner of each border that ends there.
-pub data Corner { border: Size, vertex: Size }
+// A vertex of one stretch. A junction is a corner of each stretch that ends there.
+pub data Corner { stretch: Size, vertex: Size }
 
 pub type Network {
   pub readonly courses: List<Course>,
-  routes: List<Size?>,  // Each border's `route`.
+  routes: List<Size?>,  // Each stretch's `route`.
   corners: List<Corner>,
-  first_corner: List<Size>,  // Where each border's corners begin.
+  first_corner: List<Size>,  // Where each stretch's corners begin.
   kept_corners: PointIndex,
   towns: PointIndex,
-  // The ends of each border that's a single edge. No other border may lie down on top of it.
+  // The ends of each stretch that's a single edge. No other stretch may lie down on top of it.
   straight: Set<(Point, Point)>,
 }
 
-pub fn Network.new(borders: [Border], tolerances: [Frozen<Tolerance>], towns: [Point]) -> Network {
-  require tolerances.size == borders.size
+pub fn Network.new(
+  stretches: [Stretch],
+  tolerances: [Frozen<Tolerance>],
+  towns: [Point],
+) -> Network {
+  require tolerances.size == stretches.size
 
-  courses = List.filled_by(borders.size, i => Course.new(borders[i], tolerances[i]))
+  courses = List.filled_by(stretches.size, i => Course.new(stretches[i], tolerances[i]))
   var corners = List<Corner>(), first_corner = List<Size>(), straight = Set<(Point, Point)>()
-  for border, course in courses {
+  for stretch, course in courses {
     first_corner.push(corners.size)
-    for vertex in 0..course.size() { corners.push(Corner { border, vertex }) }
+    for vertex in 0..course.size() { corners.push(Corner { stretch, vertex }) }
     if course.size() == 2 { straight.add(in_order(course.points[0], course.points[1])) }
   }
 
-  kept_corners = PointIndex.new(corners.map(corner => courses[corner.border].points[corner.vertex]))
+  kept_corners =
+    PointIndex.new(corners.map(corner => courses[corner.stretch].points[corner.vertex]))
   Network {
     courses,
-    routes: borders.map(border => border.route()),
+    routes: stretches.map(stretch => stretch.route()),
     corners,
     first_corner,
     kept_corners,
@@ -59,25 +64,25 @@ pub fn Network.new(borders: [Border], tolerances: [Frozen<Tolerance>], towns: [P
 }
 
 pub fn Network.point(self, corner: Corner) -> Point {
-  @courses[corner.border].points[corner.vertex]
+  @courses[corner.stretch].points[corner.vertex]
 }
 
-pub fn Network.has_vertex(self, border: Size, vertex: Point) -> Bool {
+pub fn Network.has_vertex(self, stretch: Size, vertex: Point) -> Bool {
   id = @kept_corners.find(
     cell => cell.bounds.has(vertex),
-    (id, point) => point == vertex and @corners[id].border == border,
+    (id, point) => point == vertex and @corners[id].stretch == stretch,
   )
 
   id is not none
 }
 
 // Takes the shortcut if it's safe. Otherwise it changes nothing, and says why.
-pub fn Network.try_shortcut(edit self, border: Size, shortcut: Shortcut) -> Refusal? {
+pub fn Network.try_shortcut(edit self, stretch: Size, shortcut: Shortcut) -> Refusal? {
   claim if result is not none { identical(self, old self) }
 
-  if @refusal(border, shortcut, :from_bend) is some(reason) { return reason }
-  edit course = @courses[border]
-  for vertex in course.follow(shortcut) { @kept_corners.remove(@first_corner[border] + vertex) }
+  if @refusal(stretch, shortcut, :from_bend) is some(reason) { return reason }
+  edit course = @courses[stretch]
+  for vertex in course.follow(shortcut) { @kept_corners.remove(@first_corner[stretch] + vertex) }
   if not course.is_loop and shortcut == (Shortcut { start: 0, end: course.size() - 1 }) {
     @straight.add(in_order(course.points[shortcut.start], course.points[shortcut.end]))
   }
@@ -90,13 +95,13 @@ pub fn Network.try_shortcut(edit self, border: Size, shortcut: Shortcut) -> Refu
 type Search = from_bend | from_left
 
 // Returns the first reason that applies. It says `passes_over` where `explain` may say more.
-fn Network.refusal(self, border: Size, shortcut: Shortcut, search: Search) -> Refusal? {
+fn Network.refusal(self, stretch: Size, shortcut: Shortcut, search: Search) -> Refusal? {
   claim if result is none {
-    course = @courses[border]
+    course = @courses[stretch]
     stays_near(course.points, shortcut.start, shortcut.end, course.tolerance.value)
   }
 
-  course = @courses[border]
+  course = @courses[stretch]
   if course.stray_point(shortcut) is some(original) { return :too_far(original) }
 
   path = course.path(shortcut)
@@ -104,12 +109,12 @@ fn Network.refusal(self, border: Size, shortcut: Shortcut, search: Search) -> Re
   if path.size - 2 > course.spare or @straight.has(ends) { return :collapses }
 
   sliver = Sliver.new(path.map(vertex => course.points[vertex]))
-  @vertex_in_the_way(border, shortcut, sliver, search) else @town_in_the_way(sliver)
+  @vertex_in_the_way(stretch, shortcut, sliver, search) else @town_in_the_way(sliver)
 }
 
 fn Network.vertex_in_the_way(
   self,
-  border: Size,
+  stretch: Size,
   shortcut: Shortcut,
   sliver: Sliver,
   search: Search,
@@ -119,7 +124,7 @@ fn Network.vertex_in_the_way(
     (id, point) => {
       // The path's own vertices are meant to be left behind, and on a spiral they're slow to place.
       corner = @corners[id]
-      is_own = corner.border == border and shortcut.start <= corner.vertex <= shortcut.end
+      is_own = corner.stretch == stretch and shortcut.start <= corner.vertex <= shortcut.end
       not is_own and sliver.effect_on(point) is :hit | :passed_over
     },
     near: if search == :from_bend { sliver.path[sliver.path.size / 2] } else { none },
@@ -142,7 +147,7 @@ fn Network.town_in_the_way(self, sliver: Sliver) -> Refusal? {
 pub fn Network.summary(self) -> Summary {
   @kept_corners.summary(id => {
     corner = @corners[id]
-    course = @courses[corner.border]
+    course = @courses[corner.stretch]
     var reach = Bounds.around(course.points[corner.vertex])
     for vertex in course.neighbors(corner.vertex) { reach = reach.including(course.points[vertex]) }
     reach
@@ -151,11 +156,11 @@ pub fn Network.summary(self) -> Summary {
 
 // Like `refusal`, but goes on to look for an edge that the shortcut would cross, or else a route to
 // name, for the report. The sliver may hold most of the map, so these searches use `summary`.
-pub fn Network.explain(self, border: Size, shortcut: Shortcut, kept: Summary) -> Refusal? {
-  reason = try @refusal(border, shortcut, :from_left)
+pub fn Network.explain(self, stretch: Size, shortcut: Shortcut, kept: Summary) -> Refusal? {
+  reason = try @refusal(stretch, shortcut, :from_left)
   if reason is not :passes_over(_) { return reason }
 
-  course = @courses[border]
+  course = @courses[stretch]
   sliver = Sliver.new(course.path(shortcut).map(vertex => course.points[vertex]))
   id = kept.find(
     (cell, reach) => {
@@ -180,13 +185,13 @@ fn Network.line_passed_over(self, sliver: Sliver, kept: Summary) -> Refusal? {
     point => sliver.effect_on(point) == :passed_over,
   ) else panic("a vertex is passed over")
   corner = @corners[id]
-  route = @routes[corner.border] else return :passes_over(@point(corner))
+  route = @routes[corner.stretch] else return :passes_over(@point(corner))
   :passes_over_route(route, @point(corner))
 }
 
 // Returns the far end of an edge from this corner that crosses the sliver's shortcut.
 fn Network.neighbor_across(self, corner: Corner, sliver: Sliver) -> Point? {
-  course = @courses[corner.border]
+  course = @courses[corner.stretch]
   for vertex in course.neighbors(corner.vertex) {
     neighbor = course.points[vertex]
     if segments_cross(@point(corner), neighbor, sliver.from(), sliver.to()) { return neighbor }

@@ -9,24 +9,24 @@ fn at(text: Str) -> Point { points_of(text)[0] }
 
 fn network_of(features: [Str], tolerance: Str) -> Network {
   map = map_of(features)
-  all = borders.find(survey.of(map))
+  all = stretches.find(survey.of(map))
   Network.new(all, finest.along(all, map, tolerance_of(tolerance)), map.towns.map(t => t.point))
 }
 
 fn Network.shortcut_past(self, point: Str) -> (Size, Shortcut) {
   corner = @corners.first_where(corner => @point(corner) == at(point)) else panic("no such vertex")
-  (corner.border, @courses[corner.border].shortcut_past(corner.vertex) else panic("it's fixed"))
+  (corner.stretch, @courses[corner.stretch].shortcut_past(corner.vertex) else panic("it's fixed"))
 }
 
 fn Network.remove(edit self, point: Str) -> Refusal? {
-  (border, shortcut) = @shortcut_past(point)
-  @try_shortcut(border, shortcut)
+  (stretch, shortcut) = @shortcut_past(point)
+  @try_shortcut(stretch, shortcut)
 }
 
 fn roof_refusal(features: [Str], tolerance: Str = "4") -> Refusal? {
   network = network_of(features, tolerance)
-  (border, shortcut) = network.shortcut_past("10,14")
-  network.explain(border, shortcut, network.summary())
+  (stretch, shortcut) = network.shortcut_past("10,14")
+  network.explain(stretch, shortcut, network.summary())
 }
 
 test "a shortcut may use all of the tolerance, and no more" {

@@ -1,6 +1,6 @@
 // The text that says what was removed, and why each remaining vertex had to stay.
 import ./atlas { Atlas }
-import ./borders { Border }
+import ./stretches { Stretch }
 import ./network { Refusal }
 import ./simplify { Outcome }
 import ./sliver { Effect }
@@ -8,12 +8,12 @@ import ./survey { Place, Survey }
 
 pub fn text(map: Atlas, found: Survey, outcome: Outcome) -> Text {
   var out = summary(map, found, outcome)
-  for entry in outcome.borders {
+  for entry in outcome.stretches {
     if entry.blocked.is_empty() { continue }
-    out.add("\n{heading(entry.border, map)}\n")
+    out.add("\n{heading(entry.stretch, map)}\n")
     for blocked in entry.blocked {
       out.add("  {blocked.vertex} {kind_of(blocked.reason).name}: ")
-      out.add("the shortcut would {harm(blocked.reason, entry.border, map, found.places)}\n")
+      out.add("the shortcut would {harm(blocked.reason, entry.stretch, map, found.places)}\n")
     }
   }
 
@@ -34,23 +34,23 @@ fn kind_of(reason: Refusal) -> Kind {
 
 // A vertex counts once, however many rings and routes have it.
 fn summary(map: Atlas, found: Survey, outcome: Outcome) -> Text {
-  all_borders = outcome.borders
   routes = if map.routes.is_empty() { "" } else { "Routes: {map.routes.size}\n" }
-  of_regions = all_borders.count(entry => not entry.border.regions.is_empty())
-  shared = all_borders.count(entry => entry.border.regions.size == 2)
+  borders = outcome.stretches.count(entry => entry.stretch.is_border())
+  shared = outcome.stretches.count(entry => entry.stretch.regions.size == 2)
   junctions = found.junctions.size
-  before = junctions + found.left_out.size + all_borders.sum(entry => inner_vertices(entry.border))
-  blocked = all_borders.sum(entry => entry.blocked.size)
+  before =
+    junctions + found.left_out.size + outcome.stretches.sum(entry => inner_vertices(entry.stretch))
+  blocked = outcome.stretches.sum(entry => entry.blocked.size)
   after = junctions + blocked
   kinds = Kind.all.map(kind => {
-    count = all_borders.sum(entry => entry.blocked.count(b => kind_of(b.reason) == kind))
+    count = outcome.stretches.sum(entry => entry.blocked.count(b => kind_of(b.reason) == kind))
     "{count} {kind.name}"
   })
 
   """
     Regions: {map.regions.size}
     Towns: {map.towns.size}
-    {routes}Borders: {of_regions} ({shared} shared)
+    {routes}Borders: {borders} ({shared} shared)
     Vertices: {before} before, {after} after
     Junctions, which always stay: {junctions}
     Blocked removals: {blocked} ({kinds.join(", ")})
@@ -58,22 +58,22 @@ fn summary(map: Atlas, found: Survey, outcome: Outcome) -> Text {
     """
 }
 
-fn inner_vertices(border: Border) -> Int {
-  border.points.size - if border.is_loop { 1 } else { 2 }
+fn inner_vertices(stretch: Stretch) -> Int {
+  stretch.points.size - if stretch.is_loop { 1 } else { 2 }
 }
 
-fn heading(border: Border, map: Atlas) -> Text {
-  ends = "from {border.points[0]} to {border.points[border.points.size - 1]}"
-  if border.route() is some(route) { return "Route {map.routes[route]}, {ends}:" }
-  sides = match border.regions {
+fn heading(stretch: Stretch, map: Atlas) -> Text {
+  ends = "from {stretch.points[0]} to {stretch.points[stretch.points.size - 1]}"
+  if stretch.route() is some(route) { return "Route {map.routes[route]}, {ends}:" }
+  sides = match stretch.regions {
     [first, second] => "between {map.regions[first]} and {map.regions[second]}"
-    else => "of {map.regions[border.regions[0]]}"
+    else => "of {map.regions[stretch.regions[0]]}"
   }
 
-  if border.is_loop { "Closed border {sides}:" } else { "Border {sides}, {ends}:" }
+  if stretch.is_loop { "Closed border {sides}:" } else { "Border {sides}, {ends}:" }
 }
 
-fn harm(reason: Refusal, border: Border, map: Atlas, places: [Place]) -> Text {
+fn harm(reason: Refusal, stretch: Stretch, map: Atlas, places: [Place]) -> Text {
   match reason {
     :too_far(original) => "pass too far from {original}"
     :collapses => "flatten an island, a hole, a region or a gap"
@@ -83,7 +83,7 @@ fn harm(reason: Refusal, border: Border, map: Atlas, places: [Place]) -> Text {
     :passes_over_route(route, vertex) => "jump over {map.routes[route]} at {vertex}"
     :moves_town(index, effect) => {
       town = map.towns[index]
-      ending = match border.route() {
+      ending = match stretch.route() {
         some(route) => "{preposition(effect)} {map.routes[route]}"
         none => destination(effect, places[index], map.regions)
       }

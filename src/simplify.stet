@@ -3,7 +3,7 @@
 // The first pass tries long shortcuts. The second tries each vertex that's left, since what was in
 // its way may have gone by then.
 import ./atlas { Atlas, Ring, RoutePart }
-import ./borders { Border }
+import ./stretches { Stretch }
 import ./finest
 import ./geometry { Point }
 import ./long_shortcuts
@@ -12,26 +12,30 @@ import ./point_index { Summary }
 import ./survey { Survey }
 import ./tolerance { Tolerance }
 
-pub data Outcome { rings: List<Ring>, route_parts: List<RoutePart>, borders: List<BorderOutcome> }
+pub data Outcome {
+  rings: List<Ring>,
+  route_parts: List<RoutePart>,
+  stretches: List<StretchOutcome>,
+}
 
-// `blocked` has each vertex that the border still has, apart from its junctions.
-pub data BorderOutcome { border: Border, blocked: List<Blocked> }
+// `blocked` has each vertex that the stretch still has, apart from its junctions.
+pub data StretchOutcome { stretch: Stretch, blocked: List<Blocked> }
 pub data Blocked { vertex: Point, reason: Refusal }
 
 // `found` is the survey of `map`, and `general` is for the features with no tolerance of their own.
 pub fn run(map: Atlas, found: Survey, general: Tolerance) -> Outcome {
-  all_borders = borders.find(found)
-  tolerances = finest.along(all_borders, map, general)
-  var lines = Network.new(all_borders, tolerances, map.towns.map(town => town.point))
-  long_shortcuts.take_all(edit lines)
-  remove_single_vertices(edit lines)
+  all_stretches = stretches.find(found)
+  tolerances = finest.along(all_stretches, map, general)
+  var network = Network.new(all_stretches, tolerances, map.towns.map(town => town.point))
+  long_shortcuts.take_all(edit network)
+  remove_single_vertices(edit network)
 
-  summary = lines.summary()
-  var kept = found.junctions, outcomes = List<BorderOutcome>()
-  for index, border in take all_borders {
-    blocked = blocked_on(lines, index, summary)
+  summary = network.summary()
+  var kept = found.junctions, outcomes = List<StretchOutcome>()
+  for index, stretch in take all_stretches {
+    blocked = blocked_on(network, index, summary)
     for each_blocked in blocked { kept.add(each_blocked.vertex) }
-    outcomes.push(BorderOutcome { border, blocked })
+    outcomes.push(StretchOutcome { stretch, blocked })
   }
 
   // Every line is filtered by the same set, so no two can disagree about a stretch that they share.
@@ -40,16 +44,16 @@ pub fn run(map: Atlas, found: Survey, general: Tolerance) -> Outcome {
     RoutePart { ..part, points: part.points.filter(p => kept.has(p)) }
   })
 
-  Outcome { rings, route_parts, borders: outcomes }
+  Outcome { rings, route_parts, stretches: outcomes }
 }
 
-fn blocked_on(lines: Network, border: Size, summary: Summary) -> List<Blocked> {
-  course = lines.courses[border]
+fn blocked_on(network: Network, stretch: Size, summary: Summary) -> List<Blocked> {
+  course = network.courses[stretch]
   var blocked = List<Blocked>()
   for vertex in 0..course.size() {
     shortcut = course.shortcut_past(vertex) else continue
     reason =
-      lines.explain(border, shortcut, summary) else panic("every vertex that could go has gone")
+      network.explain(stretch, shortcut, summary) else panic("every vertex that could go has gone")
     blocked.push(Blocked { vertex: course.points[vertex], reason })
   }
 
@@ -60,35 +64,35 @@ fn blocked_on(lines: Network, border: Size, summary: Summary) -> List<Blocked> {
 data Candidate { span: Int, corner: Corner }
 
 // Trying a shortcut can take time in proportion to its span. So the shortest go first, and one only
-// grows along a whole border a vertex at a time if nothing else can go.
+// grows along a whole stretch a vertex at a time if nothing else can go.
 fn is_before(a: Candidate, b: Candidate) -> Bool {
-  (a.span, a.corner.border, a.corner.vertex) < (b.span, b.corner.border, b.corner.vertex)
+  (a.span, a.corner.stretch, a.corner.vertex) < (b.span, b.corner.stretch, b.corner.vertex)
 }
 
-fn enqueue(edit queue: Heap<Candidate>, lines: Network, corner: Corner) {
-  shortcut = lines.courses[corner.border].shortcut_past(corner.vertex) else return
+fn enqueue(edit queue: Heap<Candidate>, network: Network, corner: Corner) {
+  shortcut = network.courses[corner.stretch].shortcut_past(corner.vertex) else return
   queue.push(Candidate { span: shortcut.end - shortcut.start, corner }, is_before)
 }
 
 // Removes vertices one at a time until none can go. A refusal can only end when one of the vertex's
 // neighbors goes, or the vertex that was in its way, so those are the times that it's tried again.
-fn remove_single_vertices(edit lines: Network) {
+fn remove_single_vertices(edit network: Network) {
   var queue = Heap<Candidate>(), waiting_for = Map<Point, List<Candidate>>()
-  for border, course in lines.courses {
-    for vertex in 0..course.size() { enqueue(edit queue, lines, Corner { border, vertex }) }
+  for stretch, course in network.courses {
+    for vertex in 0..course.size() { enqueue(edit queue, network, Corner { stretch, vertex }) }
   }
 
   while queue.pop(is_before) is some(candidate) {
     Candidate { span, corner } = candidate
-    border = corner.border
-    shortcut = lines.courses[border].shortcut_past(corner.vertex) else continue
+    stretch = corner.stretch
+    shortcut = network.courses[stretch].shortcut_past(corner.vertex) else continue
     if shortcut.end - shortcut.start != span { continue }  // It has been queued again since.
 
-    neighbors = lines.courses[border].neighbors(corner.vertex)
-    match lines.try_shortcut(border, shortcut) {
+    neighbors = network.courses[stretch].neighbors(corner.vertex)
+    match network.try_shortcut(stretch, shortcut) {
       none => {
-        for vertex in neighbors { enqueue(edit queue, lines, Corner { border, vertex }) }
-        for waiter in waiting_for.swap_remove(lines.point(corner)) else [] {
+        for vertex in neighbors { enqueue(edit queue, network, Corner { stretch, vertex }) }
+        for waiter in waiting_for.swap_remove(network.point(corner)) else [] {
           queue.push(waiter, is_before)
         }
       }

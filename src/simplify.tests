@@ -180,7 +180,7 @@ test "on random maps every rule holds, and each vertex stays for the first true 
     expect_sound(found.rings, outcome.rings, map.towns, tolerance)
     expect audit.find_fault(map, found, outcome.rings, [], tolerance_of("{tolerance}")) is none
 
-    blocked = outcome.borders.flat_map(entry => entry.blocked)
+    blocked = outcome.stretches.flat_map(entry => entry.blocked)
     for entry in blocked {
       expect is_true(entry, found.rings, outcome.rings, map.towns, tolerance)
       expect is_first(entry, found.rings, outcome.rings, tolerance)
@@ -244,14 +244,14 @@ fn expect_sound_with_true_reasons(map: Atlas, found: Survey, tolerances: [Int]) 
     route_model.expect_sound(before, after, tolerance)
     expect audit.find_fault(map, found, after.rings, after.route_parts, limit) is none
 
-    for entry in outcome.borders {
+    for entry in outcome.stretches {
       for blocked in entry.blocked {
         expect is_first_true_reason(blocked, before, after, tolerance)
-        expect entry.border.route() == route_at(after, blocked.vertex)
+        expect entry.stretch.route() == route_at(after, blocked.vertex)
       }
     }
 
-    listed = outcome.borders.flat_map(entry => entry.blocked.map(blocked => blocked.vertex))
+    listed = outcome.stretches.flat_map(entry => entry.blocked.map(blocked => blocked.vertex))
     expect (listed + route_model.junctions(before).keys()).sorted()
       == route_model.vertices(after).sorted()
   }
@@ -297,7 +297,7 @@ test "each feature keeps to its own tolerance, and no vertex stays that all coul
     route_model.expect_sound(before, after, 99)
     expect audit.find_fault(map, found, after.rings, after.route_parts, typed) is none
 
-    blocked = outcome.borders.flat_map(entry => entry.blocked)
+    blocked = outcome.stretches.flat_map(entry => entry.blocked)
     for entry in blocked {
       limit = route_model.limit_at(after, limits, entry.vertex)
       expect is_first_true_reason(entry, before, after, limit)

@@ -124,7 +124,7 @@ fn Sliver.is_near(self, bounds: Bounds) -> Bool {
   proof outside_is_unaffected(@path, @bounds())
   proof beyond_is_unaffected(@path, @corridor)
 
-  // An end is never affected, and a busy junction is in the index once for each of its borders.
+  // An end is never affected, and a busy junction is in the index once for each of its stretches.
   if bounds == Bounds.around(@from()) or bounds == Bounds.around(@to()) { return false }
   if not bounds.meets(@bounds()) or @corridor.misses(bounds) { return false }
   strip = @strips[@parts.size - 1] else return true

@@ -1,4 +1,4 @@
-// How far a border may stray, and the exact distance from a point to a segment.
+// How far a line may stray, and the exact distance from a point to a segment.
 part proofs/distance
 
 import big

@@ -1,12 +1,12 @@
 import ./samples { map_of, spelled }
 
 fn listed(features: [Str]) -> List<Text> {
-  find(survey.of(map_of(features))).map(border => {
-    "{border.regions} {if border.is_loop { "loop" } else { "line" }} {spelled(border.points)}"
+  find(survey.of(map_of(features))).map(stretch => {
+    "{stretch.regions} {if stretch.is_loop { "loop" } else { "line" }} {spelled(stretch.points)}"
   })
 }
 
-test "a shared stretch is one border, whichever way the neighbors run" {
+test "a shared border is one stretch, whichever way the neighbors run" {
   east = each("B: 9,0 20,5 9,9 8,5", "B: 8,5 9,9 20,5 9,0")
   expect listed(["A: 0,5 9,0 8,5 9,9", east])
     == ["[0, 1] line 9,0 8,5 9,9", "[0] line 9,0 0,5 9,9", "[1] line 9,0 20,5 9,9"]
@@ -35,10 +35,10 @@ test "a stretch of route alone comes after the borders, and belongs to the first
     "[] line 9,0 20,0",
     "[] line 20,0 20,9",
   ]
-  expect find(survey.of(map_of(features))).map(border => border.route()) == [none, none, 0, 0, 1]
+  expect find(survey.of(map_of(features))).map(stretch => stretch.route()) == [none, none, 0, 0, 1]
 }
 
-test "a border lists each route that runs along it once, and none that only meets it" {
+test "a stretch lists each route that runs along it once, and none that only meets it" {
   features: List<Str> = [
     "A: 0,0 9,0 0,9",
     "R: ~ 0,0 20,0 0,0 ~ 9,0 20,0",

@@ -1,11 +1,11 @@
-// Cuts a map's rings and routes into borders, so that a shared stretch is handled once. A stretch
-// of route alone is simplified just as a border is, so here it's a border of no regions.
+// Cuts a map's lines into stretches, so that one that several lines share is handled once. A
+// stretch that bounds a region is a border. Any other is a stretch of route alone.
 import ./atlas { Ring }
 import ./geometry { Point }
 import ./survey { Survey }
 
-// A line from one junction to the next. If it comes back to its start, that point is listed twice.
-pub data Border {
+// It runs from one junction to the next. If it comes back to its start, that point is listed twice.
+pub data Stretch {
   points: List<Point>,
   // A loop is a whole ring with no junction, so it has no fixed ends. It starts at its least point.
   is_loop: Bool,
@@ -15,34 +15,36 @@ pub data Border {
   routes: List<Size> = [],
 }
 
+pub fn Stretch.is_border(self) -> Bool { not @regions.is_empty() }
+
 // Returns the route that a stretch of route alone is named for.
-pub fn Border.route(self) -> Size? {
-  if @regions.is_empty() { @routes.first() } else { none }
+pub fn Stretch.route(self) -> Size? {
+  if @is_border() { none } else { @routes.first() }
 }
 
-// Those of the regions come first. The rest are in the file's order, and then along each route.
-pub fn find(map: Survey) -> List<Border> {
-  // A border is known by its first edge.
-  var borders = Map<(Point, Point), Border>()
+// The borders come first. The rest are in the file's order, and then along each route.
+pub fn find(map: Survey) -> List<Stretch> {
+  // A stretch is known by its first edge.
+  var stretches = Map<(Point, Point), Stretch>()
   for ring in map.rings {
     for points in take cut_ring(ring, map.junctions) {
       first_edge = (points[0], points[1])
       is_loop = not map.junctions.has(points[0])
-      edit border = borders.get_or_insert(first_edge, Border { points, is_loop, regions: [] })
-      border.regions.push(ring.region)
+      edit stretch = stretches.get_or_insert(first_edge, Stretch { points, is_loop, regions: [] })
+      stretch.regions.push(ring.region)
     }
   }
 
   for part in map.route_parts {
     for points in take cut(part.points, map.junctions) {
       first_edge = (points[0], points[1])
-      edit border =
-        borders.get_or_insert(first_edge, Border { points, is_loop: false, regions: [] })
-      if border.routes.last() != part.route { border.routes.push(part.route) }
+      edit stretch =
+        stretches.get_or_insert(first_edge, Stretch { points, is_loop: false, regions: [] })
+      if stretch.routes.last() != part.route { stretch.routes.push(part.route) }
     }
   }
 
-  borders.values()
+  stretches.values()
 }
 
 fn cut_ring(ring: Ring, junctions: Set<Point>) -> List<List<Point>> {
