@@ -5,13 +5,15 @@ import ./tolerance { Tolerance }
 // `regions` and `routes` have their names, in the form that messages show.
 pub data Atlas {
   regions: List<Text>,
-  rings: List<Ring>,
-  towns: List<Town>,
   routes: List<Text> = [],
-  route_parts: List<RoutePart> = [],
+  lines: Lines = Lines {},
+  towns: List<Town> = [],
   region_tolerances: OwnTolerances = Map(),
   route_tolerances: OwnTolerances = Map(),
 }
+
+// A line is a ring of a region or a part of a route. These are all that simplifying a map changes.
+pub data Lines { rings: List<Ring> = [], parts: List<RoutePart> = [] }
 
 // By the number of each region or route that has one. A tolerance may have any number of digits, so
 // it's shared and not copied.
@@ -48,9 +50,6 @@ pub data RoutePart { route: Size, points: Polyline }
 
 // No point is the same as the one before it.
 pub type Polyline = List<Point> where it.size >= 2
-
-// A map's rings and routes at some stage of the work, for claims to use.
-pub spec data Lines { rings: List<Ring>, parts: List<RoutePart> }
 
 pub data Town { name: Text, point: Point }
 

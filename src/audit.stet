@@ -20,94 +20,72 @@ pub type Fault =
   | stretches_changed
   | town_moved
 
-// `before` is the survey of `map`, and `rings` and `parts` are to replace its own.
-pub fn find_fault(
-  map: Atlas,
-  before: Survey,
-  rings: [Ring],
-  parts: [RoutePart],
-  general: Tolerance,
-) -> Fault? {
-  claim if result is none {
-    split = Lines { rings: before.rings, parts: before.route_parts }
-    rules.is_faithful(map, split, Lines { rings, parts }, general)
-  }
+// `found` is the survey of `map`, and `after` is to replace its lines.
+pub fn find_fault(map: Atlas, found: Survey, after: Lines, general: Tolerance) -> Fault? {
+  claim if result is none { rules.is_faithful(map, found.lines, after, general) }
 
-  if rings.map(ring => ring.role()) != map.rings.map(ring => ring.role()) { return :strayed }
-  if before.rings.size != rings.size { return :strayed }
+  roles = map.lines.rings.map(ring => ring.role())
+  if after.rings.map(ring => ring.role()) != roles { return :strayed }
+  if found.lines.rings.size != after.rings.size { return :strayed }
   towns = map.towns.map(town => town.point)
-  if fault_in_split(map, before, Landmarks.new(towns)) is some(fault) { return fault }
+  if fault_in_split(map.lines, found, Landmarks.new(towns)) is some(fault) { return fault }
   tolerances = map.tolerances(general)
 
   // The two halves take about as long as each other.
   (surveyed, compared) = parallel.both_complete(
-    () => fault_in_survey(map, before, rings, parts),
-    () => fault_in_lines(before, rings, parts, vertices_of(rings, parts), towns, tolerances),
+    () => fault_in_survey(map, found, after),
+    () => fault_in_lines(found.lines, after, vertices_of(after), towns, tolerances),
   )
 
   surveyed else compared
 }
 
 // Compares the lines that the survey gave with the map's own.
-fn fault_in_split(map: Atlas, found: Survey, towns: Landmarks) -> Fault? {
-  require found.rings.size == map.rings.size
+fn fault_in_split(input: Lines, found: Survey, towns: Landmarks) -> Fault? {
+  require found.lines.rings.size == input.rings.size
   claim if result is none {
-    input = Lines { rings: map.rings, parts: map.route_parts }
-    rules.stay_in_place(input, Lines { rings: found.rings, parts: found.route_parts }, towns.points)
-      and rules.passes_over_none(map.rings, found.rings, towns.points)
+    rules.stay_in_place(input, found.lines, towns.points)
+      and rules.passes_over_none(input.rings, found.lines.rings, towns.points)
   }
 
   gone = found.left_out
-  if gone.is_empty() {
-    return fault_in_gains(map, found.rings, found.route_parts, towns)
-  }
-
-  if found.rings.any(ring => ring.points.any(point => gone.has(point))) { return :strayed }
-  if found.route_parts.any(part => part.points.any(point => gone.has(point))) {
+  if gone.is_empty() { return fault_in_gains(input, found.lines, towns) }
+  if found.lines.rings.any(ring => ring.points.any(point => gone.has(point))) { return :strayed }
+  if found.lines.parts.any(part => part.points.any(point => gone.has(point))) {
     return :route_changed
   }
 
   // The lines before and after both have to be these, with more vertices along them.
-  bare = without(map, gone) else return :strayed
-  fault_in_gains(bare, map.rings, map.route_parts, towns)
-    else fault_in_gains(bare, found.rings, found.route_parts, towns)
+  bare = without(input, gone) else return :strayed
+  fault_in_gains(bare, input, towns) else fault_in_gains(bare, found.lines, towns)
 }
 
 // Returns none if a line would have too few vertices left.
-fn without(map: Atlas, gone: Set<Point>) -> Atlas? {
-  claim if result is some(bare) {
-    rules.all_lose(
-      Lines { rings: map.rings, parts: map.route_parts },
-      Lines { rings: bare.rings, parts: bare.route_parts },
-      gone,
-    )
-  }
+fn without(lines: Lines, gone: Set<Point>) -> Lines? {
+  claim if result is some(bare) { rules.all_lose(lines, bare, gone) }
 
-  var rings = List<Ring>(), route_parts = List<RoutePart>()
-  for ring in map.rings {
+  var rings = List<Ring>(), parts = List<RoutePart>()
+  for ring in lines.rings {
     rings.push(Ring { ..ring, points: try Outline.of(ring.points.filter(p => not gone.has(p))) })
   }
 
-  for part in map.route_parts {
+  for part in lines.parts {
     points = try Polyline.of(part.points.filter(p => not gone.has(p)))
-    route_parts.push(RoutePart { ..part, points })
+    parts.push(RoutePart { ..part, points })
   }
 
-  Atlas { ..map, rings, route_parts }
+  Lines { rings, parts }
 }
 
-fn fault_in_gains(map: Atlas, rings: [Ring], parts: [RoutePart], towns: Landmarks) -> Fault? {
-  require rings.size == map.rings.size
+fn fault_in_gains(before: Lines, after: Lines, towns: Landmarks) -> Fault? {
+  require after.rings.size == before.rings.size
   claim if result is none {
-    rules.only_gain(
-      Lines { rings: map.rings, parts: map.route_parts },
-      Lines { rings, parts },
-      towns.points,
-    ) and rules.passes_over_none(map.rings, rings, towns.points)
+    rules.only_gain(before, after, towns.points)
+      and rules.passes_over_none(before.rings, after.rings, towns.points)
   }
 
-  if not has_same_lines(map.rings, rings, towns) { return :strayed }
-  if not has_same_routes(map.route_parts, parts, towns) { return :route_changed }
+  if not has_same_lines(before.rings, after.rings, towns) { return :strayed }
+  if not has_same_routes(before.parts, after.parts, towns) { return :route_changed }
   none
 }
 
@@ -140,41 +118,37 @@ fn has_same_routes(input: [RoutePart], split: [RoutePart], towns: Landmarks) -> 
   true
 }
 
-fn vertices_of(rings: [Ring], parts: [RoutePart]) -> Set<Point> {
+fn vertices_of(lines: Lines) -> Set<Point> {
   var vertices = Set<Point>()
-  for ring in rings { vertices.extend(ring.points) }
-  for part in parts { vertices.extend(part.points) }
+  for ring in lines.rings { vertices.extend(ring.points) }
+  for part in lines.parts { vertices.extend(part.points) }
   vertices
 }
 
 // Compares each line with the one that it replaces. This half of the check is proved.
 fn fault_in_lines(
-  before: Survey,
-  rings: [Ring],
-  parts: [RoutePart],
+  split: Lines,
+  after: Lines,
   kept: Set<Point>,
   towns: [Point],
   tolerances: Tolerances,
 ) -> Fault? {
-  require before.rings.size == rings.size
-  spec split = Lines { rings: before.rings, parts: before.route_parts }
-  claim if result is none {
-    rules.hold(split, Lines { rings, parts }, kept, towns, tolerances)
-  }
+  require split.rings.size == after.rings.size
+  claim if result is none { rules.hold(split, after, kept, towns, tolerances) }
 
-  if not junctions.check_kept(before.rings, before.route_parts, kept) { return :junctions_changed }
+  if not junctions.check_kept(split, kept) { return :junctions_changed }
   landmarks = Landmarks.new(kept.keys() + towns)
-  if fault_in_rings(before.rings, rings, kept, tolerances, landmarks) is some(fault) {
+  if fault_in_rings(split.rings, after.rings, kept, tolerances, landmarks) is some(fault) {
     return fault
   }
 
-  if not are_shortened(before.route_parts, parts, kept, tolerances, landmarks) {
+  if not are_shortened(split.parts, after.parts, kept, tolerances, landmarks) {
     return :route_changed
   }
 
-  proof rules.rings_stay_untangled(split, rings, kept, tolerances, landmarks.points)
-  proof rules.fixed_edges_stay(split, Lines { rings, parts }, kept, tolerances, landmarks.points)
-  proof rules.nothing_new_crosses(split, Lines { rings, parts }, kept, tolerances, landmarks.points)
+  proof rules.rings_stay_untangled(split, after.rings, kept, tolerances, landmarks.points)
+  proof rules.fixed_edges_stay(split, after, kept, tolerances, landmarks.points)
+  proof rules.nothing_new_crosses(split, after, kept, tolerances, landmarks.points)
   none
 }
 
@@ -230,10 +204,10 @@ fn are_shortened(
 }
 
 // Surveys the new map as if it were the input. This half relies on the sweep, which is only tested.
-fn fault_in_survey(map: Atlas, before: Survey, rings: [Ring], parts: [RoutePart]) -> Fault? {
-  after = survey.of(Atlas { ..map, rings, route_parts: parts }) catch _ { return :invalid }
+fn fault_in_survey(map: Atlas, before: Survey, lines: Lines) -> Fault? {
+  after = survey.of(Atlas { ..map, lines }) catch _ { return :invalid }
   if after.junctions != before.junctions { return :junctions_changed }
-  if after.rings != rings or after.route_parts != parts { return :stretches_changed }
+  if after.lines != lines { return :stretches_changed }
   if neighbors(after) != neighbors(before) { return :stretches_changed }
   if after.places != before.places { return :town_moved }
   none

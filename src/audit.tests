@@ -13,7 +13,7 @@ const straight_south = "B: 0,0 20,0 10,-30"
 
 fn fault_of(old_features: [Str], new_features: [Str], tolerance: Str = "2") -> Fault? {
   (map, after) = (map_of(old_features), map_of(new_features))
-  find_fault(map, survey.of(map), after.rings, after.route_parts, tolerance_of(tolerance))
+  find_fault(map, survey.of(map), after.lines, tolerance_of(tolerance))
 }
 
 test "a sound simplification passes" {
@@ -47,10 +47,8 @@ test "a town that changes its place is caught" {
 fn fault_without_sweep(old_features: [Str], new_features: [Str], tolerance: Str = "2") -> Fault? {
   (map, after) = (map_of(old_features), map_of(new_features))
   towns = map.towns.map(town => town.point)
-  unswept = Survey { rings: map.rings, route_parts: map.route_parts, junctions: Set(), places: [] }
-  (rings, parts) = (after.rings, after.route_parts)
   tolerances = map.tolerances(tolerance_of(tolerance))
-  fault_in_lines(unswept, rings, parts, vertices_of(rings, parts), towns, tolerances)
+  fault_in_lines(map.lines, after.lines, vertices_of(after.lines), towns, tolerances)
 }
 
 test "a vertex that only one neighbor loses is caught without the sweep" {
@@ -89,7 +87,7 @@ test "a survey that bends an edge or loses a corner is caught" {
   )
 
   wrong = survey.of(map_of(["A: {ring}"]))
-  expect find_fault(map, wrong, wrong.rings, [], tolerance_of("99")) == fault
+  expect find_fault(map, wrong, wrong.lines, tolerance_of("99")) == fault
 }
 
 test "a ring that moves to another region is caught" {
@@ -137,7 +135,7 @@ test "a bridge that moves and two routes on one edge are caught" {
 
 test "a survey that bends a route is caught" {
   wrong = survey.of(map_of([road]))
-  expect find_fault(map_of([straight_road]), wrong, [], wrong.route_parts, tolerance_of("99"))
+  expect find_fault(map_of([straight_road]), wrong, wrong.lines, tolerance_of("99"))
     == :route_changed
 }
 
@@ -152,15 +150,9 @@ test "a survey may only leave out a vertex that every line loses, and runs strai
     ("20,0", "0,0 5,0 10,2", "0,0 5,0 30,5 40,0", some(Fault.strayed)),
   )
 
-  lines = map_of(["A: {ring}", "R: ~ {route}"])
-  found = Survey {
-    ..survey.of(map),
-    rings: lines.rings,
-    route_parts: lines.route_parts,
-    left_out: Set.of(points_of(gone)),
-  }
-
-  expect fault_in_split(map, found, Landmarks.new([])) == fault
+  lines = map_of(["A: {ring}", "R: ~ {route}"]).lines
+  found = Survey { ..survey.of(map), lines, left_out: Set.of(points_of(gone)) }
+  expect fault_in_split(map.lines, found, Landmarks.new([])) == fault
 }
 
 test "each line is held to its own tolerance, even on a stretch that it shares" {
@@ -180,7 +172,7 @@ test "each line is held to its own tolerance, even on a stretch that it shares" 
 
 // Removes a few vertices without a thought. Now and then a ring keeps one that its neighbors lose.
 fn carelessly_thinned(rings: [Ring], edit rng: random.Rng) -> List<Ring> {
-  vertices = vertices_of(rings, []).keys()
+  vertices = vertices_of(Lines { rings }).keys()
   gone = List.filled_by(rng.between(1, 3), _ => rng.choice(vertices))
   rings.map(ring => {
     thinned = Outline.of(ring.points.filter(point => not gone.has(point)))
@@ -197,18 +189,19 @@ test "whatever passes the final check keeps every rule, by the plain model" (see
   for _ in 0..30 {
     tolerance = rng.choice([1, 2, 99]) else panic("there are choices")
     limit = tolerance_of("{tolerance}")
-    rings = carelessly_thinned(found.rings, edit rng)
-    if find_fault(map, found, rings, [], limit) is none {
-      model.expect_sound(found.rings, rings, map.towns, tolerance)
+    rings = carelessly_thinned(found.lines.rings, edit rng)
+    after = Lines { rings }
+    if find_fault(map, found, after, limit) is none {
+      model.expect_sound(found.lines.rings, rings, map.towns, tolerance)
     }
 
     // The claims on the proved half are worded with rays, and the model's tests aren't.
-    if fault_in_lines(found, rings, [], vertices_of(rings, []), towns, map.tolerances(limit))
+    if fault_in_lines(found.lines, after, vertices_of(after), towns, map.tolerances(limit))
         is none {
       edges = rings.flat_map(model.edges)
       expect edges.all(edge => not edges.any(other => model.cross(edge, other)))
-      expect towns.all(town => model.place(rings, town) == model.place(map.rings, town))
-      expect vertices_of(rings, []).has_all(Set.of(model.junctions(map.rings)))
+      expect towns.all(town => model.place(rings, town) == model.place(map.lines.rings, town))
+      expect vertices_of(after).has_all(Set.of(model.junctions(map.lines.rings)))
     }
   }
 }
@@ -223,17 +216,17 @@ test "whatever passes the final check keeps every rule for routes too" (seed: u3
     tolerance = rng.choice([1, 3, 99]) else panic("there are choices")
     gone = List.filled_by(rng.between(1, 2), _ => rng.choice(route_model.vertices(map)))
     var after = copy before
-    for edit ring in after.rings {
+    for edit ring in after.lines.rings {
       ring.points = Outline.of(ring.points.filter(point => not gone.has(point))) else continue
     }
 
-    for edit part in after.route_parts {
+    for edit part in after.lines.parts {
       var points = part.points.filter(point => not gone.has(point))
       points.dedup()
       if rng.chance(0.9) { part.points = Polyline.of(points) else continue }
     }
 
-    if find_fault(map, found, after.rings, after.route_parts, tolerance_of("{tolerance}")) is none {
+    if find_fault(map, found, after.lines, tolerance_of("{tolerance}")) is none {
       route_model.expect_sound(before, after, tolerance)
     }
   }
@@ -244,11 +237,11 @@ test "a map that was simplified at other tolerances passes only if no line stray
   var map = random_map_with_routes(seed), rng = random.new(seed)
   (found, before) = (survey.of(map), route_model.split(map))
   outcome = simplify.run(map, found, tolerance_of("2"))
-  after = Atlas { ..map, rings: outcome.rings, route_parts: outcome.route_parts }
+  after = Atlas { ..map, lines: outcome.lines }
   for _ in 0..10 {
     general = rng.below(3)
     limits = give_tolerances(edit map, edit rng, general)
-    fault = find_fault(map, found, after.rings, after.route_parts, tolerance_of("{general}"))
+    fault = find_fault(map, found, after.lines, tolerance_of("{general}"))
     expect (fault is none) == route_model.is_within_limits(before, after, limits)
   }
 }

@@ -1,7 +1,7 @@
 // Reads and writes a map as GeoJSON. Polygons are regions, points are towns, and lines are routes.
 import json { Json }
 import printf
-import ./atlas { Atlas, Outline, Polyline, Ring, RoutePart, Town }
+import ./atlas { Atlas, Lines, Outline, Polyline, Ring, RoutePart, Town }
 import ./geometry { Point }
 import ./tolerance { Tolerance }
 
@@ -83,7 +83,7 @@ pub fn atlas_in(source: [u8]) -> Atlas? {
 
 // The rings and the routes' parts are listed in the order that the file has them.
 pub fn Document.atlas(self) -> Atlas {
-  var map = Atlas { regions: [], rings: [], towns: [] }
+  var map = Atlas { regions: [] }
   for index, feature in @features {
     Properties { name, tolerance } = take feature.read_properties(index)
     match feature.geometry {
@@ -135,9 +135,14 @@ fn add_region(edit map: Atlas, name: Str, tolerance: Frozen<Tolerance>?, polygon
   map.regions.push(name)
   if tolerance is some(own) { map.region_tolerances[region] = own }
   for rings in polygons {
-    polygon = if map.rings.last() is some(last) { last.polygon + 1 } else { 0 }
+    polygon = if map.lines.rings.last() is some(last) { last.polygon + 1 } else { 0 }
     for index, positions in rings {
-      map.rings.push(Ring { region, polygon, is_hole: index > 0, points: outline(name, positions) })
+      map.lines.rings.push(Ring {
+        region,
+        polygon,
+        is_hole: index > 0,
+        points: outline(name, positions),
+      })
     }
   }
 }
@@ -162,7 +167,7 @@ fn add_route(edit map: Atlas, name: Str, tolerance: Frozen<Tolerance>?, lines: [
   map.routes.push(name)
   if tolerance is some(own) { map.route_tolerances[route] = own }
   for positions in lines {
-    map.route_parts.push(RoutePart { route, points: polyline(name, positions) })
+    map.lines.parts.push(RoutePart { route, points: polyline(name, positions) })
   }
 }
 
@@ -179,19 +184,19 @@ fn to_position(point: Point) -> Position {
   (Coordinate { value: point.x }, Coordinate { value: point.y })
 }
 
-// Writes the document with new rings and parts of routes, one for each that `atlas` listed.
-pub fn Document.text_with(take self, rings: [Ring], parts: [RoutePart]) -> Text {
+// Writes the document with new lines, one for each that `atlas` listed.
+pub fn Document.text_with(take self, lines: Lines) -> Text {
   var next_ring = 0, next_part = 0
   for edit feature in @features {
     match edit feature.geometry {
       :point(_) => {}
-      :line(shape) => refill_line(edit shape.coordinates, parts, edit next_part)
+      :line(shape) => refill_line(edit shape.coordinates, lines.parts, edit next_part)
       :multi_line(shape) => for edit line in shape.coordinates {
-        refill_line(edit line, parts, edit next_part)
+        refill_line(edit line, lines.parts, edit next_part)
       }
-      :polygon(shape) => refill_polygon(edit shape.coordinates, rings, edit next_ring)
+      :polygon(shape) => refill_polygon(edit shape.coordinates, lines.rings, edit next_ring)
       :multi_polygon(shape) => for edit polygon in shape.coordinates {
-        refill_polygon(edit polygon, rings, edit next_ring)
+        refill_polygon(edit polygon, lines.rings, edit next_ring)
       }
     }
   }

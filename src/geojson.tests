@@ -15,22 +15,22 @@ test "polygons, holes and towns are read and written back" {
   document = parse(text)
   map = document.atlas()
   expect map.regions == [`"A"`, `"B"`]
-  expect map.rings.map(ring => (ring.region, ring.polygon, ring.is_hole))
+  expect map.lines.rings.map(ring => (ring.region, ring.polygon, ring.is_hole))
     == [(0, 0, false), (0, 0, true), (0, 1, false), (1, 2, false)]
   expect map.towns == [Town { name: `"T"`, point: Point { x: 3, y: -4 } }]
-  expect document.text_with(map.rings, []) == text
+  expect document.text_with(map.lines) == text
 }
 
 test "routes are read, and written back in their places with their types and directions" {
   text = source(["R: ~ 9,9 5,4 0,0", "A: 0,0 9,0 0,9", "S: ~ 1,1 2,2 1,1 ~ 7,0 3,0"])
   map = parse(text).atlas()
   expect map.routes == [`"R"`, `"S"`] and map.regions == [`"A"`]
-  expect map.route_parts.map(part => "{part.route}: {spelled(part.points)}")
+  expect map.lines.parts.map(part => "{part.route}: {spelled(part.points)}")
     == ["0: 9,9 5,4 0,0", "1: 1,1 2,2 1,1", "1: 7,0 3,0"]
-  expect parse(text).text_with(map.rings, map.route_parts) == text
+  expect parse(text).text_with(map.lines) == text
 
   single = with_geometry(`{"type":"MultiLineString","coordinates":[[[0,0],[9,0]]],"note":1}`)
-  expect parse(single).text_with([], parse(single).atlas().route_parts) == single + "\n"
+  expect parse(single).text_with(parse(single).atlas().lines) == single + "\n"
 }
 
 test "a route needs a part, and each part needs two distinct positions" {
@@ -44,7 +44,7 @@ test "a route needs a part, and each part needs two distinct positions" {
 test "members that the program doesn't use are kept" {
   text = `{"type":"FeatureCollection","features":[{"type":"Feature","properties":{"area":1.50},`
     + `"geometry":{"type":"Point","coordinates":[1,2],"note":true},"id":7}],"crs":null}`
-  expect parse(text).text_with([], []) == text + "\n"
+  expect parse(text).text_with(Lines {}) == text + "\n"
   expect parse(text).atlas().towns[0].name == "features[0]"
 }
 
@@ -82,7 +82,7 @@ test "a coordinate of up to 15 digits is read by its value, however it's spelled
   for x in spellings("{n}", zeros) {
     expect map_of(["T: {x},-{x}"]).towns[0].point == Point { x: n, y: -n }
     text = with_geometry(`{"type":"Polygon","coordinates":` + "[[[0,0],[{x},0],[0,-{x}],[0,0]]]}")
-    expect spelled(parse(text).atlas().rings[0].points) == "0,0 {n},0 0,-{n}"
+    expect spelled(parse(text).atlas().lines.rings[0].points) == "0,0 {n},0 0,-{n}"
   }
 
   for x in spellings("{n}", zeros + "1") { expect atlas_in(source(["T: {x},0"])) is none }
@@ -150,7 +150,7 @@ test "each kind of region and route may have a tolerance, which is written back 
   map = parse(text).atlas()
   expect map.region_tolerances == own([(1, "2.50"), (2, "12")])
   expect map.route_tolerances == own([(0, "0"), (2, "0.0")])
-  expect parse(text).text_with(map.rings, map.route_parts) == text
+  expect parse(text).text_with(map.lines) == text
 }
 
 test "a feature's tolerance keeps all of its digits" {
@@ -158,7 +158,7 @@ test "a feature's tolerance keeps all of its digits" {
   text = source(["R @ {written}: ~ 0,0 9,9"])
   map = parse(text).atlas()
   expect map.route_tolerances == own([(0, written)])
-  expect parse(text).text_with([], map.route_parts) == text
+  expect parse(text).text_with(map.lines) == text
 }
 
 test "a tolerance that isn't a plain number is refused, unless it's a town's" {

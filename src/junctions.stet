@@ -1,6 +1,6 @@
 // Finds where lines part ways by looking only at their vertices, so that the final check needn't
 // take the sweep's word for it.
-import ./atlas { Lines, Ring, RoutePart }
+import ./atlas { Lines }
 import ./geometry { Point, in_order }
 
 // The two vertices that a ring's vertex is joined to, whichever way the ring runs.
@@ -44,21 +44,21 @@ pub spec fn are_kept(lines: Lines, kept: Set<Point>) -> Bool {
 // What each vertex that isn't kept is joined to.
 type Joins = Map<Point, (Point, Point)>
 
-pub fn check_kept(rings: [Ring], parts: [RoutePart], kept: Set<Point>) -> Bool {
-  claim if result { are_kept(Lines { rings, parts }, kept) }
+pub fn check_kept(lines: Lines, kept: Set<Point>) -> Bool {
+  claim if result { are_kept(lines, kept) }
 
   var joins: Joins = Map()
-  for index, ring in rings {
-    invariant every done in rings[..index] {
+  for index, ring in lines.rings {
+    invariant every done in lines.rings[..index] {
       is_listed(done.points, 0, done.points.size, kept, joins)
     }
 
     if not list_joins(ring.points, 0, ring.points.size, kept, edit joins) { return false }
   }
 
-  for index, part in parts {
-    invariant every done in rings { is_listed(done.points, 0, done.points.size, kept, joins) }
-    invariant every done in parts[..index] {
+  for index, part in lines.parts {
+    invariant every done in lines.rings { is_listed(done.points, 0, done.points.size, kept, joins) }
+    invariant every done in lines.parts[..index] {
       is_listed(done.points, 1, done.points.size - 1, kept, joins)
     }
 

@@ -4,7 +4,7 @@
 import cli
 import io
 import system
-import ./atlas { Atlas, Lines }
+import ./atlas { Atlas }
 import ./audit
 import ./geojson
 import ./report
@@ -54,12 +54,7 @@ spec fn is_version_of(source: [u8], found: Survey, text: [u8], tolerance: Tolera
     and after.routes == before.routes
     and after.region_tolerances == before.region_tolerances
     and after.route_tolerances == before.route_tolerances
-    and rules.is_faithful(
-      before,
-      Lines { rings: found.rings, parts: found.route_parts },
-      Lines { rings: after.rings, parts: after.route_parts },
-      tolerance,
-    )
+    and rules.is_faithful(before, found.lines, after.lines, tolerance)
 }
 
 fn run(options: Options) {
@@ -85,13 +80,12 @@ fn run(options: Options) {
   map = document.atlas() catch e { fail Failure.invalid_map(e.message) }
   found = survey_input(map)
   outcome = simplify.run(map, found, limit)
-  (rings, route_parts) = (outcome.rings, outcome.route_parts)
-  text = document.text_with(rings, route_parts)
-  if geojson.atlas_in(text) != (Atlas { ..map, rings, route_parts }) {
+  text = document.text_with(outcome.lines)
+  if geojson.atlas_in(text) != (Atlas { ..map, lines: outcome.lines }) {
     panic("the new map didn't read back as it was written, so it wasn't saved")
   }
 
-  if audit.find_fault(map, found, rings, route_parts, limit) is some(fault) {
+  if audit.find_fault(map, found, outcome.lines, limit) is some(fault) {
     panic("the new map failed its final check ({fault}), so it wasn't saved")
   }
 

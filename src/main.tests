@@ -111,19 +111,20 @@ test "the README's example" with scenarios {
 }
 
 // Lists the rings as a file would: by region, then by polygon, and each outline before its holes.
-fn in_file_order(map: Atlas) -> Atlas {
-  Atlas { ..map, rings: map.rings.sorted_by(ring => (ring.region, ring.polygon, ring.is_hole)) }
+fn in_file_order(take map: Atlas) -> Atlas {
+  map.lines.rings.sort_by(ring => (ring.region, ring.polygon, ring.is_hole))
+  map
 }
 
 // Writes GeoJSON without the program's writer.
 fn source_of(map: Atlas) -> Text {
-  regions = map.rings.chunks_by(ring => ring.region).map(rings => {
+  regions = map.lines.rings.chunks_by(ring => ring.region).map(rings => {
     polygons = rings.chunks_by(ring => ring.polygon)
     "R: "
       + polygons.map(polygon => polygon.map(ring => spelled(ring.points)).join(" / ")).join(" + ")
   })
 
-  routes = map.route_parts.chunks_by(part => part.route).map(parts => {
+  routes = map.lines.parts.chunks_by(part => part.route).map(parts => {
     "S: " + parts.map(part => "~ {spelled(part.points)}").join(" ")
   })
 
@@ -131,16 +132,16 @@ fn source_of(map: Atlas) -> Text {
   source(features.map(feature => feature[..]))
 }
 
-fn count_vertices(map: Atlas) -> Size { Set.of(map.rings.flat_map(ring => ring.points)).size }
+fn count_vertices(map: Atlas) -> Size { Set.of(map.lines.rings.flat_map(ring => ring.points)).size }
 
 test "a random map is saved as it was simplified, and the report's counts are right" (seed: u32)
     with scenarios {
   set_time_limit(120s)
   map = in_file_order(random_map(seed))
-  simplified = Atlas { ..map, rings: simplify.run(map, survey.of(map), tolerance_of("1.5")).rings }
+  simplified = Atlas { ..map, lines: simplify.run(map, survey.of(map), tolerance_of("1.5")).lines }
 
   (before, after) = (count_vertices(map), count_vertices(simplified))
-  junctions = model.junctions(map.rings).size
+  junctions = model.junctions(map.lines.rings).size
   with_map(source_of(map), () => {
     report = run_command("in out -t 1.5").stdout
     expect read_file("out") == source_of(simplified)
@@ -156,7 +157,7 @@ test "a random map with routes is saved as it was simplified, with the right cou
   set_time_limit(120s)
   map = in_file_order(random_map_with_routes(seed))
   outcome = simplify.run(map, survey.of(map), tolerance_of("2.5"))
-  simplified = Atlas { ..map, rings: outcome.rings, route_parts: outcome.route_parts }
+  simplified = Atlas { ..map, lines: outcome.lines }
 
   (before, after) = (route_model.vertices(map).size, route_model.vertices(simplified).size)
   junctions = route_model.junctions(route_model.split(map)).size

@@ -6,7 +6,7 @@ const square = "A: 0,0 10,0 10,10 0,10"
 
 fn overlay_of(features: [Str], max_gains: Int = 1000) -> Overlay {
   map = map_of(features)
-  of(map.rings, map.route_parts, max_gains)
+  of(map.lines.rings, map.lines.parts, max_gains)
 }
 
 fn junctions(features: [Str]) -> Text { spelled(overlay_of(features).junctions.keys().sorted()) }
@@ -31,7 +31,7 @@ test "a part's ends are junctions, and so is a vertex where it turns straight ba
 test "the four ends of edges that cross are junctions, and no vertex is added" {
   features = [square, "R: ~ 5,5 7,6 15,6 20,9 30,9"]
   expect junctions(features) == "5,5 7,6 10,0 10,10 15,6 30,9"
-  expect overlay_of(features).rings == map_of(features).rings
+  expect overlay_of(features).rings == map_of(features).lines.rings
 }
 
 test "edges are split before their crossings are found" {
@@ -47,9 +47,9 @@ test "several edges may cross at one point that's off the grid" {
 test "random maps get the same vertices and junctions as in a plain model" (seed: u32) {
   set_time_limit(120s)
   map = random_map_with_routes(seed)
-  overlay = of(map.rings, map.route_parts, max_gains: Int.max_value())
+  overlay = of(map.lines.rings, map.lines.parts, max_gains: Int.max_value())
   expected = route_model.split(map)
-  expect overlay.rings == expected.rings and overlay.route_parts == expected.route_parts
+  expect overlay.rings == expected.lines.rings and overlay.route_parts == expected.lines.parts
   expect overlay.junctions == route_model.junctions(expected)
 }
 

@@ -1,6 +1,6 @@
 // Grows small, crowded maps by random changes. On so few grid points, lines often touch or line up.
 import random { Rng }
-import ./atlas { Atlas, Outline, OwnTolerances, Polyline, Ring, RoutePart, Town }
+import ./atlas { Atlas, Lines, Outline, OwnTolerances, Polyline, Ring, RoutePart, Town }
 import ./geometry { Point }
 import ./samples { points_of, tolerance_of }
 import ./survey
@@ -9,7 +9,7 @@ import ./survey
 pub fn grow<E>(seed: u32, changes: Size, is_valid: fn(Atlas) -> Bool fails E) -> Atlas {
   var rng = random.new(seed)
   width = rng.between(5, 16)
-  var map = Atlas { regions: ["A", "B", "C"], rings: [], towns: [] }
+  var map = Atlas { regions: ["A", "B", "C"] }
   for _ in 0..rng.below(5) {
     map.towns.push(Town { name: "T", point: spot(edit rng, width) })
   }
@@ -39,9 +39,9 @@ pub fn spoil(map: Atlas, seed: u32, copies: Size) -> List<Atlas> {
 }
 
 fn slip(edit map: Atlas, edit rng: Rng) {
-  if map.rings.is_empty() { return }
-  index = rng.below(map.rings.size)
-  ring = map.rings[index]
+  if map.lines.rings.is_empty() { return }
+  index = rng.below(map.lines.rings.size)
+  ring = map.lines.rings[index]
   at = rng.below(ring.points.size)
   (a, b) = (ring.vertex(at), ring.vertex(at + 1))
   other = ring.vertex(rng.below(ring.points.size))
@@ -49,10 +49,12 @@ fn slip(edit map: Atlas, edit rng: Rng) {
   if stray == a or stray == b { return }
 
   match rng.below(7) {
-    0 => move_vertices(edit map.rings[index], [(a, other), (other, a)])
-    1 => move_vertices(edit map.rings[index], [(a, stray)])
-    2 => for edit any_ring in map.rings { move_vertices(edit any_ring, [(a, other), (other, a)]) }
-    3 => for edit any_ring in map.rings { move_vertices(edit any_ring, [(a, stray)]) }
+    0 => move_vertices(edit map.lines.rings[index], [(a, other), (other, a)])
+    1 => move_vertices(edit map.lines.rings[index], [(a, stray)])
+    2 => for edit any_ring in map.lines.rings {
+      move_vertices(edit any_ring, [(a, other), (other, a)])
+    }
+    3 => for edit any_ring in map.lines.rings { move_vertices(edit any_ring, [(a, stray)]) }
     4 => add_ring(edit map, edit rng, [a, b, stray], hole_in: ring)
     5 => add_ring(edit map, edit rng, [a, b, stray], hole_in: none)
     else => add_ring(edit map, edit rng, ring.points, hole_in: none)
@@ -79,7 +81,8 @@ fn change(edit map: Atlas, edit rng: Rng, width: Int) {
   corner = spot(edit rng, width)
   triangle: List<Point> = [corner, near(edit rng, corner), near(edit rng, corner)]
   if Set.of(triangle).size < 3 { return }
-  ring = rng.choice(map.rings) else return add_ring(edit map, edit rng, triangle, hole_in: none)
+  ring =
+    rng.choice(map.lines.rings) else return add_ring(edit map, edit rng, triangle, hole_in: none)
   at = rng.below(ring.points.size)
   (a, b) = (ring.vertex(at), ring.vertex(at + 1))
   bend = near(edit rng, Point { x: (a.x + b.x) / 2, y: (a.y + b.y) / 2 })
@@ -93,15 +96,15 @@ fn change(edit map: Atlas, edit rng: Rng, width: Int) {
       add_ring(edit map, edit rng, triangle, hole_in: none)
     }
     3 => add_ring(edit map, edit rng, [a, b, bend], hole_in: none)  // A neighbor.
-    4 => bend_edge(edit map.rings[rng.below(map.rings.size)], a, b, bend)
-    else => for edit other in map.rings { bend_edge(edit other, a, b, bend) }
+    4 => bend_edge(edit map.lines.rings[rng.below(map.lines.rings.size)], a, b, bend)
+    else => for edit other in map.lines.rings { bend_edge(edit other, a, b, bend) }
   }
 }
 
 fn add_ring(edit map: Atlas, edit rng: Rng, points: List<Point>, hole_in: Ring?) {
-  map.rings.push(Ring {
+  map.lines.rings.push(Ring {
     region: hole_in?.region else rng.below(map.regions.size),
-    polygon: hole_in?.polygon else map.rings.size,
+    polygon: hole_in?.polygon else map.lines.rings.size,
     is_hole: hole_in is not none,
     points: if rng.chance(0.5) { points } else { points.reversed() },
   })
@@ -127,16 +130,16 @@ pub fn random_map_with_routes(seed: u32) -> Atlas {
   var rng = random.new(seed)
   zoom = rng.between(1, 3)
   var map = moved(random_map(seed), p => Point { x: p.x * zoom, y: p.y * zoom })
-  if rng.chance(0.2) { map.rings.clear() }
+  if rng.chance(0.2) { map.lines.rings.clear() }
   for route in 0..rng.between(1, 4) {
     map.routes.push("R{route}")
     for _ in 0..rng.between(1, 2) {
-      map.route_parts.push(RoutePart { route, points: wander(map, edit rng, 12 * zoom) })
+      map.lines.parts.push(RoutePart { route, points: wander(map, edit rng, 12 * zoom) })
     }
   }
 
   for _ in 0..rng.below(6) {
-    part = rng.choice(map.route_parts) else panic("there's a route")
+    part = rng.choice(map.lines.parts) else panic("there's a route")
     vertex = part.points[rng.below(part.points.size)]
     point = Point { x: vertex.x + rng.between(-1, 1), y: vertex.y + rng.between(-1, 1) }
     map.towns.push(Town { name: "T", point })
@@ -149,13 +152,13 @@ pub fn random_map_with_routes(seed: u32) -> Atlas {
 // different ones.
 pub fn with_stops(map: Atlas, seed: u32) -> Atlas {
   var rng = random.new(seed), large = moved(map, p => Point { x: p.x * 4, y: p.y * 4 })
-  for edit ring in large.rings {
+  for edit ring in large.lines.rings {
     var points = stops_along(ring.points + [ring.points[0]], edit rng)
     points.pop()
     ring.points = points
   }
 
-  for edit part in large.route_parts { part.points = stops_along(part.points, edit rng) }
+  for edit part in large.lines.parts { part.points = stops_along(part.points, edit rng) }
   large
 }
 
@@ -176,7 +179,8 @@ fn stops_along(path: [Point], edit rng: Rng) -> List<Point> {
 
 // Returns a line that now and then follows another, turns back or returns to its start.
 fn wander(map: Atlas, edit rng: Rng, width: Int) -> Polyline {
-  others = map.rings.map(ring => copy ring.points[..]) + map.route_parts.map(p => copy p.points[..])
+  others =
+    map.lines.rings.map(ring => copy ring.points[..]) + map.lines.parts.map(p => copy p.points[..])
   var points: List<Point> = [spot(edit rng, width)]
   for _ in 0..rng.between(1, 10) {
     match rng.below(20) {
@@ -199,7 +203,7 @@ fn wander(map: Atlas, edit rng: Rng, width: Int) -> Polyline {
 // towns. Most of them are wholly inside it, so a shortcut across its mouth would jump over them.
 pub fn random_bay(seed: u32) -> Atlas {
   var rng = random.new(seed)
-  var map = Atlas { regions: ["A", "B", "C"], rings: [], towns: [] }
+  var map = Atlas { regions: ["A", "B", "C"] }
   shore = points_of("0,0 30,30 60,0")
   if rng.chance(0.7) {
     add_ring(edit map, edit rng, shore + points_of("30,200"), hole_in: none)
@@ -220,7 +224,9 @@ pub fn random_bay(seed: u32) -> Atlas {
       }
       2 => add_route(edit map, [shore[2 * rng.below(2)], corner])
       3 => add_route(edit map, shape)
-      4 => if rng.choice(map.rings) is some(ring) { add_route(edit map, copy ring.points[..2]) }
+      4 => if rng.choice(map.lines.rings) is some(ring) {
+        add_route(edit map, copy ring.points[..2])
+      }
       else => map.towns.push(Town { name: "T", point: corner })
     }
   }
@@ -238,7 +244,7 @@ pub fn random_contours(seed: u32) -> Atlas {
     height
   })
 
-  var map = Atlas { regions: [], rings: [], towns: [] }
+  var map = Atlas { regions: [] }
   var levels = List.filled_by(rng.between(2, 3), level => level * 3)
   rng.shuffle(edit levels)
   for level in levels {
@@ -257,7 +263,7 @@ pub fn random_contours(seed: u32) -> Atlas {
 }
 
 fn add_route(edit map: Atlas, points: List<Point>) {
-  map.route_parts.push(RoutePart { route: map.routes.size, points })
+  map.lines.parts.push(RoutePart { route: map.routes.size, points })
   map.routes.push("R{map.routes.size}")
 }
 
@@ -266,7 +272,8 @@ fn add_route(edit map: Atlas, points: List<Point>) {
 pub fn give_tolerances(edit map: Atlas, edit rng: Rng, general: Int) -> List<Int> {
   regions = draw_tolerances(edit map.region_tolerances, edit rng, map.regions.size, general)
   routes = draw_tolerances(edit map.route_tolerances, edit rng, map.routes.size, general)
-  map.rings.map(ring => regions[ring.region]) + map.route_parts.map(part => routes[part.route])
+  map.lines.rings.map(ring => regions[ring.region])
+    + map.lines.parts.map(part => routes[part.route])
 }
 
 fn draw_tolerances(edit own: OwnTolerances, edit rng: Rng, count: Size, general: Int) -> List<Int> {
@@ -280,10 +287,8 @@ fn draw_tolerances(edit own: OwnTolerances, edit rng: Rng, count: Size, general:
 }
 
 pub fn moved(map: Atlas, move: fn(Point) -> Point) -> Atlas {
-  Atlas {
-    ..map,
-    rings: map.rings.map(ring => Ring { ..ring, points: ring.points.map(move) }),
-    towns: map.towns.map(town => Town { ..town, point: move(town.point) }),
-    route_parts: map.route_parts.map(part => RoutePart { ..part, points: part.points.map(move) }),
-  }
+  rings = map.lines.rings.map(ring => Ring { ..ring, points: ring.points.map(move) })
+  parts = map.lines.parts.map(part => RoutePart { ..part, points: part.points.map(move) })
+  towns = map.towns.map(town => Town { ..town, point: move(town.point) })
+  Atlas { ..map, lines: Lines { rings, parts }, towns }
 }

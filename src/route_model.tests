@@ -1,32 +1,31 @@
 // A slow and plain account of what routes add to a map, in the manner of model.tests.
-import ./atlas { Atlas, Ring, RoutePart }
+import ./atlas { Atlas, Lines, Ring, RoutePart }
 import ./geometry { Point }
 import ./model { Segment, area, cross, is_on }
 import ./survey { Place }
 
 // Lists the rings, each with its first vertex again at its end, and then the routes' parts.
-pub fn lines(map: Atlas) -> List<List<Point>> {
-  map.rings.map(ring => ring.points + [ring.points[0]])
-    + map.route_parts.map(p => copy p.points[..])
+pub fn paths(map: Atlas) -> List<List<Point>> {
+  map.lines.rings.map(ring => ring.points + [ring.points[0]])
+    + map.lines.parts.map(p => copy p.points[..])
 }
 
 pub fn edges(line: [Point]) -> List<Segment> {
   List.filled_by(line.size - 1, i => (line[i], line[i + 1]))
 }
 
-pub fn vertices(map: Atlas) -> List<Point> { Set.of(lines(map).flat_map(line => line)).keys() }
+pub fn vertices(map: Atlas) -> List<Point> { Set.of(paths(map).flat_map(line => line)).keys() }
 
 // Adds each vertex to every edge that it's in the middle of.
 pub fn split(map: Atlas) -> Atlas {
   all = vertices(map)
-  Atlas {
-    ..map,
-    rings: map.rings.map(ring => Ring { ..ring, points: found_along(model.edges(ring), all) }),
-    route_parts: map.route_parts.map(part => {
-      end = part.points[part.points.size - 1]
-      RoutePart { ..part, points: found_along(edges(part.points), all) + [end] }
-    }),
-  }
+  rings = map.lines.rings.map(ring => Ring { ..ring, points: found_along(model.edges(ring), all) })
+  parts = map.lines.parts.map(part => {
+    end = part.points[part.points.size - 1]
+    RoutePart { ..part, points: found_along(edges(part.points), all) + [end] }
+  })
+
+  Atlas { ..map, lines: Lines { rings, parts } }
 }
 
 // Lists the points that are on each edge in turn, apart from its far end.
@@ -39,7 +38,7 @@ fn found_along(path: [Segment], points: [Point]) -> List<Point> {
 
 // For a map that's been split.
 pub fn junctions(map: Atlas) -> Set<Point> {
-  all = lines(map).flat_map(edges)
+  all = paths(map).flat_map(edges)
   var found = Set<Point>(), neighbors = Map<Point, Set<Point>>()
   for (a, b) in all {
     neighbors.get_or_insert(a, Set()).add(b)
@@ -51,7 +50,7 @@ pub fn junctions(map: Atlas) -> Set<Point> {
     if others.size >= 3 { found.add(p) }
   }
 
-  for part in map.route_parts {
+  for part in map.lines.parts {
     for i, p in part.points {
       (from, to) = (part.points.get(i - 1), part.points.get(i + 1))
       if from is none or to is none or from == to { found.add(p) }
@@ -87,8 +86,8 @@ pub fn is_spared(path: [Point], p: Point) -> Bool {
 
 // For each line, lists the junctions along it and the edges that it crosses.
 fn meetings(map: Atlas) -> List<(List<Point>, List<(Segment, Segment)>)> {
-  (all, fixed) = (lines(map).flat_map(edges), junctions(map))
-  lines(map).map(line => {
+  (all, fixed) = (paths(map).flat_map(edges), junctions(map))
+  paths(map).map(line => {
     crossed = edges(line).flat_map(edge => all.filter(e => cross(edge, e)).map(e => (edge, e)))
     (line[..line.size - 1].filter(p => fixed.has(p)), crossed)
   })
@@ -96,8 +95,8 @@ fn meetings(map: Atlas) -> List<(List<Point>, List<(Segment, Segment)>)> {
 
 // For each part, lists the places that its vertices and the middles of its edges are in.
 fn journeys(map: Atlas) -> List<List<Place>> {
-  doubled = map.rings.map(ring => Ring { ..ring, points: ring.points.map(p => sum(p, p)) })
-  map.route_parts.map(part => {
+  doubled = map.lines.rings.map(ring => Ring { ..ring, points: ring.points.map(p => sum(p, p)) })
+  map.lines.parts.map(part => {
     var places = edges(part.points)
       .flat_map(((a, b)) => [sum(a, a), sum(a, b), sum(b, b)].map(p => model.place(doubled, p)))
     places.dedup()
@@ -109,39 +108,39 @@ fn sum(a: Point, b: Point) -> Point { Point { x: a.x + b.x, y: a.y + b.y } }
 
 // Removing a vertex leaves this as it was, unless that lays one edge onto another.
 fn edges_less_vertices(map: Atlas) -> Int {
-  Set.of(lines(map).flat_map(edges).map(((a, b)) => (min(a, b), max(a, b)))).size
+  Set.of(paths(map).flat_map(edges).map(((a, b)) => (min(a, b), max(a, b)))).size
     - vertices(map).size
 }
 
 // Judges a new map by every rule. `before` has to have been split.
 pub fn expect_sound(before: Atlas, after: Atlas, tolerance: Int) {
-  model.expect_sound(before.rings, after.rings, before.towns, tolerance)
+  model.expect_sound(before.lines.rings, after.lines.rings, before.towns, tolerance)
   expect split(after) == after and junctions(after) == junctions(before)
   expect meetings(after) == meetings(before) and journeys(after) == journeys(before)
   expect edges_less_vertices(after) == edges_less_vertices(before)
 
   kept = vertices(after)
-  for i, ring in before.rings {
-    expect ring.points.filter(p => kept.has(p)) == after.rings[i].points
+  for i, ring in before.lines.rings {
+    expect ring.points.filter(p => kept.has(p)) == after.lines.rings[i].points
   }
 
-  for i, part in before.route_parts {
+  for i, part in before.lines.parts {
     expect RoutePart { ..part, points: part.points.filter(p => kept.has(p)) }
-      == after.route_parts[i]
+      == after.lines.parts[i]
   }
 
-  for i, line in lines(after) {
-    for path in replaced(lines(before)[i], line).filter(path => path.size > 2) {
+  for i, line in paths(after) {
+    for path in replaced(paths(before)[i], line).filter(path => path.size > 2) {
       expect path.all(p => model.is_within((path[0], path[path.size - 1]), p, tolerance))
       expect (kept + before.towns.map(town => town.point)).all(p => is_spared(path, p))
     }
   }
 }
 
-// Each line stays within its own limit. They're in the order of `lines`.
+// Each line stays within its own limit. They're in the order of `paths`.
 pub fn is_within_limits(before: Atlas, after: Atlas, limits: [Int]) -> Bool {
-  for i, line in lines(after) {
-    for path in replaced(lines(before)[i], line) {
+  for i, line in paths(after) {
+    for path in replaced(paths(before)[i], line) {
       shortcut = (path[0], path[path.size - 1])
       if not path.all(p => model.is_within(shortcut, p, limits[i])) { return false }
     }
@@ -153,7 +152,7 @@ pub fn is_within_limits(before: Atlas, after: Atlas, limits: [Int]) -> Bool {
 // A vertex can only go if every line that has it stays within its limit.
 pub fn limit_at(map: Atlas, limits: [Int], vertex: Point) -> Int {
   var found = List<Int>()
-  for i, line in lines(map) {
+  for i, line in paths(map) {
     if line.has(vertex) { found.push(limits[i]) }
   }
 

@@ -23,9 +23,9 @@ pub spec fn is_faithful(before: Atlas, split: Lines, after: Lines, general: Tole
     general,
   }
 
-  after.rings.map(ring => ring.role()) == before.rings.map(ring => ring.role())
-    and passes_over_none(before.rings, after.rings, towns)
-    and stay_in_place(Lines { rings: before.rings, parts: before.route_parts }, split, towns)
+  after.rings.map(ring => ring.role()) == before.lines.rings.map(ring => ring.role())
+    and passes_over_none(before.lines.rings, after.rings, towns)
+    and stay_in_place(before.lines, split, towns)
     and any kept: Set<Point> { hold(split, after, kept, towns, tolerances) }
 }
 

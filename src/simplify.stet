@@ -2,7 +2,7 @@
 //
 // The first pass tries long shortcuts. The second tries each vertex that's left, since what was in
 // its way may have gone by then.
-import ./atlas { Atlas, Ring, RoutePart }
+import ./atlas { Atlas, Lines, Ring, RoutePart }
 import ./stretches { Stretch }
 import ./finest
 import ./geometry { Point }
@@ -12,11 +12,7 @@ import ./point_index { Summary }
 import ./survey { Survey }
 import ./tolerance { Tolerance }
 
-pub data Outcome {
-  rings: List<Ring>,
-  route_parts: List<RoutePart>,
-  stretches: List<StretchOutcome>,
-}
+pub data Outcome { lines: Lines, stretches: List<StretchOutcome> }
 
 // `blocked` has each vertex that the stretch still has, apart from its junctions.
 pub data StretchOutcome { stretch: Stretch, blocked: List<Blocked> }
@@ -39,12 +35,13 @@ pub fn run(map: Atlas, found: Survey, general: Tolerance) -> Outcome {
   }
 
   // Every line is filtered by the same set, so no two can disagree about a stretch that they share.
-  rings = found.rings.map(ring => Ring { ..ring, points: ring.points.filter(p => kept.has(p)) })
-  route_parts = found.route_parts.map(part => {
+  rings =
+    found.lines.rings.map(ring => Ring { ..ring, points: ring.points.filter(p => kept.has(p)) })
+  parts = found.lines.parts.map(part => {
     RoutePart { ..part, points: part.points.filter(p => kept.has(p)) }
   })
 
-  Outcome { rings, route_parts, stretches: outcomes }
+  Outcome { lines: Lines { rings, parts }, stretches: outcomes }
 }
 
 fn blocked_on(network: Network, stretch: Size, summary: Summary) -> List<Blocked> {

@@ -12,7 +12,8 @@ import ./samples { map_of, spelled, tolerance_of }
 fn simplified(features: [Str], tolerance: Str) -> List<Text> {
   map = map_of(features)
   outcome = run(map, survey.of(map), tolerance_of(tolerance))
-  outcome.rings.map(ring => spelled(ring.points)) + outcome.route_parts.map(p => spelled(p.points))
+  outcome.lines.rings.map(ring => spelled(ring.points))
+    + outcome.lines.parts.map(p => spelled(p.points))
 }
 
 test "with no tolerance, only the vertices on straight lines go" {
@@ -177,31 +178,31 @@ test "on random maps every rule holds, and each vertex stays for the first true 
   found = survey.of(map)
   for tolerance in [0, 1, 2, 99] {
     outcome = run(map, found, tolerance_of("{tolerance}"))
-    expect_sound(found.rings, outcome.rings, map.towns, tolerance)
-    expect audit.find_fault(map, found, outcome.rings, [], tolerance_of("{tolerance}")) is none
+    expect_sound(found.lines.rings, outcome.lines.rings, map.towns, tolerance)
+    expect audit.find_fault(map, found, outcome.lines, tolerance_of("{tolerance}")) is none
 
     blocked = outcome.stretches.flat_map(entry => entry.blocked)
     for entry in blocked {
-      expect is_true(entry, found.rings, outcome.rings, map.towns, tolerance)
-      expect is_first(entry, found.rings, outcome.rings, tolerance)
+      expect is_true(entry, found.lines.rings, outcome.lines.rings, map.towns, tolerance)
+      expect is_first(entry, found.lines.rings, outcome.lines.rings, tolerance)
     }
 
-    expect (blocked.map(entry => entry.vertex) + model.junctions(outcome.rings)).sorted()
-      == Set.of(outcome.rings.flat_map(ring => ring.points)).keys().sorted()
+    expect (blocked.map(entry => entry.vertex) + model.junctions(outcome.lines.rings)).sorted()
+      == Set.of(outcome.lines.rings.flat_map(ring => ring.points)).keys().sorted()
   }
 }
 
 // Returns the first route in the file that has the vertex, or none if a ring has it.
 fn route_at(map: Atlas, vertex: Point) -> Size? {
-  if map.rings.any(ring => ring.points.has(vertex)) { return none }
-  map.route_parts.first_where(part => part.points.has(vertex))?.route
+  if map.lines.rings.any(ring => ring.points.has(vertex)) { return none }
+  map.lines.parts.first_where(part => part.points.has(vertex))?.route
 }
 
 // Works out all the harm that removing the vertex would do, on a map with routes.
 fn is_first_true_reason(blocked: Blocked, before: Atlas, after: Atlas, tolerance: Int) -> Bool {
-  (vertex, lines) = (blocked.vertex, route_model.lines(after))
+  (vertex, lines) = (blocked.vertex, route_model.paths(after))
   i = lines.find_where(line => line.has(vertex)) else return false
-  paths = route_model.replaced(route_model.lines(before)[i], lines[i])
+  paths = route_model.replaced(route_model.paths(before)[i], lines[i])
   at = paths.find_where(path => path.last() == vertex) else return false
   original = paths[at] + paths[(at + 1) % paths.size]
   (a, b) = (original[0], original[original.size - 1])
@@ -240,9 +241,9 @@ fn expect_sound_with_true_reasons(map: Atlas, found: Survey, tolerances: [Int]) 
   for tolerance in tolerances {
     limit = tolerance_of("{tolerance}")
     outcome = run(map, found, limit)
-    after = Atlas { ..map, rings: outcome.rings, route_parts: outcome.route_parts }
+    after = Atlas { ..map, lines: outcome.lines }
     route_model.expect_sound(before, after, tolerance)
-    expect audit.find_fault(map, found, after.rings, after.route_parts, limit) is none
+    expect audit.find_fault(map, found, after.lines, limit) is none
 
     for entry in outcome.stretches {
       for blocked in entry.blocked {
@@ -292,10 +293,10 @@ test "each feature keeps to its own tolerance, and no vertex stays that all coul
     limits = give_tolerances(edit map, edit rng, general)
     typed = tolerance_of("{general}")
     outcome = run(map, found, typed)
-    after = Atlas { ..map, rings: outcome.rings, route_parts: outcome.route_parts }
+    after = Atlas { ..map, lines: outcome.lines }
     expect route_model.is_within_limits(before, after, limits)
     route_model.expect_sound(before, after, 99)
-    expect audit.find_fault(map, found, after.rings, after.route_parts, typed) is none
+    expect audit.find_fault(map, found, after.lines, typed) is none
 
     blocked = outcome.stretches.flat_map(entry => entry.blocked)
     for entry in blocked {
@@ -312,8 +313,8 @@ fn simplified_elsewhere(map: Atlas, tolerance: Int, move: fn(Point) -> Point) ->
   far_map = moved(map, move)
   (found, limit) = (survey.of(far_map), tolerance_of("{tolerance}"))
   outcome = run(far_map, found, limit)
-  expect audit.find_fault(far_map, found, outcome.rings, outcome.route_parts, limit) is none
-  Atlas { ..far_map, rings: outcome.rings, route_parts: outcome.route_parts }
+  expect audit.find_fault(far_map, found, outcome.lines, limit) is none
+  Atlas { ..far_map, lines: outcome.lines }
 }
 
 // A random map's coordinates are well within -64 to 64.
@@ -351,7 +352,7 @@ test "the rules hold on a map whose lines are all nearly parallel" (seed: u32) {
   set_time_limit(120s)
   map = random_map(seed)
   after = moved(simplified_elsewhere(map, Int.max_value(), sheared), unsheared)
-  expect_sound(survey.of(map).rings, after.rings, map.towns, 999)
+  expect_sound(survey.of(map).lines.rings, after.lines.rings, map.towns, 999)
 }
 
 test "the rules hold for routes that are all nearly parallel" (seed: u32) {

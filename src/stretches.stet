@@ -26,7 +26,7 @@ pub fn Stretch.route(self) -> Size? {
 pub fn find(map: Survey) -> List<Stretch> {
   // A stretch is known by its first edge.
   var stretches = Map<(Point, Point), Stretch>()
-  for ring in map.rings {
+  for ring in map.lines.rings {
     for points in take cut_ring(ring, map.junctions) {
       first_edge = (points[0], points[1])
       is_loop = not map.junctions.has(points[0])
@@ -35,7 +35,7 @@ pub fn find(map: Survey) -> List<Stretch> {
     }
   }
 
-  for part in map.route_parts {
+  for part in map.lines.parts {
     for points in take cut(part.points, map.junctions) {
       first_edge = (points[0], points[1])
       edit stretch =

@@ -4,16 +4,15 @@
 // slightly, so it meets the points in their sorted order, and an upright edge is no special case.
 // The front is the edges that the line cuts, from bottom to top. Edges can only cross after they've
 // been next to each other there, and the edge below a point says which polygon the point is in.
-import ./atlas { Atlas, Ring, RoutePart, Town }
+import ./atlas { Atlas, Lines, Ring, Town }
 import ./block_list { BlockList, Run }
 import ./geometry { Point, are_crossing, segments_cross, side }
 import ./overlay { Overlay }
 
 pub data Survey {
-  // The map's rings and routes, with a vertex added wherever there's one in the middle of an edge.
-  // So all that share a stretch have the same vertices along it.
-  rings: List<Ring>,
-  route_parts: List<RoutePart> = [],
+  // The map's lines, with a vertex added wherever there's one in the middle of an edge. So all that
+  // share a stretch have the same vertices along it.
+  lines: Lines,
   // Vertices on straight lines that too many routes would have gained, so that no line has them.
   left_out: Set<Point> = Set(),
   // The points where three or more lines meet, where a route's part ends or turns straight back,
@@ -63,22 +62,22 @@ pub fn of(map: Atlas, max_gains: Int = usual_max_gains) -> Survey {
     are_crossing(first.from, first.to, second.from, second.to)
   }
 
-  found = sweep_across(map.rings, map.towns, :lines_and_polygons) catch flaw {
+  found = sweep_across(map.lines.rings, map.towns, :lines_and_polygons) catch flaw {
     // These two are true whatever else is wrong.
     if flaw is :crossing(_, _) | :borders_itself(_, _) { fail flaw }
 
     // A ring that crosses or touches itself has no clear inside, so the sweep may have misjudged it
     // before it came to that place. Each ring is swept alone, because rings that overlap can pile
     // up along one line, where every vertex would split every edge.
-    for i in 0..map.rings.size { _ = sweep_across(map.rings[i..i + 1], [], :lines) }
+    for i in 0..map.lines.rings.size { _ = sweep_across(map.lines.rings[i..i + 1], [], :lines) }
     fail flaw
   }
 
   // Routes may run anywhere, so they have no say in whether the map is valid.
-  if map.route_parts.is_empty() { return found }
+  if map.lines.parts.is_empty() { return found }
   Overlay { rings, route_parts, junctions, left_out } =
-    take overlay.of(found.rings, map.route_parts, max_gains)
-  Survey { rings, route_parts, left_out, junctions, places: found.places }
+    take overlay.of(found.lines.rings, map.lines.parts, max_gains)
+  Survey { lines: Lines { rings, parts: route_parts }, left_out, junctions, places: found.places }
 }
 
 // Checking the polygons takes it for granted that no ring crosses or touches itself.
@@ -102,7 +101,7 @@ fn sweep_across(rings: [Ring], towns: [Town], checks: Checks) -> Survey {
   }
 
   Survey {
-    rings: sweep.split_rings(),
+    lines: Lines { rings: sweep.split_rings() },
     junctions: sweep.junctions,
     places: towns.map(town => places.get(town.point) else panic("every town was listed")),
   }

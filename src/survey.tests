@@ -26,8 +26,8 @@ test "rings may touch at a point, which is a junction" {
 
 test "a vertex in the middle of a neighbor's edge is added to that edge" {
   features = [square, "B: 10,2 20,2 10,8 10,5", "C: -5,5 0,3 0,7"]
-  expect of(map_of(features)).rings[0]
-    == map_of(["A: 0,0 10,0 10,2 10,5 10,8 10,10 0,10 0,7 0,3"]).rings[0]
+  expect of(map_of(features)).lines.rings[0]
+    == map_of(["A: 0,0 10,0 10,2 10,5 10,8 10,10 0,10 0,7 0,3"]).lines.rings[0]
   expect junctions(features) == "[(0, 3), (0, 7), (10, 2), (10, 8)]"
 }
 
@@ -126,22 +126,22 @@ test "a town is inside a region, on a border or outside them all" {
 
   found = of(map_of(regions + ["T: {town}", "Twin: {town}"]))
   expect found.places == [place, place]
-  expect found.rings == map_of(regions).rings
+  expect found.lines.rings == map_of(regions).lines.rings
 }
 
 test "random maps get the same verdict, junctions and places as in a plain model" (seed: u32) {
   set_time_limit(120s)
   map = random_maps.grow(seed, 50, candidate => {
-    is_valid = model.is_valid(candidate.rings)
+    is_valid = model.is_valid(candidate.lines.rings)
     expect is_accepted(candidate) == is_valid
     is_valid
   })
 
   found = of(map)
-  expect found.junctions.keys() == model.junctions(map.rings)
-  expect found.places == map.towns.map(town => model.place(map.rings, town.point))
-  vertices = map.rings.flat_map(ring => ring.points)
-  for (a, b) in found.rings.flat_map(model.edges) {
+  expect found.junctions.keys() == model.junctions(map.lines.rings)
+  expect found.places == map.towns.map(town => model.place(map.lines.rings, town.point))
+  vertices = map.lines.rings.flat_map(ring => ring.points)
+  for (a, b) in found.lines.rings.flat_map(model.edges) {
     expect vertices.all(vertex => vertex == a or vertex == b or not model.is_on((a, b), vertex))
   }
 }
@@ -151,9 +151,9 @@ test "a map is only refused for a flaw that it really has" (seed: u32) {
   valid = random_maps.grow(seed, 50, is_accepted)
   for map in random_maps.spoil(valid, seed, copies: 100) {
     if flaw_of(map) is some(flaw) {
-      expect model.has_flaw(map.rings, flaw)
+      expect model.has_flaw(map.lines.rings, flaw)
     } else {
-      expect model.is_valid(map.rings)
+      expect model.is_valid(map.lines.rings)
     }
   }
 }
