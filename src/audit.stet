@@ -34,7 +34,7 @@ pub fn find_fault(map: Atlas, found: Survey, after: Lines, general: Tolerance) -
   // The two halves take about as long as each other.
   (surveyed, compared) = parallel.both_complete(
     () => fault_in_survey(map, found, after),
-    () => fault_in_lines(found.lines, after, vertices_of(after), towns, tolerances),
+    () => fault_in_thinning(found.lines, after, vertices_of(after), towns, tolerances),
   )
 
   surveyed else compared
@@ -44,8 +44,8 @@ pub fn find_fault(map: Atlas, found: Survey, after: Lines, general: Tolerance) -
 fn fault_in_split(input: Lines, found: Survey, towns: Landmarks) -> Fault? {
   require found.lines.rings.size == input.rings.size
   claim if result is none {
-    rules.stay_in_place(input, found.lines, towns.points)
-      and rules.passes_over_none(input.rings, found.lines.rings, towns.points)
+    rules.is_safe_split(input, found.lines, towns.points)
+      and rules.rings_pass_over_none(input.rings, found.lines.rings, towns.points)
   }
 
   gone = found.left_out
@@ -77,45 +77,30 @@ fn without(lines: Lines, gone: Set<Point>) -> Lines? {
   Lines { rings, parts }
 }
 
+// If vertices were only added along the edges, then taking them out again moves nothing.
 fn fault_in_gains(before: Lines, after: Lines, towns: Landmarks) -> Fault? {
   require after.rings.size == before.rings.size
   claim if result is none {
-    rules.only_gain(before, after, towns.points)
-      and rules.passes_over_none(before.rings, after.rings, towns.points)
+    rules.only_gain_vertices(before, after, towns.points)
+      and rules.rings_pass_over_none(before.rings, after.rings, towns.points)
   }
 
-  if not has_same_lines(before.rings, after.rings, towns) { return :strayed }
-  if not has_same_routes(before.parts, after.parts, towns) { return :route_changed }
-  none
-}
-
-// The sweep adds vertices to the rings. If it did that right, taking them out again moves nothing.
-fn has_same_lines(input: [Ring], split: [Ring], towns: Landmarks) -> Bool {
-  require input.size == split.size
-  claim if result {
-    rules.only_gains_vertices(input, split) and rules.passes_over_none(input, split, towns.points)
-  }
-
-  for i, ring in input {
-    if split[i].points == ring.points { continue }
+  for i, ring in before.rings {
+    if after.rings[i].points == ring.points { continue }
     own = Set.of(ring.points)
-    revision = Revision.of(split[i].points, ring.points, own) else return false
-    if not revision.is_within(zero) or not revision.spares_all(towns) { return false }
+    revision = Revision.of(after.rings[i].points, ring.points, own) else return :strayed
+    if not revision.is_within(zero) or not revision.spares_all(towns) { return :strayed }
   }
 
-  true
-}
-
-fn has_same_routes(input: [RoutePart], split: [RoutePart], towns: Landmarks) -> Bool {
-  claim if result { rules.routes_only_gain_vertices(input, split, towns.points) }
-
-  if input.size != split.size { return false }
-  for i, part in input {
-    if split[i].route != part.route { return false }
-    if not check_shortens(split[i].points, part.points, Set(), zero, towns) { return false }
+  if after.parts.size != before.parts.size { return :route_changed }
+  for i, part in before.parts {
+    if after.parts[i].route != part.route { return :route_changed }
+    if not check_shortens(after.parts[i].points, part.points, Set(), zero, towns) {
+      return :route_changed
+    }
   }
 
-  true
+  none
 }
 
 fn vertices_of(lines: Lines) -> Set<Point> {
@@ -126,7 +111,7 @@ fn vertices_of(lines: Lines) -> Set<Point> {
 }
 
 // Compares each line with the one that it replaces. This half of the check is proved.
-fn fault_in_lines(
+fn fault_in_thinning(
   split: Lines,
   after: Lines,
   kept: Set<Point>,
@@ -134,7 +119,9 @@ fn fault_in_lines(
   tolerances: Tolerances,
 ) -> Fault? {
   require split.rings.size == after.rings.size
-  claim if result is none { rules.hold(split, after, kept, towns, tolerances) }
+  claim if result is none {
+    rules.is_safe_thinning(split, after, kept, towns, tolerances)
+  }
 
   if not junctions.check_kept(split, kept) { return :junctions_changed }
   landmarks = Landmarks.new(kept.keys() + towns)
@@ -142,8 +129,8 @@ fn fault_in_lines(
     return fault
   }
 
-  if not are_shortened(split.parts, after.parts, kept, tolerances, landmarks) {
-    return :route_changed
+  if fault_in_parts(split.parts, after.parts, kept, tolerances, landmarks) is some(fault) {
+    return fault
   }
 
   proof rules.rings_stay_untangled(split, after.rings, kept, tolerances, landmarks.points)
@@ -161,17 +148,17 @@ fn fault_in_rings(
 ) -> Fault? {
   require before.size == after.size
   claim if result is none {
-    rules.only_loses_vertices(before, after, kept)
-      and rules.stays_close(before, after, kept, tolerances)
-      and rules.passes_over_none(before, after, landmarks.points)
+    rules.rings_only_lose_vertices(before, after, kept)
+      and rules.rings_stay_close(before, after, kept, tolerances)
+      and rules.rings_pass_over_none(before, after, landmarks.points)
       and rules.rings_spare(before, after, kept, landmarks.points)
   }
 
   for i, ring in before {
     // These three rules are shown a ring at a time.
-    invariant rules.only_loses_vertices(before[..i], after[..i], kept)
-    invariant rules.stays_close(before[..i], after[..i], kept, tolerances)
-    invariant rules.passes_over_none(before[..i], after[..i], landmarks.points)
+    invariant rules.rings_only_lose_vertices(before[..i], after[..i], kept)
+    invariant rules.rings_stay_close(before[..i], after[..i], kept, tolerances)
+    invariant rules.rings_pass_over_none(before[..i], after[..i], landmarks.points)
 
     revision = Revision.of(ring.points, after[i].points, kept) else return :strayed
     if not revision.is_within(tolerances.of_ring(ring)) { return :strayed }
@@ -181,26 +168,28 @@ fn fault_in_rings(
   none
 }
 
-fn are_shortened(
+fn fault_in_parts(
   before: [RoutePart],
   after: [RoutePart],
   kept: Set<Point>,
   tolerances: Tolerances,
   landmarks: Landmarks,
-) -> Bool {
-  claim if result {
-    rules.routes_are_shortened(before, after, kept, tolerances, landmarks.points)
+) -> Fault? {
+  claim if result is none {
+    rules.parts_are_shortened(before, after, kept, tolerances, landmarks.points)
   }
 
-  if before.size != after.size { return false }
+  if before.size != after.size { return :route_changed }
   for i, part in before {
-    if after[i].route != part.route { return false }
-    if after[i].points != part.points.filter(point => kept.has(point)) { return false }
+    if after[i].route != part.route { return :route_changed }
+    if after[i].points != part.points.filter(point => kept.has(point)) { return :route_changed }
     tolerance = tolerances.of_part(part)
-    if not check_shortens(part.points, after[i].points, kept, tolerance, landmarks) { return false }
+    if not check_shortens(part.points, after[i].points, kept, tolerance, landmarks) {
+      return :route_changed
+    }
   }
 
-  true
+  none
 }
 
 // Surveys the new map as if it were the input. This half relies on the sweep, which is only tested.

@@ -48,7 +48,7 @@ fn fault_without_sweep(old_features: [Str], new_features: [Str], tolerance: Str 
   (map, after) = (map_of(old_features), map_of(new_features))
   towns = map.towns.map(town => town.point)
   tolerances = map.tolerances(tolerance_of(tolerance))
-  fault_in_lines(map.lines, after.lines, vertices_of(after.lines), towns, tolerances)
+  fault_in_thinning(map.lines, after.lines, vertices_of(after.lines), towns, tolerances)
 }
 
 test "a vertex that only one neighbor loses is caught without the sweep" {
@@ -196,7 +196,7 @@ test "whatever passes the final check keeps every rule, by the plain model" (see
     }
 
     // The claims on the proved half are worded with rays, and the model's tests aren't.
-    if fault_in_lines(found.lines, after, vertices_of(after), towns, map.tolerances(limit))
+    if fault_in_thinning(found.lines, after, vertices_of(after), towns, map.tolerances(limit))
         is none {
       edges = rings.flat_map(model.edges)
       expect edges.all(edge => not edges.any(other => model.cross(edge, other)))

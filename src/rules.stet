@@ -1,5 +1,7 @@
 // What a new map owes to the old one, in a form that claims can use. Nothing here depends on the
 // sweep, or on how the map was simplified.
+//
+// A rule whose name begins with `rings_` or `parts_` is about those lines alone.
 part proofs/fixed_edges, proofs/untangled
 
 import ./atlas { Atlas, Lines, Ring, RoutePart, Tolerances }
@@ -24,9 +26,9 @@ pub spec fn is_faithful(before: Atlas, split: Lines, after: Lines, general: Tole
   }
 
   after.rings.map(ring => ring.role()) == before.lines.rings.map(ring => ring.role())
-    and passes_over_none(before.lines.rings, after.rings, towns)
-    and stay_in_place(before.lines, split, towns)
-    and any kept: Set<Point> { hold(split, after, kept, towns, tolerances) }
+    and rings_pass_over_none(before.lines.rings, after.rings, towns)
+    and is_safe_split(before.lines, split, towns)
+    and any kept: Set<Point> { is_safe_thinning(split, after, kept, towns, tolerances) }
 }
 
 // A line is held to its own feature's tolerance, whatever the lines that it shares a stretch with
@@ -39,19 +41,14 @@ pub spec fn given_to_part(part: RoutePart, tolerances: Tolerances) -> Tolerance 
   tolerances.routes.get(part.route)?.value else tolerances.general
 }
 
-// No line moves. They only gain vertices, or else they all first lose some that they run straight
-// through, and none gains those back.
-pub spec fn stay_in_place(before: Lines, after: Lines, towns: [Point]) -> Bool {
-  only_gain(before, after, towns) or any bare: Lines {
-    only_gain(bare, before, towns)
-      and only_gain(bare, after, towns)
+// The first move. The lines only gain vertices, or else they all first lose some that they run
+// straight through, and none gains those back.
+pub spec fn is_safe_split(before: Lines, after: Lines, towns: [Point]) -> Bool {
+  only_gain_vertices(before, after, towns) or any bare: Lines {
+    only_gain_vertices(bare, before, towns)
+      and only_gain_vertices(bare, after, towns)
       and any gone: Set<Point> { all_lose(before, bare, gone) and have_none_of(after, gone) }
   }
-}
-
-pub spec fn only_gain(before: Lines, after: Lines, towns: [Point]) -> Bool {
-  only_gains_vertices(before.rings, after.rings)
-    and routes_only_gain_vertices(before.parts, after.parts, towns)
 }
 
 // Each line loses just the vertices that are gone.
@@ -75,48 +72,48 @@ pub spec fn have_none_of(lines: Lines, gone: Set<Point>) -> Bool {
     }
 }
 
-// Each ring keeps its vertices in order, and runs along exactly the same line.
-pub spec fn only_gains_vertices(before: [Ring], after: [Ring]) -> Bool {
-  zero.is_written_as("0") and after.size == before.size and every i, ring in before {
-    after[i].points == ring.points or any own: Set<Point> {
-      ring.points == after[i].points.filter(point => own.has(point))
-        and is_close(after[i].points, ring.points, own, zero)
+// Each line keeps its vertices in order, and runs along exactly the same course. A part of a route
+// may gain one of its own vertices, where it touches itself.
+pub spec fn only_gain_vertices(before: Lines, after: Lines, towns: [Point]) -> Bool {
+  zero.is_written_as("0")
+    and after.rings.size == before.rings.size
+    and after.parts.size == before.parts.size
+    and (every i, ring in before.rings { is_same_ring(ring.points, after.rings[i].points) })
+    and every i, part in before.parts {
+      after.parts[i].route == part.route
+        and shortens(after.parts[i].points, part.points, Set(), zero, towns)
     }
+}
+
+// `detailed` is the ring with more vertices along its edges, or with none.
+spec fn is_same_ring(ring: [Point], detailed: [Point]) -> Bool {
+  detailed == ring or any own: Set<Point> {
+    ring == detailed.filter(point => own.has(point)) and is_close(detailed, ring, own, zero)
   }
 }
 
-// So does each part of a route. It may gain one of its own vertices, where it touches itself.
-pub spec fn routes_only_gain_vertices(
-  before: [RoutePart],
-  after: [RoutePart],
-  towns: [Point],
-) -> Bool {
-  zero.is_written_as("0") and after.size == before.size and every i, part in before {
-    after[i].route == part.route and shortens(after[i].points, part.points, Set(), zero, towns)
-  }
-}
-
-pub spec fn hold(
+// The second move. The lines lose the vertices that aren't in `kept`, and that does no harm.
+pub spec fn is_safe_thinning(
   before: Lines,
   after: Lines,
   kept: Set<Point>,
   towns: [Point],
   tolerances: Tolerances,
 ) -> Bool {
-  only_loses_vertices(before.rings, after.rings, kept)
+  rings_only_lose_vertices(before.rings, after.rings, kept)
     and junctions.are_kept(before, kept)
-    and stays_close(before.rings, after.rings, kept, tolerances)
-    and passes_over_none(before.rings, after.rings, towns)
-    and passes_over_none(before.rings, after.rings, kept.keys())
-    and routes_are_shortened(before.parts, after.parts, kept, tolerances, kept.keys() + towns)
-    and (if is_untangled(before.rings) { is_untangled(after.rings) })
+    and rings_stay_close(before.rings, after.rings, kept, tolerances)
+    and rings_pass_over_none(before.rings, after.rings, towns)
+    and rings_pass_over_none(before.rings, after.rings, kept.keys())
+    and parts_are_shortened(before.parts, after.parts, kept, tolerances, kept.keys() + towns)
+    and (if rings_are_untangled(before.rings) { rings_are_untangled(after.rings) })
     and if has_fixed_crossings(before, kept) { has_no_new_tangle(before, after) }
     and keeps_fixed_edges(before, after, kept)
 }
 
 // Each part keeps its route, its ends and just the vertices in `kept`. Each of its new edges is
 // close to the path that it replaced, and neither passes over, hits nor leaves any of the points.
-pub spec fn routes_are_shortened(
+pub spec fn parts_are_shortened(
   before: [RoutePart],
   after: [RoutePart],
   kept: Set<Point>,
@@ -131,13 +128,13 @@ pub spec fn routes_are_shortened(
 }
 
 // Each ring keeps its vertices in order, and one that leaves a ring leaves them all.
-pub spec fn only_loses_vertices(before: [Ring], after: [Ring], kept: Set<Point>) -> Bool {
+pub spec fn rings_only_lose_vertices(before: [Ring], after: [Ring], kept: Set<Point>) -> Bool {
   after.size == before.size and every i, ring in before {
     after[i].points == ring.points.filter(point => kept.has(point))
   }
 }
 
-pub spec fn stays_close(
+pub spec fn rings_stay_close(
   before: [Ring],
   after: [Ring],
   kept: Set<Point>,
@@ -149,13 +146,13 @@ pub spec fn stays_close(
 }
 
 // No point changes between being inside a ring, outside it and on it.
-pub spec fn passes_over_none(before: [Ring], after: [Ring], points: [Point]) -> Bool {
+pub spec fn rings_pass_over_none(before: [Ring], after: [Ring], points: [Point]) -> Bool {
   after.size == before.size
     and every i, ring in before { leaves_in_place(ring.points, after[i].points, points) }
 }
 
 // No two edges cross, and no vertex is on an edge unless it's one of its ends.
-pub spec fn is_untangled(rings: [Ring]) -> Bool {
+pub spec fn rings_are_untangled(rings: [Ring]) -> Bool {
   every first: Edge {
     every second: Edge {
       if first.is_in_a_ring(rings) and second.is_in_a_ring(rings) {

@@ -8,8 +8,8 @@ pub proof fn fixed_edges_stay(
   tolerances: Tolerances,
   points: [Point],
 ) {
-  require only_loses_vertices(before.rings, after.rings, kept)
-  require routes_are_shortened(before.parts, after.parts, kept, tolerances, points)
+  require rings_only_lose_vertices(before.rings, after.rings, kept)
+  require parts_are_shortened(before.parts, after.parts, kept, tolerances, points)
   claim keeps_fixed_edges(before, after, kept)
 
   prove every edge: Edge {

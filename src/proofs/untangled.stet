@@ -14,10 +14,11 @@ pub proof fn nothing_new_crosses(
   tolerances: Tolerances,
   points: [Point],
 ) {
-  require only_loses_vertices(before.rings, after.rings, kept), junctions.are_kept(before, kept)
+  require rings_only_lose_vertices(before.rings, after.rings, kept),
+    junctions.are_kept(before, kept)
   require every point in kept { points.has(point) }
   require rings_spare(before.rings, after.rings, kept, points)
-  require routes_are_shortened(before.parts, after.parts, kept, tolerances, points)
+  require parts_are_shortened(before.parts, after.parts, kept, tolerances, points)
   claim if has_fixed_crossings(before, kept) { has_no_new_tangle(before, after) }
 
   prove every edge: Edge {
@@ -49,10 +50,10 @@ pub proof fn rings_stay_untangled(
   tolerances: Tolerances,
   points: [Point],
 ) {
-  require only_loses_vertices(before.rings, after, kept), junctions.are_kept(before, kept)
+  require rings_only_lose_vertices(before.rings, after, kept), junctions.are_kept(before, kept)
   require every point in kept { points.has(point) }
   require rings_spare(before.rings, after, kept, points)
-  claim if is_untangled(before.rings) { is_untangled(after) }
+  claim if rings_are_untangled(before.rings) { rings_are_untangled(after) }
 
   (old_rings, new_rings) = (Lines { ..before, parts: [] }, Lines { rings: after, parts: [] })
   nothing_new_crosses(old_rings, new_rings, kept, tolerances, points)
@@ -95,7 +96,7 @@ proof fn ring_edge_has_safe_path(
   points: [Point],
   edge: Edge,
 ) {
-  require only_loses_vertices(before.rings, after, kept), edge.is_in_a_ring(after)
+  require rings_only_lose_vertices(before.rings, after, kept), edge.is_in_a_ring(after)
   require every point in kept { points.has(point) }
   require rings_spare(before.rings, after, kept, points)
   claim has_safe_path(before, kept, edge)
@@ -152,7 +153,7 @@ proof fn route_edge_has_safe_path(
   points: [Point],
   edge: Edge,
 ) {
-  require routes_are_shortened(before.parts, after, kept, tolerances, points)
+  require parts_are_shortened(before.parts, after, kept, tolerances, points)
   require any part in after { has_edge(part.points, edge.from, edge.to) }
   require every point in kept { points.has(point) }
   claim has_safe_path(before, kept, edge)
