@@ -48,33 +48,51 @@ fn fault_in_split(input: Lines, found: Survey, towns: Landmarks) -> Fault? {
       and rules.rings_pass_over_none(input.rings, found.lines.rings, towns.points)
   }
 
-  gone = found.left_out
-  if gone.is_empty() { return fault_in_gains(input, found.lines, towns) }
-  if found.lines.rings.any(ring => ring.points.any(point => gone.has(point))) { return :strayed }
-  if found.lines.parts.any(part => part.points.any(point => gone.has(point))) {
-    return :route_changed
+  if found.left_out.is_empty() {
+    fault_in_gains(input, found.lines, towns)
+  } else {
+    fault_in_split_without(input, found.lines, found.left_out, towns)
+  }
+}
+
+fn fault_in_split_without(
+  input: Lines,
+  split: Lines,
+  left_out: Set<Point>,
+  towns: Landmarks,
+) -> Fault? {
+  require split.rings.size == input.rings.size
+  claim if result is none {
+    rules.is_safe_split_without(input, split, left_out, towns.points)
+      and rules.rings_pass_over_none(input.rings, split.rings, towns.points)
   }
 
-  // The lines before and after both have to be these, with more vertices along them.
-  bare = without(input, gone) else return :strayed
-  fault_in_gains(bare, input, towns) else fault_in_gains(bare, found.lines, towns)
+  if split.rings.any(ring => ring.points.any(p => left_out.has(p))) { return :strayed }
+  if split.parts.any(part => part.points.any(p => left_out.has(p))) { return :route_changed }
+  bare = bare_lines(input, left_out) else return :strayed
+  fault_in_gains(bare, input, towns) else fault_in_gains(bare, split, towns)
 }
 
 // Returns none if a line would have too few vertices left.
-fn without(lines: Lines, gone: Set<Point>) -> Lines? {
-  claim if result is some(bare) { rules.all_lose(lines, bare, gone) }
+fn bare_lines(input: Lines, left_out: Set<Point>) -> Lines? {
+  claim if result is some(bare) { rules.lose_just(input, bare, left_out) }
 
-  var rings = List<Ring>(), parts = List<RoutePart>()
-  for ring in lines.rings {
-    rings.push(Ring { ..ring, points: try Outline.of(ring.points.filter(p => not gone.has(p))) })
+  var bare = Lines {}
+  for i, ring in input.rings {
+    invariant rules.lose_just(Lines { rings: input.rings[..i] }, bare, left_out)
+
+    points = try Outline.of(ring.points.filter(p => not left_out.has(p)))
+    bare.rings.push(Ring { ..ring, points })
   }
 
-  for part in lines.parts {
-    points = try Polyline.of(part.points.filter(p => not gone.has(p)))
-    parts.push(RoutePart { ..part, points })
+  for i, part in input.parts {
+    invariant rules.lose_just(Lines { ..input, parts: input.parts[..i] }, bare, left_out)
+
+    points = try Polyline.of(part.points.filter(p => not left_out.has(p)))
+    bare.parts.push(RoutePart { ..part, points })
   }
 
-  Lines { rings, parts }
+  bare
 }
 
 // If vertices were only added along the edges, then taking them out again moves nothing.

@@ -141,7 +141,7 @@ test "a survey that bends a route is caught" {
 
 test "a survey may only leave out a vertex that every line loses, and runs straight through" {
   map = map_of(["A: 0,0 5,0 20,0 10,2", "R: ~ 0,0 5,0 20,0 30,5 40,0"])
-  (gone, ring, route, fault) = each(
+  (left_out, ring, route, fault) = each(
     ("5,0", "0,0 20,0 10,2", "0,0 20,0 30,5 40,0", none),
     ("5,0", "0,0 20,0 10,2", "0,0 5,0 20,0 30,5 40,0", some(Fault.route_changed)),
     ("5,0", "0,0 5,0 20,0 10,2", "0,0 20,0 30,5 40,0", some(Fault.strayed)),
@@ -151,7 +151,7 @@ test "a survey may only leave out a vertex that every line loses, and runs strai
   )
 
   lines = map_of(["A: {ring}", "R: ~ {route}"]).lines
-  found = Survey { ..survey.of(map), lines, left_out: Set.of(points_of(gone)) }
+  found = Survey { ..survey.of(map), lines, left_out: Set.of(points_of(left_out)) }
   expect fault_in_split(map.lines, found, Landmarks.new([])) == fault
 }
 

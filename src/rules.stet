@@ -41,34 +41,45 @@ pub spec fn given_to_part(part: RoutePart, tolerances: Tolerances) -> Tolerance 
   tolerances.routes.get(part.route)?.value else tolerances.general
 }
 
-// The first move. The lines only gain vertices, or else they all first lose some that they run
-// straight through, and none gains those back.
-pub spec fn is_safe_split(before: Lines, after: Lines, towns: [Point]) -> Bool {
-  only_gain_vertices(before, after, towns) or any bare: Lines {
-    only_gain_vertices(bare, before, towns)
-      and only_gain_vertices(bare, after, towns)
-      and any gone: Set<Point> { all_lose(before, bare, gone) and have_none_of(after, gone) }
+// The first move, in which no line changes its course. The lines gain vertices, and on some maps
+// they also leave some out.
+pub spec fn is_safe_split(input: Lines, split: Lines, towns: [Point]) -> Bool {
+  only_gain_vertices(input, split, towns)
+    or any left_out: Set<Point> { is_safe_split_without(input, split, left_out, towns) }
+}
+
+// The bare lines are the input's, less the vertices that are left out. The input and the split
+// lines are both those with more vertices along them.
+pub spec fn is_safe_split_without(
+  input: Lines,
+  split: Lines,
+  left_out: Set<Point>,
+  towns: [Point],
+) -> Bool {
+  have_none_of(split, left_out) and any bare: Lines {
+    lose_just(input, bare, left_out)
+      and only_gain_vertices(bare, input, towns)
+      and only_gain_vertices(bare, split, towns)
   }
 }
 
-// Each line loses just the vertices that are gone.
-pub spec fn all_lose(before: Lines, after: Lines, gone: Set<Point>) -> Bool {
-  after.rings.size == before.rings.size
-    and after.parts.size == before.parts.size
-    and (every i, ring in before.rings { after.rings[i].points == without(ring.points, gone) })
-    and every i, part in before.parts { after.parts[i].points == without(part.points, gone) }
+pub spec fn lose_just(input: Lines, bare: Lines, left_out: Set<Point>) -> Bool {
+  bare.rings.size == input.rings.size
+    and bare.parts.size == input.parts.size
+    and (every i, ring in input.rings { bare.rings[i].points == without(ring.points, left_out) })
+    and every i, part in input.parts { bare.parts[i].points == without(part.points, left_out) }
 }
 
-spec fn without(line: [Point], gone: Set<Point>) -> [Point] {
-  line.filter(point => not gone.has(point))
+spec fn without(line: [Point], left_out: Set<Point>) -> [Point] {
+  line.filter(point => not left_out.has(point))
 }
 
-pub spec fn have_none_of(lines: Lines, gone: Set<Point>) -> Bool {
+spec fn have_none_of(lines: Lines, left_out: Set<Point>) -> Bool {
   (every ring in lines.rings {
-    every point in ring.points { not gone.has(point) }
+    every point in ring.points { not left_out.has(point) }
   })
     and every part in lines.parts {
-      every point in part.points { not gone.has(point) }
+      every point in part.points { not left_out.has(point) }
     }
 }
 
