@@ -110,7 +110,7 @@ of the two maps, as the program reads them (src/rules.stet):
 
 The last three rules are proved only if some earlier work was right, and that work is only tested.
 All three need each vertex that lay in the middle of an edge to have been added to that edge, or
-taken out of every line, and no junction to have been taken out that way. The second also needs a
+taken out of every line if that edge ran along them. The second also needs a
 map whose borders cross to have been refused. The third needs every crossing to have been found, and
 the four vertices around it kept.
 

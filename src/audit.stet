@@ -70,7 +70,9 @@ fn fault_in_split_without(
   if split.rings.any(ring => ring.points.any(p => left_out.has(p))) { return :strayed }
   if split.parts.any(part => part.points.any(p => left_out.has(p))) { return :route_changed }
   bare = bare_lines(input, left_out) else return :strayed
-  fault_in_gains(bare, input, towns) else fault_in_gains(bare, split, towns)
+  if fault_in_gains(bare, input, towns) is some(fault) { return fault }
+  if not junctions.check_not_left_out(input, left_out) { return :junctions_changed }
+  fault_in_gains(bare, split, towns)
 }
 
 // Returns none if a line would have too few vertices left.

@@ -1,7 +1,7 @@
 import random
 import ./atlas { Outline, Polyline }
 import ./model
-import ./random_maps { give_tolerances, random_map, random_map_with_routes }
+import ./random_maps { give_tolerances, random_map, random_map_with_routes, with_stops }
 import ./route_model
 import ./samples { map_of, points_of, tolerance_of }
 import ./simplify
@@ -153,6 +153,46 @@ test "a survey may only leave out a vertex that every line loses, and runs strai
   lines = map_of(["A: {ring}", "R: ~ {route}"]).lines
   found = Survey { ..survey.of(map), lines, left_out: Set.of(points_of(left_out)) }
   expect fault_in_split(map.lines, found, Landmarks.new([])) == fault
+}
+
+// Returns what the proved check makes of a survey that takes these vertices out of every line.
+fn fault_in_leaving_out(input: Lines, left_out: [Point]) -> Fault? {
+  lines = bare_lines(input, Set.of(left_out)) else return :strayed
+  found = Survey { lines, left_out: Set.of(left_out), junctions: Set(), places: [] }
+  fault_in_split(input, found, Landmarks.new([]))
+}
+
+test "a survey may not leave out a vertex where lines part ways" {
+  other = each("S: ~ 5,0 5,5 5,10", "S: ~ 9,9 5,5 0,0", "A: 5,0 5,5 5,10 20,20")
+  expect fault_in_leaving_out(map_of(["R: ~ 0,5 5,5 10,5", other]).lines, points_of("5,5"))
+    == :junctions_changed
+  expect fault_in_leaving_out(map_of(["R: ~ 0,5 5,5 10,5 5,10 5,5 5,0"]).lines, points_of("5,5"))
+    == :junctions_changed
+}
+
+test "a survey may not leave out a vertex where a route turns straight back" {
+  route = each("R: ~ 0,0 5,0 10,0 5,0 10,0 20,0", "R: ~ 0,0 10,0 5,0 20,0")
+  expect fault_in_leaving_out(map_of([route]).lines, points_of("5,0 10,0")) == :junctions_changed
+}
+
+test "lines that run together may leave out a vertex, whichever others they list" {
+  routes = map_of(["R: ~ 0,0 1,1 5,5 6,6 9,9", "S: ~ 20,20 5,5 3,3 0,0", "U: ~ 0,0 9,9"]).lines
+  expect fault_in_leaving_out(routes, points_of("1,1 3,3 5,5 6,6")) is none
+}
+
+test "a vertex may be left out just if all its lines run straight on together" (seed: u32) {
+  set_time_limit(120s)
+  map = route_model.split(with_stops(random_map_with_routes(seed), seed))
+  edges = route_model.paths(map).flat_map(route_model.edges)
+  turns = route_model.ends_and_turns(map)
+  for vertex in route_model.vertices(map) {
+    joined = Set.of(edges.filter_map(((a, b)) => {
+      if a == vertex { b } else if b == vertex { a } else { none }
+    }))
+
+    is_plain = joined.keys() is [a, b] and model.is_on((a, b), vertex) and not turns.has(vertex)
+    expect (fault_in_leaving_out(map.lines, [vertex]) is none) == is_plain
+  }
 }
 
 test "each line is held to its own tolerance, even on a stretch that it shares" {

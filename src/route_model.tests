@@ -39,7 +39,7 @@ fn found_along(path: [Segment], points: [Point]) -> List<Point> {
 // For a map that's been split.
 pub fn junctions(map: Atlas) -> Set<Point> {
   all = paths(map).flat_map(edges)
-  var found = Set<Point>(), neighbors = Map<Point, Set<Point>>()
+  var found = ends_and_turns(map), neighbors = Map<Point, Set<Point>>()
   for (a, b) in all {
     neighbors.get_or_insert(a, Set()).add(b)
     neighbors.get_or_insert(b, Set()).add(a)
@@ -50,6 +50,12 @@ pub fn junctions(map: Atlas) -> Set<Point> {
     if others.size >= 3 { found.add(p) }
   }
 
+  found
+}
+
+// The ends of the routes' parts, and the vertices where they turn straight back, once it's split.
+pub fn ends_and_turns(map: Atlas) -> Set<Point> {
+  var found = Set<Point>()
   for part in map.lines.parts {
     for i, p in part.points {
       (from, to) = (part.points.get(i - 1), part.points.get(i + 1))

@@ -48,19 +48,21 @@ pub spec fn is_safe_split(input: Lines, split: Lines, towns: [Point]) -> Bool {
     or any left_out: Set<Point> { is_safe_split_without(input, split, left_out, towns) }
 }
 
-// The bare lines are the input's, less the vertices that are left out. The input and the split
-// lines are both those with more vertices along them.
+// No junction is left out. The bare lines are the input's, less the vertices that are. The input
+// and the split lines are both those, with more vertices along them.
 pub spec fn is_safe_split_without(
   input: Lines,
   split: Lines,
   left_out: Set<Point>,
   towns: [Point],
 ) -> Bool {
-  have_none_of(split, left_out) and any bare: Lines {
-    lose_just(input, bare, left_out)
-      and only_gain_vertices(bare, input, towns)
-      and only_gain_vertices(bare, split, towns)
-  }
+  junctions.are_not_left_out(input, left_out)
+    and have_none_of(split, left_out)
+    and any bare: Lines {
+      lose_just(input, bare, left_out)
+        and only_gain_vertices(bare, input, towns)
+        and only_gain_vertices(bare, split, towns)
+    }
 }
 
 pub spec fn lose_just(input: Lines, bare: Lines, left_out: Set<Point>) -> Bool {
