@@ -1,13 +1,13 @@
 // Checks a finished map against the original, without relying on how it was simplified.
 import parallel
 import ./atlas { Atlas, Lines, Outline, Polyline, Ring, RoutePart, Tolerances }
-import ./stretches
 import ./geometry { Point }
 import ./junctions
 import ./landmarks { Landmarks }
 import ./revision { Revision }
 import ./route_revision { check_shortens }
 import ./rules
+import ./stretches
 import ./survey { Survey }
 import ./tolerance { Tolerance, zero }
 

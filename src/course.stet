@@ -1,7 +1,7 @@
 // One stretch as it's being simplified: its original vertices, and which of them it still has.
-import ./stretches { Stretch }
 import ./geometry { Point }
 import ./path_parts { Part, are_parts_of, parts_of }
+import ./stretches { Stretch }
 import ./tolerance { Tolerance }
 
 // Trying a part's bounds costs as much as four vertices, so it isn't worth it for a short one.

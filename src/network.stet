@@ -4,21 +4,18 @@
 // cross the path that the shortcut replaces, so one of its ends is in the sliver between the two.
 // Routes do cross other lines, but both ends of such an edge are junctions, so no shortcut replaces
 // it.
-import ./stretches { Stretch }
 import ./course { Course, Shortcut, stays_near }
-import ./geometry { Bounds, Point, in_order, segments_cross }
-import ./point_index { PointIndex, Summary }
+import ./geometry { Point, in_order }
+import ./point_index { PointIndex }
 import ./sliver { Effect, Sliver }
-import ./strips { segment_misses }
+import ./stretches { Stretch }
 import ./tolerance { Tolerance }
 
 pub type Refusal =
   | too_far(original: Point)
   | collapses
   | touches(vertex: Point)
-  | crosses(from: Point, to: Point)
-  | passes_over(vertex: Point)
-  | passes_over_route(route: Size, vertex: Point)  // The vertex is on no border.
+  | passes_over(vertex: Point)  // It may be any line's, and its edges may cross the shortcut.
   | moves_town(town: Size, effect: Effect)
 
 // A vertex of one stretch. A junction is a corner of each stretch that ends there.
@@ -26,10 +23,10 @@ pub data Corner { stretch: Size, vertex: Size }
 
 pub type Network {
   pub readonly courses: List<Course>,
-  routes: List<Size?>,  // Each stretch's `route`.
-  corners: List<Corner>,
+  // Those of each stretch in turn. A corner's position here is its id in `kept_corners`.
+  pub readonly corners: List<Corner>,
   first_corner: List<Size>,  // Where each stretch's corners begin.
-  kept_corners: PointIndex,
+  pub readonly kept_corners: PointIndex,
   towns: PointIndex,
   // The ends of each stretch that's a single edge. No other stretch may lie down on top of it.
   straight: Set<(Point, Point)>,
@@ -52,15 +49,7 @@ pub fn Network.new(
 
   kept_corners =
     PointIndex.new(corners.map(corner => courses[corner.stretch].points[corner.vertex]))
-  Network {
-    courses,
-    routes: stretches.map(stretch => stretch.route()),
-    corners,
-    first_corner,
-    kept_corners,
-    towns: PointIndex.new(towns),
-    straight,
-  }
+  Network { courses, corners, first_corner, kept_corners, towns: PointIndex.new(towns), straight }
 }
 
 pub fn Network.point(self, corner: Corner) -> Point {
@@ -80,7 +69,7 @@ pub fn Network.has_vertex(self, stretch: Size, vertex: Point) -> Bool {
 pub fn Network.try_shortcut(edit self, stretch: Size, shortcut: Shortcut) -> Refusal? {
   claim if result is not none { identical(self, old self) }
 
-  if @refusal(stretch, shortcut, :from_bend) is some(reason) { return reason }
+  if @refusal(stretch, shortcut, :from_bend) is some(refusal) { return refusal }
   edit course = @courses[stretch]
   for vertex in course.follow(shortcut) { @kept_corners.remove(@first_corner[stretch] + vertex) }
   if not course.is_loop and shortcut == (Shortcut { start: 0, end: course.size() - 1 }) {
@@ -92,10 +81,10 @@ pub fn Network.try_shortcut(edit self, stretch: Size, shortcut: Shortcut) -> Ref
 
 // Where to start looking for a vertex in the way. Of many nested lines, the one nearest to the
 // path's bend is the last to go, so that's the one that's worth waiting for.
-type Search = from_bend | from_left
+pub type Search = from_bend | from_left
 
-// Returns the first reason that applies. It says `passes_over` where `explain` may say more.
-fn Network.refusal(self, stretch: Size, shortcut: Shortcut, search: Search) -> Refusal? {
+// Returns the first refusal that applies, of tolerance, collapse, line and town.
+pub fn Network.refusal(self, stretch: Size, shortcut: Shortcut, search: Search) -> Refusal? {
   claim if result is none {
     course = @courses[stretch]
     stays_near(course.points, shortcut.start, shortcut.end, course.tolerance.value)
@@ -141,61 +130,4 @@ fn Network.town_in_the_way(self, sliver: Sliver) -> Refusal? {
   )
 
   :moves_town(town, sliver.effect_on(@towns.point(town)))
-}
-
-// Sums up the corners that are left, for `explain`. Each one reaches as far as its edges do.
-pub fn Network.summary(self) -> Summary {
-  @kept_corners.summary(id => {
-    corner = @corners[id]
-    course = @courses[corner.stretch]
-    var reach = Bounds.around(course.points[corner.vertex])
-    for vertex in course.neighbors(corner.vertex) { reach = reach.including(course.points[vertex]) }
-    reach
-  })
-}
-
-// Like `refusal`, but goes on to look for an edge that the shortcut would cross, or else a route to
-// name, for the report. The sliver may hold most of the map, so these searches use `summary`.
-pub fn Network.explain(self, stretch: Size, shortcut: Shortcut, kept: Summary) -> Refusal? {
-  reason = try @refusal(stretch, shortcut, :from_left)
-  if reason is not :passes_over(_) { return reason }
-
-  course = @courses[stretch]
-  sliver = Sliver.new(course.path(shortcut).map(vertex => course.points[vertex]))
-  id = kept.find(
-    (cell, reach) => {
-      not segment_misses(sliver.from(), sliver.to(), reach) and sliver.may_reach(cell)
-    },
-    id => @neighbor_across(@corners[id], sliver) is not none,
-  ) else return @line_passed_over(sliver, kept) else reason
-  corner = @corners[id]
-  neighbor = @neighbor_across(corner, sliver) else panic("it was just found")
-  (from, to) = in_order(@point(corner), neighbor)
-  :crosses(from, to)
-}
-
-// Names a border's vertex in the sliver, or else the first route in the file that has one there.
-// Returns none if the map has no stretch of route alone, since any vertex will then do.
-fn Network.line_passed_over(self, sliver: Sliver, kept: Summary) -> Refusal? {
-  if @routes.last() is some(none) { return none }
-
-  // The borders are listed before the routes, and those are in the file's order.
-  id = kept.find_least(
-    cell => sliver.may_reach(cell),
-    point => sliver.effect_on(point) == :passed_over,
-  ) else panic("a vertex is passed over")
-  corner = @corners[id]
-  route = @routes[corner.stretch] else return :passes_over(@point(corner))
-  :passes_over_route(route, @point(corner))
-}
-
-// Returns the far end of an edge from this corner that crosses the sliver's shortcut.
-fn Network.neighbor_across(self, corner: Corner, sliver: Sliver) -> Point? {
-  course = @courses[corner.stretch]
-  for vertex in course.neighbors(corner.vertex) {
-    neighbor = course.points[vertex]
-    if segments_cross(@point(corner), neighbor, sliver.from(), sliver.to()) { return neighbor }
-  }
-
-  none
 }

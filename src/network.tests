@@ -3,30 +3,32 @@ import ./samples { map_of, points_of, tolerance_of }
 import ./survey
 
 // Its roof is the vertex 10,14, which is 4 above the shortcut from 0,10 to 20,10.
-const house = "A: 0,0 20,0 20,10 10,14 0,10"
+pub const house = "A: 0,0 20,0 20,10 10,14 0,10"
 
-fn at(text: Str) -> Point { points_of(text)[0] }
+pub fn at(text: Str) -> Point { points_of(text)[0] }
 
-fn network_of(features: [Str], tolerance: Str) -> Network {
+pub fn network_of(features: [Str], tolerance: Str) -> Network {
   map = map_of(features)
   all = stretches.find(survey.of(map))
   Network.new(all, finest.along(all, map, tolerance_of(tolerance)), map.towns.map(t => t.point))
 }
 
-fn Network.shortcut_past(self, point: Str) -> (Size, Shortcut) {
-  corner = @corners.first_where(corner => @point(corner) == at(point)) else panic("no such vertex")
-  (corner.stretch, @courses[corner.stretch].shortcut_past(corner.vertex) else panic("it's fixed"))
+pub fn shortcut_past(network: Network, point: Str) -> (Size, Shortcut) {
+  corner = network.corners.first_where(corner => network.point(corner) == at(point))
+    else panic("no such vertex")
+  course = network.courses[corner.stretch]
+  (corner.stretch, course.shortcut_past(corner.vertex) else panic("it's fixed"))
 }
 
 fn Network.remove(edit self, point: Str) -> Refusal? {
-  (stretch, shortcut) = @shortcut_past(point)
+  (stretch, shortcut) = shortcut_past(self, point)
   @try_shortcut(stretch, shortcut)
 }
 
 fn roof_refusal(features: [Str], tolerance: Str = "4") -> Refusal? {
   network = network_of(features, tolerance)
-  (stretch, shortcut) = network.shortcut_past("10,14")
-  network.explain(stretch, shortcut, network.summary())
+  (stretch, shortcut) = shortcut_past(network, "10,14")
+  network.refusal(stretch, shortcut, each(Search.all))
 }
 
 test "a shortcut may use all of the tolerance, and no more" {
@@ -34,15 +36,15 @@ test "a shortcut may use all of the tolerance, and no more" {
   expect roof_refusal([house], "3.999") == :too_far(at("10,14"))
 }
 
-test "a shortcut may not touch, cross or pass over another line" {
+test "a shortcut may not touch or pass over another line's vertex" {
   expect roof_refusal(["{house} / 10,10 8,5 12,5"]) == :touches(at("10,10"))
-  expect roof_refusal(["{house} / 10,11 8,5 12,5"]) == :crosses(at("8,5"), at("10,11"))
+  expect roof_refusal(["{house} / 10,11 8,5 12,5"]) == :passes_over(at("10,11"))
   expect roof_refusal(["{house} / 10,11 9,12 11,12"]) is some(:passes_over(_))
   expect roof_refusal(["{house} / 10,9 8,5 12,5"]) is none
 }
 
 test "a shortcut may not cross its own border" {
-  expect roof_refusal(["A: 0,0 10,11 20,0 20,10 10,14 0,10"]) == :crosses(at("0,0"), at("10,11"))
+  expect roof_refusal(["A: 0,0 10,11 20,0 20,10 10,14 0,10"]) == :passes_over(at("10,11"))
 }
 
 test "a vertex that has gone is no longer in the way" {

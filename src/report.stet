@@ -1,9 +1,9 @@
 // The text that says what was removed, and why each remaining vertex had to stay.
 import ./atlas { Atlas }
-import ./stretches { Stretch }
-import ./network { Refusal }
+import ./reasons { Reason }
 import ./simplify { Outcome }
 import ./sliver { Effect }
+import ./stretches { Stretch }
 import ./survey { Place, Survey }
 
 pub fn text(map: Atlas, found: Survey, outcome: Outcome) -> Text {
@@ -20,13 +20,13 @@ pub fn text(map: Atlas, found: Survey, outcome: Outcome) -> Text {
   out
 }
 
-// The four reasons for refusing a shortcut. Their names appear in the report.
+// The four kinds of reason for refusing a shortcut. Their names appear in the report.
 type Kind = tolerance | line | collapse | town
 
-fn kind_of(reason: Refusal) -> Kind {
+fn kind_of(reason: Reason) -> Kind {
   match reason {
     :too_far(_) => :tolerance
-    :touches(_) | :crosses(_, _) | :passes_over(_) | :passes_over_route(_, _) => :line
+    :touches(_) | :crosses(_, _) | :jumps_over_border(_) | :jumps_over_route(_, _) => :line
     :collapses => :collapse
     :moves_town(_, _) => :town
   }
@@ -73,14 +73,14 @@ fn heading(stretch: Stretch, map: Atlas) -> Text {
   if stretch.is_loop { "Closed border {sides}:" } else { "Border {sides}, {ends}:" }
 }
 
-fn harm(reason: Refusal, stretch: Stretch, map: Atlas, places: [Place]) -> Text {
+fn harm(reason: Reason, stretch: Stretch, map: Atlas, places: [Place]) -> Text {
   match reason {
     :too_far(original) => "pass too far from {original}"
     :collapses => "flatten an island, a hole, a region or a gap"
     :touches(vertex) => "touch the vertex {vertex}"
     :crosses(from, to) => "cross the edge from {from} to {to}"
-    :passes_over(vertex) => "jump over the border at {vertex}"
-    :passes_over_route(route, vertex) => "jump over {map.routes[route]} at {vertex}"
+    :jumps_over_border(vertex) => "jump over the border at {vertex}"
+    :jumps_over_route(route, vertex) => "jump over {map.routes[route]} at {vertex}"
     :moves_town(index, effect) => {
       town = map.towns[index]
       ending = match stretch.route() {

@@ -3,12 +3,12 @@
 // The first pass tries long shortcuts. The second tries each vertex that's left, since what was in
 // its way may have gone by then.
 import ./atlas { Atlas, Lines, Ring, RoutePart }
-import ./stretches { Stretch }
 import ./finest
 import ./geometry { Point }
 import ./long_shortcuts
-import ./network { Corner, Network, Refusal }
-import ./point_index { Summary }
+import ./network { Corner, Network }
+import ./reasons { Blocked, Explainer }
+import ./stretches { Stretch }
 import ./survey { Survey }
 import ./tolerance { Tolerance }
 
@@ -16,7 +16,6 @@ pub data Outcome { lines: Lines, stretches: List<StretchOutcome> }
 
 // `blocked` has each vertex that the stretch still has, apart from its junctions.
 pub data StretchOutcome { stretch: Stretch, blocked: List<Blocked> }
-pub data Blocked { vertex: Point, reason: Refusal }
 
 // `found` is the survey of `map`, and `general` is for the features with no tolerance of their own.
 pub fn run(map: Atlas, found: Survey, general: Tolerance) -> Outcome {
@@ -26,10 +25,10 @@ pub fn run(map: Atlas, found: Survey, general: Tolerance) -> Outcome {
   long_shortcuts.take_all(edit network)
   remove_single_vertices(edit network)
 
-  summary = network.summary()
+  explainer = Explainer.new(network, all_stretches)
   var kept = found.junctions, outcomes = List<StretchOutcome>()
   for index, stretch in take all_stretches {
-    blocked = blocked_on(network, index, summary)
+    blocked = explainer.blocked_on(index)
     for each_blocked in blocked { kept.add(each_blocked.vertex) }
     outcomes.push(StretchOutcome { stretch, blocked })
   }
@@ -42,19 +41,6 @@ pub fn run(map: Atlas, found: Survey, general: Tolerance) -> Outcome {
   })
 
   Outcome { lines: Lines { rings, parts }, stretches: outcomes }
-}
-
-fn blocked_on(network: Network, stretch: Size, summary: Summary) -> List<Blocked> {
-  course = network.courses[stretch]
-  var blocked = List<Blocked>()
-  for vertex in 0..course.size() {
-    shortcut = course.shortcut_past(vertex) else continue
-    reason =
-      network.explain(stretch, shortcut, summary) else panic("every vertex that could go has gone")
-    blocked.push(Blocked { vertex: course.points[vertex], reason })
-  }
-
-  blocked
 }
 
 // A vertex to try, and the number of original edges that its shortcut had when it was queued.

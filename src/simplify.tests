@@ -130,11 +130,11 @@ fn is_true(blocked: Blocked, before: [Ring], after: [Ring], towns: [Town], toler
       and edges.any(other => other.0 == point)
       and model.is_on(edge, point)
     :crosses(from, to) => edges.has((from, to)) and model.cross(edge, (from, to))
-    :passes_over(point) => not edges.any(other => model.cross(edge, other))
+    :jumps_over_border(point) => not edges.any(other => model.cross(edge, other))
       and edges.any(other => other.0 == point)
       and model.is_in_triangle(edge.0, blocked.vertex, edge.1, point)
       and is_spoiled_without(after, blocked.vertex)
-    :passes_over_route(_, _) => false  // These maps have no routes.
+    :jumps_over_route(_, _) => false  // These maps have no routes.
     :moves_town(town, _) => {
       point = towns[town].point
       model.place(without(after, blocked.vertex), point) != model.place(after, point)
@@ -161,7 +161,7 @@ fn is_first(blocked: Blocked, before: [Ring], after: [Ring], tolerance: Int) -> 
   match blocked.reason {
     :too_far(_) => true
     :collapses => not strays
-    :touches(_) | :crosses(_, _) | :passes_over(_) | :passes_over_route(_, _) =>
+    :touches(_) | :crosses(_, _) | :jumps_over_border(_) | :jumps_over_route(_, _) =>
       not strays and not collapses
     :moves_town(_, _) => not strays
       and not collapses
@@ -220,8 +220,8 @@ fn is_first_true_reason(blocked: Blocked, before: Atlas, after: Atlas, tolerance
     :too_far(_) | :collapses => false
     :touches(p) => touched.has(p)
     :crosses(from, to) => crossed.has((from, to))
-    :passes_over(p) => jumped.has(p) and route_at(after, p) is none
-    :passes_over_route(route, p) => jumped.has(p)
+    :jumps_over_border(p) => jumped.has(p) and route_at(after, p) is none
+    :jumps_over_route(route, p) => jumped.has(p)
       and route_at(after, p) == route
       and jumped.all(other => route_at(after, other) is some(named) and route <= named)
     :moves_town(town, effect) => {
