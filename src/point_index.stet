@@ -15,12 +15,16 @@ const min_size_for_grain = 24
 type Grain = (Point, Point)
 
 // A point's id is its position in the list that the index was made from.
-data Entry { point: Point, id: Size, is_present: Bool }
+pub data Entry { point: Point, id: Size, is_present: Bool }
 
 // A node has the entries from low to high. Its two halves are the nodes `children` and the next.
-data Node { low: Size, high: Size, cell: Cell, present: Size, children: Size? }
+pub data Node { low: Size, high: Size, cell: Cell, present: Size, children: Size? }
 
-pub type PointIndex { entries: List<Entry>, nodes: List<Node>, position_of: List<Size> }
+pub type PointIndex {
+  pub readonly entries: List<Entry>,
+  pub readonly nodes: List<Node>,
+  position_of: List<Size>,
+}
   claim @position_of.size == @entries.size
   claim every id, position in @position_of {
     position < @entries.size and @entries[position].id == id
@@ -248,80 +252,4 @@ fn Node.has_in_second_half(self, point: Point, second: Node) -> Bool {
   if second.cell.strip is some(strip) { return not strip.value.has_on_right(point) }
   low = second.cell.bounds.low
   if @cell.bounds.is_wide() { point.x >= low.x } else { point.y >= low.y }
-}
-
-// An index that won't change any more, with enough about each node to skip it even where its points
-// are in the ground that's searched. Each point has a reach, which is a rectangle of the caller's.
-pub type Summary { index: read PointIndex, digests: List<Digest?> }
-
-// Of the points that a node still has, the least id, and the bounds of all their reaches.
-data Digest { least_id: Size, reach: Bounds }
-
-fn combined(first: Digest?, second: Digest?) -> Digest? {
-  (some(a), some(b)) = (first, second) else return first else second
-  Digest {
-    least_id: min(a.least_id, b.least_id),
-    reach: a.reach.including(b.reach.low).including(b.reach.high),
-  }
-}
-
-pub fn PointIndex.summary(self, reach_of: fn(Size) -> Bounds) -> Summary {
-  var digests: List<Digest?> = List.filled(@nodes.size, none)
-  for at, node in reverse @nodes {
-    if node.children is some(first) {
-      digests[at] = combined(digests[first], digests[first + 1])
-      continue
-    }
-
-    for entry in @entries[node.low..node.high] {
-      if not entry.is_present { continue }
-      digests[at] = combined(digests[at], Digest { least_id: entry.id, reach: reach_of(entry.id) })
-    }
-  }
-
-  Summary { index: self, digests }
-}
-
-// Like the index's `find`, but `may_hold` is given the points' reach after their cell.
-pub fn Summary.find(self, may_hold: fn(Cell, Bounds) -> Bool, accepts: fn(Size) -> Bool) -> Size? {
-  var waiting: List<Size> = if @digests.is_empty() { [] } else { [0] }
-  while waiting.pop() is some(at) {
-    (node, some(digest)) = (@index.nodes[at], @digests[at]) else continue
-    if not may_hold(node.cell, digest.reach) { continue }
-    if node.children is some(first) {
-      waiting.extend([first + 1, first])
-      continue
-    }
-
-    for entry in @index.entries[node.low..node.high] {
-      if entry.is_present and accepts(entry.id) { return entry.id }
-    }
-  }
-
-  none
-}
-
-// Returns the least id of the points that `accepts` likes.
-pub fn Summary.find_least(self, may_hold: fn(Cell) -> Bool, accepts: fn(Point) -> Bool) -> Size? {
-  var least: Size? = none, waiting: List<Size> = if @digests.is_empty() { [] } else { [0] }
-  while waiting.pop() is some(at) {
-    (node, some(digest)) = (@index.nodes[at], @digests[at]) else continue
-    if not is_less(digest.least_id, least) or not may_hold(node.cell) { continue }
-    if node.children is some(first) {
-      // The half with the least id is searched first, so that the other can usually be skipped.
-      is_in_first = @digests[first]?.least_id == digest.least_id
-      waiting.extend(if is_in_first { [first + 1, first] } else { [first, first + 1] })
-      continue
-    }
-
-    for entry in @index.entries[node.low..node.high] {
-      if entry.is_present and is_less(entry.id, least) and accepts(entry.point) { least = entry.id }
-    }
-  }
-
-  least
-}
-
-fn is_less(id: Size, least: Size?) -> Bool {
-  if least is some(other) { id < other } else { true }
 }

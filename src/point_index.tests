@@ -12,11 +12,6 @@ test "the index finds the same points as a plain search" (seed: u32, count: u8) 
 
   var found = List<Size>()
   while index.find(cell => cell.bounds.meets(window), (_, point) => window.has(point)) is some(id) {
-    summary = index.summary(other => Bounds.around(points[other]))
-    expect summary.find((_, reach) => reach.meets(window), other => window.has(points[other])) == id
-    expect summary.find_least(cell => cell.bounds.meets(window), point => window.has(point))
-      == expected.first_where(other => not found.has(other))
-
     found.push(id)
     index.remove(id)
   }
@@ -59,7 +54,4 @@ test "a comb isn't split along its teeth" {
 test "an empty index finds nothing" {
   index = PointIndex.new([])
   expect index.find(_ => true, (_, _) => true) is none
-  summary = index.summary(_ => panic("there are no points"))
-  expect summary.find((_, _) => true, _ => true) is none
-  expect summary.find_least(_ => true, _ => true) is none
 }

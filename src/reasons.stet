@@ -6,7 +6,7 @@
 import ./course { Shortcut }
 import ./geometry { Bounds, Point, in_order, segments_cross }
 import ./network { Corner, Network }
-import ./point_index { Summary }
+import ./reach_index { ReachIndex }
 import ./sliver { Effect, Sliver }
 import ./stretches { Stretch }
 import ./strips { segment_misses }
@@ -27,7 +27,7 @@ pub type Explainer {
   routes: List<Size?>,  // Each stretch's `route`, which is none for a border.
   has_only_borders: Bool,
   // A sliver may hold most of the map, so a search can't afford to look at each corner in it.
-  corners: Summary,
+  corners: ReachIndex,
 }
 
 // `stretches` are the ones that the network was made from.
@@ -38,7 +38,7 @@ pub fn Explainer.new(network: Network, stretches: [Stretch]) -> Explainer {
     network,
     routes: stretches.map(Stretch.route),
     has_only_borders: stretches.all(Stretch.is_border),
-    corners: network.kept_corners.summary(id => reach_of(network, network.corners[id])),
+    corners: ReachIndex.new(network.kept_corners, id => reach_of(network, network.corners[id])),
   }
 }
 
@@ -84,10 +84,11 @@ pub fn Explainer.reason_against(self, stretch: Size, shortcut: Shortcut) -> Reas
 // Looks for an edge that the shortcut would cross.
 fn Explainer.crossing(self, sliver: Sliver) -> Reason? {
   id = try @corners.find(
+    :first_from_left,
     (cell, reach) => {
       not segment_misses(sliver.from(), sliver.to(), reach) and sliver.may_reach(cell)
     },
-    id => @neighbor_across(@network.corners[id], sliver) is not none,
+    (id, _) => @neighbor_across(@network.corners[id], sliver) is not none,
   )
 
   corner = @network.corners[id]
@@ -114,9 +115,10 @@ fn Explainer.jump(self, sliver: Sliver, found: Point) -> Reason {
   if @has_only_borders { return :jumps_over_border(found) }
 
   // The borders are listed before the routes, and those are in the file's order.
-  id = @corners.find_least(
-    cell => sliver.may_reach(cell),
-    point => sliver.effect_on(point) == :passed_over,
+  id = @corners.find(
+    :least_id,
+    (cell, _) => sliver.may_reach(cell),
+    (_, point) => sliver.effect_on(point) == :passed_over,
   ) else panic("a vertex is passed over")
   corner = @network.corners[id]
   route = @routes[corner.stretch] else return :jumps_over_border(@network.point(corner))
