@@ -1,13 +1,12 @@
 // Checks that a map is valid, and finds where its regions meet and where its towns are.
 //
-// A line sweeps across the map from left to right, and stops at each vertex and town. It leans very
-// slightly, so it meets the points in their sorted order, and an upright edge is no special case.
-// The front is the edges that the line cuts, from bottom to top. Edges can only cross after they've
-// been next to each other there, and the edge below a point says which polygon the point is in.
+// The rings are swept as sweep.stet describes, with a stop at each town too. The edge below a point
+// says which polygon the point is in.
 import ./atlas { Atlas, Lines, Ring, Town }
-import ./block_list { BlockList, Run }
-import ./geometry { Point, are_crossing, segments_cross, side }
+import ./block_list { BlockList }
+import ./geometry { Point, are_crossing, side }
 import ./overlay { Overlay }
+import ./sweep { Edge, Swept, each_stop, edges_at, empty_front }
 
 pub data Survey {
   // The map's lines, with a vertex added wherever there's one in the middle of an edge. So all that
@@ -62,14 +61,14 @@ pub fn of(map: Atlas, max_gains: Int = usual_max_gains) -> Survey {
     are_crossing(first.from, first.to, second.from, second.to)
   }
 
-  found = sweep_across(map.lines.rings, map.towns, :lines_and_polygons) catch flaw {
+  found = sweep_rings(map.lines.rings, map.towns, :lines_and_polygons) catch flaw {
     // These two are true whatever else is wrong.
     if flaw is :crossing(_, _) | :borders_itself(_, _) { fail flaw }
 
     // A ring that crosses or touches itself has no clear inside, so the sweep may have misjudged it
     // before it came to that place. Each ring is swept alone, because rings that overlap can pile
     // up along one line, where every vertex would split every edge.
-    for i in 0..map.lines.rings.size { _ = sweep_across(map.lines.rings[i..i + 1], [], :lines) }
+    for i in 0..map.lines.rings.size { _ = sweep_rings(map.lines.rings[i..i + 1], [], :lines) }
     fail flaw
   }
 
@@ -84,21 +83,14 @@ pub fn of(map: Atlas, max_gains: Int = usual_max_gains) -> Survey {
 type Checks = lines | lines_and_polygons
 
 // Fails with the first Flaw that the sweep comes to.
-fn sweep_across(rings: [Ring], towns: [Town], checks: Checks) -> Survey {
-  var stops = rings.flat_map(ring => ring.points) + towns.map(town => town.point)
-  stops.sort()
-  stops.dedup()
-
-  edges = edges_of(rings).sorted_by(edge => edge.left)
+fn sweep_rings(rings: [Ring], towns: [Town], checks: Checks) -> Survey {
+  stops = rings.flat_map(ring => ring.points) + towns.map(town => town.point)
   var places = Map.of(towns, town => (town.point, Place.outside))
-  var sweep = Sweep { rings, checks }, next = 0
-  for point in stops {
-    first = next
-    while next < edges.size and edges[next].left == point { next += 1 }
-    starting = edges[first..next]
+  var sweep = RingSweep { rings, checks }
+  each_stop(stops, ring_edges(rings), (point, starting) => {
     if edit places.get(point) is some(place) { place = sweep.place_of(point, starting) }
     sweep.visit(point, starting)
-  }
+  })
 
   Survey {
     lines: Lines { rings: sweep.split_rings() },
@@ -107,18 +99,21 @@ fn sweep_across(rings: [Ring], towns: [Town], checks: Checks) -> Survey {
   }
 }
 
-// The edge of a ring that begins at its vertex `at`. `left` is the end that the sweep meets first.
-data Edge { left: Point, right: Point, ring: Size, at: Size, has_polygon_above: Bool }
+// The edge of a ring that begins at its vertex `at`.
+data RingEdge { ends: Edge, ring: Size, at: Size, has_polygon_above: Bool }
 
-fn edges_of(rings: [Ring]) -> List<Edge> {
-  var edges = List<Edge>()
+RingEdge is Swept {
+  fn edge(self) -> Edge { @ends }
+}
+
+fn ring_edges(rings: [Ring]) -> List<RingEdge> {
+  var edges = List<RingEdge>()
   for index, ring in rings {
     has_polygon_on_left = is_counterclockwise(ring) != ring.is_hole
     for at, from in ring.points {
       to = ring.vertex(at + 1)
-      (left, right) = if from < to { (from, to) } else { (to, from) }
       has_polygon_above = has_polygon_on_left == (from < to)
-      edges.push(Edge { left, right, ring: index, at, has_polygon_above })
+      edges.push(RingEdge { ends: Edge.between(from, to), ring: index, at, has_polygon_above })
     }
   }
 
@@ -132,14 +127,12 @@ fn is_counterclockwise(ring: Ring) -> Bool {
 }
 
 // For two edges that have a point in common.
-fn Edge.runs_along(self, other: Edge) -> Bool {
-  geometry.turn(@left, @right, other.left, other.right) == :straight
-}
+fn RingEdge.runs_along(self, other: RingEdge) -> Bool { @ends.turn_to(other.ends) == :straight }
 
 // Orders the edges that leave one point. Along a shared border, the lower polygon has to end before
 // the upper one begins.
-fn Edge.leaves_below(self, other: Edge) -> Bool {
-  match geometry.turn(@left, @right, other.left, other.right) {
+fn RingEdge.leaves_below(self, other: RingEdge) -> Bool {
+  match @ends.turn_to(other.ends) {
     :left => true
     :right => false
     :straight => not @has_polygon_above and other.has_polygon_above
@@ -147,7 +140,7 @@ fn Edge.leaves_below(self, other: Edge) -> Bool {
 }
 
 // Edges that run along each other count as one line. They have to be in the order of the front.
-fn count_lines(edges: [Edge]) -> Int {
+fn count_lines(edges: [RingEdge]) -> Int {
   var count = 0
   for i, edge in edges {
     if i == 0 or not edge.runs_along(edges[i - 1]) { count += 1 }
@@ -156,26 +149,18 @@ fn count_lines(edges: [Edge]) -> Int {
   count
 }
 
-type Sweep {
+type RingSweep {
   rings: [Ring],
   checks: Checks,
-  front: BlockList<Edge> = BlockList.new(block_size: 128),
+  front: BlockList<RingEdge> = empty_front(),
   junctions: Set<Point> = Set(),
   // The vertices that were found inside each edge, from left to right, by its ring and position.
   splits: Map<(Size, Size), List<Point>> = Map(),
 }
 
-// Returns the front's edges that the point is on, and the edges just below and above it.
-fn Sweep.edges_at(self, point: Point) -> Run<Edge> {
-  @front.find_run(
-    edge => side(edge.left, edge.right, point) == :left,
-    edge => side(edge.left, edge.right, point) == :straight,
-  )
-}
-
 // For the point that the front is about to pass.
-fn Sweep.place_of(self, point: Point, starting: [Edge]) -> Place {
-  run = @edges_at(point)
+fn RingSweep.place_of(self, point: Point, starting: [RingEdge]) -> Place {
+  run = edges_at(@front, point)
   var regions = (run.items + starting).map(edge => @rings[edge.ring].region).sorted()
   regions.dedup()
   if not regions.is_empty() { return :on_border(regions) }
@@ -184,13 +169,13 @@ fn Sweep.place_of(self, point: Point, starting: [Edge]) -> Place {
 }
 
 // Moves the front past a point, where the edges in `starting` begin.
-fn Sweep.visit(edit self, point: Point, starting: [Edge]) {
-  run = @edges_at(point)
+fn RingSweep.visit(edit self, point: Point, starting: [RingEdge]) {
+  run = edges_at(@front, point)
   arriving = run.items
-  is_vertex = not starting.is_empty() or arriving.any(edge => edge.right == point)
+  is_vertex = not starting.is_empty() or arriving.any(edge => edge.ends.right == point)
   if not is_vertex { return }  // A town doesn't split the edge that it's on.
 
-  var leaving = arriving.filter(edge => edge.right != point)
+  var leaving = arriving.filter(edge => edge.ends.right != point)
   for edge in leaving { @splits.get_or_insert((edge.ring, edge.at), []).push(point) }
   leaving.extend(starting)
   leaving.sort_with((a, b) => a.leaves_below(b))
@@ -206,7 +191,7 @@ fn Sweep.visit(edit self, point: Point, starting: [Edge]) {
 }
 
 // A ring that passes through a point once has two edges there.
-fn Sweep.check_passed_once(self, point: Point, arriving: [Edge], leaving: [Edge]) {
+fn RingSweep.check_passed_once(self, point: Point, arriving: [RingEdge], leaving: [RingEdge]) {
   rings = (arriving.map(edge => edge.ring) + leaving.map(edge => edge.ring)).sorted()
   for i in 2..rings.size {
     if rings[i] == rings[i - 2] {
@@ -216,7 +201,7 @@ fn Sweep.check_passed_once(self, point: Point, arriving: [Edge], leaving: [Edge]
 }
 
 // A region can't be its own neighbor.
-fn Sweep.check_shared_edges(self, point: Point, leaving: [Edge]) {
+fn RingSweep.check_shared_edges(self, point: Point, leaving: [RingEdge]) {
   // Another region's edge may come between two of its own. The sort keeps each region's in order.
   edges = leaving.sorted_by(edge => @rings[edge.ring].region)
   for i in 1..edges.size {
@@ -229,7 +214,7 @@ fn Sweep.check_shared_edges(self, point: Point, leaving: [Edge]) {
 }
 
 // On the way up the front, each polygon has to be entered from open ground, and then left.
-fn Sweep.check_polygons(self, point: Point, below: Edge?, leaving: [Edge]) {
+fn RingSweep.check_polygons(self, point: Point, below: RingEdge?, leaving: [RingEdge]) {
   var entered = ring_entered(below)
   for edge in leaving {
     ring = @rings[edge.ring]
@@ -244,22 +229,22 @@ fn Sweep.check_polygons(self, point: Point, below: Edge?, leaving: [Edge]) {
 }
 
 // Returns the edge's ring, if its polygon is just above it.
-fn ring_entered(below: Edge?) -> Size? {
+fn ring_entered(below: RingEdge?) -> Size? {
   edge = try below
   if edge.has_polygon_above { edge.ring } else { none }
 }
 
-fn Sweep.check_apart(self, lower: Edge?, upper: Edge?) {
-  if lower is some(a) and upper is some(b) and segments_cross(a.left, a.right, b.left, b.right) {
+fn RingSweep.check_apart(self, lower: RingEdge?, upper: RingEdge?) {
+  if lower is some(a) and upper is some(b) and a.ends.crosses(b.ends) {
     fail Flaw.crossing(@region_edge(a), @region_edge(b))
   }
 }
 
-fn Sweep.region_edge(self, edge: Edge) -> RegionEdge {
-  RegionEdge { region: @rings[edge.ring].region, from: edge.left, to: edge.right }
+fn RingSweep.region_edge(self, edge: RingEdge) -> RegionEdge {
+  RegionEdge { region: @rings[edge.ring].region, from: edge.ends.left, to: edge.ends.right }
 }
 
-fn Sweep.split_rings(self) -> List<Ring> {
+fn RingSweep.split_rings(self) -> List<Ring> {
   List.filled_by(@rings.size, index => {
     ring = @rings[index]
     var points = List<Point>()
