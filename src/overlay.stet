@@ -2,47 +2,43 @@
 //
 // All the lines are swept as sweep.stet describes. Here edges may cross, so the sweep also stops at
 // each crossing, where they change places in the front.
-import ./atlas { Ring, RoutePart }
+import ./atlas { Lines, RoutePart }
 import ./block_list { BlockList, Run }
 import ./fine_point { FinePoint }
 import ./geometry { Point, side }
+import ./survey { Survey }
 import ./sweep { Edge, Swept, each_stop, edges_at, empty_front }
 
-// The rings and parts have a vertex added wherever there's one in the middle of an edge, unless
-// it's in `left_out`. None of them has those.
-pub data Overlay {
-  rings: List<Ring>,
-  route_parts: List<RoutePart>,
-  junctions: Set<Point>,
-  left_out: Set<Point>,
-}
-
+// Makes a survey of a map's rings into one of all its lines.
+//
 // Hundreds of routes along one road would each gain all of its vertices. So if the lines would gain
 // more than `max_gains` in all, each vertex that's in the middle of an edge and isn't a junction is
 // left out instead. Every line runs straight through it, so none of them moves.
-pub fn of(rings: [Ring], parts: [RoutePart], max_gains: Int) -> Overlay {
-  var sweep = sweep_lines(rings, parts)
+pub fn add_routes(edit found: Survey, parts: [RoutePart], max_gains: Int) {
+  found.lines.parts = parts
+  var sweep = sweep_lines(found.lines)
   for part in parts { sweep.junctions.extend(ends_and_turns(part.points)) }
 
-  var left_out = sweep.mid_edge.difference(sweep.junctions)
-  if not left_out.is_empty() and sweep.adds_more_than(max_gains, all_edges(rings, parts)) {
-    sweep.join_pieces_at(left_out)
-  } else {
-    left_out = Set()
+  can_leave_out = not sweep.junctions.has_all(sweep.mid_edge)
+  if can_leave_out and sweep.adds_more_than(max_gains, all_edges(found.lines)) {
+    found.left_out = sweep.mid_edge.difference(sweep.junctions)
+    sweep.join_pieces_at(found.left_out)
+    leave_out(edit found.lines, found.left_out)
   }
 
-  split_rings = rings.map(ring => {
-    own = ring.points.filter(point => not left_out.has(point))
-    var points = sweep.split(own + [own[0]])
+  for edit ring in found.lines.rings {
+    var points = sweep.split(ring.points + [ring.points[0]])
     points.pop()
-    Ring { ..ring, points }
-  })
+    ring.points = points
+  }
 
-  route_parts = parts.map(part => {
-    RoutePart { ..part, points: sweep.split(part.points.filter(point => not left_out.has(point))) }
-  })
+  for edit part in found.lines.parts { part.points = sweep.split(part.points) }
+  found.junctions = sweep.junctions
+}
 
-  Overlay { rings: split_rings, route_parts, junctions: sweep.junctions, left_out }
+fn leave_out(edit lines: Lines, vertices: Set<Point>) {
+  for edit ring in lines.rings { ring.points = ring.points.filter(p => not vertices.has(p)) }
+  for edit part in lines.parts { part.points = part.points.filter(p => not vertices.has(p)) }
 }
 
 // Returns a part's two ends, and each vertex where it turns straight back.
@@ -58,13 +54,13 @@ fn ends_and_turns(points: [Point]) -> List<Point> {
   found
 }
 
-fn all_edges(rings: [Ring], parts: [RoutePart]) -> List<Edge> {
+fn all_edges(lines: Lines) -> List<Edge> {
   var edges = List<Edge>()
-  for ring in rings {
+  for ring in lines.rings {
     for at, from in ring.points { edges.push(Edge.between(from, ring.vertex(at + 1))) }
   }
 
-  for part in parts {
+  for part in lines.parts {
     for at in 1..part.points.size {
       edges.push(Edge.between(part.points[at - 1], part.points[at]))
     }
@@ -102,8 +98,7 @@ Strand is Swept {
 
 type CrossingSweep {
   front: BlockList<Strand> = empty_front(),
-  // The crossings ahead, of strands that have been next to each other. One may be listed many
-  // times.
+  // The crossings ahead, of strands that have been neighbors. One may be listed many times.
   crossings: Heap<FinePoint> = Heap(),
   // The map's lines, cut at every vertex. They're in order of their left ends, and then from bottom
   // to top. One that's still in the front is yet to be cut.
@@ -113,10 +108,10 @@ type CrossingSweep {
   mid_edge: Set<Point> = Set(),
 }
 
-fn sweep_lines(rings: [Ring], parts: [RoutePart]) -> CrossingSweep {
-  stops = rings.flat_map(ring => ring.points) + parts.flat_map(part => part.points)
+fn sweep_lines(lines: Lines) -> CrossingSweep {
+  stops = lines.rings.flat_map(ring => ring.points) + lines.parts.flat_map(part => part.points)
   var sweep = CrossingSweep {}
-  each_stop(stops, all_edges(rings, parts), (point, starting) => {
+  each_stop(stops, all_edges(lines), (point, starting) => {
     while sweep.take_crossing_before(FinePoint.of(point)) is some(crossing) {
       sweep.cross(crossing)
     }

@@ -5,7 +5,7 @@
 import ./atlas { Atlas, Lines, Ring, Town }
 import ./block_list { BlockList }
 import ./geometry { Point, are_crossing, side }
-import ./overlay { Overlay }
+import ./overlay
 import ./sweep { Edge, Swept, each_stop, edges_at, empty_front }
 
 pub data Survey {
@@ -61,7 +61,7 @@ pub fn of(map: Atlas, max_gains: Int = usual_max_gains) -> Survey {
     are_crossing(first.from, first.to, second.from, second.to)
   }
 
-  found = sweep_rings(map.lines.rings, map.towns, :lines_and_polygons) catch flaw {
+  var found = sweep_rings(map.lines.rings, map.towns, :lines_and_polygons) catch flaw {
     // These two are true whatever else is wrong.
     if flaw is :crossing(_, _) | :borders_itself(_, _) { fail flaw }
 
@@ -73,10 +73,8 @@ pub fn of(map: Atlas, max_gains: Int = usual_max_gains) -> Survey {
   }
 
   // Routes may run anywhere, so they have no say in whether the map is valid.
-  if map.lines.parts.is_empty() { return found }
-  Overlay { rings, route_parts, junctions, left_out } =
-    take overlay.of(found.lines.rings, map.lines.parts, max_gains)
-  Survey { lines: Lines { rings, parts: route_parts }, left_out, junctions, places: found.places }
+  if not map.lines.parts.is_empty() { overlay.add_routes(edit found, map.lines.parts, max_gains) }
+  found
 }
 
 // Checking the polygons takes it for granted that no ring crosses or touches itself.
