@@ -3,7 +3,7 @@ import server/scenarios { CommandResult, check_all_or_nothing, read_file, run_co
 import ./model
 import ./random_maps { random_map, random_map_with_routes }
 import ./route_model
-import ./samples { source, spelled, tolerance_of }
+import ./samples { reshaped, source, spelled, tolerance_of }
 
 const triangle = source(["A: 0,0 9,0 0,9"])
 
@@ -132,49 +132,44 @@ fn source_of(map: Atlas) -> Text {
   source(features.map(feature => feature[..]))
 }
 
-fn count_vertices(map: Atlas) -> Size { Set.of(map.lines.rings.flat_map(ring => ring.points)).size }
+fn expect_saved_and_counted(map: Atlas, tolerance: Str) {
+  outcome = simplify.run(map, survey.of(map), tolerance_of(tolerance))
+  simplified = Atlas { ..map, lines: outcome.lines }
+  (before, after) = (route_model.vertices(map).size, route_model.vertices(simplified).size)
+  (routes, junctions) = if map.routes.is_empty() {
+    ("", model.junctions(map.lines.rings).size)
+  } else {
+    ("Routes: {map.routes.size}\n", route_model.junctions(route_model.split(map)).size)
+  }
+
+  with_map(source_of(map), () => {
+    report = run_command("in out -t {tolerance}").stdout
+    expect read_file("out") == source_of(simplified)
+    expect report.contains("Towns: {map.towns.size}\n{routes}Borders: ")
+    expect report.contains("Vertices: {before} before, {after} after\n")
+    expect report.contains("Junctions, which always stay: {junctions}\n")
+    expect report.contains("Blocked removals: {after - junctions} (")
+    expect report.count(": the shortcut would ") == after - junctions
+  })
+}
 
 test "a random map is saved as it was simplified, and the report's counts are right" (seed: u32)
     with scenarios {
   set_time_limit(120s)
-  map = in_file_order(random_map(seed))
-  simplified = Atlas { ..map, lines: simplify.run(map, survey.of(map), tolerance_of("1.5")).lines }
-
-  (before, after) = (count_vertices(map), count_vertices(simplified))
-  junctions = model.junctions(map.lines.rings).size
-  with_map(source_of(map), () => {
-    report = run_command("in out -t 1.5").stdout
-    expect read_file("out") == source_of(simplified)
-    expect report.contains("Vertices: {before} before, {after} after\n")
-    expect report.contains("Junctions, which always stay: {junctions}\n")
-    expect report.contains("Blocked removals: {after - junctions} (")
-    expect report.count(": the shortcut would ") == after - junctions
-  })
+  expect_saved_and_counted(in_file_order(random_map(seed)), "1.5")
 }
 
-test "a random map with routes is saved as it was simplified, with the right counts" (seed: u32)
-    with scenarios {
+test "so is a random map with routes" (seed: u32) with scenarios {
   set_time_limit(120s)
-  map = in_file_order(random_map_with_routes(seed))
-  outcome = simplify.run(map, survey.of(map), tolerance_of("2.5"))
-  simplified = Atlas { ..map, lines: outcome.lines }
-
-  (before, after) = (route_model.vertices(map).size, route_model.vertices(simplified).size)
-  junctions = route_model.junctions(route_model.split(map)).size
-  with_map(source_of(map), () => {
-    report = run_command("in out -t 2.5").stdout
-    expect read_file("out") == source_of(simplified)
-    expect report.contains("Towns: {map.towns.size}\nRoutes: {map.routes.size}\n")
-    expect report.contains("Vertices: {before} before, {after} after\n")
-    expect report.contains("Junctions, which always stay: {junctions}\n")
-    expect report.contains("Blocked removals: {after - junctions} (")
-    expect report.count(": the shortcut would ") == after - junctions
-  })
+  expect_saved_and_counted(in_file_order(random_map_with_routes(seed)), "2.5")
 }
 
-fn expect_report(features: [Str], tolerance: Str, report: Str) {
+// The run has to print just this report, and save the input's very text but for the shapes that are
+// `changed`. Each of those begins with its feature's name.
+pub fn expect_result(features: [Str], tolerance: Str, changed: [Str], report: Str) {
   with_map(source(features), () => {
     expect run_command("in out -t {tolerance}") == CommandResult { stdout: report }
+    expect read_file("out") == source(reshaped(features, changed).map(feature => feature[..]))
   })
 }
 
@@ -183,29 +178,26 @@ test "a road loses the vertices that it can spare" with scenarios {
     "Moor: 0,0 100,0 100,100 0,100",
     "Mill Road: ~ 10,10 12,12 12,12 50,50 88,11 90,10",
   ]
-  expect_report(
-    features,
-    "2",
+  report = """
+    Regions: 1
+    Towns: 0
+    Routes: 1
+    Borders: 1 (0 shared)
+    Vertices: 9 before, 7 after
+    Junctions, which always stay: 2
+    Blocked removals: 5 (5 tolerance, 0 line, 0 collapse, 0 town)
+
+    Closed border of "Moor":
+      (0, 0) tolerance: the shortcut would pass too far from (0, 0)
+      (0, 100) tolerance: the shortcut would pass too far from (0, 100)
+      (100, 100) tolerance: the shortcut would pass too far from (100, 100)
+      (100, 0) tolerance: the shortcut would pass too far from (100, 0)
+
+    Route "Mill Road", from (10, 10) to (90, 10):
+      (50, 50) tolerance: the shortcut would pass too far from (50, 50)
+
     """
-      Regions: 1
-      Towns: 0
-      Routes: 1
-      Borders: 1 (0 shared)
-      Vertices: 9 before, 7 after
-      Junctions, which always stay: 2
-      Blocked removals: 5 (5 tolerance, 0 line, 0 collapse, 0 town)
-
-      Closed border of "Moor":
-        (0, 0) tolerance: the shortcut would pass too far from (0, 0)
-        (0, 100) tolerance: the shortcut would pass too far from (0, 100)
-        (100, 100) tolerance: the shortcut would pass too far from (100, 100)
-        (100, 0) tolerance: the shortcut would pass too far from (100, 0)
-
-      Route "Mill Road", from (10, 10) to (90, 10):
-        (50, 50) tolerance: the shortcut would pass too far from (50, 50)
-
-      """,
-  )
+  expect_result(features, "2", ["Mill Road: ~ 10,10 50,50 90,10"], report)
 }
 
 test "a river shares the border that it forms" with scenarios {
@@ -214,35 +206,37 @@ test "a river shares the border that it forms" with scenarios {
     "East: 50,0 100,0 100,100 50,100 50,80 70,60 50,40 52,20",
     "Wend: ~ 50,-40 49,-20 50,0 52,20 50,40 60,50",
   ]
-  expect_report(
-    features,
-    "2",
+  report = """
+    Regions: 2
+    Towns: 0
+    Routes: 1
+    Borders: 4 (2 shared)
+    Vertices: 13 before, 11 after
+    Junctions, which always stay: 4
+    Blocked removals: 7 (7 tolerance, 0 line, 0 collapse, 0 town)
+
+    Border between "West" and "East", from (50, 0) to (60, 50):
+      (50, 40) tolerance: the shortcut would pass too far from (50, 40)
+
+    Border between "West" and "East", from (50, 100) to (60, 50):
+      (50, 80) tolerance: the shortcut would pass too far from (50, 80)
+      (70, 60) tolerance: the shortcut would pass too far from (70, 60)
+
+    Border of "West", from (50, 0) to (50, 100):
+      (0, 0) tolerance: the shortcut would pass too far from (0, 0)
+      (0, 100) tolerance: the shortcut would pass too far from (0, 100)
+
+    Border of "East", from (50, 0) to (50, 100):
+      (100, 0) tolerance: the shortcut would pass too far from (100, 0)
+      (100, 100) tolerance: the shortcut would pass too far from (100, 100)
+
     """
-      Regions: 2
-      Towns: 0
-      Routes: 1
-      Borders: 4 (2 shared)
-      Vertices: 13 before, 11 after
-      Junctions, which always stay: 4
-      Blocked removals: 7 (7 tolerance, 0 line, 0 collapse, 0 town)
-
-      Border between "West" and "East", from (50, 0) to (60, 50):
-        (50, 40) tolerance: the shortcut would pass too far from (50, 40)
-
-      Border between "West" and "East", from (50, 100) to (60, 50):
-        (50, 80) tolerance: the shortcut would pass too far from (50, 80)
-        (70, 60) tolerance: the shortcut would pass too far from (70, 60)
-
-      Border of "West", from (50, 0) to (50, 100):
-        (0, 0) tolerance: the shortcut would pass too far from (0, 0)
-        (0, 100) tolerance: the shortcut would pass too far from (0, 100)
-
-      Border of "East", from (50, 0) to (50, 100):
-        (100, 0) tolerance: the shortcut would pass too far from (100, 0)
-        (100, 100) tolerance: the shortcut would pass too far from (100, 100)
-
-      """,
-  )
+  changed: List<Str> = [
+    "West: 50,0 50,40 60,50 70,60 50,80 50,100 0,100 0,0",
+    "East: 50,0 100,0 100,100 50,100 50,80 70,60 60,50 50,40",
+    "Wend: ~ 50,-40 50,0 50,40 60,50",
+  ]
+  expect_result(features, "2", changed, report)
 }
 
 test "a road's crossing of a border stays where it is" with scenarios {
@@ -251,28 +245,30 @@ test "a road's crossing of a border stays where it is" with scenarios {
     "East: 50,0 100,0 100,100 50,100 50,80 51,60 50,40 51,20",
     "High Road: ~ 10,50 25,51 40,50 60,51 75,50 90,50",
   ]
-  expect_report(
-    features,
-    "5",
+  report = """
+    Regions: 2
+    Towns: 0
+    Routes: 1
+    Borders: 5 (3 shared)
+    Vertices: 16 before, 12 after
+    Junctions, which always stay: 8
+    Blocked removals: 4 (4 tolerance, 0 line, 0 collapse, 0 town)
+
+    Border of "West", from (50, 0) to (50, 100):
+      (0, 0) tolerance: the shortcut would pass too far from (0, 0)
+      (0, 100) tolerance: the shortcut would pass too far from (0, 100)
+
+    Border of "East", from (50, 0) to (50, 100):
+      (100, 0) tolerance: the shortcut would pass too far from (100, 0)
+      (100, 100) tolerance: the shortcut would pass too far from (100, 100)
+
     """
-      Regions: 2
-      Towns: 0
-      Routes: 1
-      Borders: 5 (3 shared)
-      Vertices: 16 before, 12 after
-      Junctions, which always stay: 8
-      Blocked removals: 4 (4 tolerance, 0 line, 0 collapse, 0 town)
-
-      Border of "West", from (50, 0) to (50, 100):
-        (0, 0) tolerance: the shortcut would pass too far from (0, 0)
-        (0, 100) tolerance: the shortcut would pass too far from (0, 100)
-
-      Border of "East", from (50, 0) to (50, 100):
-        (100, 0) tolerance: the shortcut would pass too far from (100, 0)
-        (100, 100) tolerance: the shortcut would pass too far from (100, 100)
-
-      """,
-  )
+  changed: List<Str> = [
+    "West: 50,0 50,40 51,60 50,100 0,100 0,0",
+    "East: 50,0 100,0 100,100 50,100 51,60 50,40",
+    "High Road: ~ 10,50 40,50 60,51 90,50",
+  ]
+  expect_result(features, "5", changed, report)
 }
 
 test "a town keeps its side of a route, or its place on it" with scenarios {
@@ -283,29 +279,29 @@ test "a town keeps its side of a route, or its place on it" with scenarios {
     "Cole: 20,40",
     "Dale: 20,60",
   ]
-  expect_report(
-    features,
-    "5",
+  report = """
+    Regions: 0
+    Towns: 4
+    Routes: 1
+    Borders: 0 (0 shared)
+    Vertices: 12 before, 11 after
+    Junctions, which always stay: 8
+    Blocked removals: 3 (0 tolerance, 0 line, 0 collapse, 3 town)
+
+    Route "Mill Road", from (0, 0) to (40, 0):
+      (20, 4) town: the shortcut would move "Ash" at (20, 2) across "Mill Road"
+
+    Route "Mill Road", from (0, 20) to (40, 20):
+      (20, 24) town: the shortcut would move "Birch" at (10, 22) off "Mill Road"
+
+    Route "Mill Road", from (0, 40) to (40, 40):
+      (20, 44) town: the shortcut would move "Cole" at (20, 40) onto "Mill Road"
+
     """
-      Regions: 0
-      Towns: 4
-      Routes: 1
-      Borders: 0 (0 shared)
-      Vertices: 12 before, 11 after
-      Junctions, which always stay: 8
-      Blocked removals: 3 (0 tolerance, 0 line, 0 collapse, 3 town)
-
-      Route "Mill Road", from (0, 0) to (40, 0):
-        (20, 4) town: the shortcut would move "Ash" at (20, 2) across "Mill Road"
-
-      Route "Mill Road", from (0, 20) to (40, 20):
-        (20, 24) town: the shortcut would move "Birch" at (10, 22) off "Mill Road"
-
-      Route "Mill Road", from (0, 40) to (40, 40):
-        (20, 44) town: the shortcut would move "Cole" at (20, 40) onto "Mill Road"
-
-      """,
-  )
+  changed: List<Str> = [
+    "Mill Road: ~ 0,0 20,4 40,0 ~ 0,20 20,24 40,20 ~ 0,40 20,44 40,40 ~ 0,60 40,60",
+  ]
+  expect_result(features, "5", changed, report)
 }
 
 test "a border may not cross a route or jump over one" with scenarios {
@@ -314,27 +310,24 @@ test "a border may not cross a route or jump over one" with scenarios {
     "Track: ~ 0,0 50,-2",
     "Lane: ~ 50,90 50,102",
   ]
-  expect_report(
-    features,
-    "5",
+  report = """
+    Regions: 1
+    Towns: 0
+    Routes: 2
+    Borders: 1 (0 shared)
+    Vertices: 9 before, 9 after
+    Junctions, which always stay: 4
+    Blocked removals: 5 (3 tolerance, 2 line, 0 collapse, 0 town)
+
+    Border of "Moor", from (0, 0) to (0, 0):
+      (0, 100) tolerance: the shortcut would pass too far from (0, 100)
+      (50, 104) line: the shortcut would cross the edge from (50, 90) to (50, 102)
+      (100, 100) tolerance: the shortcut would pass too far from (100, 100)
+      (100, 0) tolerance: the shortcut would pass too far from (100, 0)
+      (50, -4) line: the shortcut would jump over "Track" at (50, -2)
+
     """
-      Regions: 1
-      Towns: 0
-      Routes: 2
-      Borders: 1 (0 shared)
-      Vertices: 9 before, 9 after
-      Junctions, which always stay: 4
-      Blocked removals: 5 (3 tolerance, 2 line, 0 collapse, 0 town)
-
-      Border of "Moor", from (0, 0) to (0, 0):
-        (0, 100) tolerance: the shortcut would pass too far from (0, 100)
-        (50, 104) line: the shortcut would cross the edge from (50, 90) to (50, 102)
-        (100, 100) tolerance: the shortcut would pass too far from (100, 100)
-        (100, 0) tolerance: the shortcut would pass too far from (100, 0)
-        (50, -4) line: the shortcut would jump over "Track" at (50, -2)
-
-      """,
-  )
+  expect_result(features, "5", [], report)
 }
 
 test "routes may be closed, turn back and cross themselves" with scenarios {
@@ -343,24 +336,25 @@ test "routes may be closed, turn back and cross themselves" with scenarios {
     "Ferry: ~ 100,0 120,1 140,0 120,1 100,0",
     "Ramp: ~ 200,0 210,1 220,0 260,0 250,20 240,10 241,-10 240,-20 241,-30",
   ]
-  expect_report(
-    features,
-    "1000",
+  report = """
+    Regions: 0
+    Towns: 0
+    Routes: 3
+    Borders: 0 (0 shared)
+    Vertices: 15 before, 11 after
+    Junctions, which always stay: 9
+    Blocked removals: 2 (0 tolerance, 0 line, 2 collapse, 0 town)
+
+    Route "Ring Road", from (0, 0) to (0, 0):
+      (0, 30) collapse: the shortcut would flatten an island, a hole, a region or a gap
+      (30, 30) collapse: the shortcut would flatten an island, a hole, a region or a gap
+
     """
-      Regions: 0
-      Towns: 0
-      Routes: 3
-      Borders: 0 (0 shared)
-      Vertices: 15 before, 11 after
-      Junctions, which always stay: 9
-      Blocked removals: 2 (0 tolerance, 0 line, 2 collapse, 0 town)
-
-      Route "Ring Road", from (0, 0) to (0, 0):
-        (0, 30) collapse: the shortcut would flatten an island, a hole, a region or a gap
-        (30, 30) collapse: the shortcut would flatten an island, a hole, a region or a gap
-
-      """,
-  )
+  changed: List<Str> = [
+    "Ferry: ~ 100,0 140,0 100,0",
+    "Ramp: ~ 200,0 220,0 260,0 240,10 241,-10 241,-30",
+  ]
+  expect_result(features, "1000", changed, report)
 }
 
 test "a route that ends exactly on a huge edge splits it, and one beside it doesn't"
@@ -371,25 +365,27 @@ test "a route that ends exactly on a huge edge splits it, and one beside it does
     "Quay: ~ 0,-1 1,-1000 0,-2000",
     "Pier: ~ 1,0 3,1000 1,2000",
   ]
-  expect_report(
-    features,
-    "2",
+  report = """
+    Regions: 1
+    Towns: 0
+    Routes: 2
+    Borders: 1 (0 shared)
+    Vertices: 9 before, 7 after
+    Junctions, which always stay: 4
+    Blocked removals: 3 (3 tolerance, 0 line, 0 collapse, 0 town)
+
+    Border of "Moor", from (0, -1) to (0, -1):
+      (-{far}, -{far}) tolerance: the shortcut would pass too far from (-{far}, -{far})
+      ({far}, -{far}) tolerance: the shortcut would pass too far from ({far}, -{far})
+      ({far}, {near}) tolerance: the shortcut would pass too far from ({far}, {near})
+
     """
-      Regions: 1
-      Towns: 0
-      Routes: 2
-      Borders: 1 (0 shared)
-      Vertices: 9 before, 7 after
-      Junctions, which always stay: 4
-      Blocked removals: 3 (3 tolerance, 0 line, 0 collapse, 0 town)
-
-      Border of "Moor", from (0, -1) to (0, -1):
-        (-{far}, -{far}) tolerance: the shortcut would pass too far from (-{far}, -{far})
-        ({far}, -{far}) tolerance: the shortcut would pass too far from ({far}, -{far})
-        ({far}, {near}) tolerance: the shortcut would pass too far from ({far}, {near})
-
-      """,
-  )
+  changed: List<Str> = [
+    "Moor: -{far},-{far} {far},-{far} {far},{near} 0,-1",
+    "Quay: ~ 0,-1 0,-2000",
+    "Pier: ~ 1,0 1,2000",
+  ]
+  expect_result(features, "2", changed, report)
 }
 
 test "a route with a part of one vertex is refused" with scenarios {
@@ -414,16 +410,6 @@ test "a feature with a wrong tolerance is refused by name, and nothing is saved"
     expect run_command("in out -t 5")
       == refused(1, "invalid map: the tolerance of \"{name}\" {rule}")
     expect read_file("out") is none
-  })
-}
-
-// The saved map has to be the input's very text, less the positions that are `lost`.
-fn expect_loses(features: [Str], tolerance: Str, lost: [Str], report: Str) {
-  var saved = source(features)
-  for position in lost { saved = saved.replace("[{position}],", "") }
-  with_map(source(features), () => {
-    expect run_command("in out -t {tolerance}") == CommandResult { stdout: report }
-    expect read_file("out") == saved
   })
 }
 
@@ -453,7 +439,8 @@ test "a region's own tolerance may be finer or coarser than the general one" wit
       (250, 80) tolerance: the shortcut would pass too far from (250, 80)
 
     """
-  expect_loses(features.map(feature => feature[..]), general, ["250,-3"], report)
+  changed: List<Str> = ["Moor Isle: 200,0 300,0 250,80"]
+  expect_result(features.map(feature => feature[..]), general, changed, report)
 }
 
 test "a route's own tolerance covers all of its parts" with scenarios {
@@ -474,7 +461,8 @@ test "a route's own tolerance covers all of its parts" with scenarios {
       (20, 22) tolerance: the shortcut would pass too far from (20, 22)
 
     """
-  expect_loses(features, "5", ["20,0", "20,42"], report)
+  changed: List<Str> = ["High Street: ~ 0,0 40,0 ~ 0,20 20,22 40,20", "Track: ~ 0,40 40,40"]
+  expect_result(features, "5", changed, report)
 }
 
 test "a feature's tolerance is taken exactly as it's written" with scenarios {
@@ -495,7 +483,7 @@ test "a feature's tolerance is taken exactly as it's written" with scenarios {
       (21, 15) tolerance: the shortcut would pass too far from (21, 15)
 
     """
-  expect_loses(features, "5", ["21,115"], report)
+  expect_result(features, "5", ["Upper Lane: ~ 0,100 40,130"], report)
 }
 
 test "a route isn't held to the tolerance of the region that it's in, or of a town" with scenarios {
@@ -520,7 +508,7 @@ test "a route isn't held to the tolerance of the region that it's in, or of a to
       (50, 80) tolerance: the shortcut would pass too far from (50, 80)
 
     """
-  expect_loses(features, "1", ["50,28"], report)
+  expect_result(features, "1", ["Track: ~ 30,20 70,20"], report)
 }
 
 test "a jump over a border and a pier names a vertex of the border" with scenarios {
@@ -552,7 +540,7 @@ test "a jump over a border and a pier names a vertex of the border" with scenari
       (50, 4) line: the shortcut would jump over "Pier" at (30, 1)
 
     """
-  expect_loses(features, "10", [], report)
+  expect_result(features, "10", [], report)
 }
 
 test "a jump over a border, two routes and a town names a vertex of the border" with scenarios {
@@ -586,7 +574,7 @@ test "a jump over a border, two routes and a town names a vertex of the border" 
       (4, 50) town: the shortcut would move "Hut" at (2, 50) out of "Sandbar"
 
     """
-  expect_loses(features, "10", [], report)
+  expect_result(features, "10", [], report)
 }
 
 test "a border that a route follows is still named as a border" with scenarios {
@@ -620,7 +608,7 @@ test "a border that a route follows is still named as a border" with scenarios {
       (50, 4) town: the shortcut would move "Hut" at (50, 2) out of "Sandbar"
 
     """
-  expect_loses(features, "10", [], report)
+  expect_result(features, "10", [], report)
 }
 
 test "a route's jump over a border and other routes names the border" with scenarios {
@@ -653,7 +641,7 @@ test "a route's jump over a border and other routes names the border" with scena
       (50, 7) line: the shortcut would jump over the border at (50, 4)
 
     """
-  expect_loses(features, "10", [], report)
+  expect_result(features, "10", [], report)
 }
 
 test "a jump over routes alone names the first in the file" with scenarios {
@@ -679,7 +667,7 @@ test "a jump over routes alone names the first in the file" with scenarios {
       (100, 100) tolerance: the shortcut would pass too far from (100, 100)
 
     """
-  expect_loses(features, "10", [], report)
+  expect_result(features, "10", [], report)
 }
 
 test "long and short tolerances on one map each count to their last digit" with scenarios {
@@ -712,7 +700,8 @@ test "long and short tolerances on one map each count to their last digit" with 
       (450, 3) tolerance: the shortcut would pass too far from (450, 3)
 
     """
-  expect_loses(features.map(feature => feature[..]), "1", ["250,9", "650,3"], report)
+  changed: List<Str> = ["Drove: ~ 200,0 300,0", "Path: ~ 600,0 700,0"]
+  expect_result(features.map(feature => feature[..]), "1", changed, report)
 }
 
 test "nested lines go from the inside out, unless a town holds the innermost" with scenarios {
@@ -741,7 +730,13 @@ test "nested lines go from the inside out, unless a town holds the innermost" wi
       (250, 8) town: the shortcut would move "Farm" at (250, 3) across "Terrace 2"
 
     """
-  expect_loses(features, "10", ["50,9", "50,8", "50,7", "50,6"], report)
+  changed: List<Str> = [
+    "Contour 1: ~ 0,0 100,0",
+    "Contour 2: ~ 0,-1 100,-1",
+    "Contour 3: ~ 0,-2 100,-2",
+    "Contour 4: ~ 0,-3 100,-3",
+  ]
+  expect_result(features, "10", changed, report)
 }
 
 test "bus lines along a road gain its junctions, and nothing else" with scenarios {
@@ -766,16 +761,11 @@ test "bus lines along a road gain its junctions, and nothing else" with scenario
       (110, 4) tolerance: the shortcut would pass too far from (110, 4)
 
     """
-  saved = source([
+  changed: List<Str> = [
     "Road: ~ 0,0 25,0 40,0 75,0 100,0 110,4 120,0",
     "Bus 1: ~ 0,0 25,0 40,0 75,0 100,0",
     "Bus 2: ~ 100,0 75,0 40,0 25,0 0,0",
     "Bus 3: ~ 25,0 40,0 75,0",
-    "Lane: ~ 40,0 40,30",
-    "Inn: 60,0",
-  ])
-  with_map(source(features), () => {
-    expect run_command("in out -t 1") == CommandResult { stdout: report }
-    expect read_file("out") == saved
-  })
+  ]
+  expect_result(features, "1", changed, report)
 }

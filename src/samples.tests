@@ -13,6 +13,19 @@ pub fn source(features: [Str]) -> Text {
 
 pub fn map_of(features: [Str]) -> Atlas { geojson.parse(source(features)).atlas() }
 
+// Gives some features new shapes, as in "A: 0,0 9,0 0,9". They keep their tolerances.
+pub fn reshaped(features: [Str], changes: [Str]) -> List<Text> {
+  var all = features.map(feature => "{feature}")
+  for change in changes {
+    (name, some(shape)) = change.cut(':') else panic("a change needs a name")
+    edit feature = all.first_where(feature => feature.cut(':').0.cut_text(" @ ").0 == name)
+      else panic("no feature has that name")
+    feature = "{feature.cut(':').0}:{shape}"
+  }
+
+  all
+}
+
 fn feature(text: Str) -> Text {
   (label, some(shape)) = text.cut(':') else panic("a feature needs a name")
   (name, own) = label.cut_text(" @ ")
