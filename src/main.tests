@@ -54,6 +54,43 @@ test "the new map is saved, and the report is printed" with scenarios {
   })
 }
 
+fn without_names(map: Str) -> Text {
+  map.replace(`{"name":"A"}`, "null").replace(`{"name":"B"}`, `{}`)
+}
+
+test "features needn't have names, and a coordinate is saved as a plain integer" with scenarios {
+  features: List<Str> = [
+    "A: 0,0 50,-4 1E2,0 50.000,80",
+    "B: ~ 200,0 250,4 300,0",
+    "A: 50,-2",
+    "B: 250,2",
+  ]
+  report = """
+    Regions: 1
+    Towns: 2
+    Routes: 1
+    Borders: 1 (0 shared)
+    Vertices: 7 before, 7 after
+    Junctions, which always stay: 2
+    Blocked removals: 5 (3 tolerance, 0 line, 0 collapse, 2 town)
+
+    Closed border of features[0]:
+      (0, 0) tolerance: the shortcut would pass too far from (0, 0)
+      (50, -4) town: the shortcut would move features[2] at (50, -2) out of features[0]
+      (100, 0) tolerance: the shortcut would pass too far from (100, 0)
+      (50, 80) tolerance: the shortcut would pass too far from (50, 80)
+
+    Route features[1], from (200, 0) to (300, 0):
+      (250, 4) town: the shortcut would move features[3] at (250, 2) across features[1]
+
+    """
+  map = without_names(source(features))
+  with_map(map, () => {
+    expect run_command("in out -t 5") == CommandResult { stdout: report }
+    expect read_file("out") == map.replace("1E2", "100").replace("50.000", "50")
+  })
+}
+
 test "a run that can't start exits with 2" with scenarios {
   with_map(triangle, () => {
     expect run_command("x out -t 1") == refused(2, `"x": no such file or folder`)

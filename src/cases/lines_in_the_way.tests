@@ -2,6 +2,40 @@
 import server/scenarios
 import ../main { expect_result }
 
+test "a border may not close a gap or touch an island" with scenarios {
+  features: List<Str> = [
+    "North: 0,0 50,3 100,0 100,60 50,57 0,60",
+    "South: 0,0 50,-80 100,0",
+    "Isle: 50,60 80,120 20,120",
+  ]
+  report = """
+    Regions: 3
+    Towns: 0
+    Borders: 5 (0 shared)
+    Vertices: 10 before, 10 after
+    Junctions, which always stay: 2
+    Blocked removals: 8 (6 tolerance, 1 line, 1 collapse, 0 town)
+
+    Border of "North", from (0, 0) to (100, 0):
+      (50, 3) collapse: the shortcut would flatten an island, a hole, a region or a gap
+
+    Border of "North", from (0, 0) to (100, 0):
+      (0, 60) tolerance: the shortcut would pass too far from (0, 60)
+      (50, 57) line: the shortcut would touch the vertex (50, 60)
+      (100, 60) tolerance: the shortcut would pass too far from (100, 60)
+
+    Border of "South", from (0, 0) to (100, 0):
+      (50, -80) tolerance: the shortcut would pass too far from (50, -80)
+
+    Closed border of "Isle":
+      (20, 120) tolerance: the shortcut would pass too far from (20, 120)
+      (50, 60) tolerance: the shortcut would pass too far from (50, 60)
+      (80, 120) tolerance: the shortcut would pass too far from (80, 120)
+
+    """
+  expect_result(features, "5", [], report)
+}
+
 test "a border may not cross a route or jump over one" with scenarios {
   features: List<Str> = [
     "Moor: 0,0 50,-4 100,0 100,100 50,104 0,100",

@@ -55,6 +55,35 @@ test "a route's own tolerance covers all of its parts" with scenarios {
   expect_result(features, "5", changed, report)
 }
 
+test "a finer river holds just the stretch of border that it follows" with scenarios {
+  features: List<Str> = [
+    "North @ 9: 0,0 25,3 50,0 75,3 100,0 50,80",
+    "South @ 9: 0,0 50,-80 100,0 75,3 50,0 25,3",
+    "Wend @ 2: ~ 0,0 25,3 50,0",
+  ]
+  report = """
+    Regions: 2
+    Towns: 0
+    Routes: 1
+    Borders: 4 (2 shared)
+    Vertices: 7 before, 6 after
+    Junctions, which always stay: 3
+    Blocked removals: 3 (3 tolerance, 0 line, 0 collapse, 0 town)
+
+    Border between "North" and "South", from (0, 0) to (50, 0):
+      (25, 3) tolerance: the shortcut would pass too far from (25, 3)
+
+    Border of "North", from (0, 0) to (100, 0):
+      (50, 80) tolerance: the shortcut would pass too far from (50, 80)
+
+    Border of "South", from (0, 0) to (100, 0):
+      (50, -80) tolerance: the shortcut would pass too far from (50, -80)
+
+    """
+  changed: List<Str> = ["North: 0,0 25,3 50,0 100,0 50,80", "South: 0,0 50,-80 100,0 50,0 25,3"]
+  expect_result(features, "1", changed, report)
+}
+
 test "a route isn't held to the tolerance of the region that it's in, or of a town" with scenarios {
   features: List<Str> = [
     "Harbor Isle: 0,0 50,-3 100,0 50,80",
