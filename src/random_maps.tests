@@ -73,8 +73,8 @@ fn spot(edit rng: Rng, width: Int) -> Point {
   Point { x: rng.between(0, width), y: rng.between(0, width) }
 }
 
-fn near(edit rng: Rng, point: Point) -> Point {
-  Point { x: point.x + rng.between(-3, 3), y: point.y + rng.between(-3, 3) }
+pub fn near(edit rng: Rng, point: Point, reach: Int = 3) -> Point {
+  Point { x: point.x + rng.between(-reach, reach), y: point.y + rng.between(-reach, reach) }
 }
 
 fn change(edit map: Atlas, edit rng: Rng, width: Int) {
@@ -120,7 +120,7 @@ fn bend_edge(edit ring: Ring, a: Point, b: Point, bend: Point) {
 
 pub fn random_map(seed: u32) -> Atlas { grow(seed, 150, is_accepted) }
 
-fn is_accepted(map: Atlas) -> Bool {
+pub fn is_accepted(map: Atlas) -> Bool {
   _ = survey.of(map) catch _ { return false }
   true
 }
@@ -141,8 +141,7 @@ pub fn random_map_with_routes(seed: u32) -> Atlas {
   for _ in 0..rng.below(6) {
     part = rng.choice(map.lines.parts) else panic("there's a route")
     vertex = part.points[rng.below(part.points.size)]
-    point = Point { x: vertex.x + rng.between(-1, 1), y: vertex.y + rng.between(-1, 1) }
-    map.towns.push(Town { name: "T", point })
+    map.towns.push(Town { name: "T", point: near(edit rng, vertex, 1) })
   }
 
   map

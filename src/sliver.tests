@@ -1,4 +1,5 @@
 import random
+import ./random_maps { near }
 import ./samples { points_of }
 
 test "a path that crosses its shortcut has ground on both sides" {
@@ -44,23 +45,19 @@ fn plain_effect(path: [Point], point: Point) -> Effect {
   if is_on_shortcut { :hit } else if crossings != 0 { :passed_over } else { :unaffected }
 }
 
-fn near(point: Point, reach: Int, edit rng: random.Rng) -> Point {
-  Point { x: point.x + rng.between(-reach, reach), y: point.y + rng.between(-reach, reach) }
-}
-
 test "a long path has the effects that a plain count of crossings gives" (seed: u32) {
   var rng = random.new(seed), path: List<Point> = [Point { x: 0, y: 0 }]
-  for i in 0..rng.between(1, 60) { path.push(near(path[i], 3, edit rng)) }
+  for i in 0..rng.between(1, 60) { path.push(near(edit rng, path[i], 3)) }
 
   sliver = Sliver.new(path)
   for _ in 0..50 {
-    point = near(path[0], 12, edit rng)
+    point = near(edit rng, path[0], 12)
     effect = plain_effect(path, point)
     expect sliver.effect_on(point) == effect
-    bounds = Bounds.around(point).including(near(point, 2, edit rng))
+    bounds = Bounds.around(point).including(near(edit rng, point, 2))
     expect effect == :unaffected or sliver.may_reach(Cell { bounds })
 
-    others = [near(point, 9, edit rng), near(point, 1, edit rng)]
+    others = [near(edit rng, point, 9), near(edit rng, point, 1)]
     strip = Strip.along(point, others[0], [point, others[0], others[1]])
     around = Bounds.around(point).including(others[0]).including(others[1])
     expect effect == :unaffected or sliver.may_reach(Cell { bounds: around, strip: Box.of(strip) })

@@ -1,5 +1,5 @@
 import ./model
-import ./random_maps
+import ./random_maps { is_accepted }
 import ./samples { map_of }
 
 const square = "A: 0,0 10,0 10,10 0,10"
@@ -162,5 +162,3 @@ fn flaw_of(map: Atlas) -> Flaw? {
   _ = of(map) catch flaw { return flaw }
   none
 }
-
-fn is_accepted(map: Atlas) -> Bool { flaw_of(map) is none }
