@@ -1,9 +1,8 @@
 # What the scripts that run large maps through $PROGRAM have in common.
 
-# Runs the awk code in $1, which draws a map by calling begin_region, vertex and end_region,
-# begin_route, waypoint or circle, and end_route, town, island and archipelago. It may first set
-# tilt, which turns the map by that many radians. While tolerance is set, each feature has it as a
-# property.
+# Runs the awk code in $1, which draws a map by calling the functions below, and saves that as the
+# file "map". It may first set tilt, which turns the map by that many radians. While tolerance is
+# set, each feature has it as a property.
 draw() {
   awk '
     function begin_feature(type) {
@@ -35,6 +34,14 @@ draw() {
     }
     function archipelago(  i) {
       for (i = 0; i < 250000; i++) island(i % 500 * 10, int(i / 500) * 10)
+    }
+    function wavy_square(x, y,  k) {
+      begin_region()
+      for (k = 0; k < 100; k++) vertex(x + k * 10, y + k % 4)
+      for (k = 0; k < 100; k++) vertex(x + 1000 + k % 4, y + k * 10)
+      for (k = 100; k > 0; k--) vertex(x + k * 10, y + 1000 + k % 4)
+      for (k = 100; k > 0; k--) vertex(x + k % 4, y + k * 10)
+      end_region()
     }
     function million(text) {
       while (length(text) < 1000000) text = text text

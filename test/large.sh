@@ -7,14 +7,8 @@ set -eu
 # Squares with wavy sides, and a town in each. Only the junctions and the map's corners remain.
 draw '
   for (i = 0; i < 70; i++) for (j = 0; j < 70; j++) {
-    x = i * 1000; y = j * 1000
-    begin_region()
-    for (k = 0; k < 100; k++) vertex(x + k * 10, y + k % 4)
-    for (k = 0; k < 100; k++) vertex(x + 1000 + k % 4, y + k * 10)
-    for (k = 100; k > 0; k--) vertex(x + k * 10, y + 1000 + k % 4)
-    for (k = 100; k > 0; k--) vertex(x + k % 4, y + k * 10)
-    end_region()
-    town(x + 500, y + 500)
+    wavy_square(i * 1000, j * 1000)
+    town(i * 1000 + 500, j * 1000 + 500)
   }'
 expect_vertices 20 "989101 before, 5041 after"
 

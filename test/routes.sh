@@ -8,14 +8,8 @@ set -eu
 # each of those, the roads' 480 ends and the squares' 3,721 corners.
 draw '
   for (i = 0; i < 60; i++) for (j = 0; j < 60; j++) {
-    x = i * 1000; y = j * 1000
-    begin_region()
-    for (k = 0; k < 100; k++) vertex(x + k * 10, y + k % 4)
-    for (k = 0; k < 100; k++) vertex(x + 1000 + k % 4, y + k * 10)
-    for (k = 100; k > 0; k--) vertex(x + k * 10, y + 1000 + k % 4)
-    for (k = 100; k > 0; k--) vertex(x + k % 4, y + k * 10)
-    end_region()
-    town(x + 500, y + 500)
+    wavy_square(i * 1000, j * 1000)
+    town(i * 1000 + 500, j * 1000 + 500)
   }
   for (i = 0; i < 120; i++) {
     begin_route()

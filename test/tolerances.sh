@@ -7,25 +7,17 @@ set -eu
 # shares lose their last 49 vertices.
 draw '
   for (i = 0; i < 70; i++) for (j = 0; j < 70; j++) {
-    x = i * 1000; y = j * 1000
     tolerance = (i + j) % 2 ? "20." i j : "0"
-    begin_region()
-    for (k = 0; k < 100; k++) vertex(x + k * 10, y + k % 4)
-    for (k = 0; k < 100; k++) vertex(x + 1000 + k % 4, y + k * 10)
-    for (k = 100; k > 0; k--) vertex(x + k * 10, y + 1000 + k % 4)
-    for (k = 100; k > 0; k--) vertex(x + k % 4, y + k * 10)
-    end_region()
+    wavy_square(i * 1000, j * 1000)
   }'
 expect_vertices 1 "989101 before, 485241 after"
 
 # Two roads share 100,000 stretches, each with a bend of 3 and a bend of 1. Their tolerances are
 # 3.000… and 2.999…, to a million places, which would take hours if each vertex paid for them all.
 draw '
-  zeros = "0"; nines = "9"
-  for (i = 0; i < 20; i++) { zeros = zeros zeros; nines = nines nines }
   for (x = 0; x < 4000000; x += 40) { begin_route(); waypoint(x, 0); waypoint(x, -9); end_route() }
   for (road = 0; road < 2; road++) {
-    tolerance = road ? "2." nines : "3." zeros
+    tolerance = road ? "2." million("9") : "3." million("0")
     begin_route()
     for (x = 0; x < 4000000; x += 40) { waypoint(x, 0); waypoint(x + 10, 2); waypoint(x + 30, 3) }
     waypoint(x, 0)
