@@ -1,4 +1,6 @@
-# What the scripts that run large maps through $PROGRAM have in common.
+# What the scripts that run large maps through the built program, $PROGRAM, have in common. Each map
+# has a shape that would take minutes or hours if some step were quadratic. The program checks each
+# result before it saves it, so a script only looks at the count of vertices and the time.
 
 # Runs the awk code in $1, which draws a map by calling the functions below, and saves that as the
 # file "map". It may first set tilt, which turns the map by that many radians. While tolerance is

@@ -1,6 +1,6 @@
 #!/bin/sh
-# Runs large maps through the built program, $PROGRAM, whose hundreds of lines are much closer to
-# each other than their own vertices are. Each is in the way of the next.
+# Large maps of hundreds of nested circles, which are much closer to each other than their own
+# vertices are. Each is in the way of the next.
 set -eu
 . "$(dirname "$0")/helpers.sh"
 
@@ -17,3 +17,7 @@ draw '
     print "]]}}"
   }'
 expect_in_seconds 100000000 "1000000 before, 1600 after"
+
+# Circles whose arcs have two farthest vertices, so that rounding picks one or the other.
+draw 'for (k = 0; k < 200; k++) { begin_route(); circle(1e9 - 500 * k, 5000); end_route() }'
+expect_in_seconds 1000000 "1000000 before, 25600 after"

@@ -1,6 +1,6 @@
 #!/bin/sh
-# Runs large maps through the built program, $PROGRAM, in which hundreds of shortcuts each have most
-# of the map in their way, or beside it. None of them can afford to look at every vertex there.
+# Large maps in which hundreds of shortcuts each have most of the map in their way, or beside it.
+# None of them can afford to look at every vertex there.
 set -eu
 . "$(dirname "$0")/helpers.sh"
 

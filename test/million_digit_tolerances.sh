@@ -1,6 +1,5 @@
 #!/bin/sh
-# Runs large maps with one very long tolerance among many short ones through the built program,
-# $PROGRAM.
+# Large maps on which one or two features have a tolerance of a million digits.
 set -eu
 . "$(dirname "$0")/helpers.sh"
 
@@ -21,3 +20,16 @@ for long in '"9." million("3")' '"2.4" million("9")' '"2.5" million("0")' \
     }'
   expect_in_any_order 1 "300000 before, 200000 after"
 done
+
+# Two roads share 100,000 stretches, each with a bend of 3 and a bend of 1. Their tolerances are
+# 3.000… and 2.999…, to a million places, which would take hours if each vertex paid for them all.
+draw '
+  for (x = 0; x < 4000000; x += 40) { begin_route(); waypoint(x, 0); waypoint(x, -9); end_route() }
+  for (road = 0; road < 2; road++) {
+    tolerance = road ? "2." million("9") : "3." million("0")
+    begin_route()
+    for (x = 0; x < 4000000; x += 40) { waypoint(x, 0); waypoint(x + 10, 2); waypoint(x + 30, 3) }
+    waypoint(x, 0)
+    end_route()
+  }'
+expect_vertices 9 "400001 before, 300001 after"

@@ -1,5 +1,6 @@
 #!/bin/sh
-# Like contours.sh, for lines that no one order of simplifying them would suit.
+# Large maps of hundreds of routes that run side by side, much closer to each other than their own
+# vertices are. Unlike circles, they can't be simplified from the inside out.
 set -eu
 . "$(dirname "$0")/helpers.sh"
 
@@ -12,10 +13,6 @@ draw '
     end_route()
   }'
 expect_in_seconds 100000000 "1000000 before, 2500 after"
-
-# Circles whose arcs have two farthest vertices, so that rounding picks one or the other.
-draw 'for (k = 0; k < 200; k++) { begin_route(); circle(1e9 - 500 * k, 5000); end_route() }'
-expect_in_seconds 1000000 "1000000 before, 25600 after"
 
 # 800 slanted lines that are nearly straight, and whose vertices aren't abreast of each other.
 draw '

@@ -1,6 +1,5 @@
 #!/bin/sh
-# Runs large maps through the built program, $PROGRAM, in which hundreds of routes run along a
-# detailed line without listing its vertices.
+# Large maps in which hundreds of routes run along a detailed line without listing its vertices.
 set -eu
 . "$(dirname "$0")/helpers.sh"
 

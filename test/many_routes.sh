@@ -1,6 +1,5 @@
 #!/bin/sh
-# Runs large maps with routes through the built program, $PROGRAM. As in large.sh, their shapes are
-# the ones that would take minutes or hours if a step were quadratic.
+# Large maps whose routes cross, meet, repeat or lie in a shortcut's way many thousands of times.
 set -eu
 . "$(dirname "$0")/helpers.sh"
 
