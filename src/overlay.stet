@@ -109,9 +109,10 @@ type CrossingSweep {
 }
 
 fn sweep_lines(lines: Lines) -> CrossingSweep {
-  stops = lines.rings.flat_map(ring => ring.points) + lines.parts.flat_map(part => part.points)
+  edges = all_edges(lines)
+  stops = edges.map(edge => edge.left) + edges.map(edge => edge.right)
   var sweep = CrossingSweep {}
-  each_stop(stops, all_edges(lines), (point, starting) => {
+  each_stop(stops, edges, (point, starting) => {
     while sweep.take_crossing_before(FinePoint.of(point)) is some(crossing) {
       sweep.cross(crossing)
     }
