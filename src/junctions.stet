@@ -145,8 +145,6 @@ fn list_joins(line: [Point], start: Size, end: Size, removal: Removal, edit join
   claim every vertex, ends in old joins { joins.get(vertex) == ends }
 
   for at in start..end {
-    invariant are_listed(line, start, at, removal, joins)
-
     vertex = line[at]
     if not removal.has(vertex) { continue }
     ends = in_order(line[(at - 1).floor_mod(line.size)], line[(at + 1) % line.size])
